@@ -1,0 +1,81 @@
+// What becomes of one lane, and how much that matters to the people who live there. The
+// forecaster's review and the public's messages are both described by this, so they can't disagree.
+import ./shifts { Shift }
+import ./terms { Terms, level_at }
+
+pub data Revision { before: List<Terms>, after: List<Terms> }
+
+// These are in order of importance.
+pub table Weight | label: Str {
+  minor          | "Minor"
+  easing         | "Easing"
+  urgent         | "Urgent"
+}
+
+pub table Headline | label: Str {
+  raised           | "Raised"
+  new              | "New"
+  extended         | "Extended"
+  moved            | "Moved"
+  lowered          | "Lowered"
+  shortened        | "Shortened"
+  cancelled        | "Cancelled"
+  reworded         | "Reworded"
+  restated         | "Same level"
+}
+
+pub fn Revision.ended(self) -> List<Terms> { @before.filter(terms => not @after.has(terms)) }
+
+pub fn Revision.begun(self) -> List<Terms> { @after.filter(terms => not @before.has(terms)) }
+
+pub fn Revision.standing(self) -> List<Terms> { @after.filter(terms => @before.has(terms)) }
+
+pub fn Revision.shifts(self) -> List<Shift> { shifts.between(@before, @after) }
+
+pub spec fn Revision.rises_at(self, hour: Int) -> Bool {
+  level_at(@after, hour).is_above(level_at(@before, hour))
+}
+
+pub fn Revision.weight(self) -> Weight {
+  claim (result == :urgent) == any hour: Int { @rises_at(hour) }
+  claim if result == :minor {
+    every hour: Int { level_at(@before, hour) == level_at(@after, hour) }
+  }
+
+  found = @shifts()
+  if found.any(shift => shift.is_rise()) { return :urgent }
+  if found.is_empty() and not @only_ends() { :minor } else { :easing }
+}
+
+fn Revision.only_ends(self) -> Bool { @after.all(terms => @before.has(terms)) }
+
+// The one word that sums it up. Where several fit, it's the one that people most need to hear.
+pub fn Revision.headline(self) -> Headline {
+  claim if any hour: Int { @rises_at(hour) and level_at(@before, hour) != :clear } {
+    result == :raised
+  }
+
+  claim if any hour: Int { @rises_at(hour) } { result is :raised | :new | :extended | :moved }
+
+  found = @shifts()
+  ended = @ended()
+  if found.any(shift => is_escalation(shift, ended)) { return :raised }
+  if found.any(shift => shift.is_rise()) {
+    if ended.is_empty() { return :new }
+    return if found.any(shift => shift.after == :clear) { :moved } else { :extended }
+  }
+
+  if @only_ends() { return :cancelled }
+  if found.any(shift => shift.after != :clear) { return :lowered }
+  if not found.is_empty() { return :shortened }
+  is_reworded = @begun().any(terms => not @before.any(earlier => earlier.wording == terms.wording))
+  if is_reworded { :reworded } else { :restated }
+}
+
+// A yellow morning that gives way to an orange afternoon raises no hour that had a warning. It's
+// still an escalation, and mustn't pass for an extension.
+fn is_escalation(shift: Shift, ended: [Terms]) -> Bool {
+  if not shift.is_rise() { return false }
+  if shift.before != :clear { return true }
+  not ended.is_empty() and ended.all(terms => shift.after.is_above(terms.level))
+}
