@@ -3,7 +3,7 @@ import ./notices { Notice }
 import ./terms { Hour, Terms }
 import ./weather { District, Level }
 
-pub fn terms(level: Level, from: Hour, to: Hour, wording: Str = "Gusts.") -> Terms {
+pub fn spell(level: Level, from: Hour, to: Hour, wording: Str = "Gusts.") -> Terms {
   Terms { level, from, to, wording }
 }
 
@@ -14,9 +14,9 @@ pub fn wind(
   to: Hour,
   wording: Str = "Gusts.",
 ) -> Notice {
-  Notice { hazard: :wind, district, terms: terms(level, from, to, wording: wording) }
+  Notice { hazard: :wind, district, terms: spell(level, from, to, wording: wording) }
 }
 
 pub fn snow(district: District, level: Level, from: Hour, to: Hour) -> Notice {
-  Notice { hazard: :snow, district, terms: terms(level, from, to, wording: "Drifts.") }
+  Notice { hazard: :snow, district, terms: spell(level, from, to, wording: "Drifts.") }
 }

@@ -1,0 +1,46 @@
+// A message tells some districts what they'd been warned of for one hazard, and what stands now. It
+// takes the place of the earlier messages that it names, in those districts alone.
+import ./notices { Notice }
+import ./revision { Revision }
+import ./terms { Hour }
+import ./weather { District, Hazard }
+
+pub data Content { hazard: Hazard, revision: Revision, replaces: List<Int> }
+pub data Message { key number: Int, districts: List<District>, content: Content }
+
+// The messages that go out together.
+pub data Bulletin { hour: Hour, messages: List<Message> }
+
+pub table Kind | label: Str {
+  alert        | "Alert"
+  update       | "Update"
+  cancel       | "Cancellation"
+}
+
+// Only a message that leaves nothing standing is called a cancellation, since people take that word
+// for an all-clear.
+pub fn Message.kind(self) -> Kind {
+  if @content.revision.after.is_empty() { return :cancel }
+  if @content.replaces.is_empty() { :alert } else { :update }
+}
+
+pub fn Message.reaches(self, hazard: Hazard, district: District) -> Bool {
+  @content.hazard == hazard and @districts.has(district)
+}
+
+pub spec fn Message.announces(self, notice: Notice) -> Bool {
+  @reaches(notice.hazard, notice.district) and @content.revision.after.has(notice.terms)
+}
+
+pub fn Message.notices(self) -> List<Notice> {
+  claim every notice: Notice { result.has(notice) == @announces(notice) }
+
+  var notices = List<Notice>()
+  for district in @districts {
+    for terms in @content.revision.after {
+      notices.push(Notice { hazard: @content.hazard, district, terms })
+    }
+  }
+
+  notices
+}

@@ -1,0 +1,131 @@
+// What the public has been told. Only time and messages change it, and neither touches a past hour.
+import ./messages { Bulletin, Message }
+import ./notices { Notice }
+import ./terms { Hour }
+import ./weather { District, Hazard }
+
+// A notice, and the number of the message that gave it.
+pub data Entry { notice: Notice, message: Int }
+
+pub type Record {
+  pub readonly now: Hour,
+  pub readonly entries: List<Entry> = [],
+  pub readonly bulletins: List<Bulletin> = [],
+}
+
+pub fn Record.new(now: Hour) -> Record { Record { now } }
+
+// Whether this hour had these words at this level, in this lane. The notice's own hours don't
+// count.
+pub spec fn Record.says(self, told: Notice, hour: Int) -> Bool {
+  any entry in @entries { says(entry.notice, told, hour) }
+}
+
+pub spec fn says(notice: Notice, told: Notice, hour: Int) -> Bool {
+  notice.hazard == told.hazard
+    and notice.district == told.district
+    and notice.terms.covers(hour)
+    and notice.terms.level == told.terms.level
+    and notice.terms.wording == told.terms.wording
+}
+
+pub spec fn Record.keeps_past_of(self, earlier: Record) -> Bool {
+  @now >= earlier.now and every told: Notice {
+    every hour in 0..earlier.now { @says(told, hour) == earlier.says(told, hour) }
+  }
+}
+
+// The issued warnings, from the hour under way.
+pub fn Record.in_force(self) -> List<Notice> {
+  @entries.filter_map(entry => entry.notice.since(@now))
+}
+
+pub fn Record.past(self) -> List<Notice> { @entries.filter_map(entry => entry.notice.until(@now)) }
+
+// The numbers of the messages that are in force in a lane.
+pub fn Record.sources(self, hazard: Hazard, district: District) -> List<Int> {
+  claim every number: Int {
+    result.has(number) == any entry in @entries {
+      entry.message == number and entry.is_in_force(hazard, district, @now)
+    }
+  }
+
+  var numbers = List<Int>()
+  for entry in @entries {
+    if entry.is_in_force(hazard, district, @now) { numbers.push_unique(entry.message) }
+  }
+
+  numbers
+}
+
+pub fn Entry.is_in_force(self, hazard: Hazard, district: District, now: Hour) -> Bool {
+  @notice.hazard == hazard and @notice.district == district and @notice.terms.to > now
+}
+
+pub fn Record.next_number(self) -> Int { @bulletins.sum(bulletin => bulletin.messages.size) + 1 }
+
+// A device's clock can be set back, but that doesn't reopen the past.
+pub fn Record.advance(edit self, hour: Hour) {
+  claim @now == max(old @now, hour)
+  claim @entries == old @entries and @bulletins == old @bulletins
+
+  @now = max(@now, hour)
+}
+
+pub fn Entry.is_replaced_by(self, messages: [Message]) -> Bool {
+  messages.any(message => {
+    message.reaches(@notice.hazard, @notice.district) and message.content.replaces.has(@message)
+  })
+}
+
+// This is the only way in which the issued warnings change. It keeps the past whatever the messages
+// say.
+pub fn Record.apply(edit self, messages: [Message]) {
+  claim @keeps_past_of(old self) and @now == old @now
+  claim @bulletins == old @bulletins + [Bulletin { hour: @now, messages }]
+  claim every notice: Notice {
+    @in_force().has(notice)
+      == ((old self).spares(notice, messages) or brings(messages, notice, @now))
+  }
+
+  @entries = surviving(@entries, messages, @now) + arriving(messages, @now)
+  @bulletins.push(Bulletin { hour: @now, messages })
+}
+
+// Whether a notice is in force, and none of these messages replaces it.
+pub spec fn Record.spares(self, notice: Notice, messages: [Message]) -> Bool {
+  any entry in @entries {
+    entry.notice.since(@now) == notice and not entry.is_replaced_by(messages)
+  }
+}
+
+pub spec fn brings(messages: [Message], notice: Notice, now: Hour) -> Bool {
+  any message in messages {
+    any given: Notice { message.announces(given) and given.since(now) == notice }
+  }
+}
+
+fn surviving(entries: [Entry], messages: [Message], now: Hour) -> List<Entry> {
+  entries.filter_map(entry => entry.after(messages, now))
+}
+
+fn Entry.after(self, messages: [Message], now: Hour) -> Entry? {
+  if not @is_replaced_by(messages) { return self }
+  Entry { ..self, notice: try @notice.until(now) }
+}
+
+fn arriving(messages: [Message], now: Hour) -> List<Entry> {
+  claim every entry in result { brings(messages, entry.notice, now) }
+  claim every notice: Notice {
+    if brings(messages, notice, now) {
+      any entry in result { entry.notice == notice }
+    }
+  }
+
+  messages.flat_map(message => entries_of(message, now))
+}
+
+fn entries_of(message: Message, now: Hour) -> List<Entry> {
+  message.notices()
+    .filter_map(given => Entry { notice: try given.since(now), message: message.number })
+}
