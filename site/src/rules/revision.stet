@@ -30,6 +30,10 @@ pub fn Revision.begun(self) -> List<Terms> { @after.filter(terms => not @before.
 
 pub fn Revision.standing(self) -> List<Terms> { @after.filter(terms => @before.has(terms)) }
 
+pub fn Revision.changes_nothing(self) -> Bool {
+  @only_ends() and @before.all(terms => @after.has(terms))
+}
+
 pub fn Revision.shifts(self) -> List<Shift> { shifts.between(@before, @after) }
 
 pub spec fn Revision.rises_at(self, hour: Int) -> Bool {

@@ -1,0 +1,137 @@
+// Writes the messages that take the public from the issued warnings to the settled ones. A district
+// gets at most one for each hazard, so it's never left between a cancellation and its replacement.
+import ./messages { Content, Message }
+import ./notices { Notice, lane }
+import ./record { Record }
+import ./revision { Revision }
+import ./terms { Terms }
+import ./weather { District, Hazard }
+
+// Whether these are just the warnings that the notices give to this lane.
+pub spec fn is_lane(
+  listed: [Terms],
+  notices: [Notice],
+  hazard: Hazard,
+  district: District,
+) -> Bool {
+  every terms: Terms {
+    listed.has(terms) == notices.has(Notice { hazard, district, terms })
+  }
+}
+
+pub spec fn differs(
+  issued: [Notice],
+  settled: [Notice],
+  hazard: Hazard,
+  district: District,
+) -> Bool {
+  any terms: Terms {
+    issued.has(Notice { hazard, district, terms })
+      != settled.has(Notice { hazard, district, terms })
+  }
+}
+
+// Whether this has news for the district, is right about what it had and what it'll have, and links
+// to every message that's in force there and to no other.
+pub spec fn is_right_for(
+  content: Content,
+  district: District,
+  record: Record,
+  settled: [Notice],
+) -> Bool {
+  differs(record.in_force(), settled, content.hazard, district)
+    and is_lane(content.revision.before, record.in_force(), content.hazard, district)
+    and is_lane(content.revision.after, settled, content.hazard, district)
+    and content.replaces == record.sources(content.hazard, district)
+}
+
+// Whether every message is right for each of its districts, and every district with news gets one.
+pub spec fn tells_all(messages: [Message], record: Record, settled: [Notice]) -> Bool {
+  (every message in messages {
+    every district in message.districts { is_right_for(message.content, district, record, settled) }
+  })
+    and every hazard: Hazard {
+      every district: District {
+        if differs(record.in_force(), settled, hazard, district) {
+          any message in messages { message.reaches(hazard, district) }
+        }
+      }
+    }
+}
+
+// Districts that need to hear the same thing share a message, and the most important come first.
+pub fn compose(record: Record, settled: [Notice]) -> List<Message> {
+  claim tells_all(result, record, settled)
+
+  news = all_news(record, settled)
+  first_number = record.next_number()
+  var messages = List<Message>()
+  contents = distinct_contents(news)
+  for at, content in contents {
+    invariant every message in messages {
+      every district in message.districts { news.has(News { district, content: message.content }) }
+    }
+
+    invariant every item in news {
+      if contents[..at].has(item.content) {
+        any message in messages { message.reaches(item.content.hazard, item.district) }
+      }
+    }
+
+    messages.push(Message {
+      number: first_number + at,
+      districts: audience(content, news),
+      content,
+    })
+  }
+
+  messages
+}
+
+data News { district: District, content: Content }
+
+fn distinct_contents(news: [News]) -> List<Content> {
+  claim every item in news { result.has(item.content) }
+
+  var contents = List<Content>()
+  for item in news { contents.push_unique(item.content) }
+  contents.sorted_by(content => Int(content.revision.headline()))
+}
+
+fn audience(content: Content, news: [News]) -> List<District> {
+  claim every district: District { result.has(district) == news.has(News { district, content }) }
+
+  news.filter(item => item.content == content).map(item => item.district)
+}
+
+fn all_news(record: Record, settled: [Notice]) -> List<News> {
+  claim every item in result { is_right_for(item.content, item.district, record, settled) }
+  claim every hazard: Hazard {
+    every district: District {
+      if differs(record.in_force(), settled, hazard, district) {
+        any item in result { item.content.hazard == hazard and item.district == district }
+      }
+    }
+  }
+
+  Hazard.all.flat_map(hazard => {
+    District.all.filter_map(district => news_for(record, settled, hazard, district))
+  })
+}
+
+fn news_for(record: Record, settled: [Notice], hazard: Hazard, district: District) -> News? {
+  claim (result is not none) == differs(record.in_force(), settled, hazard, district)
+  claim if result is some(item) {
+    item.district == district
+      and item.content.hazard == hazard
+      and is_right_for(item.content, district, record, settled)
+  }
+
+  before = lane(record.in_force(), hazard, district)
+  revision = Revision { before, after: lane(settled, hazard, district) }
+  if revision.changes_nothing() { return none }
+  News {
+    district,
+    content: Content { hazard, revision, replaces: record.sources(hazard, district) },
+  }
+}
