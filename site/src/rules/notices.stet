@@ -11,9 +11,9 @@ pub fn Notice.until(self, now: Hour) -> Notice? { Notice { ..self, terms: try @t
 
 // A lane is all that one district is told about one hazard. It's in order of time, with no repeats.
 pub fn lane(notices: [Notice], hazard: Hazard, district: District) -> List<Terms> {
-  claim every terms in result { notices.has(Notice { hazard, district, terms }) }
-  claim every notice in notices {
-    if notice.hazard == hazard and notice.district == district { result.has(notice.terms) }
+  claim never panics
+  claim every terms: Terms {
+    result.has(terms) == notices.has(Notice { hazard, district, terms })
   }
 
   var found = List<Terms>()

@@ -41,6 +41,7 @@ pub spec fn Revision.rises_at(self, hour: Int) -> Bool {
 }
 
 pub fn Revision.weight(self) -> Weight {
+  claim never panics
   claim (result == :urgent) == any hour: Int { @rises_at(hour) }
   claim if result == :minor {
     every hour: Int { level_at(@before, hour) == level_at(@after, hour) }
@@ -55,6 +56,7 @@ fn Revision.only_ends(self) -> Bool { @after.all(terms => @before.has(terms)) }
 
 // The one word that sums it up. Where several fit, it's the one that people most need to hear.
 pub fn Revision.headline(self) -> Headline {
+  claim never panics
   claim if any hour: Int { @rises_at(hour) and level_at(@before, hour) != :clear } {
     result == :raised
   }

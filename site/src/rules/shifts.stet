@@ -1,5 +1,5 @@
 // Finds the stretches of hours in which a lane's level changes.
-import ./terms { Hour, Terms, level_at }
+import ./terms { Hour, Terms, last_hour, level_at }
 import ./weather { Level }
 
 pub data Shift { from: Hour, to: Hour, before: Level, after: Level }
@@ -16,6 +16,7 @@ pub spec fn Shift.is_true_of(self, before: [Terms], after: [Terms]) -> Bool {
 }
 
 pub fn between(before: [Terms], after: [Terms]) -> List<Shift> {
+  claim never panics
   claim every shift in result { shift.is_true_of(before, after) }
   claim every hour: Int {
     level_at(before, hour) == level_at(after, hour) or any shift in result { shift.covers(hour) }
@@ -24,6 +25,7 @@ pub fn between(before: [Terms], after: [Terms]) -> List<Shift> {
   (first, last) = extent(before, after)
   var shifts = List<Shift>()
   for hour in first..last {
+    invariant shifts.size <= hour - first
     invariant every shift in shifts { shift.is_true_of(before, after) }
     invariant every earlier in first..hour {
       level_at(before, earlier) == level_at(after, earlier)
@@ -51,9 +53,14 @@ fn append(edit shifts: List<Shift>, next: Shift) {
   shifts.push(next)
 }
 
+// The first hour that either lane covers, and the end of the last.
 fn extent(before: [Terms], after: [Terms]) -> (Hour, Hour) {
+  claim never panics
   claim every terms in before + after { result.0 <= terms.from and terms.to <= result.1 }
 
-  both = before.list() + after.list()
-  (both.map(terms => terms.from).min() else 0, both.map(terms => terms.to).max() else 0)
+  (min(start_of(before), start_of(after)), max(end_of(before), end_of(after)))
 }
+
+fn start_of(lane: [Terms]) -> Hour { lane.min_by(terms => terms.from)?.from else last_hour }
+
+fn end_of(lane: [Terms]) -> Hour { lane.max_by(terms => terms.to)?.to else 0 }

@@ -1,9 +1,11 @@
 // What a warning says, and the level that several of them add up to.
 import ./weather { Level }
 
+// This keeps every hour within the years that a date can have.
+pub const last_hour = 70_000_000
+
 // Hours are counted from the start of 1970 in UTC, so summer time neither repeats nor skips one.
-// The limit keeps every hour within the years that a date can have.
-pub type Hour = Int where 0 <= it <= 70_000_000
+pub type Hour = Int where 0 <= it <= last_hour
 
 // A warning runs from the start of the hour `from` to the start of the hour `to`.
 pub data Terms { level: Level, from: Hour, to: Hour, wording: Text }

@@ -1,0 +1,116 @@
+part of sending
+
+// A lane that gets a message is replaced whole, and one that gets none was already as settled.
+proof fn outcome_is_settled(
+  messages: [Message],
+  record: Record,
+  settled: [Notice],
+  notice: Notice,
+) {
+  require tells_all(messages, record, settled)
+  require every other in settled { other.terms.from >= record.now }
+  claim (record.spares(notice, messages) or brings(messages, notice, record.now))
+    == settled.has(notice)
+
+  (hazard, district) = (notice.hazard, notice.district)
+  prove notice == Notice { hazard, district, terms: notice.terms }
+  prove every message in messages {
+    every given: Notice {
+      if message.announces(given) { settled.has(given) and given.since(record.now) == given }
+    }
+  }
+
+  if messages.first_where(message => message.reaches(hazard, district)) is some(message) {
+    prove is_right_for(message.content, district, record, settled)
+    prove message.announces(notice) == settled.has(notice)
+    prove every entry in record.entries {
+      if entry.notice.since(record.now) == notice { entry.is_replaced_by(messages) }
+    }
+  } else {
+    prove not differs(record.in_force(), settled, hazard, district)
+    prove record.in_force().has(notice) == settled.has(notice)
+    prove record.spares(notice, messages) == record.in_force().has(notice)
+  }
+}
+
+proof fn same_level(a: [Terms], b: [Terms], hour: Int) {
+  require every terms: Terms { a.has(terms) == b.has(terms) }
+  claim level_at(a, hour) == level_at(b, hour)
+}
+
+// A message's own account of the levels is the record's.
+proof fn levels_agree(
+  message: Message,
+  before: Record,
+  after: Record,
+  settled: [Notice],
+  slot: Slot,
+) {
+  require shows_exactly(after, settled) and message.content.hazard == slot.hazard
+  require is_right_for(message.content, slot.district, before, settled)
+  claim level_at(message.content.revision.before, slot.hour) == level(before, slot)
+  claim level_at(message.content.revision.after, slot.hour) == level(after, slot)
+
+  revision = message.content.revision
+  same_level(revision.before, lane(before.in_force(), slot.hazard, slot.district), slot.hour)
+  same_level(revision.after, lane(after.in_force(), slot.hazard, slot.district), slot.hour)
+}
+
+proof fn losses_are_told(messages: [Message], before: Record, after: Record, settled: [Notice]) {
+  require tells_all(messages, before, settled) and shows_exactly(after, settled)
+  claim tells_each_loss(messages, before, after)
+
+  prove every notice in before.in_force() {
+    settled.has(notice) or any message in messages { withdraws(message, notice) }
+  } by {
+    (hazard, district) = (notice.hazard, notice.district)
+    prove notice == Notice { hazard, district, terms: notice.terms }
+    if messages.first_where(message => message.reaches(hazard, district)) is some(message) {
+      prove is_right_for(message.content, district, before, settled)
+      prove settled.has(notice) or withdraws(message, notice)
+    } else {
+      prove not differs(before.in_force(), settled, hazard, district)
+    }
+  }
+}
+
+proof fn shifts_are_told(messages: [Message], before: Record, after: Record, settled: [Notice]) {
+  require tells_all(messages, before, settled) and shows_exactly(after, settled)
+  claim tells_each_shift(messages, before, after)
+
+  prove every slot: Slot {
+    level(before, slot) == level(after, slot)
+      or any message in messages { spells_out(message, slot, before, after) }
+  } by {
+    (hazard, district) = (slot.hazard, slot.district)
+    if messages.first_where(message => message.reaches(hazard, district)) is some(message) {
+      levels_agree(message, before, after, settled, slot)
+      prove level(before, slot) == level(after, slot) or spells_out(message, slot, before, after)
+    } else {
+      prove not differs(before.in_force(), settled, hazard, district)
+      same_level(
+        lane(before.in_force(), hazard, district),
+        lane(after.in_force(), hazard, district),
+        slot.hour,
+      )
+    }
+  }
+}
+
+proof fn rises_are_plain(messages: [Message], before: Record, after: Record, settled: [Notice]) {
+  require tells_all(messages, before, settled) and shows_exactly(after, settled)
+  claim hides_no_rise(messages, before, after)
+
+  prove every slot: Slot {
+    every message in messages {
+      if message.reaches(slot.hazard, slot.district) {
+        level_at(message.content.revision.before, slot.hour) == level(before, slot)
+          and level_at(message.content.revision.after, slot.hour) == level(after, slot)
+          and message.content.revision.rises_at(slot.hour)
+            == level(after, slot).is_above(level(before, slot))
+      }
+    }
+  } by {
+    levels_agree(message, before, after, settled, slot)
+  }
+}
