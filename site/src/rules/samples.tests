@@ -20,3 +20,25 @@ pub fn wind(
 pub fn snow(district: District, level: Level, from: Hour, to: Hour) -> Notice {
   Notice { hazard: :snow, district, terms: spell(level, from, to, wording: "Drifts.") }
 }
+
+// There are few districts, hours and wordings, so that generated warnings often meet.
+pub type Few = Int where 0 <= it <= 2
+pub type Early = Int where 0 <= it <= 6
+
+pub data Sketch {
+  is_snow: Bool,
+  district: Few,
+  level: Few,
+  start: Early,
+  length: Few,
+  is_terse: Bool,
+}
+
+pub fn Sketch.notice(self, now: Int) -> Notice {
+  (from, wording) = (now + @start, if @is_terse { "Gusts." } else { "Very strong gusts." })
+  Notice {
+    hazard: if @is_snow { :snow } else { :wind },
+    district: District.all[@district],
+    terms: spell(Level.all[@level + 1], from, from + @length + 1, wording: wording),
+  }
+}

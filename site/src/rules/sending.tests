@@ -1,19 +1,6 @@
-import ./samples { spell }
+import ./samples { Few, Sketch }
 
-// There are few districts, hours and wordings, so that generated warnings often meet.
-type Few = Int where 0 <= it <= 2
-type Early = Int where 0 <= it <= 6
-data Sketch { is_snow: Bool, district: Few, level: Few, start: Early, length: Few, is_terse: Bool }
 data Round { hours_later: Few, settled: List<Sketch> }
-
-fn Sketch.notice(self, now: Int) -> Notice {
-  (from, wording) = (now + @start, if @is_terse { "Gusts." } else { "Very strong gusts." })
-  Notice {
-    hazard: if @is_snow { :snow } else { :wind },
-    district: District.all[@district],
-    terms: spell(Level.all[@level + 1], from, from + @length + 1, wording: wording),
-  }
-}
 
 // The plain model is a level for each hazard, district and hour, with no warnings in it.
 fn paint(edit grid: Map<(Hazard, District, Int), Int>, notices: [Notice]) {

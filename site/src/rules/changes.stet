@@ -1,0 +1,125 @@
+// Sets the draft against the issued warnings, and works out which became which. It goes by
+// districts and hours alone, so a split is recognized however it was drawn.
+import ./notices { Notice }
+import ./proposals { Proposal }
+import ./terms { Terms }
+import ./warnings { Warning, gather }
+import ./weather { District, Hazard }
+
+// A warning that comes back within this many hours of where it was has moved.
+const longest_move = 6
+
+// Some issued warnings, and the drafted ones that take their place. No two changes touch the same
+// hour in the same lane, so each can be decided by itself.
+pub data Change {
+  hazard: Hazard,
+  issued: List<Warning>,
+  drafted: List<Warning>,
+  proposals: List<Proposal>,
+}
+
+pub table Shape | label: Str {
+  added         | "Added"
+  withdrawn     | "Withdrawn"
+  revised       | "Revised"
+  split         | "Split"
+  merged        | "Merged"
+  redrawn       | "Redrawn"
+}
+
+pub fn Change.shape(self) -> Shape { shape_of(@issued.size, @drafted.size) }
+
+table shape_of(issued: Int, drafted: Int) -> Shape {
+  0 | _ => :added
+  _ | 0 => :withdrawn
+  1 | 1 => :revised
+  1 | _ => :split
+  _ | 1 => :merged
+  _ | _ => :redrawn
+}
+
+// A warning from either side, with the districts in which the other side doesn't have it.
+data Node { is_issued: Bool, warning: Warning, changed_in: List<District> }
+
+pub fn compare(issued: [Notice], drafted: [Notice]) -> List<Change> {
+  nodes = nodes_of(issued, drafted, is_issued: true) + nodes_of(drafted, issued, is_issued: false)
+  families(nodes).map(change_of).filter(change => not change.proposals.is_empty())
+}
+
+fn nodes_of(side: [Notice], other_side: [Notice], is_issued: Bool = false) -> List<Node> {
+  gather(side).map(warning => {
+    changed = warning.notices().filter(notice => not other_side.has(notice))
+    Node { is_issued, warning, changed_in: changed.map(notice => notice.district) }
+  })
+}
+
+// Sorts the nodes into groups that are related, directly or through others.
+fn families(nodes: [Node]) -> List<List<Node>> {
+  var strangers = nodes.list(), found = List<List<Node>>()
+  while not strangers.is_empty() {
+    var family: List<Node> = [strangers.remove(0)], at = 0
+    while at < family.size {
+      relatives = strangers.filter(other => are_related(family[at], other, nodes))
+      strangers.retain(other => not relatives.has(other))
+      family.append(relatives)
+      at += 1
+    }
+
+    found.push(nodes.filter(node => family.has(node)))
+  }
+
+  found
+}
+
+fn are_related(a: Node, b: Node, nodes: [Node]) -> Bool {
+  are_entangled(a, b) or (could_be_move(a, b) and is_orphan(a, nodes) and is_orphan(b, nodes))
+}
+
+// They're one warning for different districts, or else they both change the same hour of a lane.
+fn are_entangled(a: Node, b: Node) -> Bool {
+  a.warning.hazard == b.warning.hazard
+    and (a.warning.terms == b.warning.terms
+      or (share_a_district(a, b) and a.warning.terms.overlaps(b.warning.terms)))
+}
+
+fn could_be_move(a: Node, b: Node) -> Bool {
+  a.is_issued != b.is_issued
+    and a.warning.hazard == b.warning.hazard
+    and share_a_district(a, b)
+    and gap(a.warning.terms, b.warning.terms) <= longest_move
+}
+
+fn is_orphan(node: Node, nodes: [Node]) -> Bool {
+  not nodes.any(other => other.is_issued != node.is_issued and are_entangled(node, other))
+}
+
+fn share_a_district(a: Node, b: Node) -> Bool {
+  a.changed_in.any(district => b.changed_in.has(district))
+}
+
+// The hours between them, which is negative if they overlap.
+pub fn gap(a: Terms, b: Terms) -> Int { max(a.from, b.from) - min(a.to, b.to) }
+
+fn change_of(family: List<Node>) -> Change {
+  hazard = family[0].warning.hazard
+  (issued, drafted) =
+    (family.filter(node => node.is_issued), family.filter(node => not node.is_issued))
+  districts = District.all.filter(district => family.any(node => node.changed_in.has(district)))
+  Change {
+    hazard,
+    issued: issued.map(node => node.warning),
+    drafted: drafted.map(node => node.warning),
+    proposals: districts.map(district => {
+      Proposal {
+        hazard,
+        district,
+        ended: terms_in(issued, district),
+        begun: terms_in(drafted, district),
+      }
+    }),
+  }
+}
+
+fn terms_in(nodes: [Node], district: District) -> List<Terms> {
+  nodes.filter(node => node.changed_in.has(district)).map(node => node.warning.terms)
+}

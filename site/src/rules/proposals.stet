@@ -1,0 +1,51 @@
+// A proposal is one district's share of a change, and is the smallest thing that can be accepted.
+import ./notices { Notice, lane }
+import ./revision { Revision }
+import ./terms { Hour, Terms }
+import ./weather { District, Hazard }
+
+pub data Proposal { hazard: Hazard, district: District, ended: List<Terms>, begun: List<Terms> }
+
+pub fn Proposal.concerns(self, notice: Notice) -> Bool {
+  notice.hazard == @hazard
+    and notice.district == @district
+    and (@ended.has(notice.terms) or @begun.has(notice.terms))
+}
+
+pub fn Proposal.since(self, now: Hour) -> Proposal {
+  ended = @ended.filter_map(terms => terms.since(now))
+  Proposal { ..self, ended, begun: @begun.filter_map(terms => terms.since(now)) }
+}
+
+// Whether they'd do the same thing, in whatever order they list it.
+pub fn Proposal.is_same_as(self, other: Proposal) -> Bool {
+  @hazard == other.hazard
+    and @district == other.district
+    and has_same_items(@ended, other.ended)
+    and has_same_items(@begun, other.begun)
+}
+
+fn has_same_items(a: [Terms], b: [Terms]) -> Bool {
+  a.all(terms => b.has(terms)) and b.all(terms => a.has(terms))
+}
+
+// What accepting it would do to its lane, where other warnings may stand as well.
+pub fn Proposal.revision(self, issued: [Notice]) -> Revision {
+  before = lane(issued, @hazard, @district)
+  Revision { before, after: before.filter(terms => not @ended.has(terms)) + @begun }
+}
+
+// The settled picture is the draft where a proposal was accepted, and as issued everywhere else.
+pub fn settle(issued: [Notice], drafted: [Notice], accepted: [Proposal]) -> List<Notice> {
+  claim every notice: Notice {
+    result.has(notice)
+      == if is_accepted(notice, accepted) { drafted.has(notice) } else { issued.has(notice) }
+  }
+
+  issued.filter(notice => not is_accepted(notice, accepted))
+    + drafted.filter(notice => is_accepted(notice, accepted))
+}
+
+pub fn is_accepted(notice: Notice, accepted: [Proposal]) -> Bool {
+  accepted.any(proposal => proposal.concerns(notice))
+}
