@@ -1,7 +1,7 @@
 // A proposal is one district's share of a change, and is the smallest thing that can be accepted.
 import ./notices { Notice, lane }
 import ./revision { Revision }
-import ./terms { Hour, Terms }
+import ./terms { Hour, Terms, level_at }
 import ./weather { District, Hazard }
 
 pub data Proposal { hazard: Hazard, district: District, ended: List<Terms>, begun: List<Terms> }
@@ -33,6 +33,21 @@ fn has_same_items(a: [Terms], b: [Terms]) -> Bool {
 pub fn Proposal.revision(self, issued: [Notice]) -> Revision {
   before = lane(issued, @hazard, @district)
   Revision { before, after: before.filter(terms => not @ended.has(terms)) + @begun }
+}
+
+// A minor proposal may be accepted along with others, unread. So it must never raise a level.
+pub fn Proposal.is_minor(self, issued: [Notice]) -> Bool {
+  claim if result { @raises_nothing(issued) }
+
+  @revision(issued).weight() == :minor
+}
+
+pub spec fn Proposal.raises_nothing(self, issued: [Notice]) -> Bool {
+  every terms in @begun {
+    every hour in terms.from..terms.to {
+      not terms.level.is_above(level_at(lane(issued, @hazard, @district), hour))
+    }
+  }
 }
 
 // The settled picture is the draft where a proposal was accepted, and as issued everywhere else.

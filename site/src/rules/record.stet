@@ -1,4 +1,5 @@
 // What the public has been told. Only time and messages change it, and neither touches a past hour.
+import json { Json }
 import ./messages { Bulletin, Message }
 import ./notices { Notice }
 import ./terms { Hour }
@@ -12,6 +13,8 @@ pub type Record {
   pub readonly entries: List<Entry> = [],
   pub readonly bulletins: List<Bulletin> = [],
 }
+
+pub Record is Json
 
 pub fn Record.new(now: Hour) -> Record { Record { now } }
 
@@ -37,6 +40,8 @@ pub spec fn Record.keeps_past_of(self, earlier: Record) -> Bool {
 
 // The issued warnings, from the hour under way.
 pub fn Record.in_force(self) -> List<Notice> {
+  claim every notice in result { notice.terms.from >= @now }
+
   @entries.filter_map(entry => entry.notice.since(@now))
 }
 

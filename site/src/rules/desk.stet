@@ -1,0 +1,119 @@
+// The forecaster's desk: what was issued, her draft, and what she has decided about each change.
+import json { Json }
+import ./changes { Change, compare }
+import ./compose { compose }
+import ./draft { Draft }
+import ./messages { Message }
+import ./notices { Notice }
+import ./proposals { Proposal, settle }
+import ./record { Record }
+import ./sending
+import ./terms { Hour }
+import ./warnings { gather }
+
+pub type Choice = accept | keep
+pub data Decision { proposal: Proposal, choice: Choice }
+
+// All that isn't sent yet, and so all that Undo may bring back.
+pub data Work { draft: Draft, decisions: List<Decision> = [] }
+
+pub type Desk { pub readonly record: Record, pub work: Work }
+pub Desk is Json
+
+pub type Refusal = undecided | nothing_to_send | outdated
+
+pub fn Desk.new(now: Hour) -> Desk {
+  Desk { record: Record(now), work: Work { draft: Draft([]) } }
+}
+
+pub fn Desk.advance(edit self, hour: Hour) {
+  claim @record.keeps_past_of(old @record) and @work == old @work
+
+  @record.advance(hour)
+}
+
+pub fn Desk.drafted(self) -> List<Notice> { @work.draft.notices(@record.now) }
+
+pub fn Desk.changes(self) -> List<Change> { compare(@record.in_force(), @drafted()) }
+
+pub fn Desk.proposals(self) -> List<Proposal> { @changes().flat_map(change => change.proposals) }
+
+// A decision holds for just what was proposed. So if she accepts yellow and then redraws it as red,
+// she's asked again. Time passing doesn't undo it, though.
+pub fn Desk.choice_for(self, proposal: Proposal) -> Choice? {
+  @work.decisions.last_where(decision => decision.is_about(proposal, @record.now))?.choice
+}
+
+fn Decision.is_about(self, proposal: Proposal, now: Hour) -> Bool {
+  @proposal.since(now).is_same_as(proposal)
+}
+
+pub fn Desk.undecided(self) -> List<Proposal> {
+  @proposals().filter(proposal => @choice_for(proposal) is none)
+}
+
+// A choice of none leaves them undecided again.
+pub fn Desk.decide(edit self, proposals: [Proposal], choice: Choice?) {
+  now = @record.now
+  @work.decisions.retain(
+    decision => not proposals.any(proposal => decision.is_about(proposal, now))
+  )
+  chosen = choice else return
+  for proposal in proposals { @work.decisions.push(Decision { proposal, choice: chosen }) }
+}
+
+// The proposals that can be accepted all at once.
+pub fn Desk.undecided_minor(self) -> List<Proposal> {
+  claim every proposal in result { proposal.raises_nothing(@record.in_force()) }
+
+  issued = @record.in_force()
+  @undecided().filter(proposal => proposal.is_minor(issued))
+}
+
+// Changes the draft, and forgets the decisions about what it no longer proposes.
+pub fn Desk.redraft(edit self, change: fn(edit Draft)) {
+  now = @record.now
+  @work.draft = @work.draft.since(now)
+  change(edit @work.draft)
+  proposals = @proposals()
+  @work.decisions.retain(decision => proposals.any(proposal => decision.is_about(proposal, now)))
+}
+
+// Starts the draft again from what's issued.
+pub fn Desk.discard_draft(edit self) {
+  claim @record == old @record
+
+  @work = Work { draft: Draft(gather(@record.in_force())) }
+}
+
+pub fn Desk.accepted(self) -> List<Proposal> {
+  @proposals().filter(proposal => @choice_for(proposal) == :accept)
+}
+
+pub fn Desk.settled(self) -> List<Notice> {
+  claim every notice in result { notice.terms.from >= @record.now }
+
+  settle(@record.in_force(), @drafted(), @accepted())
+}
+
+pub fn Desk.messages(self) -> List<Message> { compose(@record, @settled()) }
+
+// Sends the messages that she has read. If an hour has ended since, or the draft has changed in
+// another tab, they may no longer be the right ones, and then nothing goes out.
+pub fn Desk.send(edit self, reviewed: [Message]) {
+  claim succeeds
+    == ((old self).undecided().is_empty()
+      and not reviewed.is_empty()
+      and (old self).messages() == reviewed)
+  claim if fails { identical(self, old self) }
+  claim if succeeds {
+    sending.keeps_promises(reviewed, old @record, @record, (old self).settled())
+  }
+
+  if not @undecided().is_empty() { fail Refusal.undecided }
+  if @messages() != reviewed { fail Refusal.outdated }
+  if reviewed.is_empty() { fail Refusal.nothing_to_send }
+  settled = @settled()
+  _ = sending.send(edit @record, settled)
+  @discard_draft()
+}

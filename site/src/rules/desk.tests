@@ -1,0 +1,77 @@
+import json
+import ./draft { Edit }
+import ./samples { wind }
+
+// Yellow was issued for Rogaland and Agder from 4 to 10. It's warning 1 in the draft.
+fn with_yellow() -> Desk {
+  var desk = Desk(0)
+  desk.work.draft = Draft(gather([wind(:rogaland, :yellow, 4, 10), wind(:agder, :yellow, 4, 10)]))
+  desk.decide(desk.proposals(), :accept)
+  desk.send(desk.messages()) catch _ { panic("the first warning was refused") }
+  desk
+}
+
+fn edited(change: Edit) -> Desk {
+  var desk = with_yellow()
+  desk.redraft(draft => draft.apply(1, change))
+  desk
+}
+
+test "one district can take a change while another keeps what it was told" {
+  var desk = edited(:set_level(:red))
+  desk.decide(desk.proposals()[..1], :accept)
+  expect desk.send(desk.messages()) fails Refusal.undecided
+  desk.decide(desk.undecided(), :keep)
+  desk.send(desk.messages())
+  expect Set.of(desk.record.in_force())
+    == Set.of([wind(:rogaland, :red, 4, 10), wind(:agder, :yellow, 4, 10)])
+  expect desk.changes().is_empty()
+}
+
+test "accepting a rewording doesn't accept the rise that's drawn after it" {
+  var desk = edited(:reword("Gales."))
+  desk.decide(desk.undecided_minor(), :accept)
+  expect desk.undecided().is_empty()
+  desk.redraft(draft => draft.apply(1, :set_level(:red)))
+  expect desk.undecided().size == 2 and desk.undecided_minor().is_empty()
+  expect desk.messages().is_empty()
+}
+
+test "accepting a change doesn't accept the cancellation that's drawn after it" {
+  var desk = edited(:set_level(:red))
+  desk.decide(desk.proposals(), :accept)
+  desk.redraft(draft => draft.apply(1, :remove))
+  expect desk.undecided().size == 2 and desk.messages().is_empty()
+}
+
+test "decisions outlast the hour, but messages that were read before it have to be read again" {
+  var desk = edited(:set_level(:red))
+  desk.decide(desk.proposals(), :accept)
+  reviewed = desk.messages()
+  desk.advance(6)
+  expect desk.send(reviewed) fails Refusal.outdated
+  desk.send(desk.messages())
+  expect desk.record.past() == [wind(:rogaland, :yellow, 4, 6), wind(:agder, :yellow, 4, 6)]
+  expect desk.record.in_force() == [wind(:rogaland, :red, 6, 10), wind(:agder, :red, 6, 10)]
+}
+
+test "a change to hours that have since passed is dropped" {
+  var desk = edited(:set_hours(2, 10))
+  desk.advance(4)
+  expect desk.changes().is_empty()
+  expect desk.send([]) fails Refusal.nothing_to_send
+}
+
+test "the same messages can't be sent twice" {
+  var desk = edited(:remove)
+  desk.decide(desk.proposals(), :accept)
+  reviewed = desk.messages()
+  desk.send(reviewed)
+  expect desk.send(reviewed) fails Refusal.outdated
+}
+
+test "a desk reads back as it was saved" {
+  var desk = edited(:set_level(:red))
+  desk.decide(desk.proposals(), :keep)
+  expect json.try_decode<Desk>(json.encode(desk)) == desk
+}
