@@ -1,0 +1,58 @@
+// Hours as they're said in Norway, whatever zone the browser is in.
+import time
+import ../rules/terms { Hour, last_hour }
+
+const ms_per_hour = 3_600_000
+const weekdays = ["Mon", "Tue", "Wed", "Thu", "Fri", "Sat", "Sun"]
+
+pub fn hour_of(moment: Moment) -> Hour { (moment.ms() / ms_per_hour).clamp(0, last_hour) }
+
+pub fn start_of(hour: Int) -> Moment {
+  Moment.checked_from_ms(hour * ms_per_hour) else panic("no such hour")
+}
+
+// Summer time runs from the last Sunday of March to the last of October, at 01:00 UTC.
+fn utc_offset(hour: Int) -> Int {
+  year = time.date(start_of(hour)).year
+  if changeover(year, 3) <= hour < changeover(year, 10) { 2 } else { 1 }
+}
+
+fn changeover(year: time.Year, month: time.Month) -> Int {
+  last_day = time.Date { year, month, day: 31 }
+  (last_day.day_number() - last_day.weekday() % 7) * 24 + 1
+}
+
+fn local(hour: Int) -> Int { hour + utc_offset(hour) }
+
+fn date_of(hour: Int) -> time.Date { time.date(start_of(local(hour))) }
+
+pub fn hour_of_day(hour: Int) -> Int { local(hour) % 24 }
+
+pub fn weekday(hour: Int) -> Text { weekdays[date_of(hour).weekday() - 1] }
+
+// As in "Mon 1 Mar".
+pub fn day(hour: Int) -> Text {
+  date = date_of(hour)
+  "{weekday(hour)} {date.day} {time.month_names[date.month - 1].first_bytes(3)}"
+}
+
+// As in "06:00". On the night when the clocks go back, 02:00 comes twice, and so it names its zone.
+pub fn time_of_day(hour: Int) -> Text {
+  digits = "{hour_of_day(hour).zero_pad(2)}:00"
+  if local(hour + 1) == local(hour) { return "{digits} CEST" }
+  if local(hour - 1) == local(hour) { "{digits} CET" } else { digits }
+}
+
+pub fn short(hour: Int) -> Text { "{weekday(hour)} {time_of_day(hour)}" }
+
+pub fn long(hour: Int) -> Text { "{day(hour)} {time_of_day(hour)}" }
+
+// As in "Mon 06:00–14:00", or "Mon 22:00 – Tue 06:00".
+pub fn short_span(from: Int, to: Int) -> Text { span(from, to, short) }
+
+pub fn long_span(from: Int, to: Int) -> Text { span(from, to, long) }
+
+fn span(from: Int, to: Int, say: fn(Int) -> Text) -> Text {
+  if date_of(from) == date_of(to) { return "{say(from)}–{time_of_day(to)}" }
+  "{say(from)} – {say(to)}"
+}

@@ -1,0 +1,33 @@
+// The phrases that the page and the messages share.
+import ../rules/warnings { Warning }
+import ../rules/weather { District, Hazard, Level }
+
+// As in "Troms, Agder and Oslo".
+pub fn list(items: [Text]) -> Text {
+  last = items.last() else return ""
+  if items.size == 1 { return last }
+  "{items[..items.size - 1].join(", ")} and {last}"
+}
+
+pub fn districts(named: [District]) -> Text {
+  if named.size == District.all.size { return "All districts" }
+  list(named.map(district => Text(district.label)))
+}
+
+// As in "Orange wind".
+pub fn title(level: Level, hazard: Hazard) -> Text { "{level.label} {hazard.name}" }
+
+pub fn describe(warning: Warning) -> Text {
+  "{title(warning.terms.level, warning.hazard)} for {districts(warning.districts)}"
+}
+
+pub fn movement(before: Level, after: Level) -> Text {
+  if before == after { return after.label }
+  if before == :clear { return "{after.label} added" }
+  if after == :clear { return "{before.label} lifted" }
+  "{if after.is_above(before) { "Raised" } else { "Lowered" }} from {before.name} to {after.name}"
+}
+
+expect districts([:troms, :agder, :oslo]) == "Troms, Agder and Oslo"
+expect movement(:yellow, :red) == "Raised from yellow to red"
+expect movement(:red, :clear) == "Red lifted"
