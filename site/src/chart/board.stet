@@ -1,0 +1,41 @@
+// The card that holds the chart, with its choice of hazard and its key.
+import icons { Icon }
+import ../rules/weather { Hazard }
+import ../state
+import ./bars { Comparison }
+import ./chart { Chart }
+
+pub view Board() {
+  live comparison = Comparison { record: state.desk.record, after: state.drafted }
+
+  <section class="board card" aria-label="Districts and hours">
+    <header>
+      <div class="segmented" role="group" aria-label="Hazard">
+        for hazard in Hazard.all {
+          <button aria-pressed={state.hazard == hazard} on.click={state.show_hazard(hazard)}>
+            <HazardIcon hazard={hazard}/>
+            {hazard.label}
+          </button>
+        }
+      </div>
+      <Key after="Draft"/>
+    </header>
+    <Chart comparison={@comparison} hazard={state.hazard}/>
+  </section>
+}
+
+pub view HazardIcon(hazard: Hazard) {
+  <Icon name={if hazard == :wind { icons.wind } else { icons.snowflake }}/>
+}
+
+view Key(after: Str) {
+  <ul class="key" aria-label="Key">
+    <li><span class="thin"></span>"Issued"</li>
+    <li><span class="thick"></span>{after}</li>
+    <li><b>"▲"</b>"Raised"</li>
+    <li><b>"+"</b>"Added"</li>
+    <li><b>"▼"</b>"Lowered"</li>
+    <li><b>"✕"</b>"Lifted"</li>
+    <li><b>"✎"</b>"Reworded"</li>
+  </ul>
+}

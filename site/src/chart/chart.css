@@ -1,0 +1,53 @@
+.scroller { overflow-x: auto; }
+
+.chart {
+  --row: 27px;
+  display: grid;
+  grid-template-columns: 7.6rem 1fr;
+  min-width: 44rem;
+  font-size: 0.78rem;
+  user-select: none;
+}
+
+.axis { grid-column: 2; position: relative; height: 2.4rem; color: var(--muted-foreground); }
+.axis > * { position: absolute; white-space: nowrap; }
+.day { top: 0; padding-left: 0.4rem; border-left: 1px solid var(--input); color: var(--foreground); }
+.tick { bottom: 0.15rem; translate: -50%; font-variant-numeric: tabular-nums; }
+.tick.now { padding: 0 0.4rem; border-radius: 4px; background: var(--foreground); color: var(--card); font-weight: 600; }
+
+.names { position: sticky; left: 0; z-index: 3; background: var(--card); }
+.names div { height: var(--row); line-height: var(--row); white-space: nowrap; }
+
+.plot { position: relative; }
+.gridline { position: absolute; inset-block: 0; border-left: 1px solid var(--border); opacity: 0.6; }
+.gridline.midnight { border-color: var(--input); }
+
+.past {
+  position: absolute;
+  inset: 0 auto 0 0;
+  border-right: 2px solid var(--foreground);
+  background: repeating-linear-gradient(135deg, var(--veil) 0 4px, color-mix(in srgb, var(--muted-foreground) 22%, var(--veil)) 4px 5px);
+  pointer-events: none;
+}
+
+.lane { position: relative; height: var(--row); margin: 0; padding: 0; list-style: none; border-top: 1px solid var(--border); }
+.bar { position: absolute; inset-block: 1px; display: grid; grid-template: 4px 1fr / minmax(0, 1fr); gap: 1px; margin: 0; }
+.was { background: var(--level); }
+.was[data-level="clear"] { background: none; }
+
+.is {
+  margin-right: 1px;
+  border-radius: 3px;
+  overflow: hidden;
+  background: var(--level);
+  color: var(--on-level);
+  font-size: 0.7rem;
+  font-weight: 700;
+  line-height: 19px;
+  text-align: center;
+  white-space: nowrap;
+}
+
+.bar[data-trend="same"] .is { background: var(--level-soft); color: var(--foreground); font-weight: 400; }
+.bar[data-trend="reworded"] .is { background: var(--level-soft); color: var(--foreground); }
+.bar[data-trend="lifted"] .is { background: var(--lifted); color: var(--on-lifted); }

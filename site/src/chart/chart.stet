@@ -1,0 +1,84 @@
+// The chart of districts by hours. In each row, the thin line is what was issued, and the thick bar
+// is what would take its place.
+import ../rules/weather { District, Hazard }
+import ../state
+import ../words/clock
+import ../words/phrases
+import ./bars { Bar, Cell, Comparison, hours_behind, hours_shown }
+
+pub view Chart(comparison: Comparison, hazard: Hazard) {
+  <div class="scroller">
+    <div class="chart">
+      <Axis/>
+      <div class="names" aria-hidden="true">
+        for district in District.all { <div>{district.label}</div> }
+      </div>
+      <div class="plot" id="plot">
+        <Gridlines/>
+        for district in District.all {
+          <ul class="lane" data-district={district.name} aria-label={district.label}>
+            for bar in comparison.bars(hazard, district) { <BarView bar={bar}/> }
+          </ul>
+        }
+        <div class="past" style.width="{percent(hours_behind)}%"></div>
+      </div>
+    </div>
+  </div>
+}
+
+live first_hour = state.now - hours_behind
+
+fn percent(hours: Int) -> F64 { F64(hours) * 100.0 / F64(hours_shown) }
+
+fn left_of(hour: Int) -> F64 { percent(hour - @first_hour) }
+
+view Axis() {
+  <div class="axis" aria-hidden="true">
+    for hour in @first_hour..@first_hour + hours_shown {
+      of_day = clock.hour_of_day(hour)
+      if of_day == 0 and hour < @first_hour + hours_shown - 5 {
+        <b class="day" style.left="{left_of(hour)}%">{clock.day(hour)}</b>
+      }
+      if of_day % 3 == 0 and (hour - state.now).abs() > 1 {
+        <span class="tick" style.left="{left_of(hour)}%">{of_day.zero_pad(2)}</span>
+      }
+    }
+    <span class="tick now" style.left="{left_of(state.now)}%">"Now"</span>
+  </div>
+}
+
+view Gridlines() {
+  for hour in @first_hour..@first_hour + hours_shown {
+    of_day = clock.hour_of_day(hour)
+    if of_day % 3 == 0 {
+      <div class="gridline" class.midnight={of_day == 0} style.left="{left_of(hour)}%"></div>
+    }
+  }
+}
+
+view BarView(bar: Bar) {
+  live cell = bar.cell
+  live hours = bar.to - bar.from
+
+  <li
+    class="bar"
+    data-trend={@cell.trend.name}
+    style.left="{left_of(bar.from)}%"
+    style.width="{percent(@hours)}%"
+  >
+    <span class="was" data-level={@cell.before.name}></span>
+    <span class="is" data-level={@cell.after.name} aria-hidden="true">
+      {@cell.trend.sign}
+      if @hours >= 5 {
+        " {if @cell.after == :clear { "Lifted" } else { @cell.after.label }}"
+      }
+    </span>
+    <span class="sr-only">"{clock.short_span(bar.from, bar.to)}: {describe(@cell)}"</span>
+  </li>
+}
+
+pub fn describe(cell: Cell) -> Text {
+  movement = phrases.movement(cell.before, cell.after)
+  if cell.is_past { return "{movement} (past)" }
+  if cell.trend == :reworded { "{movement}, reworded" } else { movement }
+}
