@@ -19,7 +19,7 @@
 [data-level="orange"] { --level: #ff8c1a; }
 [data-level="red"] { --level: #cc1425; --on-level: #fff; }
 
-body { background: var(--sea); }
+html, body { background: var(--sea); }
 
 .masthead { display: flex; flex-wrap: wrap; align-items: center; gap: 0.4rem 0.7rem; min-height: 3.5rem; padding: 0.4rem 1.25rem; background: var(--ink); color: #fff; }
 .masthead > svg { width: 1.5rem; height: 1.5rem; color: #ffd91f; }
@@ -30,6 +30,15 @@ body { background: var(--sea); }
 .pictures { display: grid; grid-template-columns: minmax(0, 1fr); gap: 1rem; }
 .card { background: var(--card); }
 
+.panel { position: sticky; top: 1rem; display: flex; flex-direction: column; height: calc(100dvh - 5.5rem); padding: 0; overflow: hidden; }
+.panel-body { flex: 1; min-height: 0; display: flex; flex-direction: column; gap: 0.6rem; padding: 0.9rem 1rem; overflow-y: auto; position: relative; }
+.panel-body > * { flex: none; margin: 0; }
+.panel-foot { display: flex; flex-wrap: wrap; align-items: center; gap: 0.5rem; padding: 0.7rem 1rem; border-top: 1px solid var(--border); }
+.panel-foot > :first-child { margin: 0 auto 0 0; }
+.bare { margin: 0; padding: 0; list-style: none; }
+.bare > li { margin: 0; }
+
 @media (max-width: 1100px) {
   .desk > main { grid-template-columns: minmax(0, 1fr); padding: 0.6rem; }
+  .panel { position: static; height: auto; }
 }

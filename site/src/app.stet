@@ -1,6 +1,7 @@
 // A forecaster's desk, where a new draft is set against the warnings that were issued.
 import icons { Icon }
 import ./chart/board { Board }
+import ./review/review { Review }
 import ./state
 import ./words/clock
 
@@ -13,6 +14,7 @@ view Page() {
     </header>
     <main>
       <div class="pictures"><Board/></div>
+      <aside class="panel card"><Review/></aside>
     </main>
   </div>
 }

@@ -1,8 +1,11 @@
 // The desk as the page holds it. It's saved in the browser, and only these functions change it.
 import storage
+import ./review/summary { Progress }
+import ./rules/changes { Change }
+import ./rules/desk { Choice }
 import ./rules/example
+import ./rules/proposals { Proposal }
 import ./rules/terms { Hour }
-import ./rules/weather { Hazard }
 import ./words/clock
 
 var device_hour = clock.hour_of(Clock.now())
@@ -11,11 +14,20 @@ live store = storage.slot("desk", example.desk(@device_hour))
 
 pub live desk = @store.value
 pub live now = @desk.record.now
+pub live issued = @desk.record.in_force()
 pub live drafted = @desk.drafted()
+pub live summaries = summary.summarize(@desk.changes(), @issued)
+pub live open_count = @summaries.count(item => progress_of(item.change) == :open)
 
-pub var hazard = Hazard.wind
+pub fn progress_of(change: Change) -> Progress {
+  summary.progress(change.proposals.map(proposal => @desk.choice_for(proposal)))
+}
 
-pub fn show_hazard(shown: Hazard) { @hazard = shown }
+pub fn decide(proposals: [Proposal], choice: Choice?) {
+  @store.change(saved => saved.decide(proposals, choice))
+}
+
+pub fn accept_minor() { decide(@desk.undecided_minor(), :accept) }
 
 // A sleeping computer doesn't count its sleep, so this looks often and doesn't wait for the hour.
 task follow_the_clock {

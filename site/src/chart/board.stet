@@ -1,5 +1,6 @@
 // The card that holds the chart, with its choice of hazard and its key.
-import icons { Icon }
+import ../looking
+import ../parts { HazardIcon }
 import ../rules/weather { Hazard }
 import ../state
 import ./bars { Comparison }
@@ -12,7 +13,7 @@ pub view Board() {
     <header>
       <div class="segmented" role="group" aria-label="Hazard">
         for hazard in Hazard.all {
-          <button aria-pressed={state.hazard == hazard} on.click={state.show_hazard(hazard)}>
+          <button aria-pressed={looking.hazard == hazard} on.click={looking.show_hazard(hazard)}>
             <HazardIcon hazard={hazard}/>
             {hazard.label}
           </button>
@@ -20,12 +21,8 @@ pub view Board() {
       </div>
       <Key after="Draft"/>
     </header>
-    <Chart comparison={@comparison} hazard={state.hazard}/>
+    <Chart comparison={@comparison} hazard={looking.hazard}/>
   </section>
-}
-
-pub view HazardIcon(hazard: Hazard) {
-  <Icon name={if hazard == :wind { icons.wind } else { icons.snowflake }}/>
 }
 
 view Key(after: Str) {

@@ -1,0 +1,37 @@
+// Where the forecaster is looking. None of this is saved, and Undo leaves it alone.
+import ./rules/proposals { Proposal }
+import ./rules/weather { Hazard }
+import ./state
+
+pub var hazard = Hazard.wind
+
+// A change has no lasting name, so the open one is known by one of its proposals.
+var marker: Proposal? = state.summaries.first()?.change.proposals[0]
+
+pub live open_at: Int? = if @marker is some(marker) {
+  state.summaries.find_where(
+    summary => summary.change.proposals[0].is_same_as(marker.since(state.now))
+  )
+} else {
+  none
+}
+
+pub fn show_hazard(shown: Hazard) { @hazard = shown }
+
+pub fn open_change(at: Int) {
+  change = state.summaries.get(at)?.change else return
+  @marker = change.proposals[0]
+  @hazard = change.hazard
+}
+
+pub fn close_change() { @marker = none }
+
+// Goes on from the open change, and round to the top.
+pub fn open_next_undecided() {
+  (start, count) = (@open_at else 0, state.summaries.size)
+  close_change()
+  for step in 0..count {
+    at = (start + step) % count
+    if state.progress_of(state.summaries[at].change) == :open { return open_change(at) }
+  }
+}

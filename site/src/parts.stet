@@ -1,0 +1,34 @@
+// Small views that several panels share.
+import icons { Icon }
+import ./rules/revision { Headline, Revision, Weight }
+import ./rules/weather { Hazard, Level }
+import ./words/clock
+import ./words/phrases
+
+pub view HazardIcon(hazard: Hazard) {
+  <Icon name={if hazard == :wind { icons.wind } else { icons.snowflake }}/>
+}
+
+// A hazard's sign, in the color of a level.
+pub view Sign(hazard: Hazard, level: Level) {
+  <span class="sign" data-level={level.name}><HazardIcon hazard={hazard}/></span>
+}
+
+pub view HeadlineBadge(headline: Headline, weight: Weight) {
+  <span class="headline" data-headline={headline.name} data-weight={weight.name}>
+    {headline.label}
+  </span>
+}
+
+pub view Shifts(revision: Revision) {
+  <ul class="shifts">
+    for shift in revision.shifts() key shift.from {
+      <li>
+        <i data-level={shift.before.name}></i>
+        <i data-level={shift.after.name}></i>
+        <b>{phrases.movement(shift.before, shift.after)}</b>
+        " {clock.short_span(shift.from, shift.to)}"
+      </li>
+    }
+  </ul>
+}

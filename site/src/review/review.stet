@@ -1,0 +1,116 @@
+// The list of changes, where each is accepted or kept as it was issued.
+import icons { Icon }
+import ../looking
+import ../parts { HeadlineBadge, Shifts, Sign }
+import ../rules/changes { Change }
+import ../rules/desk { Choice }
+import ../rules/proposals { Proposal }
+import ../state
+import ../words/phrases
+import ./summary { Summary }
+
+pub view Review() {
+  live minor = state.desk.undecided_minor()
+
+  <div class="panel-body">
+    if state.summaries.is_empty() {
+      <p class="empty">"The draft says just what was issued, so there's nothing to review."</p>
+    }
+    <ol class="changes bare">
+      for at, item in state.summaries key at { <Card item={item} at={at}/> }
+    </ol>
+  </div>
+  <footer class="panel-foot">
+    <p class="muted" role="status">
+      "{state.summaries.size - state.open_count} of {state.summaries.size} decided"
+    </p>
+    if not @minor.is_empty() {
+      <button on.click={state.accept_minor()}>"Accept minor changes"</button>
+    }
+  </footer>
+}
+
+view Card(item: Summary, at: Int) {
+  live change = item.change
+  live is_open = looking.open_at == at
+  live progress = state.progress_of(@change)
+
+  <li class="change" class.open={@is_open} id="change-{at}">
+    <button
+      class="plain head"
+      aria-expanded={@is_open}
+      on.click={if @is_open { looking.close_change() } else { looking.open_change(at) }}
+    >
+      <Sign hazard={@change.hazard} level={summary.highest_level(@change)}/>
+      <span class="names">
+        <strong>{summary.title(@change)}</strong>
+        <small>{phrases.districts(@change.proposals.map(proposal => proposal.district))}</small>
+      </span>
+      <span class="marks">
+        <HeadlineBadge headline={item.headline} weight={item.weight}/>
+        <small class="progress" data-progress={@progress.name}>{@progress.label}</small>
+      </span>
+    </button>
+    if @is_open { <Details change={@change}/> }
+  </li>
+}
+
+view Details(change: Change) {
+  fn decide_all(choice: Choice) {
+    state.decide(change.proposals, choice)
+    looking.open_next_undecided()
+  }
+
+  <div class="details">
+    <ul class="proposals bare">
+      for proposal in change.proposals key proposal.district { <ProposalRow proposal={proposal}/> }
+    </ul>
+    <div class="verdict">
+      <button on.click={decide_all(:keep)}>"Keep as issued"</button>
+      <button class="primary" on.click={decide_all(:accept)}>
+        <Icon name={icons.check}/>
+        "Accept change"
+      </button>
+    </div>
+  </div>
+}
+
+view ProposalRow(proposal: Proposal) {
+  live revision = proposal.revision(state.issued)
+  live choice = state.desk.choice_for(proposal)
+  live name = proposal.district.label
+
+  // A second press takes the decision back.
+  fn choose(pressed: Choice) {
+    state.decide([proposal], if @choice == pressed { none } else { pressed })
+  }
+
+  <li class="proposal">
+    <div>
+      <strong>{@name}</strong>
+      <Shifts revision={@revision}/>
+      if @revision.shifts().is_empty() { <small class="muted">"No hour changes its level."</small> }
+      if @choice == :keep and @revision.weight() == :urgent {
+        <small class="danger">"{@name} won't be told of this rise."</small>
+      }
+    </div>
+    <div class="segmented" role="group" aria-label={@name}>
+      <button
+        class="small"
+        aria-label="Keep for {@name}"
+        aria-pressed={@choice == :keep}
+        on.click={choose(:keep)}
+      >
+        "Keep"
+      </button>
+      <button
+        class="small"
+        aria-label="Accept for {@name}"
+        aria-pressed={@choice == :accept}
+        on.click={choose(:accept)}
+      >
+        "Accept"
+      </button>
+    </div>
+  </li>
+}

@@ -1,0 +1,63 @@
+import test_tabs { css, open_tab }
+import ../reading { open_change, progress }
+
+with test_tabs
+
+test "each change is named and labelled, with the rises first" {
+  tab = open_tab("/")
+  expect tab.texts(css(".change .names strong")) == [
+    "Orange wind split into 2",
+    "Orange snow added",
+    "Yellow snow added",
+    "2 wind warnings merged into 1",
+    "Orange snow revised",
+    "Yellow wind revised",
+    "Yellow wind withdrawn",
+    "Yellow wind revised",
+  ]
+  expect tab.texts(css(".change .headline"))
+    == ["Raised", "Raised", "New", "Extended", "Lowered", "Shortened", "Cancelled", "Reworded"]
+  expect tab.texts(css(".proposal .shifts li")) == [
+    "Raised from orange to red Tue 00:00–14:00",
+    "Orange added Tue 14:00–19:00",
+    "Orange added Tue 14:00–19:00",
+  ]
+}
+
+test "deciding a change opens the next, and shows its hazard" {
+  tab = open_tab("/")
+  tab.click("Accept change")
+  expect tab.texts(css(".open .names small")) == ["Telemark and Buskerud"]
+  expect tab.attribute("Snow", "aria-pressed") == "true"
+  tab.click("Keep as issued")
+  expect progress(tab)[..3] == ["Accepted", "Kept", "To decide"]
+  tab.reload()
+  expect tab.is_visible("2 of 8 decided")
+}
+
+test "a double click decides one change, and not the next as well" {
+  tab = open_tab("/")
+  tab.double_click("Accept change")
+  expect tab.is_visible("1 of 8 decided")
+}
+
+test "districts can be decided one by one, and a decision can be taken back" {
+  tab = open_tab("/")
+  tab.click("Keep for Vestland")
+  expect tab.is_visible("Vestland won't be told of this rise.")
+  tab.click("Accept for Rogaland")
+  expect progress(tab)[0] == "To decide"
+  tab.click("Accept for Agder")
+  expect progress(tab)[0] == "Partly accepted"
+  tab.click("Keep for Vestland")
+  expect progress(tab)[0] == "To decide"
+    and not tab.is_visible("Vestland won't be told of this rise.")
+}
+
+test "accepting the minor changes takes the rewording, and nothing else" {
+  tab = open_tab("/")
+  tab.click("Accept minor changes")
+  expect tab.is_visible("1 of 8 decided") and progress(tab)[7] == "Accepted"
+  open_change(tab, "Nordland")
+  expect tab.is_visible("No hour changes its level.")
+}

@@ -1,0 +1,58 @@
+// What a change's card says about it.
+import ../rules/changes { Change }
+import ../rules/desk { Choice }
+import ../rules/notices { Notice }
+import ../rules/revision { Headline, Weight }
+import ../rules/weather { Level }
+import ../words/phrases
+
+pub data Summary { change: Change, headline: Headline, weight: Weight }
+
+// A change is labelled by the most serious thing that it does to any district, and those come
+// first.
+pub fn summarize(changes: [Change], issued: [Notice]) -> List<Summary> {
+  summaries = changes.map(change => {
+    revisions = change.proposals.map(proposal => proposal.revision(issued))
+    worst = revisions.min_by(revision => Int(revision.headline())) else panic("an empty change")
+    Summary { change, headline: worst.headline(), weight: worst.weight() }
+  })
+
+  summaries.sorted_by(summary => Int(summary.headline))
+}
+
+pub fn title(change: Change) -> Text {
+  (issued, drafted, hazard) = (change.issued.size, change.drafted.size, change.hazard)
+  subject = match change.issued + change.drafted {
+    [first, ..] if max(issued, drafted) == 1 or issued == 1 =>
+      phrases.title(first.terms.level, hazard)
+    else => "{if issued == 0 { drafted } else { issued }} {hazard.name} warnings"
+  }
+
+  match change.shape() {
+    :added => "{subject} added"
+    :withdrawn => "{subject} withdrawn"
+    :revised => "{subject} revised"
+    :split => "{subject} split into {drafted}"
+    :merged => "{subject} merged into 1"
+    :redrawn => "{subject} redrawn as {drafted}"
+  }
+}
+
+// The highest level that's drafted, or else the highest that's withdrawn.
+pub fn highest_level(change: Change) -> Level {
+  warnings = if change.drafted.is_empty() { change.issued } else { change.drafted }
+  warnings.max_by(warning => Int(warning.terms.level))?.terms.level else :clear
+}
+
+pub table Progress | label: Str {
+  open             | "To decide"
+  accepted         | "Accepted"
+  kept             | "Kept"
+  mixed            | "Partly accepted"
+}
+
+pub fn progress(choices: [Choice?]) -> Progress {
+  if choices.any(choice => choice is none) { return :open }
+  if choices.all(choice => choice == :accept) { return :accepted }
+  if choices.all(choice => choice == :keep) { :kept } else { :mixed }
+}
