@@ -1,4 +1,5 @@
 // Where the forecaster is looking. None of this is saved, and Undo leaves it alone.
+import ./rules/changes { Change }
 import ./rules/proposals { Proposal }
 import ./rules/weather { Hazard }
 import ./state
@@ -22,6 +23,12 @@ pub fn open_change(at: Int) {
   change = state.summaries.get(at)?.change else return
   @marker = change.proposals[0]
   @hazard = change.hazard
+}
+
+// Opens the change that now deals with the same issued warnings, or else the next undecided one.
+pub fn open_change_like(earlier: Change) {
+  found = state.summaries.find_where(item => item.change.issued.any(it => earlier.issued.has(it)))
+  if found is some(at) { open_change(at) } else { open_next_undecided() }
 }
 
 pub fn close_change() { @marker = none }

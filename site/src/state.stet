@@ -2,6 +2,7 @@
 import storage
 import ./review/summary { Progress }
 import ./rules/changes { Change }
+import ./rules/descent { Rewording }
 import ./rules/desk { Choice }
 import ./rules/example
 import ./rules/proposals { Proposal }
@@ -28,6 +29,12 @@ pub fn decide(proposals: [Proposal], choice: Choice?) {
 }
 
 pub fn accept_minor() { decide(@desk.undecided_minor(), :accept) }
+
+pub fn keep_wording(rewording: Rewording) {
+  @store.change(
+    saved => saved.redraft(draft => draft.reword_like(rewording.later, rewording.earlier_wording))
+  )
+}
 
 // A sleeping computer doesn't count its sleep, so this looks often and doesn't wait for the hour.
 task follow_the_clock {

@@ -3,10 +3,12 @@ import icons { Icon }
 import ../looking
 import ../parts { HeadlineBadge, Shifts, Sign }
 import ../rules/changes { Change }
+import ../rules/descent { Rewording, rewordings }
 import ../rules/desk { Choice }
 import ../rules/proposals { Proposal }
 import ../state
 import ../words/phrases
+import ./lineage { Lineage, Wording }
 import ./summary { Summary }
 
 pub view Review() {
@@ -61,7 +63,17 @@ view Details(change: Change) {
     looking.open_next_undecided()
   }
 
+  // The change that's left, if there is one, is a different one and has to be opened afresh.
+  fn keep_wording(rewording: Rewording) {
+    state.keep_wording(rewording)
+    looking.open_change_like(change)
+  }
+
   <div class="details">
+    <Lineage change={change}/>
+    for at, rewording in rewordings(change) key at {
+      <Wording rewording={rewording} on.keep={keep_wording(rewording)}/>
+    }
     <ul class="proposals bare">
       for proposal in change.proposals key proposal.district { <ProposalRow proposal={proposal}/> }
     </ul>

@@ -61,3 +61,31 @@ test "accepting the minor changes takes the rewording, and nothing else" {
   open_change(tab, "Nordland")
   expect tab.is_visible("No hour changes its level.")
 }
+
+test "a split and a merger are drawn from what was issued to what's drafted" {
+  tab = open_tab("/")
+  expect tab.texts(css(".lineage [aria-label=Issued] li"))
+    == ["Orange: Vestland, Rogaland and Agder Tue 00:00–14:00"]
+  expect tab.texts(css(".lineage [aria-label=Draft] li"))
+    == ["Red: Vestland Tue 00:00–14:00", "Orange: Rogaland and Agder Tue 00:00–19:00"]
+  expect tab.attribute(css(".lineage path[data-level=red]"), "d") == "M0 50 C50 50 50 25 100 25"
+  open_change(tab, "Finnmark and Troms")
+  expect tab.count(css(".lineage [aria-label=Issued] li")) == 2
+    and tab.count(css(".lineage path")) == 2
+}
+
+test "the earlier wording can be kept, and the rise still shows as one" {
+  tab = open_tab("/")
+  expect tab.has_text(css(".wording"), "Stay indoors")
+  tab.click("Keep the earlier wording")
+  expect tab.count(css(".wording")) == 0
+  expect tab.texts(css(".open .headline")) == ["Raised"]
+  expect tab.texts(css(".open .names small")) == ["Vestland, Rogaland and Agder"]
+}
+
+test "keeping the earlier wording of a mere rewording leaves no change" {
+  tab = open_tab("/")
+  open_change(tab, "Nordland")
+  tab.click("Keep the earlier wording")
+  expect tab.is_visible("0 of 7 decided") and tab.count(css(".open")) == 1
+}

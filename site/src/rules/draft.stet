@@ -92,6 +92,15 @@ pub fn Draft.apply(edit self, id: Int, change: Edit) {
   if edit @items.first_where(item => item.id == id) is some(item) { item.warning = warning }
 }
 
+// Rewords every warning that goes out on the same terms as this one.
+pub fn Draft.reword_like(edit self, like: Warning, wording: Str) {
+  for edit item in @items {
+    if item.warning.hazard == like.hazard and tidied(item.warning).terms == like.terms {
+      item.warning.terms.wording = wording
+    }
+  }
+}
+
 // Standard wording follows the level. Her own wording is left alone.
 fn set_level(edit warning: Warning, level: Level) {
   if level == :clear { return }
