@@ -31,6 +31,9 @@ html, body { background: var(--sea); }
 .card { background: var(--card); }
 
 .panel { position: sticky; top: 1rem; display: flex; flex-direction: column; height: calc(100dvh - 5.5rem); padding: 0; overflow: hidden; }
+.panel [role="tablist"] { flex: none; padding-inline: 1rem; }
+.panel [role="tabpanel"] { flex: 1; min-height: 0; display: flex; flex-direction: column; margin: 0; padding: 0; }
+.count { min-width: 1.25rem; padding-inline: 0.3rem; border-radius: 1rem; background: var(--primary); color: var(--primary-foreground); font-size: 0.72rem; line-height: 1.25rem; text-align: center; }
 .panel-body { flex: 1; min-height: 0; display: flex; flex-direction: column; gap: 0.6rem; padding: 0.9rem 1rem; overflow-y: auto; position: relative; }
 .panel-body > * { flex: none; margin: 0; }
 .panel-foot { display: flex; flex-wrap: wrap; align-items: center; gap: 0.5rem; padding: 0.7rem 1rem; border-top: 1px solid var(--border); }

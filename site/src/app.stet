@@ -1,9 +1,14 @@
 // A forecaster's desk, where a new draft is set against the warnings that were issued.
 import icons { Icon }
+import widgets/dialog
+import widgets/toasts
 import ./chart/board { Board }
-import ./review/review { Review }
+import ./panel { Panel }
 import ./state
 import ./words/clock
+
+// A bulletin can't be taken back, so none goes out unless she has said yes.
+claim before state.send(_) { dialog.confirm returned true }
 
 view Page() {
   <div class="desk">
@@ -14,7 +19,9 @@ view Page() {
     </header>
     <main>
       <div class="pictures"><Board/></div>
-      <aside class="panel card"><Review/></aside>
+      <Panel/>
     </main>
+    <dialog.ConfirmDialog/>
+    <toasts.ToastList/>
   </div>
 }

@@ -1,10 +1,24 @@
 // Where the forecaster is looking. None of this is saved, and Undo leaves it alone.
 import ./rules/changes { Change }
+import ./rules/messages { Message }
 import ./rules/proposals { Proposal }
-import ./rules/weather { Hazard }
+import ./rules/weather { District, Hazard }
 import ./state
 
+pub table Step | label: Str {
+  review       | "Review"
+  send         | "Messages"
+  sent         | "Sent"
+}
+
+pub var step = Step.review
 pub var hazard = Hazard.wind
+
+// The district whose messages are listed, or none for all of them.
+pub var listener: District? = none
+
+// The message that a link was last followed to.
+pub var followed: Int? = none
 
 // A change has no lasting name, so the open one is known by one of its proposals.
 var marker: Proposal? = state.summaries.first()?.change.proposals[0]
@@ -15,6 +29,29 @@ pub live open_at: Int? = if @marker is some(marker) {
   )
 } else {
   none
+}
+
+pub fn go_to(next: Step) {
+  @step = next
+  @followed = none
+}
+
+pub fn resume_review() {
+  go_to(:review)
+  open_next_undecided()
+}
+
+pub fn listen_in(district: District?) { @listener = district }
+
+pub fn is_listening_to(message: Message) -> Bool {
+  if @listener is some(district) { message.districts.has(district) } else { true }
+}
+
+pub fn follow(number: Int) {
+  message = state.sent.first_where(it => it.number == number) else return
+  if not is_listening_to(message) { @listener = none }
+  (@step, @followed) = (:sent, number)
+  Window.focus("message-{number}")
 }
 
 pub fn show_hazard(shown: Hazard) { @hazard = shown }

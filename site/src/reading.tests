@@ -1,6 +1,6 @@
 // Ways for page tests to read the page back. Their clock starts on Monday 1 March, at 10:00 in
 // Norway.
-import test_tabs { BrowserTab, css }
+import test_tabs { BrowserTab, css, role }
 
 pub fn bars(tab: BrowserTab, district: Str) -> List<Text> {
   tab.texts(css("[data-district={district}] .bar .sr-only"))
@@ -10,4 +10,17 @@ pub fn progress(tab: BrowserTab) -> List<Text> { tab.texts(css(".change .progres
 
 pub fn open_change(tab: BrowserTab, districts: Str) {
   tab.click(css(".change .names small", text: districts))
+}
+
+pub fn go_to(tab: BrowserTab, step: Str) { tab.click(role(:tab, step)) }
+
+// Accepts the open change, and each undecided one after it.
+pub fn accept_the_rest(tab: BrowserTab) {
+  while tab.is_visible("Accept change") { tab.click("Accept change") }
+}
+
+pub fn send(tab: BrowserTab) {
+  go_to(tab, "Messages")
+  tab.click(css(".panel-foot .primary"))
+  tab.click("Send")
 }

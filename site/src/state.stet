@@ -5,6 +5,7 @@ import ./rules/changes { Change }
 import ./rules/descent { Rewording }
 import ./rules/desk { Choice }
 import ./rules/example
+import ./rules/messages { Message }
 import ./rules/proposals { Proposal }
 import ./rules/terms { Hour }
 import ./words/clock
@@ -18,6 +19,9 @@ pub live now = @desk.record.now
 pub live issued = @desk.record.in_force()
 pub live drafted = @desk.drafted()
 pub live summaries = summary.summarize(@desk.changes(), @issued)
+pub live settled = @desk.settled()
+pub live messages = @desk.messages()
+pub live sent = @desk.record.bulletins.flat_map(bulletin => bulletin.messages)
 pub live open_count = @summaries.count(item => progress_of(item.change) == :open)
 
 pub fn progress_of(change: Change) -> Progress {
@@ -34,6 +38,11 @@ pub fn keep_wording(rewording: Rewording) {
   @store.change(
     saved => saved.redraft(draft => draft.reword_like(rewording.later, rewording.earlier_wording))
   )
+}
+
+pub fn send(reviewed: [Message]) {
+  catch_up()
+  @store.change(saved => saved.send(reviewed))
 }
 
 // A sleeping computer doesn't count its sleep, so this looks often and doesn't wait for the hour.

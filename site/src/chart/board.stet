@@ -1,13 +1,20 @@
 // The card that holds the chart, with its choice of hazard and its key.
 import ../looking
 import ../parts { HazardIcon }
+import ../rules/notices { Notice }
 import ../rules/weather { Hazard }
 import ../state
 import ./bars { Comparison }
 import ./chart { Chart }
 
 pub view Board() {
-  live comparison = Comparison { record: state.desk.record, after: state.drafted }
+  live picture: (Str, List<Notice>) = match looking.step {
+    :review => ("Draft", state.drafted)
+    :send => ("Settled", state.settled)
+    :sent => ("In force", state.issued)
+  }
+
+  live comparison = Comparison { record: state.desk.record, after: @picture.1 }
 
   <section class="board card" aria-label="Districts and hours">
     <header>
@@ -19,7 +26,7 @@ pub view Board() {
           </button>
         }
       </div>
-      <Key after="Draft"/>
+      <Key after={@picture.0}/>
     </header>
     <Chart comparison={@comparison} hazard={looking.hazard}/>
   </section>

@@ -29,6 +29,9 @@ pub view Review() {
     if not @minor.is_empty() {
       <button on.click={state.accept_minor()}>"Accept minor changes"</button>
     }
+    if state.open_count == 0 and not state.messages.is_empty() {
+      <button class="primary" on.click={looking.go_to(:send)}>"Read the messages"</button>
+    }
   </footer>
 }
 

@@ -10,6 +10,7 @@ import ./record { Record }
 import ./sending
 import ./terms { Hour }
 import ./warnings { gather }
+import ./weather { District }
 
 pub type Choice = accept | keep
 pub data Decision { proposal: Proposal, choice: Choice }
@@ -88,6 +89,15 @@ pub fn Desk.discard_draft(edit self) {
 
 pub fn Desk.accepted(self) -> List<Proposal> {
   @proposals().filter(proposal => @choice_for(proposal) == :accept)
+}
+
+// The districts in which she has turned down a rise.
+pub fn Desk.held_back(self) -> List<District> {
+  issued = @record.in_force()
+  rises = @proposals().filter(
+    proposal => @choice_for(proposal) == :keep and proposal.revision(issued).weight() == :urgent
+  )
+  District.all.filter(district => rises.any(proposal => proposal.district == district))
 }
 
 pub fn Desk.settled(self) -> List<Notice> {

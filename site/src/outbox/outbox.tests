@@ -1,0 +1,110 @@
+import test_tabs { css, open_tab, wait }
+import ../reading { accept_the_rest, bars, go_to, send }
+
+with test_tabs
+
+test "each district gets the message that it needs, linked to the one that it had" {
+  tab = open_tab("/")
+  accept_the_rest(tab)
+  tab.click("Read the messages")
+  expect tab.texts(css(".message header div")) == [
+    "Wind warning raised To Vestland",
+    "Snow warning raised To Telemark and Buskerud",
+    "New snow warning To Oslo and Akershus",
+    "Wind warning extended To Finnmark",
+    "Wind warning extended To Troms",
+    "Wind warning extended To Rogaland and Agder",
+    "Snow warning lowered To Troms",
+    "Wind warning shortened To Trøndelag and Møre og Romsdal",
+    "Wind warning cancelled To Vestfold and Østfold",
+    "Wind warning reworded To Nordland",
+  ]
+  expect tab.texts(css("#message-9 .terms li")) == [
+    "Withdrawn: Orange wind, Tue 2 Mar 00:00–14:00",
+    "In force: Red wind, Tue 2 Mar 00:00–14:00. Westerly gusts of 42 m/s. Stay indoors. Ferries will be cancelled.",
+  ]
+  expect tab.texts(css("#message-17 .links > *")) == ["Cancellation no. 17", "Replaces no. 6"]
+  tab.click("Replaces no. 6")
+  expect tab.texts(css(".followed .audience")) == ["To Vestfold and Østfold"]
+    and tab.is_focused(css("#message-6"))
+}
+
+test "the list can be narrowed to what one district hears" {
+  tab = open_tab("/")
+  accept_the_rest(tab)
+  go_to(tab, "Messages")
+  tab.type("As heard in", "Troms")
+  expect tab.texts(css(".message strong")) == ["Wind warning extended", "Snow warning lowered"]
+  tab.type("As heard in", "Innlandet")
+  expect tab.is_visible("Nothing here is for Innlandet.") and tab.is_visible("Send 10 messages")
+}
+
+test "nothing can be sent while a change is undecided" {
+  tab = open_tab("/")
+  tab.click("Accept change")
+  go_to(tab, "Messages")
+  expect tab.is_disabled("Send 2 messages")
+  expect bars(tab, "telemark") == ["Tue 02:00–22:00: Yellow"]
+  tab.click("Go on reviewing")
+  expect tab.texts(css(".open .names small")) == ["Telemark and Buskerud"]
+}
+
+test "sending issues what was settled, and a rise that's held back is pointed out" {
+  tab = open_tab("/")
+  tab.click("Keep as issued")
+  accept_the_rest(tab)
+  go_to(tab, "Messages")
+  expect tab.is_visible("You're holding back a rise in Vestland, Rogaland and Agder.")
+  send(tab)
+  expect tab.is_visible("Sent 8 messages.")
+  expect bars(tab, "vestland") == ["Tue 00:00–14:00: Orange"]
+  expect bars(tab, "finnmark") == ["Tue 04:00–18:00: Yellow"] and bars(tab, "vestfold").is_empty()
+  expect tab.texts(css("#message-6 .links button"))
+    == ["Replaced by no. 15 in Vestfold and Østfold"]
+
+  tab.click("Download bulletin 2")
+  tab.click("Copy bulletin 2")
+  file = tab.downloads()[0]
+  expect file.name == "warnings-9-16.txt" and tab.copied() == file.text()
+  expect file.text()
+    .contains("Cancellation no. 15\nWind warning cancelled\nTo: Vestfold and Østfold")
+  tab.reload()
+  expect tab.is_visible("The draft says just what was issued, so there's nothing to review.")
+}
+
+test "declining the question sends nothing" {
+  tab = open_tab("/")
+  accept_the_rest(tab)
+  go_to(tab, "Messages")
+  tab.click("Send 10 messages")
+  tab.press("escape")
+  expect tab.is_enabled("Send 10 messages")
+}
+
+test "if the hour ends while she's being asked, she has to read the messages again" {
+  tab = open_tab("/")
+  accept_the_rest(tab)
+  go_to(tab, "Messages")
+  tab.click("Send 10 messages")
+  wait(1h)
+  tab.click("Send")
+  expect tab.is_visible(
+    "Nothing was sent, since the messages have changed. Please read them again."
+  )
+  send(tab)
+  tab.click("Snow")
+  expect bars(tab, "troms") == ["Mon 08:00–11:00: Orange (past)", "Mon 11:00–22:00: Yellow"]
+}
+
+test "two tabs that are both about to send, send once" {
+  (first, second) = (open_tab("/"), open_tab("/"))
+  accept_the_rest(first)
+  for tab in [first, second] {
+    go_to(tab, "Messages")
+    tab.click("Send 10 messages")
+  }
+
+  for tab in [first, second] { tab.click("Send") }
+  go_to(second, "Sent")
+  expect second.count(css(".bulletin")) == 2 and second.count(css(".message")) == 18
+}
