@@ -41,6 +41,15 @@ html, body { background: var(--sea); }
 .bare { margin: 0; padding: 0; list-style: none; }
 .bare > li { margin: 0; }
 
+/* A list of cards, one of which is open. */
+.accordion { display: grid; grid-template-columns: minmax(0, 1fr); gap: 0.4rem; outline: none; }
+.accordion > li { border: 1px solid var(--border); border-radius: var(--radius); scroll-margin: 1rem; }
+.accordion > .open { border-color: var(--primary); box-shadow: 0 2px 10px #0e2a3c22; }
+.accordion .head { display: flex; align-items: center; gap: 0.65rem; width: 100%; padding: 0.5rem 0.65rem; border-radius: var(--radius); text-align: start; }
+.accordion .names { flex: 1; min-width: 0; display: grid; line-height: 1.3; }
+.accordion .names small { color: var(--muted-foreground); }
+.accordion .details { display: grid; grid-template-columns: minmax(0, 1fr); gap: 0.7rem; padding: 0.2rem 0.65rem 0.7rem; }
+
 @media (max-width: 1100px) {
   .desk > main { grid-template-columns: minmax(0, 1fr); padding: 0.6rem; }
   .panel { position: static; height: auto; }

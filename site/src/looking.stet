@@ -6,6 +6,7 @@ import ./rules/weather { District, Hazard }
 import ./state
 
 pub table Step | label: Str {
+  draft        | "Draft"
   review       | "Review"
   send         | "Messages"
   sent         | "Sent"
@@ -13,6 +14,9 @@ pub table Step | label: Str {
 
 pub var step = Step.review
 pub var hazard = Hazard.wind
+
+// The id of the drafted warning that's being changed.
+pub var selected: Int? = none
 
 // The district whose messages are listed, or none for all of them.
 pub var listener: District? = none
@@ -41,6 +45,11 @@ pub fn resume_review() {
   open_next_undecided()
 }
 
+pub fn select(id: Int?) {
+  @selected = id
+  if id is some(shown) { Window.scroll_into_view("warning-{shown}") }
+}
+
 pub fn listen_in(district: District?) { @listener = district }
 
 pub fn is_listening_to(message: Message) -> Bool {
@@ -60,6 +69,7 @@ pub fn open_change(at: Int) {
   change = state.summaries.get(at)?.change else return
   @marker = change.proposals[0]
   @hazard = change.hazard
+  Window.scroll_into_view("change-{at}")
 }
 
 // Opens the change that now deals with the same issued warnings, or else the next undecided one.

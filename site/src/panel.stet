@@ -1,5 +1,6 @@
 // The side panel, with a tab for each step of the work.
 import widgets/tabs
+import ./editor/editor { Editor }
 import ./looking { Step }
 import ./outbox/history { History }
 import ./outbox/outbox { Outbox }
@@ -24,6 +25,7 @@ pub view Panel() {
     </tabs.Tabs>
     <tabs.Panel id="steps">
       match looking.step {
+        :draft => <Editor/>
         :review => <Review/>
         :send => <Outbox/>
         :sent => <History/>

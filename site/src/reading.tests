@@ -24,3 +24,8 @@ pub fn send(tab: BrowserTab) {
   tab.click(css(".panel-foot .primary"))
   tab.click("Send")
 }
+
+pub fn open_warning(tab: BrowserTab, title: Str) {
+  go_to(tab, "Draft")
+  tab.click(css(".item .names strong", text: title))
+}

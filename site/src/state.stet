@@ -4,10 +4,12 @@ import ./review/summary { Progress }
 import ./rules/changes { Change }
 import ./rules/descent { Rewording }
 import ./rules/desk { Choice }
+import ./rules/draft { Edit }
 import ./rules/example
 import ./rules/messages { Message }
 import ./rules/proposals { Proposal }
 import ./rules/terms { Hour }
+import ./rules/warnings { Warning }
 import ./words/clock
 
 var device_hour = clock.hour_of(Clock.now())
@@ -17,6 +19,7 @@ live store = storage.slot("desk", example.desk(@device_hour))
 pub live desk = @store.value
 pub live now = @desk.record.now
 pub live issued = @desk.record.in_force()
+pub live draft = @desk.work.draft.since(@now)
 pub live drafted = @desk.drafted()
 pub live summaries = summary.summarize(@desk.changes(), @issued)
 pub live settled = @desk.settled()
@@ -38,6 +41,16 @@ pub fn keep_wording(rewording: Rewording) {
   @store.change(
     saved => saved.redraft(draft => draft.reword_like(rewording.later, rewording.earlier_wording))
   )
+}
+
+// Returns the new warning's id.
+pub fn add(warning: Warning) -> Int {
+  @store.change(saved => saved.redraft(it => _ = it.add(warning)))
+  @draft.next_id - 1
+}
+
+pub fn apply(id: Int, change: Edit) {
+  @store.change(saved => saved.redraft(it => it.apply(id, change)))
 }
 
 pub fn send(reviewed: [Message]) {

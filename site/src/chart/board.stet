@@ -9,7 +9,7 @@ import ./chart { Chart }
 
 pub view Board() {
   live picture: (Str, List<Notice>) = match looking.step {
-    :review => ("Draft", state.drafted)
+    :draft | :review => ("Draft", state.drafted)
     :send => ("Settled", state.settled)
     :sent => ("In force", state.issued)
   }

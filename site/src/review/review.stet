@@ -18,7 +18,7 @@ pub view Review() {
     if state.summaries.is_empty() {
       <p class="empty">"The draft says just what was issued, so there's nothing to review."</p>
     }
-    <ol class="changes bare">
+    <ol class="accordion bare">
       for at, item in state.summaries key at { <Card item={item} at={at}/> }
     </ol>
   </div>
