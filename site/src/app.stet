@@ -3,6 +3,7 @@ import icons { Icon }
 import widgets/dialog
 import widgets/toasts
 import ./chart/board { Board }
+import ./chart/pointer
 import ./panel { Panel }
 import ./state
 import ./words/clock
@@ -11,7 +12,7 @@ import ./words/clock
 claim before state.send(_) { dialog.confirm returned true }
 
 view Page() {
-  <div class="desk">
+  <div class="desk" on.keydown.escape={pointer.cancel()}>
     <header class="masthead">
       <Icon name={icons.triangle_alert}/>
       <h1>"Warnings Issued and Revised"</h1>

@@ -72,6 +72,14 @@ pub fn open_change(at: Int) {
   Window.scroll_into_view("change-{at}")
 }
 
+// Opens the change that touches this cell of the chart, if there is one.
+pub fn open_change_at(district: District, hour: Int) {
+  found = state.summaries.find_where(
+    item => item.change.proposals.any(it => it.touches(@hazard, district, hour))
+  )
+  if found is some(at) { open_change(at) }
+}
+
 // Opens the change that now deals with the same issued warnings, or else the next undecided one.
 pub fn open_change_like(earlier: Change) {
   found = state.summaries.find_where(item => item.change.issued.any(it => earlier.issued.has(it)))

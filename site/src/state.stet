@@ -1,5 +1,6 @@
 // The desk as the page holds it. It's saved in the browser, and only these functions change it.
 import storage
+import ./chart/gesture { Gesture }
 import ./review/summary { Progress }
 import ./rules/changes { Change }
 import ./rules/descent { Rewording }
@@ -51,6 +52,13 @@ pub fn add(warning: Warning) -> Int {
 
 pub fn apply(id: Int, change: Edit) {
   @store.change(saved => saved.redraft(it => it.apply(id, change)))
+}
+
+pub fn redraw(gesture: Gesture) {
+  @store.change(saved => {
+    hour = saved.record.now
+    saved.redraft(it => gesture.apply(edit it, hour))
+  })
 }
 
 pub fn send(reviewed: [Message]) {

@@ -6,3 +6,6 @@ header { display: flex; flex-wrap: wrap; align-items: center; justify-content: s
 .key b { color: var(--foreground); }
 .thin, .thick { width: 1.3rem; height: 4px; background: var(--muted-foreground); }
 .thick { height: 14px; border-radius: 3px; }
+
+.readout { min-height: 1.3rem; margin: 0; font-size: 0.85rem; color: var(--muted-foreground); }
+.readout b { font-weight: 600; color: var(--foreground); }

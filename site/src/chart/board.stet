@@ -4,12 +4,15 @@ import ../parts { HazardIcon }
 import ../rules/notices { Notice }
 import ../rules/weather { Hazard }
 import ../state
+import ../words/clock
 import ./bars { Comparison }
-import ./chart { Chart }
+import ./chart { Chart, describe }
+import ./pointer
 
 pub view Board() {
   live picture: (Str, List<Notice>) = match looking.step {
-    :draft | :review => ("Draft", state.drafted)
+    :draft => ("Draft", pointer.preview.notices(state.now))
+    :review => ("Draft", state.drafted)
     :send => ("Settled", state.settled)
     :sent => ("In force", state.issued)
   }
@@ -29,7 +32,28 @@ pub view Board() {
       <Key after={@picture.0}/>
     </header>
     <Chart comparison={@comparison} hazard={looking.hazard}/>
+    <Readout comparison={@comparison}/>
   </section>
+}
+
+// Says what the pointer is on, or else what it can do.
+view Readout(comparison: Comparison) {
+  <p class="readout">
+    if pointer.point is some(point) {
+      hour = point.hour()
+      <b>"{point.district.label}, {clock.short_span(hour, hour + 1)}: "</b>
+      {describe(comparison.cell(looking.hazard, point.district, hour))}
+    } else {
+      {hint(looking.step)}
+    }
+  </p>
+}
+
+table hint(step: looking.Step) -> Str {
+  :draft  => "Drag to draw a warning, move one or pull its ends. Hold Shift to draw a higher one on top."
+  :review => "The new draft is set against what the public was told. Click a change to decide it."
+  :send   => "This is the settled picture, which the messages will put in force."
+  :sent   => "This is what the public has been told. The hatched hours are past, and can't be changed."
 }
 
 view Key(after: Str) {

@@ -51,3 +51,20 @@
 .bar[data-trend="same"] .is { background: var(--level-soft); color: var(--foreground); font-weight: 400; }
 .bar[data-trend="reworded"] .is { background: var(--level-soft); color: var(--foreground); }
 .bar[data-trend="lifted"] .is { background: var(--lifted); color: var(--on-lifted); }
+
+/* With nothing to compare, no bar needs to stand out from the rest. */
+.chart[data-step="sent"] .bar .is { background: var(--level); color: var(--on-level); font-weight: 700; }
+
+.span { position: absolute; height: calc(var(--row) + 1px); pointer-events: none; }
+.ring { border: 2px solid var(--foreground); border-radius: 4px; }
+.kept { display: grid; place-items: center; background: color-mix(in srgb, var(--card) 82%, transparent); font-size: 0.7rem; font-weight: 700; }
+.kept::after { content: "Kept"; padding-inline: 0.8rem; background: var(--card); border-radius: 1rem; box-shadow: 0 0 0 1px var(--input); }
+
+.grips::before, .grips::after { content: ""; position: absolute; top: 5px; bottom: 5px; width: 6px; border: 1px solid var(--card); border-radius: 3px; background: var(--foreground); }
+.grips::before { left: -4px; }
+.grips::after { right: -4px; }
+
+[data-pointer="draw"] { cursor: crosshair; }
+[data-pointer="move"] { cursor: grab; }
+[data-pointer="pull"] { cursor: ew-resize; }
+.chart[data-step="review"] .bar:not([data-trend="same"]) { cursor: pointer; }

@@ -1,25 +1,39 @@
 // The chart of districts by hours. In each row, the thin line is what was issued, and the thick bar
 // is what would take its place.
+import ../looking
+import ../rules/terms { Terms }
 import ../rules/weather { District, Hazard }
 import ../state
 import ../words/clock
 import ../words/phrases
 import ./bars { Bar, Cell, Comparison, hours_behind, hours_shown }
+import ./gesture { Hold }
+import ./pointer
 
 pub view Chart(comparison: Comparison, hazard: Hazard) {
   <div class="scroller">
-    <div class="chart">
+    <div class="chart" data-step={looking.step.name}>
       <Axis/>
       <div class="names" aria-hidden="true">
         for district in District.all { <div>{district.label}</div> }
       </div>
-      <div class="plot" id="plot">
+      <div
+        class="plot"
+        id="plot"
+        data-pointer={pointer_shape(pointer.hold)}
+        on.pointerdown={pointer.press(event)}
+        on.pointermove={pointer.move(event)}
+        on.pointerup={pointer.release()}
+        on.pointercancel={pointer.cancel()}
+        on.pointerleave={pointer.leave()}
+      >
         <Gridlines/>
         for district in District.all {
           <ul class="lane" data-district={district.name} aria-label={district.label}>
             for bar in comparison.bars(hazard, district) { <BarView bar={bar}/> }
           </ul>
         }
+        <Outlines hazard={hazard}/>
         <div class="past" style.width="{percent(hours_behind)}%"></div>
       </div>
     </div>
@@ -31,6 +45,52 @@ live first_hour = state.now - hours_behind
 fn percent(hours: Int) -> F64 { F64(hours) * 100.0 / F64(hours_shown) }
 
 fn left_of(hour: Int) -> F64 { percent(hour - @first_hour) }
+
+fn pointer_shape(hold: Hold?) -> Str {
+  match hold {
+    some(:draw(_)) => "draw"
+    some(:move(_)) => "move"
+    some(_) => "pull"
+    none => "point"
+  }
+}
+
+// Rings the warning or the change that's open in the panel, and dims what she has turned down.
+view Outlines(hazard: Hazard) {
+  if looking.step == :draft {
+    warning = pointer.preview.get(looking.selected else return) else return
+    if warning.hazard != hazard { return }
+    for district in warning.districts {
+      <Span kind="ring grips" district={district} covered={[warning.terms]}/>
+    }
+  } else if looking.step == :review {
+    for at, item in state.summaries key at {
+      if item.change.hazard != hazard { continue }
+      for proposal in item.change.proposals key proposal.district {
+        covered = proposal.ended + proposal.begun
+        if state.desk.choice_for(proposal) == :keep {
+          <Span kind="kept" district={proposal.district} covered={covered}/>
+        }
+        if looking.open_at == at {
+          <Span kind="ring" district={proposal.district} covered={covered}/>
+        }
+      }
+    }
+  }
+}
+
+view Span(kind: Literal, district: District, covered: [Terms]) {
+  live from = covered.map(terms => terms.from).min() else 0
+  live to = covered.map(terms => terms.to).max() else 0
+
+  <div
+    class="span {kind}"
+    data-row={district.name}
+    style.top="calc({Int(district)} * var(--row))"
+    style.left="{left_of(@from)}%"
+    style.width="{percent(@to - @from)}%"
+  ></div>
+}
 
 view Axis() {
   <div class="axis" aria-hidden="true">

@@ -12,6 +12,10 @@ pub fn Proposal.concerns(self, notice: Notice) -> Bool {
     and (@ended.has(notice.terms) or @begun.has(notice.terms))
 }
 
+pub fn Proposal.touches(self, hazard: Hazard, district: District, hour: Int) -> Bool {
+  @hazard == hazard and @district == district and (@ended + @begun).any(terms => terms.covers(hour))
+}
+
 pub fn Proposal.since(self, now: Hour) -> Proposal {
   ended = @ended.filter_map(terms => terms.since(now))
   Proposal { ..self, ended, begun: @begun.filter_map(terms => terms.since(now)) }
