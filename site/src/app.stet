@@ -4,6 +4,7 @@ import widgets/dialog
 import widgets/toasts
 import ./chart/board { Board }
 import ./chart/pointer
+import ./maps/maps { Maps }
 import ./panel { Panel }
 import ./state
 import ./words/clock
@@ -19,7 +20,7 @@ view Page() {
       <p class="clock">"{clock.long(state.now)} in Norway"</p>
     </header>
     <main>
-      <div class="pictures"><Board/></div>
+      <div class="pictures"><Board/><Maps/></div>
       <Panel/>
     </main>
     <dialog.ConfirmDialog/>

@@ -13,7 +13,10 @@ pub table Step | label: Str {
 }
 
 pub var step = Step.review
-pub var hazard = Hazard.wind
+pub var hazard = state.summaries.first()?.change.hazard else Hazard.wind
+
+// The hour on the maps.
+pub var hour: Int = state.summaries.first()?.key_hour else state.now
 
 // The id of the drafted warning that's being changed.
 pub var selected: Int? = none
@@ -47,7 +50,10 @@ pub fn resume_review() {
 
 pub fn select(id: Int?) {
   @selected = id
-  if id is some(shown) { Window.scroll_into_view("warning-{shown}") }
+  shown = id else return
+  terms = state.draft.get(shown)?.terms else return
+  @hour = @hour.clamp(terms.from, terms.to - 1)
+  Window.scroll_into_view("warning-{shown}")
 }
 
 pub fn listen_in(district: District?) { @listener = district }
@@ -63,12 +69,13 @@ pub fn follow(number: Int) {
   Window.focus("message-{number}")
 }
 
+pub fn show_hour(shown: Int) { @hour = shown }
+
 pub fn show_hazard(shown: Hazard) { @hazard = shown }
 
 pub fn open_change(at: Int) {
-  change = state.summaries.get(at)?.change else return
-  @marker = change.proposals[0]
-  @hazard = change.hazard
+  item = state.summaries.get(at) else return
+  (@marker, @hazard, @hour) = (item.change.proposals[0], item.change.hazard, item.key_hour)
   Window.scroll_into_view("change-{at}")
 }
 

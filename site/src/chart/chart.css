@@ -22,6 +22,8 @@
 .gridline { position: absolute; inset-block: 0; border-left: 1px solid var(--border); opacity: 0.6; }
 .gridline.midnight { border-color: var(--input); }
 
+.map-hour { position: absolute; inset-block: 0; background: color-mix(in srgb, var(--primary) 13%, transparent); }
+
 .past {
   position: absolute;
   inset: 0 auto 0 0;

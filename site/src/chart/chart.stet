@@ -1,6 +1,7 @@
 // The chart of districts by hours. In each row, the thin line is what was issued, and the thick bar
 // is what would take its place.
 import ../looking
+import ../maps/maps
 import ../rules/terms { Terms }
 import ../rules/weather { District, Hazard }
 import ../state
@@ -28,6 +29,11 @@ pub view Chart(comparison: Comparison, hazard: Hazard) {
         on.pointerleave={pointer.leave()}
       >
         <Gridlines/>
+        <div
+          class="map-hour"
+          style.left="{left_of(maps.shown_hour)}%"
+          style.width="{percent(1)}%"
+        ></div>
         for district in District.all {
           <ul class="lane" data-district={district.name} aria-label={district.label}>
             for bar in comparison.bars(hazard, district) { <BarView bar={bar}/> }

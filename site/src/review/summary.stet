@@ -2,11 +2,12 @@
 import ../rules/changes { Change }
 import ../rules/desk { Choice }
 import ../rules/notices { Notice }
-import ../rules/revision { Headline, Weight }
+import ../rules/revision { Headline, Revision, Weight }
 import ../rules/weather { Level }
 import ../words/phrases
 
-pub data Summary { change: Change, headline: Headline, weight: Weight }
+// `key_hour` is an hour in which the change can be seen on a map.
+pub data Summary { change: Change, headline: Headline, weight: Weight, key_hour: Int }
 
 // A change is labelled by the most serious thing that it does to any district, and those come
 // first.
@@ -14,10 +15,20 @@ pub fn summarize(changes: [Change], issued: [Notice]) -> List<Summary> {
   summaries = changes.map(change => {
     revisions = change.proposals.map(proposal => proposal.revision(issued))
     worst = revisions.min_by(revision => Int(revision.headline())) else panic("an empty change")
-    Summary { change, headline: worst.headline(), weight: worst.weight() }
+    Summary {
+      change,
+      headline: worst.headline(),
+      weight: worst.weight(),
+      key_hour: key_hour(worst),
+    }
   })
 
   summaries.sorted_by(summary => Int(summary.headline))
+}
+
+fn key_hour(revision: Revision) -> Int {
+  if revision.shifts().max_by(shift => Int(shift.after)) is some(shift) { return shift.from }
+  (revision.begun() + revision.ended())[0].from
 }
 
 pub fn title(change: Change) -> Text {
