@@ -24,6 +24,7 @@ html, body { background: var(--sea); }
 .masthead { display: flex; flex-wrap: wrap; align-items: center; gap: 0.4rem 0.7rem; min-height: 3.5rem; padding: 0.4rem 1.25rem; background: var(--ink); color: #fff; }
 .masthead > svg { width: 1.5rem; height: 1.5rem; color: #ffd91f; }
 .masthead h1 { margin: 0; font-size: 1.2rem; color: inherit; }
+.tools { display: flex; align-items: center; gap: 0.15rem; background: none; }
 .clock { margin: 0 0 0 auto; font-variant-numeric: tabular-nums; }
 
 .desk > main { display: grid; grid-template-columns: minmax(0, 1fr) 30rem; align-items: start; gap: 1rem; max-width: 120rem; margin-inline: auto; padding: 1rem 1.25rem; }

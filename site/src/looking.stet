@@ -1,5 +1,6 @@
 // Where the forecaster is looking. None of this is saved, and Undo leaves it alone.
 import ./rules/changes { Change }
+import ./rules/desk { Choice }
 import ./rules/messages { Message }
 import ./rules/proposals { Proposal }
 import ./rules/weather { District, Hazard }
@@ -91,6 +92,12 @@ pub fn open_change_at(district: District, hour: Int) {
 pub fn open_change_like(earlier: Change) {
   found = state.summaries.find_where(item => item.change.issued.any(it => earlier.issued.has(it)))
   if found is some(at) { open_change(at) } else { open_next_undecided() }
+}
+
+pub fn decide_open_change(choice: Choice) {
+  at = @open_at else return
+  state.decide(copy state.summaries[at].change.proposals, choice)
+  open_next_undecided()
 }
 
 pub fn close_change() { @marker = none }

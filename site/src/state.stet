@@ -1,10 +1,11 @@
 // The desk as the page holds it. It's saved in the browser, and only these functions change it.
 import storage
+import extra/undo
 import ./chart/gesture { Gesture }
 import ./review/summary { Progress }
 import ./rules/changes { Change }
 import ./rules/descent { Rewording }
-import ./rules/desk { Choice }
+import ./rules/desk { Choice, Desk, Work }
 import ./rules/draft { Edit }
 import ./rules/example
 import ./rules/messages { Message }
@@ -14,8 +15,12 @@ import ./rules/warnings { Warning }
 import ./words/clock
 
 var device_hour = clock.hour_of(Clock.now())
+var history = undo.History<Work>.new(max_steps: 200)
 
-live store = storage.slot("desk", example.desk(@device_hour))
+// The warning whose wording was the last thing changed. More typing there joins the same step.
+var typing_in: Int? = none
+
+live store = storage.slot("desk", example.desk(@device_hour), on.outside_change: forget_history())
 
 pub live desk = @store.value
 pub live now = @desk.record.now
@@ -27,43 +32,77 @@ pub live settled = @desk.settled()
 pub live messages = @desk.messages()
 pub live sent = @desk.record.bulletins.flat_map(bulletin => bulletin.messages)
 pub live open_count = @summaries.count(item => progress_of(item.change) == :open)
+pub live can_undo = @history.can_undo()
+pub live can_redo = @history.can_redo()
 
 pub fn progress_of(change: Change) -> Progress {
   summary.progress(change.proposals.map(proposal => @desk.choice_for(proposal)))
 }
 
 pub fn decide(proposals: [Proposal], choice: Choice?) {
-  @store.change(saved => saved.decide(proposals, choice))
+  rework(saved => saved.decide(proposals, choice))
 }
 
 pub fn accept_minor() { decide(@desk.undecided_minor(), :accept) }
 
 pub fn keep_wording(rewording: Rewording) {
-  @store.change(
-    saved => saved.redraft(draft => draft.reword_like(rewording.later, rewording.earlier_wording))
-  )
+  rework(saved => saved.redraft(it => it.reword_like(rewording.later, rewording.earlier_wording)))
 }
 
 // Returns the new warning's id.
 pub fn add(warning: Warning) -> Int {
-  @store.change(saved => saved.redraft(it => _ = it.add(warning)))
+  rework(saved => saved.redraft(it => _ = it.add(warning)))
   @draft.next_id - 1
 }
 
 pub fn apply(id: Int, change: Edit) {
-  @store.change(saved => saved.redraft(it => it.apply(id, change)))
+  is_typing = change is :reword(_)
+  rework(
+    saved => saved.redraft(it => it.apply(id, change)),
+    joins_last: is_typing and @typing_in == id,
+  )
+  if is_typing { @typing_in = id }
 }
 
 pub fn redraw(gesture: Gesture) {
-  @store.change(saved => {
+  rework(saved => {
     hour = saved.record.now
     saved.redraft(it => gesture.apply(edit it, hour))
   })
 }
 
+// Changes the draft or the decisions, as one step that can be undone.
+fn rework(change: pure fn(edit Desk), joins_last: Bool = false) {
+  before = copy @desk.work
+  @store.change(saved => change(edit saved))
+  if not joins_last and @desk.work != before { @history.record(before) }
+  @typing_in = none
+}
+
+pub fn step_back() {
+  var work = copy @desk.work
+  if @history.undo(edit work) { restore(work) }
+}
+
+pub fn step_forward() {
+  var work = copy @desk.work
+  if @history.redo(edit work) { restore(work) }
+}
+
+fn restore(work: Work) {
+  @store.change(saved => saved.work = copy work)
+  @typing_in = none
+}
+
+fn forget_history() {
+  @history.clear()
+  @typing_in = none
+}
+
 pub fn send(reviewed: [Message]) {
   catch_up()
   @store.change(saved => saved.send(reviewed))
+  forget_history()
 }
 
 // A sleeping computer doesn't count its sleep, so this looks often and doesn't wait for the hour.

@@ -61,11 +61,6 @@ view Card(item: Summary, at: Int) {
 }
 
 view Details(change: Change) {
-  fn decide_all(choice: Choice) {
-    state.decide(change.proposals, choice)
-    looking.open_next_undecided()
-  }
-
   // The change that's left, if there is one, is a different one and has to be opened afresh.
   fn keep_wording(rewording: Rewording) {
     state.keep_wording(rewording)
@@ -81,8 +76,8 @@ view Details(change: Change) {
       for proposal in change.proposals key proposal.district { <ProposalRow proposal={proposal}/> }
     </ul>
     <div class="verdict">
-      <button on.click={decide_all(:keep)}>"Keep as issued"</button>
-      <button class="primary" on.click={decide_all(:accept)}>
+      <button on.click={looking.decide_open_change(:keep)}>"Keep as issued"</button>
+      <button class="primary" on.click={looking.decide_open_change(:accept)}>
         <Icon name={icons.check}/>
         "Accept change"
       </button>

@@ -1,0 +1,65 @@
+import test_tabs { css, open_tab, wait }
+import ./reading { accept_the_rest, bars, go_to, open_warning, progress, send }
+
+with test_tabs
+
+test "the keys walk through the review, and one that's held down decides just one change" {
+  tab = open_tab("/")
+  tab.key_down("a")
+  tab.key_repeat("a")
+  tab.key_up("a")
+  for key in ["n", "k", "p", "p"] { tab.press(key) }
+  expect progress(tab)[..4] == ["Accepted", "To decide", "Kept", "To decide"]
+  expect tab.texts(css(".open .names small")) == ["Telemark and Buskerud"]
+}
+
+test "the keys decide nothing outside the review" {
+  tab = open_tab("/")
+  go_to(tab, "Messages")
+  tab.press("a")
+  go_to(tab, "Review")
+  expect tab.is_visible("0 of 8 decided")
+}
+
+test "undoing an edit brings back the decision that it had voided" {
+  tab = open_tab("/")
+  tab.click("Accept change")
+  tab.press("w")
+  open_warning(tab, "Red wind for Vestland")
+  tab.click("Remove")
+  go_to(tab, "Review")
+  expect tab.is_visible("0 of 8 decided")
+  tab.press("ctrl+z")
+  expect tab.is_visible("1 of 8 decided")
+  tab.click("Redo")
+  expect bars(tab, "vestland") == ["Tue 00:00–14:00: Orange lifted"]
+}
+
+test "a run of typing is one step" {
+  tab = open_tab("/")
+  open_warning(tab, "Red wind for Vestland")
+  for typed in ["H", "Hu", "Hurricane."] { tab.type("Wording", typed) }
+  tab.click("Undo")
+  expect tab.value("Wording").starts_with("Westerly gusts of 42") and tab.is_disabled("Undo")
+}
+
+test "undo doesn't reach into hours that have passed since" {
+  tab = open_tab("/")
+  tab.click("Snow")
+  open_warning(tab, "Yellow snow for Troms")
+  tab.click("Red")
+  wait(61m)
+  tab.click("Undo")
+  expect bars(tab, "troms")
+    == ["Mon 08:00–11:00: Orange (past)", "Mon 11:00–22:00: Lowered from orange to yellow"]
+}
+
+test "undo can't take back a bulletin, or erase another tab's work" {
+  (tab, other) = (open_tab("/"), open_tab("/"))
+  other.click("Accept minor changes")
+  expect other.is_enabled("Undo")
+  accept_the_rest(tab)
+  expect other.is_disabled("Undo") and tab.is_enabled("Undo")
+  send(tab)
+  expect tab.is_disabled("Undo")
+}
