@@ -25,6 +25,7 @@ html, body { background: var(--sea); }
 .masthead > svg { width: 1.5rem; height: 1.5rem; color: #ffd91f; }
 .masthead h1 { margin: 0; font-size: 1.2rem; color: inherit; }
 .tools { display: flex; align-items: center; gap: 0.15rem; background: none; }
+.clock small { padding: 0.1rem 0.5rem; border-radius: 1rem; background: #ffd91f; color: #1d1600; font-weight: 600; }
 .clock { margin: 0 0 0 auto; font-variant-numeric: tabular-nums; }
 
 .desk > main { display: grid; grid-template-columns: minmax(0, 1fr) 30rem; align-items: start; gap: 1rem; max-width: 120rem; margin-inline: auto; padding: 1rem 1.25rem; }

@@ -12,6 +12,9 @@ import ./state
 // A bulletin can't be taken back, so none goes out unless she has said yes.
 claim before state.send(_) { dialog.confirm returned true }
 
+// Starting over erases the record, so that takes a yes too.
+claim before state.start_over(_) { dialog.confirm returned true }
+
 view Page() {
   <div class="desk" on.keydown={commands.press(event)}>
     <Masthead/>

@@ -49,6 +49,17 @@ pub fn resume_review() {
   open_next_undecided()
 }
 
+pub fn practise() {
+  state.invent_forecast()
+  close_change()
+  resume_review()
+}
+
+pub fn start_over() {
+  (@selected, @listener, @marker, @hour) = (none, none, none, state.now)
+  if state.summaries.is_empty() { go_to(:draft) } else { resume_review() }
+}
+
 pub fn select(id: Int?) {
   @selected = id
   shown = id else return

@@ -1,7 +1,9 @@
 // The desk as the page holds it. It's saved in the browser, and only these functions change it.
 import storage
 import extra/undo
+import widgets/toasts
 import ./chart/gesture { Gesture }
+import ./editor/forecast
 import ./review/summary { Progress }
 import ./rules/changes { Change }
 import ./rules/descent { Rewording }
@@ -14,16 +16,18 @@ import ./rules/terms { Hour }
 import ./rules/warnings { Warning }
 import ./words/clock
 
-var device_hour = clock.hour_of(Clock.now())
+var opened_at = clock.hour_of(Clock.now())
+var device_hour = @opened_at
 var history = undo.History<Work>.new(max_steps: 200)
 
 // The warning whose wording was the last thing changed. More typing there joins the same step.
 var typing_in: Int? = none
 
-live store = storage.slot("desk", example.desk(@device_hour), on.outside_change: forget_history())
+live store = storage.slot("desk", example.desk(@opened_at), on.outside_change: forget_history())
 
 pub live desk = @store.value
 pub live now = @desk.record.now
+pub live hours_early = @now - @device_hour
 pub live issued = @desk.record.in_force()
 pub live draft = @desk.work.draft.since(@now)
 pub live drafted = @desk.drafted()
@@ -71,6 +75,16 @@ pub fn redraw(gesture: Gesture) {
   })
 }
 
+pub fn invent_forecast() {
+  seed = Random.below(1_000_000)
+  rework(saved => {
+    hour = saved.record.now
+    saved.redraft(it => forecast.redraw(edit it, hour, seed))
+  })
+}
+
+pub fn discard_draft() { rework(saved => saved.discard_draft()) }
+
 // Changes the draft or the decisions, as one step that can be undone.
 fn rework(change: pure fn(edit Desk), joins_last: Bool = false) {
   before = copy @desk.work
@@ -105,17 +119,35 @@ pub fn send(reviewed: [Message]) {
   forget_history()
 }
 
+pub fn skip_ahead(hours: Int) {
+  @store.change(saved => saved.advance(saved.record.now + hours))
+}
+
+pub fn start_over(fresh: Desk) {
+  @store.set(fresh)
+  forget_history()
+}
+
 // A sleeping computer doesn't count its sleep, so this looks often and doesn't wait for the hour.
 task follow_the_clock {
+  if @store.is_unreadable {
+    toasts.show(
+      "The saved desk couldn't be read, so this is the example.",
+      kind: :error,
+      duration: 0s,
+    )
+  }
+
+  // Saving the example at once fixes its hours.
+  if @store.found is none { @store.set(copy @desk) }
   loop {
     catch_up()
     await sleep(10s)
   }
 }
 
-// On a first visit this also saves the example, which fixes its hours.
 fn catch_up() {
   hour: Hour = clock.hour_of(Clock.now())
-  if @store.found is none or hour > @now { @store.change(saved => saved.advance(hour)) }
+  if hour > @now { @store.change(saved => saved.advance(hour)) }
   @device_hour = hour
 }

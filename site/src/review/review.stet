@@ -16,7 +16,11 @@ pub view Review() {
 
   <div class="panel-body">
     if state.summaries.is_empty() {
-      <p class="empty">"The draft says just what was issued, so there's nothing to review."</p>
+      <div class="empty">
+        <p>"The draft says just what was issued, so there's nothing to review."</p>
+        <button class="primary" on.click={looking.go_to(:draft)}>"Redraw the warnings"</button>
+        <button on.click={looking.practise()}>"Invent a forecast to practise on"</button>
+      </div>
     }
     <ol class="accordion bare">
       for at, item in state.summaries key at { <Card item={item} at={at}/> }

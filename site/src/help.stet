@@ -1,0 +1,32 @@
+// A short account of how the page works.
+import widgets/dialog
+import widgets/shortcuts
+import ./commands
+
+pub view Help(on.close) {
+  <dialog.Dialog class="help" aria-label="How it works" on.close={on.close()}>
+    <h2>"How it works"</h2>
+    <p>
+      "A new forecast has come in, and the public has already been warned. What do they need to hear now?"
+    </p>
+    <ol>
+      <li><b>"Draft. "</b>"Redraw the wind and snow warnings as you now see them."</li>
+      <li>
+        <b>"Review. "</b>
+        "Accept each change or keep what was issued, for all its districts or one by one."
+      </li>
+      <li><b>"Messages. "</b>"Read what each district will be told, and send it."</li>
+      <li>
+        <b>"Sent. "</b>"Follow the links between the messages, and copy or download a bulletin."
+      </li>
+    </ol>
+    <p>
+      "No district loses a warning without being told. Past hours are never rewritten. A rise in severity is never passed off as minor."
+    </p>
+    <shortcuts.Sheet commands={commands.in_review + commands.everywhere}/>
+    <p class="muted">
+      "The example's weather is invented. Everything stays in this browser, and nothing reaches the public."
+    </p>
+    <button class="primary" on.click={on.close()}>"Close"</button>
+  </dialog.Dialog>
+}
