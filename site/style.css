@@ -24,6 +24,7 @@ html, body { background: var(--sea); }
 .masthead { display: flex; flex-wrap: wrap; align-items: center; gap: 0.4rem 0.7rem; min-height: 3.5rem; padding: 0.4rem 1.25rem; background: var(--ink); color: #fff; }
 .masthead > svg { width: 1.5rem; height: 1.5rem; color: #ffd91f; }
 .masthead h1 { margin: 0; font-size: 1.2rem; color: inherit; }
+.tagline { flex: 1 1 0; overflow: hidden; white-space: nowrap; text-overflow: ellipsis; margin: 0 0 0 0.4rem; color: #b5cbd9; }
 .tools { display: flex; align-items: center; gap: 0.15rem; background: none; }
 .clock small { padding: 0.1rem 0.5rem; border-radius: 1rem; background: #ffd91f; color: #1d1600; font-weight: 600; }
 .clock { margin: 0 0 0 auto; font-variant-numeric: tabular-nums; }
@@ -52,7 +53,17 @@ html, body { background: var(--sea); }
 .accordion .names small { color: var(--muted-foreground); }
 .accordion .details { display: grid; grid-template-columns: minmax(0, 1fr); gap: 0.7rem; padding: 0.2rem 0.65rem 0.7rem; }
 
+@media (max-width: 1270px) {
+  .tagline { display: none; }
+}
+
 @media (max-width: 1100px) {
   .desk > main { grid-template-columns: minmax(0, 1fr); padding: 0.6rem; }
   .panel { position: static; height: auto; }
+}
+
+@media (max-width: 700px) {
+  .masthead { gap: 0.1rem 0.6rem; padding: 0.6rem 0.8rem 0.3rem; }
+  .masthead h1 { flex: 1 0 80%; }
+  .clock { margin: 0 auto 0 0; font-size: 0.85rem; }
 }

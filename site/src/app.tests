@@ -1,5 +1,5 @@
 import test_tabs { css, open_tab, wait }
-import ./reading { bars }
+import ./reading { bars, go_to }
 
 with test_tabs
 
@@ -46,4 +46,19 @@ test "hours pass into the past as they were issued, while the page is open or cl
   later.click("Snow")
   expect bars(later, "troms")
     == ["Mon 10:00–14:00: Orange (past)", "Mon 14:00–22:00: Lowered from orange to yellow"]
+}
+
+test "every step fits a phone" {
+  tab = open_tab("/")
+  tab.resize(360, 740)
+  tab.click("Accept change")
+  for step in ["Draft", "Review", "Messages", "Sent"] {
+    go_to(tab, step)
+    expect not tab.overflows_horizontally(css("html"))
+  }
+}
+
+test "the page survives random use" {
+  set_time_limit(120s)
+  open_tab("/").run_random_steps(150)
 }

@@ -60,9 +60,11 @@ pub fn start_over() {
   if state.summaries.is_empty() { go_to(:draft) } else { resume_review() }
 }
 
-pub fn select(id: Int?) {
-  @selected = id
-  shown = id else return
+pub fn select(id: Int?) { @selected = id }
+
+// Brings the selected warning into view, in the panel and on the maps.
+pub fn reveal_selected() {
+  shown = @selected else return
   terms = state.draft.get(shown)?.terms else return
   @hour = @hour.clamp(terms.from, terms.to - 1)
   Window.scroll_into_view("warning-{shown}")
@@ -109,6 +111,7 @@ pub fn decide_open_change(choice: Choice) {
   at = @open_at else return
   state.decide(copy state.summaries[at].change.proposals, choice)
   open_next_undecided()
+  Window.focus("change-head-{@open_at else at}")
 }
 
 pub fn close_change() { @marker = none }
@@ -117,8 +120,8 @@ pub fn close_change() { @marker = none }
 pub fn open_next_undecided() {
   (start, count) = (@open_at else 0, state.summaries.size)
   close_change()
-  for step in 0..count {
-    at = (start + step) % count
+  for distance in 0..count {
+    at = (start + distance) % count
     if state.progress_of(state.summaries[at].change) == :open { return open_change(at) }
   }
 }

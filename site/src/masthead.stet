@@ -15,6 +15,7 @@ pub view Masthead() {
   <header class="masthead">
     <Icon name={icons.triangle_alert}/>
     <h1>"Warnings Issued and Revised"</h1>
+    <p class="tagline">"The forecast has changed. What does each district need to hear?"</p>
     <p class="clock">
       "{clock.long(state.now)} in Norway"
       if state.hours_early > 0 {

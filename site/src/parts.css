@@ -7,6 +7,7 @@
 
 .shifts { margin: 0; padding: 0; list-style: none; font-size: 0.82rem; color: var(--muted-foreground); }
 .shifts li { margin: 0; padding-left: 1.7rem; position: relative; }
+.shifts span { white-space: nowrap; }
 .shifts b { font-weight: 500; color: var(--foreground); }
 
 /* The old level is an arrow that points into the new. */

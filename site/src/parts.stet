@@ -27,7 +27,8 @@ pub view Shifts(revision: Revision) {
         <i data-level={shift.before.name}></i>
         <i data-level={shift.after.name}></i>
         <b>{phrases.movement(shift.before, shift.after)}</b>
-        " {clock.short_span(shift.from, shift.to)}"
+        " "
+        <span>{clock.short_span(shift.from, shift.to)}</span>
       </li>
     }
   </ul>

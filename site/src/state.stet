@@ -30,7 +30,7 @@ pub live now = @desk.record.now
 pub live hours_early = @now - @device_hour
 pub live issued = @desk.record.in_force()
 pub live draft = @desk.work.draft.since(@now)
-pub live drafted = @desk.drafted()
+pub live proposed = @desk.proposed()
 pub live summaries = summary.summarize(@desk.changes(), @issued)
 pub live settled = @desk.settled()
 pub live messages = @desk.messages()

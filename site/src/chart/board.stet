@@ -12,7 +12,7 @@ import ./pointer
 pub view Board() {
   live picture: (Str, List<Notice>) = match looking.step {
     :draft => ("Draft", pointer.preview.notices(state.now))
-    :review => ("Draft", state.drafted)
+    :review => ("Draft", state.proposed)
     :send => ("Settled", state.settled)
     :sent => ("In force", state.issued)
   }

@@ -1,10 +1,7 @@
-.scroller { overflow-x: auto; }
-
 .chart {
   --row: 27px;
   display: grid;
-  grid-template-columns: 7.6rem 1fr;
-  min-width: 44rem;
+  grid-template-columns: 7.6rem minmax(0, 1fr);
   font-size: 0.78rem;
   user-select: none;
 }
@@ -15,10 +12,9 @@
 .tick { bottom: 0.15rem; translate: -50%; font-variant-numeric: tabular-nums; }
 .tick.now { padding: 0 0.4rem; border-radius: 4px; background: var(--foreground); color: var(--card); font-weight: 600; }
 
-.names { position: sticky; left: 0; z-index: 3; background: var(--card); }
 .names div { height: var(--row); line-height: var(--row); white-space: nowrap; }
 
-.plot { position: relative; }
+.plot { position: relative; touch-action: pan-y pinch-zoom; }
 .gridline { position: absolute; inset-block: 0; border-left: 1px solid var(--border); opacity: 0.6; }
 .gridline.midnight { border-color: var(--input); }
 
@@ -33,7 +29,7 @@
 }
 
 .lane { position: relative; height: var(--row); margin: 0; padding: 0; list-style: none; border-top: 1px solid var(--border); }
-.bar { position: absolute; inset-block: 1px; display: grid; grid-template: 4px 1fr / minmax(0, 1fr); gap: 1px; margin: 0; }
+.bar { position: absolute; inset-block: 1px; display: grid; grid-template: 4px 1fr / minmax(0, 1fr); gap: 1px; margin: 0; container-type: inline-size; }
 .was { background: var(--level); }
 .was[data-level="clear"] { background: none; }
 
@@ -59,8 +55,8 @@
 
 .span { position: absolute; height: calc(var(--row) + 1px); pointer-events: none; }
 .ring { border: 2px solid var(--foreground); border-radius: 4px; }
-.kept { display: grid; place-items: center; background: color-mix(in srgb, var(--card) 82%, transparent); font-size: 0.7rem; font-weight: 700; }
-.kept::after { content: "Kept"; padding-inline: 0.8rem; background: var(--card); border-radius: 1rem; box-shadow: 0 0 0 1px var(--input); }
+.kept { border: 1px dashed var(--foreground); border-radius: 4px; }
+.kept::after { content: "Kept"; position: absolute; bottom: 5px; right: 5px; padding-inline: 0.3rem; border-radius: 3px; background: var(--foreground); color: var(--card); font-size: 0.62rem; font-weight: 700; line-height: 1.3; }
 
 .grips::before, .grips::after { content: ""; position: absolute; top: 5px; bottom: 5px; width: 6px; border: 1px solid var(--card); border-radius: 3px; background: var(--foreground); }
 .grips::before { left: -4px; }
@@ -70,3 +66,16 @@
 [data-pointer="move"] { cursor: grab; }
 [data-pointer="pull"] { cursor: ew-resize; }
 .chart[data-step="review"] .bar:not([data-trend="same"]) { cursor: pointer; }
+
+/* A short bar has room only for its sign. */
+@container (width < 56px) {
+  .word { display: none; }
+}
+
+@media (max-width: 700px) {
+  .chart { --row: 24px; grid-template-columns: 4.4rem minmax(0, 1fr); font-size: 0.7rem; }
+  .names div { overflow: hidden; text-overflow: ellipsis; }
+  .is { line-height: 16px; }
+  .tick.spare { display: none; }
+  .day { max-width: 2.3rem; overflow: hidden; word-spacing: 1rem; }
+}

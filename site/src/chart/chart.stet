@@ -12,36 +12,34 @@ import ./gesture { Hold }
 import ./pointer
 
 pub view Chart(comparison: Comparison, hazard: Hazard) {
-  <div class="scroller">
-    <div class="chart" data-step={looking.step.name}>
-      <Axis/>
-      <div class="names" aria-hidden="true">
-        for district in District.all { <div>{district.label}</div> }
-      </div>
+  <div class="chart" data-step={looking.step.name}>
+    <Axis/>
+    <div class="names" aria-hidden="true">
+      for district in District.all { <div>{district.label}</div> }
+    </div>
+    <div
+      class="plot"
+      id="plot"
+      data-pointer={pointer_shape(pointer.hold)}
+      on.pointerdown={pointer.press(event)}
+      on.pointermove={pointer.move(event)}
+      on.pointerup={pointer.release()}
+      on.pointercancel={pointer.cancel()}
+      on.pointerleave={pointer.leave()}
+    >
+      <Gridlines/>
       <div
-        class="plot"
-        id="plot"
-        data-pointer={pointer_shape(pointer.hold)}
-        on.pointerdown={pointer.press(event)}
-        on.pointermove={pointer.move(event)}
-        on.pointerup={pointer.release()}
-        on.pointercancel={pointer.cancel()}
-        on.pointerleave={pointer.leave()}
-      >
-        <Gridlines/>
-        <div
-          class="map-hour"
-          style.left="{left_of(maps.shown_hour)}%"
-          style.width="{percent(1)}%"
-        ></div>
-        for district in District.all {
-          <ul class="lane" data-district={district.name} aria-label={district.label}>
-            for bar in comparison.bars(hazard, district) { <BarView bar={bar}/> }
-          </ul>
-        }
-        <Outlines hazard={hazard}/>
-        <div class="past" style.width="{percent(hours_behind)}%"></div>
-      </div>
+        class="map-hour"
+        style.left="{left_of(maps.shown_hour)}%"
+        style.width="{percent(1)}%"
+      ></div>
+      for district in District.all {
+        <ul class="lane" data-district={district.name} aria-label={district.label}>
+          for bar in comparison.bars(hazard, district) { <BarView bar={bar}/> }
+        </ul>
+      }
+      <Outlines hazard={hazard}/>
+      <div class="past" style.width="{percent(hours_behind)}%"></div>
     </div>
   </div>
 }
@@ -61,7 +59,7 @@ fn pointer_shape(hold: Hold?) -> Str {
   }
 }
 
-// Rings the warning or the change that's open in the panel, and dims what she has turned down.
+// Rings the warning or the change that's open in the panel, and marks what she has turned down.
 view Outlines(hazard: Hazard) {
   if looking.step == :draft {
     warning = pointer.preview.get(looking.selected else return) else return
@@ -101,12 +99,18 @@ view Span(kind: Literal, district: District, covered: [Terms]) {
 view Axis() {
   <div class="axis" aria-hidden="true">
     for hour in @first_hour..@first_hour + hours_shown {
-      of_day = clock.hour_of_day(hour)
+      (of_day, from_now) = (clock.hour_of_day(hour), (hour - state.now).abs())
       if of_day == 0 and hour < @first_hour + hours_shown - 5 {
         <b class="day" style.left="{left_of(hour)}%">{clock.day(hour)}</b>
       }
-      if of_day % 3 == 0 and (hour - state.now).abs() > 1 {
-        <span class="tick" style.left="{left_of(hour)}%">{of_day.zero_pad(2)}</span>
+      if of_day % 3 == 0 and from_now > 2 {
+        <span
+          class="tick"
+          class.spare={of_day % 6 != 0 or from_now <= 4}
+          style.left="{left_of(hour)}%"
+        >
+          {of_day.zero_pad(2)}
+        </span>
       }
     }
     <span class="tick now" style.left="{left_of(state.now)}%">"Now"</span>
@@ -124,20 +128,19 @@ view Gridlines() {
 
 view BarView(bar: Bar) {
   live cell = bar.cell
-  live hours = bar.to - bar.from
 
   <li
     class="bar"
     data-trend={@cell.trend.name}
     style.left="{left_of(bar.from)}%"
-    style.width="{percent(@hours)}%"
+    style.width="{percent(bar.to - bar.from)}%"
   >
     <span class="was" data-level={@cell.before.name}></span>
     <span class="is" data-level={@cell.after.name} aria-hidden="true">
       {@cell.trend.sign}
-      if @hours >= 5 {
+      <span class="word">
         " {if @cell.after == :clear { "Lifted" } else { @cell.after.label }}"
-      }
+      </span>
     </span>
     <span class="sr-only">"{clock.short_span(bar.from, bar.to)}: {describe(@cell)}"</span>
   </li>

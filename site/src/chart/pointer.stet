@@ -12,7 +12,7 @@ live items = state.draft.items.filter(item => item.warning.hazard == looking.haz
 // The draft as it would be if she let go now.
 pub live preview = {
   var draft = state.draft
-  if @drag is some(drag) { drag.apply(edit draft, state.now) }
+  if looking.step == :draft and @drag is some(drag) { drag.apply(edit draft, state.now) }
   draft
 }
 
@@ -36,8 +36,6 @@ pub fn press(event: PointerEvent) {
   if event.button != 0 { return }
   at = locate(event)
   @point = at
-  if looking.step == :review { looking.open_change_at(at.district, at.hour()) }
-  if looking.step != :draft { return }
   taken = if event.shift {
     gesture.hold_on_top(@items, at)
   } else {
@@ -45,7 +43,7 @@ pub fn press(event: PointerEvent) {
   }
 
   @drag = Gesture { hazard: looking.hazard, hold: taken, start: at, end: at }
-  looking.select(taken.target())
+  if looking.step == :draft { looking.select(taken.target()) }
 }
 
 pub fn move(event: PointerEvent) {
@@ -54,9 +52,19 @@ pub fn move(event: PointerEvent) {
   if @drag is some(drag) { @drag = Gesture { ..drag, end: at } }
 }
 
+// The panel is only scrolled now, since on a narrow screen that moves the chart from under the
+// pointer.
 pub fn release() {
   finished = @drag.take() else return
-  if finished.is_click() or looking.step != :draft { return }
+  if looking.step == :review {
+    looking.open_change_at(finished.start.district, finished.start.hour())
+  } else if looking.step == :draft {
+    if not finished.is_click() { commit(finished) }
+    looking.reveal_selected()
+  }
+}
+
+fn commit(finished: Gesture) {
   new_id = state.draft.next_id
   state.redraw(finished)
   if state.draft.get(new_id) is not none { looking.select(new_id) }

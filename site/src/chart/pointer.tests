@@ -80,4 +80,22 @@ test "in the review, pointing reads out an hour, and a click opens its change bu
   expect tab.count(css(".ring[data-row=more]")) == 1 and bars(tab, "oslo").is_empty()
   tab.click("Keep for Trøndelag")
   expect tab.count(css(".kept")) == 1 and tab.count(css(".kept[data-row=trondelag]")) == 1
+  expect bars(tab, "trondelag")[1..] == ["Mon 10:00–20:00: Yellow"] and bars(tab, "more").size == 3
+}
+
+test "on a narrow screen, the chart stays under the pointer for the whole of a drag" {
+  tab = drafting()
+  tab.resize(900, 700)
+  drag_across(tab, (:vestland, 20.5), (:vestland, 22.5))
+  expect tab.texts(css(".open .names small")) == ["Tue 02:00–16:00"]
+}
+
+test "a touch that the browser takes over for scrolling draws nothing" {
+  tab = drafting()
+  plot = tab.bounding_box(css("#plot"))
+  tab.finger_down(css("#plot"), plot.width * 0.5, plot.height * 0.98)
+  tab.finger_move(css("#plot"), plot.width * 0.7, plot.height * 0.98)
+  expect bars(tab, "innlandet").size == 1
+  tab.cancel_touch()
+  expect bars(tab, "innlandet").is_empty() and tab.is_disabled("Undo")
 }

@@ -39,18 +39,20 @@ pub view Editor() {
 fn add() {
   terms = Terms { level: :yellow, from: state.now, to: state.now + first_length, wording: "" }
   looking.select(state.add(Warning { hazard: looking.hazard, districts: [:oslo], terms }))
+  looking.reveal_selected()
 }
 
 view Row(item: Item) {
   live warning = item.warning
   live is_open = looking.selected == item.id
 
+  fn toggle() {
+    looking.select(if @is_open { none } else { item.id })
+    looking.reveal_selected()
+  }
+
   <li class="item" class.open={@is_open} id="warning-{item.id}">
-    <button
-      class="plain head"
-      aria-expanded={@is_open}
-      on.click={looking.select(if @is_open { none } else { item.id })}
-    >
+    <button class="plain head" aria-expanded={@is_open} on.click={toggle()}>
       <Sign hazard={@warning.hazard} level={@warning.terms.level}/>
       <span class="names">
         <strong>{phrases.describe(@warning)}</strong>

@@ -69,6 +69,7 @@ action ask_to_send(reviewed: List<Message>) {
     return
   }
 
+  looking.select(none)
   looking.go_to(:sent)
   toasts.show("Sent {count}.", kind: :success)
 }

@@ -13,3 +13,6 @@ path { fill: none; stroke: var(--level); stroke-width: 5px; vector-effect: non-s
 .wording { padding: 0.4rem 0.6rem; border-radius: 6px; background: var(--muted); font-size: 0.85rem; overflow-wrap: anywhere; }
 .caption { display: flex; align-items: baseline; justify-content: space-between; gap: 0.5rem; }
 .caption button { flex: none; }
+
+/* A wording is a sentence or two, so the count of changed paragraphs says nothing. */
+.wording :global(.prose-toolbar) { display: none; }

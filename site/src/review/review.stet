@@ -47,6 +47,7 @@ view Card(item: Summary, at: Int) {
   <li class="change" class.open={@is_open} id="change-{at}">
     <button
       class="plain head"
+      id="change-head-{at}"
       aria-expanded={@is_open}
       on.click={if @is_open { looking.close_change() } else { looking.open_change(at) }}
     >

@@ -28,6 +28,7 @@ test "deciding a change opens the next, and shows its hazard" {
   tab = open_tab("/")
   tab.click("Accept change")
   expect tab.texts(css(".open .names small")) == ["Telemark and Buskerud"]
+  expect tab.is_focused(css(".open .head"))
   expect tab.attribute("Snow", "aria-pressed") == "true"
   tab.click("Keep as issued")
   expect progress(tab)[..3] == ["Accepted", "Kept", "To decide"]

@@ -106,6 +106,15 @@ pub fn Desk.settled(self) -> List<Notice> {
   settle(@record.in_force(), @drafted(), @accepted())
 }
 
+// The picture that's still on offer: the draft, less what she has turned down.
+pub fn Desk.proposed(self) -> List<Notice> {
+  settle(
+    @record.in_force(),
+    @drafted(),
+    @proposals().filter(proposal => @choice_for(proposal) != :keep),
+  )
+}
+
 pub fn Desk.messages(self) -> List<Message> { compose(@record, @settled()) }
 
 // Sends the messages that she has read. If an hour has ended since, or the draft has changed in
