@@ -109,7 +109,7 @@ pub fn open_change_like(earlier: Change) {
 
 pub fn decide_open_change(choice: Choice) {
   at = @open_at else return
-  state.decide(copy state.summaries[at].change.proposals, choice)
+  state.decide(state.rest_of(state.summaries[at].change), choice)
   open_next_undecided()
   Window.focus("change-head-{@open_at else at}")
 }

@@ -43,6 +43,12 @@ pub fn progress_of(change: Change) -> Progress {
   summary.progress(change.proposals.map(proposal => @desk.choice_for(proposal)))
 }
 
+// Once some of a change's districts are decided one by one, its main buttons are for the others.
+pub fn rest_of(change: Change) -> List<Proposal> {
+  undecided = change.proposals.filter(proposal => @desk.choice_for(proposal) is none)
+  if undecided.is_empty() { change.proposals } else { undecided }
+}
+
 pub fn decide(proposals: [Proposal], choice: Choice?) {
   rework(saved => saved.decide(proposals, choice))
 }

@@ -66,6 +66,8 @@ view Card(item: Summary, at: Int) {
 }
 
 view Details(change: Change) {
+  live is_begun = state.rest_of(change).size < change.proposals.size
+
   // The change that's left, if there is one, is a different one and has to be opened afresh.
   fn keep_wording(rewording: Rewording) {
     state.keep_wording(rewording)
@@ -81,10 +83,12 @@ view Details(change: Change) {
       for proposal in change.proposals key proposal.district { <ProposalRow proposal={proposal}/> }
     </ul>
     <div class="verdict">
-      <button on.click={looking.decide_open_change(:keep)}>"Keep as issued"</button>
+      <button on.click={looking.decide_open_change(:keep)}>
+        if @is_begun { "Keep the rest" } else { "Keep as issued" }
+      </button>
       <button class="primary" on.click={looking.decide_open_change(:accept)}>
         <Icon name={icons.check}/>
-        "Accept change"
+        if @is_begun { "Accept the rest" } else { "Accept change" }
       </button>
     </div>
   </div>

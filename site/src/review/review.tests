@@ -90,3 +90,14 @@ test "keeping the earlier wording of a mere rewording leaves no change" {
   tab.click("Keep the earlier wording")
   expect tab.is_visible("0 of 7 decided") and tab.count(css(".open")) == 1
 }
+
+test "accepting the rest of a change leaves alone a district that she has decided" {
+  tab = open_tab("/")
+  tab.click("Keep for Agder")
+  tab.click("Accept the rest")
+  expect progress(tab)[0] == "Partly accepted"
+  open_change(tab, "Vestland, Rogaland and Agder")
+  expect tab.attribute("Keep for Agder", "aria-pressed") == "true"
+  tab.click("Accept change")
+  expect progress(tab)[0] == "Accepted"
+}
