@@ -6,25 +6,27 @@ import ./state
 
 pub type Action = undo | redo | next_change | previous_change | accept | keep | wind | snow
 
-pub const everywhere: List<Command<Action>> = [
+const everywhere: List<Command<Action>> = [
   Command { id: :wind, label: "Show wind", keys: "w" },
   Command { id: :snow, label: "Show snow", keys: "s" },
   Command { id: :undo, label: "Undo", keys: "mod+z" },
   Command { id: :redo, label: "Redo", keys: "mod+shift+z" },
 ]
 
-pub const in_review: List<Command<Action>> = [
+const in_review: List<Command<Action>> = [
   Command { id: :accept, label: "Accept the open change", keys: "a" },
   Command { id: :keep, label: "Keep it as issued", keys: "k" },
   Command { id: :next_change, label: "Next change", keys: "n" },
   Command { id: :previous_change, label: "Previous change", keys: "p" },
 ]
 
+pub const all = in_review + everywhere
+
 var listener = shortcuts.Listener()
 
 pub fn press(key: KeyEvent) {
   if key.key == "Escape" { return pointer.cancel() }
-  available = if looking.step == :review { in_review + everywhere } else { everywhere }
+  available = if looking.step == :review { all } else { everywhere }
   action = @listener.press(key, available) else return
 
   // A key that's held down mustn't decide changes that she hasn't seen.

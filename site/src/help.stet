@@ -23,7 +23,7 @@ pub view Help(on.close) {
     <p>
       "No district loses a warning without being told. Past hours are never rewritten. A rise in severity is never passed off as minor."
     </p>
-    <shortcuts.Sheet commands={commands.in_review + commands.everywhere}/>
+    <shortcuts.Sheet commands={commands.all}/>
     <p class="muted">
       "The example's weather is invented. Everything stays in this browser, and nothing reaches the public."
     </p>

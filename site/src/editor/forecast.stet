@@ -22,7 +22,7 @@ pub fn redraw(edit draft: Draft, now: Hour, seed: Int) {
     terms = Terms { level: :yellow, from, to: from + 6 + dice.below(8), wording: "" }
     _ = draft.add(Warning {
       hazard,
-      districts: District.all[first..first + 1 + dice.below(3)],
+      districts: copy District.all[first..first + 1 + dice.below(3)],
       terms,
     })
   }

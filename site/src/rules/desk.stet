@@ -45,7 +45,7 @@ pub fn Desk.choice_for(self, proposal: Proposal) -> Choice? {
   @work.decisions.last_where(decision => decision.is_about(proposal, @record.now))?.choice
 }
 
-fn Decision.is_about(self, proposal: Proposal, now: Hour) -> Bool {
+pub fn Decision.is_about(self, proposal: Proposal, now: Hour) -> Bool {
   @proposal.since(now).is_same_as(proposal)
 }
 
@@ -88,6 +88,12 @@ pub fn Desk.discard_draft(edit self) {
 }
 
 pub fn Desk.accepted(self) -> List<Proposal> {
+  claim every proposal in result {
+    any decision in @work.decisions {
+      decision.choice == :accept and decision.is_about(proposal, @record.now)
+    }
+  }
+
   @proposals().filter(proposal => @choice_for(proposal) == :accept)
 }
 

@@ -41,6 +41,11 @@ pub spec fn Record.keeps_past_of(self, earlier: Record) -> Bool {
 // The issued warnings, from the hour under way.
 pub fn Record.in_force(self) -> List<Notice> {
   claim every notice in result { notice.terms.from >= @now }
+  claim every told: Notice {
+    every hour: Int {
+      (hour >= @now and @says(told, hour)) == any notice in result { says(notice, told, hour) }
+    }
+  }
 
   @entries.filter_map(entry => entry.notice.since(@now))
 }

@@ -24,7 +24,13 @@ pub table Headline | label: Str {
   restated         | "Same level"
 }
 
-pub fn Revision.ended(self) -> List<Terms> { @before.filter(terms => not @after.has(terms)) }
+pub fn Revision.ended(self) -> List<Terms> {
+  claim every terms: Terms {
+    result.has(terms) == (@before.has(terms) and not @after.has(terms))
+  }
+
+  @before.filter(terms => not @after.has(terms))
+}
 
 pub fn Revision.begun(self) -> List<Terms> { @after.filter(terms => not @before.has(terms)) }
 
