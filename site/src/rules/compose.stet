@@ -68,10 +68,12 @@ pub fn compose(record: Record, settled: [Notice]) -> List<Message> {
   var messages = List<Message>()
   contents = distinct_contents(news)
   for at, content in contents {
+    // A message goes only to districts whose news it is.
     invariant every message in messages {
       every district in message.districts { news.has(News { district, content: message.content }) }
     }
 
+    // And it goes to all of those.
     invariant every item in news {
       if contents[..at].has(item.content) {
         any message in messages { message.reaches(item.content.hazard, item.district) }

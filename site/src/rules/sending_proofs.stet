@@ -13,7 +13,6 @@ proof fn outcome_is_settled(
     == settled.has(notice)
 
   (hazard, district) = (notice.hazard, notice.district)
-  prove notice == Notice { hazard, district, terms: notice.terms }
   prove every message in messages {
     every given: Notice {
       if message.announces(given) { settled.has(given) and given.since(record.now) == given }
@@ -22,13 +21,14 @@ proof fn outcome_is_settled(
 
   if messages.first_where(message => message.reaches(hazard, district)) is some(message) {
     prove is_right_for(message.content, district, record, settled)
+
+    // The message brings the lane's settled notices, and replaces all that was in force there.
     prove message.announces(notice) == settled.has(notice)
     prove every entry in record.entries {
       if entry.notice.since(record.now) == notice { entry.is_replaced_by(messages) }
     }
   } else {
     prove not differs(record.in_force(), settled, hazard, district)
-    prove record.in_force().has(notice) == settled.has(notice)
     prove record.spares(notice, messages) == record.in_force().has(notice)
   }
 }
@@ -64,7 +64,6 @@ proof fn losses_are_told(messages: [Message], before: Record, after: Record, set
     settled.has(notice) or any message in messages { withdraws(message, notice) }
   } by {
     (hazard, district) = (notice.hazard, notice.district)
-    prove notice == Notice { hazard, district, terms: notice.terms }
     if messages.first_where(message => message.reaches(hazard, district)) is some(message) {
       prove is_right_for(message.content, district, before, settled)
       prove settled.has(notice) or withdraws(message, notice)
@@ -88,6 +87,8 @@ proof fn shifts_are_told(messages: [Message], before: Record, after: Record, set
       prove level(before, slot) == level(after, slot) or spells_out(message, slot, before, after)
     } else {
       prove not differs(before.in_force(), settled, hazard, district)
+
+      // A lane that gets no message has the same warnings as before, and so the same levels.
       same_level(
         lane(before.in_force(), hazard, district),
         lane(after.in_force(), hazard, district),

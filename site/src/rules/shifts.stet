@@ -25,7 +25,6 @@ pub fn between(before: [Terms], after: [Terms]) -> List<Shift> {
   (first, last) = extent(before, after)
   var shifts = List<Shift>()
   for hour in first..last {
-    invariant shifts.size <= hour - first
     invariant every shift in shifts { shift.is_true_of(before, after) }
     invariant every earlier in first..hour {
       level_at(before, earlier) == level_at(after, earlier)
