@@ -8,17 +8,42 @@
 
 .axis { grid-column: 2; position: relative; height: 2.4rem; color: var(--muted-foreground); }
 .axis > * { position: absolute; white-space: nowrap; }
-.day { top: 0; padding-left: 0.4rem; border-left: 1px solid var(--input); color: var(--foreground); }
+
+.day {
+  top: 0;
+  padding-left: 0.4rem;
+  border-left: 1px solid var(--input);
+  color: var(--foreground);
+}
+
 .tick { bottom: 0.15rem; translate: -50%; font-variant-numeric: tabular-nums; }
-.tick.now { padding: 0 0.4rem; border-radius: 4px; background: var(--foreground); color: var(--card); font-weight: 600; }
+
+.tick.now {
+  padding: 0 0.4rem;
+  border-radius: 4px;
+  background: var(--foreground);
+  color: var(--card);
+  font-weight: 600;
+}
 
 .names div { height: var(--row); line-height: var(--row); white-space: nowrap; }
 
 .plot { position: relative; touch-action: pan-y pinch-zoom; }
-.gridline { position: absolute; inset-block: 0; border-left: 1px solid var(--border); opacity: 0.6; }
+
+.gridline {
+  position: absolute;
+  inset-block: 0;
+  border-left: 1px solid var(--border);
+  opacity: 0.6;
+}
+
 .gridline.midnight { border-color: var(--input); }
 
-.map-hour { position: absolute; inset-block: 0; background: color-mix(in srgb, var(--primary) 13%, transparent); }
+.map-hour {
+  position: absolute;
+  inset-block: 0;
+  background: color-mix(in srgb, var(--primary) 13%, transparent);
+}
 
 .past {
   position: absolute;
@@ -28,8 +53,25 @@
   pointer-events: none;
 }
 
-.lane { position: relative; height: var(--row); margin: 0; padding: 0; list-style: none; border-top: 1px solid var(--border); }
-.bar { position: absolute; inset-block: 1px; display: grid; grid-template: 4px 1fr / minmax(0, 1fr); gap: 1px; margin: 0; container-type: inline-size; }
+.lane {
+  position: relative;
+  height: var(--row);
+  margin: 0;
+  padding: 0;
+  list-style: none;
+  border-top: 1px solid var(--border);
+}
+
+.bar {
+  position: absolute;
+  inset-block: 1px;
+  display: grid;
+  grid-template: 4px 1fr / minmax(0, 1fr);
+  gap: 1px;
+  margin: 0;
+  container-type: inline-size;
+}
+
 .was { background: var(--level); }
 .was[data-level="clear"] { background: none; }
 
@@ -46,19 +88,51 @@
   white-space: nowrap;
 }
 
-.bar[data-trend="same"] .is { background: var(--level-soft); color: var(--foreground); font-weight: 400; }
+.bar[data-trend="same"] .is {
+  background: var(--level-soft);
+  color: var(--foreground);
+  font-weight: 400;
+}
+
 .bar[data-trend="reworded"] .is { background: var(--level-soft); color: var(--foreground); }
 .bar[data-trend="lifted"] .is { background: var(--lifted); color: var(--on-lifted); }
 
 /* With nothing to compare, no bar needs to stand out from the rest. */
-.chart[data-step="sent"] .bar .is { background: var(--level); color: var(--on-level); font-weight: 700; }
+.chart[data-step="sent"] .bar .is {
+  background: var(--level);
+  color: var(--on-level);
+  font-weight: 700;
+}
 
 .span { position: absolute; height: calc(var(--row) + 1px); pointer-events: none; }
 .ring { border: 2px solid var(--foreground); border-radius: 4px; }
 .kept { border: 1px dashed var(--foreground); border-radius: 4px; }
-.kept::after { content: "Kept"; position: absolute; bottom: 5px; right: 5px; padding-inline: 0.3rem; border-radius: 3px; background: var(--foreground); color: var(--card); font-size: 0.62rem; font-weight: 700; line-height: 1.3; }
 
-.grips::before, .grips::after { content: ""; position: absolute; top: 5px; bottom: 5px; width: 6px; border: 1px solid var(--card); border-radius: 3px; background: var(--foreground); }
+.kept::after {
+  content: "Kept";
+  position: absolute;
+  bottom: 5px;
+  right: 5px;
+  padding-inline: 0.3rem;
+  border-radius: 3px;
+  background: var(--foreground);
+  color: var(--card);
+  font-size: 0.62rem;
+  font-weight: 700;
+  line-height: 1.3;
+}
+
+.grips::before, .grips::after {
+  content: "";
+  position: absolute;
+  top: 5px;
+  bottom: 5px;
+  width: 6px;
+  border: 1px solid var(--card);
+  border-radius: 3px;
+  background: var(--foreground);
+}
+
 .grips::before { left: -4px; }
 .grips::after { right: -4px; }
 

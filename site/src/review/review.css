@@ -4,7 +4,15 @@
 .progress:not([data-progress="open"]) { color: var(--primary-text); font-weight: 700; }
 .progress:not([data-progress="open"])::before { content: "✓ "; }
 
-.proposal { display: flex; align-items: center; justify-content: space-between; gap: 0.5rem; padding-block: 0.4rem; border-top: 1px solid var(--border); }
+.proposal {
+  display: flex;
+  align-items: center;
+  justify-content: space-between;
+  gap: 0.5rem;
+  padding-block: 0.4rem;
+  border-top: 1px solid var(--border);
+}
+
 .proposal small { display: block; }
 .proposal .segmented { flex: none; }
 .proposal [aria-pressed="true"] { background: var(--primary); color: var(--primary-foreground); }
