@@ -6,6 +6,8 @@ with test_tabs
 test "the chart shows the change for each district and hour" {
   tab = open_tab("/")
   expect bars(tab, "vestland") == ["Tue 00:00–14:00: Raised from orange to red"]
+  expect tab.attribute(css("[data-district=vestland] .was"), "data-level") == "orange"
+  expect tab.attribute(css("[data-district=vestland] .is"), "data-level") == "red"
   expect bars(tab, "agder") == ["Tue 00:00–14:00: Orange", "Tue 14:00–19:00: Orange added"]
   expect bars(tab, "more") == [
     "Mon 07:00–10:00: Yellow (past)",

@@ -23,6 +23,8 @@ test "each district gets the message that it needs, linked to the one that it ha
     "Withdrawn: Orange wind, Tue 2 Mar 00:00–14:00",
     "In force: Red wind, Tue 2 Mar 00:00–14:00. Westerly gusts of 42 m/s. Stay indoors. Ferries will be cancelled.",
   ]
+  expect tab.attribute(css("#message-10 .sign"), "data-level") == "orange"
+  expect tab.texts(css(".count")) == ["10"]
   expect tab.texts(css("#message-17 .links > *")) == ["Cancellation no. 17", "Replaces no. 6"]
   tab.click("Replaces no. 6")
   expect tab.texts(css(".followed .audience")) == ["To Vestfold and Østfold"]
@@ -94,6 +96,23 @@ test "if the hour ends while she's being asked, she has to read the messages aga
   send(tab)
   tab.click("Snow")
   expect bars(tab, "troms") == ["Mon 08:00–11:00: Orange (past)", "Mon 11:00–22:00: Yellow"]
+}
+
+test "sending looks at the clock, in case the hour ended a moment ago" {
+  // The page looks every ten seconds, so loading it five seconds into an hour leaves the first five
+  // of the next hour unwatched.
+  tab = open_tab("/")
+  wait(5s)
+  tab.reload()
+  accept_the_rest(tab)
+  go_to(tab, "Messages")
+  tab.click("Send 10 messages")
+  wait(1h - 4s)
+  expect tab.texts(css(".clock")) == ["Mon 1 Mar 10:00 in Norway"]
+  tab.click("Send")
+  expect tab.is_visible(
+    "Nothing was sent, since the messages have changed. Please read them again."
+  )
 }
 
 test "two tabs that are both about to send, send once" {

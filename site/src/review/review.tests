@@ -17,6 +17,8 @@ test "each change is named and labelled, with the rises first" {
   ]
   expect tab.texts(css(".change .headline"))
     == ["Raised", "Raised", "New", "Extended", "Lowered", "Shortened", "Cancelled", "Reworded"]
+  expect tab.attribute(css(".open .sign"), "data-level") == "red"
+  expect tab.texts(css(".count")) == ["8"]
   expect tab.texts(css(".proposal .shifts li")) == [
     "Raised from orange to red Tue 00:00–14:00",
     "Orange added Tue 14:00–19:00",
