@@ -42,6 +42,13 @@ pub fn Desk.proposals(self) -> List<Proposal> { @changes().flat_map(change => ch
 // A decision holds for just what was proposed. So if she accepts yellow and then redraws it as red,
 // she's asked again. Time passing doesn't undo it, though.
 pub fn Desk.choice_for(self, proposal: Proposal) -> Choice? {
+  claim (result is none)
+    == every decision in @work.decisions { not decision.is_about(proposal, @record.now) }
+
+  claim result is none or any decision in @work.decisions {
+    decision.choice == result and decision.proposal.since(@record.now).is_same_as(proposal)
+  }
+
   @work.decisions.last_where(decision => decision.is_about(proposal, @record.now))?.choice
 }
 
@@ -50,11 +57,31 @@ pub fn Decision.is_about(self, proposal: Proposal, now: Hour) -> Bool {
 }
 
 pub fn Desk.undecided(self) -> List<Proposal> {
+  claim every proposal: Proposal {
+    result.has(proposal) == (@proposals().has(proposal) and @choice_for(proposal) is none)
+  }
+
   @proposals().filter(proposal => @choice_for(proposal) is none)
 }
 
 // A choice of none leaves them undecided again.
 pub fn Desk.decide(edit self, proposals: [Proposal], choice: Choice?) {
+  claim @record == old @record and @work.draft == old @work.draft
+  claim every proposal in proposals {
+    if proposal.since(@record.now).is_same_as(proposal) { @choice_for(proposal) == choice }
+  }
+
+  // Nothing else is decided along with them.
+  claim every decision in @work.decisions {
+    (old @work.decisions).has(decision)
+      or (proposals.has(decision.proposal) and decision.choice == choice)
+  }
+
+  claim every decision in old @work.decisions {
+    @work.decisions.has(decision)
+      or any proposal in proposals { decision.is_about(proposal, @record.now) }
+  }
+
   now = @record.now
   @work.decisions.retain(
     decision => not proposals.any(proposal => decision.is_about(proposal, now))
@@ -106,14 +133,39 @@ pub fn Desk.held_back(self) -> List<District> {
   District.all.filter(district => rises.any(proposal => proposal.district == district))
 }
 
+// Whether she has made this choice about a proposal that ends or begins this notice.
+pub spec fn Desk.has_chosen(self, choice: Choice?, notice: Notice) -> Bool {
+  any proposal in @proposals() {
+    proposal.concerns(notice) and @choice_for(proposal) == choice
+  }
+}
+
+// The picture that gets sent: the draft where she has accepted it, and as issued everywhere else.
 pub fn Desk.settled(self) -> List<Notice> {
   claim every notice in result { notice.terms.from >= @record.now }
+  claim every notice: Notice {
+    result.has(notice)
+      == if @has_chosen(:accept, notice) {
+        @drafted().has(notice)
+      } else {
+        @record.in_force().has(notice)
+      }
+  }
 
   settle(@record.in_force(), @drafted(), @accepted())
 }
 
 // The picture that's still on offer: the draft, less what she has turned down.
 pub fn Desk.proposed(self) -> List<Notice> {
+  claim every notice: Notice {
+    result.has(notice)
+      == if @has_chosen(:accept, notice) or @has_chosen(none, notice) {
+        @drafted().has(notice)
+      } else {
+        @record.in_force().has(notice)
+      }
+  }
+
   settle(
     @record.in_force(),
     @drafted(),

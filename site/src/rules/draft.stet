@@ -54,12 +54,25 @@ pub fn Draft.since(self, now: Hour) -> Draft {
 // What the draft would tell each district from now on.
 pub fn Draft.notices(self, now: Hour) -> List<Notice> {
   claim every notice in result { notice.terms.from >= now }
+  claim every notice: Notice {
+    result.has(notice) == any item in @items {
+      item.warning.hazard == notice.hazard
+        and item.warning.districts.has(notice.district)
+        and tidied(item.warning).terms.since(now) == notice.terms
+    }
+  }
 
   @items.flat_map(item => tidied(item.warning).notices()).filter_map(notice => notice.since(now))
 }
 
 // The wording is kept as it's typed, but stray spaces aren't news, and no warning goes out blank.
 pub fn tidied(warning: Warning) -> Warning {
+  claim result
+    == Warning { ..warning, terms: Terms { ..warning.terms, wording: result.terms.wording } }
+  claim not result.terms.wording.is_empty()
+  claim unicode.trim(warning.terms.wording).is_empty()
+    or result.terms.wording == unicode.trim(warning.terms.wording)
+
   typed = unicode.trim(warning.terms.wording)
   wording = if typed.is_empty() {
     standard_wording(warning.hazard, warning.terms.level)

@@ -7,6 +7,10 @@ import ./weather { District, Hazard }
 pub data Proposal { hazard: Hazard, district: District, ended: List<Terms>, begun: List<Terms> }
 
 pub fn Proposal.concerns(self, notice: Notice) -> Bool {
+  claim result == any terms in @ended + @begun {
+    notice == Notice { hazard: @hazard, district: @district, terms }
+  }
+
   notice.hazard == @hazard
     and notice.district == @district
     and (@ended.has(notice.terms) or @begun.has(notice.terms))
@@ -17,12 +21,26 @@ pub fn Proposal.touches(self, hazard: Hazard, district: District, hour: Int) -> 
 }
 
 pub fn Proposal.since(self, now: Hour) -> Proposal {
+  claim result.hazard == @hazard and result.district == @district
+  claim every rest: Terms {
+    result.ended.has(rest) == any terms in @ended { terms.since(now) == rest }
+  }
+
+  claim every rest: Terms {
+    result.begun.has(rest) == any terms in @begun { terms.since(now) == rest }
+  }
+
   ended = @ended.filter_map(terms => terms.since(now))
   Proposal { ..self, ended, begun: @begun.filter_map(terms => terms.since(now)) }
 }
 
 // Whether they'd do the same thing, in whatever order they list it.
 pub fn Proposal.is_same_as(self, other: Proposal) -> Bool {
+  claim result
+    == (@hazard == other.hazard and @district == other.district and every terms: Terms {
+      @ended.has(terms) == other.ended.has(terms) and @begun.has(terms) == other.begun.has(terms)
+    })
+
   @hazard == other.hazard
     and @district == other.district
     and has_same_items(@ended, other.ended)
