@@ -93,6 +93,10 @@ pub fn Desk.decide(edit self, proposals: [Proposal], choice: Choice?) {
 // The proposals that can be accepted all at once.
 pub fn Desk.undecided_minor(self) -> List<Proposal> {
   claim every proposal in result { proposal.raises_nothing(@record.in_force()) }
+  claim every proposal in result { proposal.revision(@record.in_force()).keeps_levels() }
+  claim every proposal: Proposal {
+    result.has(proposal) == (@undecided().has(proposal) and proposal.is_minor(@record.in_force()))
+  }
 
   issued = @record.in_force()
   @undecided().filter(proposal => proposal.is_minor(issued))

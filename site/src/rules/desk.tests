@@ -75,3 +75,28 @@ test "a desk reads back as it was saved" {
   desk.decide(desk.proposals(), :keep)
   expect json.try_decode<Desk>(json.encode(desk)) == desk
 }
+
+test "only a change that leaves every level alone is offered as minor" {
+  minor: List<Edit> = [:reword("Gales."), :split_at(6)]
+  for change in minor { expect edited(change).undecided_minor().size == 2 }
+
+  serious: List<Edit> = [
+    :remove, :toggle(:agder), :toggle(:oslo), :set_hours(4, 9), :set_hours(5, 11), :set_level(:red),
+  ]
+  for change in serious {
+    desk = edited(change)
+    expect desk.undecided_minor().is_empty() and not desk.undecided().is_empty()
+  }
+}
+
+test "a lowering isn't minor, and nor is a change that she has kept as issued" {
+  var desk = edited(:set_level(:red))
+  desk.decide(desk.proposals(), :accept)
+  desk.send(desk.messages())
+  desk.redraft(draft => draft.apply(1, :set_level(:orange)))
+  expect desk.undecided().size == 2 and desk.undecided_minor().is_empty()
+
+  var reworded = edited(:reword("Gales."))
+  reworded.decide(reworded.proposals()[..1], :keep)
+  expect reworded.undecided_minor().map(proposal => proposal.district) == [:agder]
+}

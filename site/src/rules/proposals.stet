@@ -53,13 +53,21 @@ fn has_same_items(a: [Terms], b: [Terms]) -> Bool {
 
 // What accepting it would do to its lane, where other warnings may stand as well.
 pub fn Proposal.revision(self, issued: [Notice]) -> Revision {
+  claim result.before == lane(issued, @hazard, @district)
+  claim every terms: Terms {
+    result.after.has(terms)
+      == (@begun.has(terms) or (result.before.has(terms) and not @ended.has(terms)))
+  }
+
   before = lane(issued, @hazard, @district)
   Revision { before, after: before.filter(terms => not @ended.has(terms)) + @begun }
 }
 
-// A minor proposal may be accepted along with others, unread. So it must never raise a level.
+// A minor proposal may be accepted along with others, unread. So it must never raise, lower or lift
+// a level.
 pub fn Proposal.is_minor(self, issued: [Notice]) -> Bool {
   claim if result { @raises_nothing(issued) }
+  claim result == (@revision(issued).keeps_levels() and not @revision(issued).begun().is_empty())
 
   @revision(issued).weight() == :minor
 }

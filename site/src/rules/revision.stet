@@ -32,9 +32,19 @@ pub fn Revision.ended(self) -> List<Terms> {
   @before.filter(terms => not @after.has(terms))
 }
 
-pub fn Revision.begun(self) -> List<Terms> { @after.filter(terms => not @before.has(terms)) }
+pub fn Revision.begun(self) -> List<Terms> {
+  claim every terms: Terms {
+    result.has(terms) == (@after.has(terms) and not @before.has(terms))
+  }
 
-pub fn Revision.standing(self) -> List<Terms> { @after.filter(terms => @before.has(terms)) }
+  @after.filter(terms => not @before.has(terms))
+}
+
+pub fn Revision.standing(self) -> List<Terms> {
+  claim every terms: Terms { result.has(terms) == (@after.has(terms) and @before.has(terms)) }
+
+  @after.filter(terms => @before.has(terms))
+}
 
 pub fn Revision.changes_nothing(self) -> Bool {
   @only_ends() and @before.all(terms => @after.has(terms))
@@ -46,12 +56,16 @@ pub spec fn Revision.rises_at(self, hour: Int) -> Bool {
   level_at(@after, hour).is_above(level_at(@before, hour))
 }
 
+pub spec fn Revision.keeps_levels(self) -> Bool {
+  every hour: Int { level_at(@before, hour) == level_at(@after, hour) }
+}
+
 pub fn Revision.weight(self) -> Weight {
   claim never panics
   claim (result == :urgent) == any hour: Int { @rises_at(hour) }
-  claim if result == :minor {
-    every hour: Int { level_at(@before, hour) == level_at(@after, hour) }
-  }
+
+  // A plain withdrawal isn't minor, even under a higher warning that keeps the level up.
+  claim (result == :minor) == (@keeps_levels() and any terms in @after { not @before.has(terms) })
 
   found = @shifts()
   if found.any(shift => shift.is_rise()) { return :urgent }
