@@ -35,7 +35,23 @@ fn Comparison.lanes(self, hazard: Hazard, district: District) -> Lanes {
   }
 }
 
+// A past hour is drawn as the record has it, whatever would take the record's place.
+spec fn Comparison.shows(self, cell: Cell, hazard: Hazard, district: District, hour: Int) -> Bool {
+  if hour < @record.now {
+    level = @record.past_level(hazard, district, hour)
+    return cell == Cell { before: level, after: level, trend: :same, is_past: true }
+  }
+
+  not cell.is_past
+    and cell.before == level_at(lane(@record.in_force(), hazard, district), hour)
+    and cell.after == level_at(lane(@after, hazard, district), hour)
+    and cell.after.is_above(cell.before) == (cell.trend is :raised | :added)
+    and cell.before.is_above(cell.after) == (cell.trend is :lowered | :lifted)
+}
+
 pub fn Comparison.cell(self, hazard: Hazard, district: District, hour: Int) -> Cell {
+  claim @shows(result, hazard, district, hour)
+
   @lanes(hazard, district).cell(hour)
 }
 

@@ -19,6 +19,12 @@ pub data Decision { proposal: Proposal, choice: Choice }
 pub data Work { draft: Draft, decisions: List<Decision> = [] }
 
 pub type Desk { pub readonly record: Record, pub work: Work }
+  // These hold for any method that's added later, too.
+  claim every method { @record.keeps_past_of(old @record) }
+  claim every method except [send] {
+    @record.entries == old @record.entries and @record.bulletins == old @record.bulletins
+  }
+
 pub Desk is Json
 
 pub type Refusal = undecided | nothing_to_send | outdated
@@ -29,6 +35,7 @@ pub fn Desk.new(now: Hour) -> Desk {
 
 pub fn Desk.advance(edit self, hour: Hour) {
   claim @record.keeps_past_of(old @record) and @work == old @work
+  claim @record.now == max(old @record.now, hour)
 
   @record.advance(hour)
 }

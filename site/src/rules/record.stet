@@ -1,9 +1,11 @@
 // What the public has been told. Only time and messages change it, and neither touches a past hour.
 import json { Json }
 import ./messages { Bulletin, Message }
-import ./notices { Notice }
-import ./terms { Hour }
-import ./weather { District, Hazard }
+import ./notices { Notice, lane }
+import ./terms { Hour, level_at }
+import ./weather { District, Hazard, Level }
+
+part record_proofs
 
 // A notice, and the number of the message that gave it.
 pub data Entry { notice: Notice, message: Int }
@@ -13,6 +15,9 @@ pub type Record {
   pub readonly entries: List<Entry> = [],
   pub readonly bulletins: List<Bulletin> = [],
 }
+  // These hold for any method that's added later, too.
+  claim every method { @keeps_past_of(old self) }
+  claim every method { (old @bulletins).is_prefix_of(@bulletins) }
 
 pub Record is Json
 
@@ -50,7 +55,50 @@ pub fn Record.in_force(self) -> List<Notice> {
   @entries.filter_map(entry => entry.notice.since(@now))
 }
 
-pub fn Record.past(self) -> List<Notice> { @entries.filter_map(entry => entry.notice.until(@now)) }
+// What was in force in each of the hours that have ended.
+pub fn Record.past(self) -> List<Notice> {
+  claim every notice in result { notice.terms.to <= @now }
+  claim every told: Notice {
+    every hour: Int {
+      (hour < @now and @says(told, hour)) == any notice in result { says(notice, told, hour) }
+    }
+  }
+
+  @entries.filter_map(entry => entry.notice.until(@now))
+}
+
+pub spec fn Record.past_level(self, hazard: Hazard, district: District, hour: Int) -> Level {
+  level_at(lane(@past(), hazard, district), hour)
+}
+
+// A past hour's level stays as it is, through all that keeps the past.
+pub proof fn past_levels_stay(
+  earlier: Record,
+  later: Record,
+  hazard: Hazard,
+  district: District,
+  hour: Int,
+) {
+  require later.keeps_past_of(earlier) and hour < earlier.now
+  claim later.past_level(hazard, district, hour) == earlier.past_level(hazard, district, hour)
+
+  levels_match(later.past(), earlier.past(), hazard, district, hour)
+}
+
+// An hour passes into the past at the level that was in force for it.
+pub proof fn hours_pass_as_issued(
+  earlier: Record,
+  later: Record,
+  hazard: Hazard,
+  district: District,
+  hour: Int,
+) {
+  require later.entries == earlier.entries and earlier.now <= hour < later.now
+  claim later.past_level(hazard, district, hour)
+    == level_at(lane(earlier.in_force(), hazard, district), hour)
+
+  levels_match(later.past(), earlier.in_force(), hazard, district, hour)
+}
 
 // The numbers of the messages that are in force in a lane.
 pub fn Record.sources(self, hazard: Hazard, district: District) -> List<Int> {

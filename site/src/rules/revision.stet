@@ -41,7 +41,9 @@ pub fn Revision.begun(self) -> List<Terms> {
 }
 
 pub fn Revision.standing(self) -> List<Terms> {
-  claim every terms: Terms { result.has(terms) == (@after.has(terms) and @before.has(terms)) }
+  claim every terms: Terms {
+    result.has(terms) == (@after.has(terms) and @before.has(terms))
+  }
 
   @after.filter(terms => @before.has(terms))
 }

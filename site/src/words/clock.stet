@@ -5,7 +5,14 @@ import ../rules/terms { Hour, last_hour }
 const ms_per_hour = 3_600_000
 const weekdays = ["Mon", "Tue", "Wed", "Thu", "Fri", "Sat", "Sun"]
 
-pub fn hour_of(moment: Moment) -> Hour { (moment.ms() / ms_per_hour).clamp(0, last_hour) }
+pub fn hour_of(moment: Moment) -> Hour {
+  // An hour is under way from its first millisecond to its last.
+  claim if 0 <= moment.ms() < last_hour * 3_600_000 {
+    result * 3_600_000 <= moment.ms() < (result + 1) * 3_600_000
+  }
+
+  (moment.ms() / ms_per_hour).clamp(0, last_hour)
+}
 
 pub fn start_of(hour: Int) -> Moment {
   Moment.checked_from_ms(hour * ms_per_hour) else panic("no such hour")
