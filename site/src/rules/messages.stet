@@ -20,6 +20,9 @@ pub table Kind | label: Str {
 // Only a message that leaves nothing standing is called a cancellation, since people take that word
 // for an all-clear.
 pub fn Message.kind(self) -> Kind {
+  claim (result == :cancel) == @content.revision.after.is_empty()
+  claim (result == :update) == (@content.revision.after.size > 0 and @content.replaces.size > 0)
+
   if @content.revision.after.is_empty() { return :cancel }
   if @content.replaces.is_empty() { :alert } else { :update }
 }

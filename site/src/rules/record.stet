@@ -108,6 +108,9 @@ pub fn Record.sources(self, hazard: Hazard, district: District) -> List<Int> {
     }
   }
 
+  claim result.is_empty()
+    == every notice in @in_force() { notice.hazard != hazard or notice.district != district }
+
   var numbers = List<Int>()
   for entry in @entries {
     if entry.is_in_force(hazard, district, @now) { numbers.push_unique(entry.message) }

@@ -58,6 +58,14 @@ pub spec fn Revision.rises_at(self, hour: Int) -> Bool {
   level_at(@after, hour).is_above(level_at(@before, hour))
 }
 
+spec fn Revision.is_lifted_at(self, hour: Int) -> Bool {
+  level_at(@before, hour) != :clear and level_at(@after, hour) == :clear
+}
+
+spec fn Revision.is_lowered_at(self, hour: Int) -> Bool {
+  level_at(@after, hour) != :clear and level_at(@before, hour).is_above(level_at(@after, hour))
+}
+
 pub spec fn Revision.keeps_levels(self) -> Bool {
   every hour: Int { level_at(@before, hour) == level_at(@after, hour) }
 }
@@ -83,9 +91,33 @@ pub fn Revision.headline(self) -> Headline {
     result == :raised
   }
 
-  claim if any hour: Int { @rises_at(hour) } { result is :raised | :new | :extended | :moved }
+  claim (result is :raised | :new | :extended | :moved) == any hour: Int { @rises_at(hour) }
+
+  // The other words are true as well.
+  claim (result is :reworded | :restated) == (@weight() == :minor)
+  claim (result == :cancelled) == every terms in @after { @before.has(terms) }
+  claim if result == :new { @ended().is_empty() }
+  claim if result == :extended {
+    not any hour: Int { @is_lifted_at(hour) }
+  }
+
+  claim if result is :moved | :shortened {
+    any hour: Int { @is_lifted_at(hour) }
+  }
+
+  claim if result == :lowered {
+    any hour: Int { @is_lowered_at(hour) }
+  }
+
+  claim if result == :shortened {
+    not any hour: Int { @is_lowered_at(hour) }
+  }
 
   found = @shifts()
+  prove every shift in found {
+    if shift.after == :clear { @is_lifted_at(shift.from) }
+  }
+
   ended = @ended()
   if found.any(shift => is_escalation(shift, ended)) { return :raised }
   if found.any(shift => shift.is_rise()) {

@@ -62,6 +62,27 @@ pub spec fn hides_no_rise(messages: [Message], before: Record, after: Record) ->
   }
 }
 
+// Nobody hears of a cancellation while a warning still stands, or of an update to nothing.
+pub spec fn names_each_kind(messages: [Message], before: Record, after: Record) -> Bool {
+  every message in messages {
+    every district in message.districts { has_right_kind(message, district, before, after) }
+  }
+}
+
+pub spec fn has_right_kind(
+  message: Message,
+  district: District,
+  before: Record,
+  after: Record,
+) -> Bool {
+  (message.kind() == :cancel) == not is_warned(after, message.content.hazard, district)
+    and (message.kind() == :alert) == not is_warned(before, message.content.hazard, district)
+}
+
+pub spec fn is_warned(record: Record, hazard: Hazard, district: District) -> Bool {
+  any notice in record.in_force() { notice.hazard == hazard and notice.district == district }
+}
+
 pub spec fn keeps_promises(
   messages: [Message],
   before: Record,
@@ -73,6 +94,7 @@ pub spec fn keeps_promises(
     and tells_each_loss(messages, before, after)
     and tells_each_shift(messages, before, after)
     and hides_no_rise(messages, before, after)
+    and names_each_kind(messages, before, after)
 }
 
 // Issues the settled warnings, and returns the messages that did it.
@@ -84,6 +106,7 @@ pub fn send(edit record: Record, settled: [Notice]) -> List<Message> {
   claim tells_each_loss(result, old record, record)
   claim tells_each_shift(result, old record, record)
   claim hides_no_rise(result, old record, record)
+  claim names_each_kind(result, old record, record)
 
   messages = compose(record, settled)
   spec before = record
@@ -95,5 +118,6 @@ pub fn send(edit record: Record, settled: [Notice]) -> List<Message> {
   proof losses_are_told(messages, before, record, settled)
   proof shifts_are_told(messages, before, record, settled)
   proof rises_are_plain(messages, before, record, settled)
+  proof kinds_are_right(messages, before, record, settled)
   messages
 }

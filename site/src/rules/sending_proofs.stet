@@ -115,3 +115,34 @@ proof fn rises_are_plain(messages: [Message], before: Record, after: Record, set
     levels_agree(message, before, after, settled, slot)
   }
 }
+
+proof fn kinds_are_right(messages: [Message], before: Record, after: Record, settled: [Notice]) {
+  require tells_all(messages, before, settled) and shows_exactly(after, settled)
+  claim names_each_kind(messages, before, after)
+
+  prove every message in messages {
+    every district in message.districts { has_right_kind(message, district, before, after) }
+  } by {
+    kind_is_right(message, district, before, after, settled)
+  }
+}
+
+proof fn kind_is_right(
+  message: Message,
+  district: District,
+  before: Record,
+  after: Record,
+  settled: [Notice],
+) {
+  require is_right_for(message.content, district, before, settled) and shows_exactly(after, settled)
+  claim has_right_kind(message, district, before, after)
+
+  (hazard, revision) = (message.content.hazard, message.content.revision)
+  if revision.after.first() is some(terms) {
+    prove after.in_force().has(Notice { hazard, district, terms })
+  }
+
+  prove revision.after.is_empty() == not is_warned(after, hazard, district)
+  prove message.content.replaces.is_empty() == not is_warned(before, hazard, district)
+  prove is_warned(before, hazard, district) or is_warned(after, hazard, district)
+}
