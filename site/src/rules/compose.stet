@@ -59,15 +59,32 @@ pub spec fn tells_all(messages: [Message], record: Record, settled: [Notice]) ->
     }
 }
 
+// Whether no district gets two messages about one hazard.
+pub spec fn tells_once(messages: [Message]) -> Bool {
+  every i, a in messages {
+    every j, b in messages {
+      every district in a.districts { i == j or not b.reaches(a.content.hazard, district) }
+    }
+  }
+}
+
 // Districts that need to hear the same thing share a message, and the most important come first.
 pub fn compose(record: Record, settled: [Notice]) -> List<Message> {
-  claim tells_all(result, record, settled)
+  claim tells_all(result, record, settled) and tells_once(result)
+  claim every at, message in result { message.number == record.next_number() + at }
+  claim every message in result { not message.districts.is_empty() }
 
   news = all_news(record, settled)
   first_number = record.next_number()
   var messages = List<Message>()
   contents = distinct_contents(news)
   for at, content in contents {
+    invariant messages.size == at and every i, message in messages {
+      message.number == first_number + i
+        and message.content == contents[i]
+        and message.districts.size > 0
+    }
+
     // A message goes only to districts whose news it is.
     invariant every message in messages {
       every district in message.districts { news.has(News { district, content: message.content }) }
@@ -93,7 +110,13 @@ pub fn compose(record: Record, settled: [Notice]) -> List<Message> {
 data News { district: District, content: Content }
 
 fn distinct_contents(news: [News]) -> List<Content> {
-  claim every item in news { result.has(item.content) }
+  claim every content: Content {
+    result.has(content) == any item in news { item.content == content }
+  }
+
+  claim every i, a in result {
+    every j, b in result { i == j or a != b }
+  }
 
   var contents = List<Content>()
   for item in news { contents.push_unique(item.content) }
@@ -108,6 +131,10 @@ fn audience(content: Content, news: [News]) -> List<District> {
 
 fn all_news(record: Record, settled: [Notice]) -> List<News> {
   claim every item in result { is_right_for(item.content, item.district, record, settled) }
+  claim every item in result {
+    news_for(record, settled, item.content.hazard, item.district) == item
+  }
+
   claim every hazard: Hazard {
     every district: District {
       if differs(record.in_force(), settled, hazard, district) {

@@ -123,7 +123,11 @@ pub fn Entry.is_in_force(self, hazard: Hazard, district: District, now: Hour) ->
   @notice.hazard == hazard and @notice.district == district and @notice.terms.to > now
 }
 
-pub fn Record.next_number(self) -> Int { @bulletins.sum(bulletin => bulletin.messages.size) + 1 }
+pub fn Record.next_number(self) -> Int {
+  claim result == @bulletins.flat_map(bulletin => bulletin.messages).size + 1
+
+  @bulletins.sum(bulletin => bulletin.messages.size) + 1
+}
 
 // A device's clock can be set back, but that doesn't reopen the past.
 pub fn Record.advance(edit self, hour: Hour) {
@@ -149,8 +153,23 @@ pub fn Record.apply(edit self, messages: [Message]) {
       == ((old self).spares(notice, messages) or brings(messages, notice, @now))
   }
 
+  // What's in force is filed under the message that gave it, which is what later ones link to.
+  claim every entry in @entries {
+    entry.notice.terms.to <= @now
+      or ((old @entries).has(entry) and not entry.is_replaced_by(messages))
+      or entry.came_in(messages)
+  }
+
+  claim every entry in old @entries { entry.is_replaced_by(messages) or @entries.has(entry) }
+
   @entries = surviving(@entries, messages, @now) + arriving(messages, @now)
   @bulletins.push(Bulletin { hour: @now, messages })
+}
+
+pub spec fn Entry.came_in(self, messages: [Message]) -> Bool {
+  any message in messages {
+    message.number == @message and message.reaches(@notice.hazard, @notice.district)
+  }
 }
 
 // Whether a notice is in force, and none of these messages replaces it.
@@ -176,7 +195,10 @@ fn Entry.after(self, messages: [Message], now: Hour) -> Entry? {
 }
 
 fn arriving(messages: [Message], now: Hour) -> List<Entry> {
-  claim every entry in result { brings(messages, entry.notice, now) }
+  claim every entry in result {
+    brings(messages, entry.notice, now) and entry.came_in(messages)
+  }
+
   claim every notice: Notice {
     if brings(messages, notice, now) {
       any entry in result { entry.notice == notice }

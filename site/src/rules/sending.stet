@@ -1,6 +1,6 @@
 // The brief's four promises, stated of the record before and after a bulletin goes out.
-import ./compose { compose, differs, is_lane, is_right_for, tells_all }
-import ./messages { Message }
+import ./compose { compose, differs, is_lane, is_right_for, tells_all, tells_once }
+import ./messages { Bulletin, Message }
 import ./notices { Notice, lane }
 import ./record { Record, brings }
 import ./terms { Terms, level_at }
@@ -83,6 +83,16 @@ pub spec fn is_warned(record: Record, hazard: Hazard, district: District) -> Boo
   any notice in record.in_force() { notice.hazard == hazard and notice.district == district }
 }
 
+// The messages are kept as they were sent, and a district's next one will link to the one it got.
+pub spec fn files_each(messages: [Message], before: Record, after: Record) -> Bool {
+  after.bulletins == before.bulletins + [Bulletin { hour: before.now, messages }]
+    and every message in messages {
+      every district in message.districts {
+        every number in after.sources(message.content.hazard, district) { number == message.number }
+      }
+    }
+}
+
 pub spec fn keeps_promises(
   messages: [Message],
   before: Record,
@@ -95,6 +105,8 @@ pub spec fn keeps_promises(
     and tells_each_shift(messages, before, after)
     and hides_no_rise(messages, before, after)
     and names_each_kind(messages, before, after)
+    and tells_once(messages)
+    and files_each(messages, before, after)
 }
 
 // Issues the settled warnings, and returns the messages that did it.
@@ -107,6 +119,7 @@ pub fn send(edit record: Record, settled: [Notice]) -> List<Message> {
   claim tells_each_shift(result, old record, record)
   claim hides_no_rise(result, old record, record)
   claim names_each_kind(result, old record, record)
+  claim files_each(result, old record, record)
 
   messages = compose(record, settled)
   spec before = record
