@@ -1,6 +1,6 @@
 // The forecaster's desk: what was issued, her draft, and what she has decided about each change.
 import json { Json }
-import ./changes { Change, compare }
+import ./changes { Change, are_the_differences, compare }
 import ./compose { compose }
 import ./draft { Draft }
 import ./messages { Message }
@@ -44,7 +44,11 @@ pub fn Desk.drafted(self) -> List<Notice> { @work.draft.notices(@record.now) }
 
 pub fn Desk.changes(self) -> List<Change> { compare(@record.in_force(), @drafted()) }
 
-pub fn Desk.proposals(self) -> List<Proposal> { @changes().flat_map(change => change.proposals) }
+pub fn Desk.proposals(self) -> List<Proposal> {
+  claim are_the_differences(result, @record.in_force(), @drafted())
+
+  @changes().flat_map(change => change.proposals)
+}
 
 // A decision holds for just what was proposed. So if she accepts yellow and then redraws it as red,
 // she's asked again. Time passing doesn't undo it, though.

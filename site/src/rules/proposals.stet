@@ -7,13 +7,31 @@ import ./weather { District, Hazard }
 pub data Proposal { hazard: Hazard, district: District, ended: List<Terms>, begun: List<Terms> }
 
 pub fn Proposal.concerns(self, notice: Notice) -> Bool {
-  claim result == any terms in @ended + @begun {
-    notice == Notice { hazard: @hazard, district: @district, terms }
-  }
+  claim result == any terms in @ended + @begun { notice == @notice(terms) }
 
   notice.hazard == @hazard
     and notice.district == @district
     and (@ended.has(notice.terms) or @begun.has(notice.terms))
+}
+
+pub spec fn Proposal.notice(self, terms: Terms) -> Notice {
+  Notice { hazard: @hazard, district: @district, terms }
+}
+
+// Whether it ends only what the draft leaves out, and begins only what the draft adds.
+pub spec fn Proposal.is_true_of(self, issued: [Notice], drafted: [Notice]) -> Bool {
+  (every terms in @ended {
+    issued.has(@notice(terms)) and not drafted.has(@notice(terms))
+  })
+    and every terms in @begun {
+      drafted.has(@notice(terms)) and not issued.has(@notice(terms))
+    }
+}
+
+pub spec fn Proposal.is_apart_from(self, other: Proposal) -> Bool {
+  @hazard != other.hazard or @district != other.district or every a in @ended + @begun {
+    every b in other.ended + other.begun { a.to <= b.from or b.to <= a.from }
+  }
 }
 
 pub fn Proposal.touches(self, hazard: Hazard, district: District, hour: Int) -> Bool {

@@ -6,7 +6,13 @@ import ./weather { District, Hazard }
 pub data Warning { hazard: Hazard, districts: List<District>, terms: Terms }
   where districts.size > 0
 
+pub spec fn Warning.gives(self, notice: Notice) -> Bool {
+  notice.hazard == @hazard and notice.terms == @terms and @districts.has(notice.district)
+}
+
 pub fn Warning.notices(self) -> List<Notice> {
+  claim every notice: Notice { result.has(notice) == @gives(notice) }
+
   @districts.map(district => Notice { hazard: @hazard, district, terms: @terms })
 }
 
@@ -16,8 +22,23 @@ pub fn Warning.since(self, now: Hour) -> Warning? {
 
 // Gathers the notices that say the same thing into one warning each.
 pub fn gather(notices: [Notice]) -> List<Warning> {
+  claim every notice: Notice {
+    notices.has(notice) == any warning in result { warning.gives(notice) }
+  }
+
   var warnings = List<Warning>()
-  for notice in notices {
+  for at, notice in notices {
+    invariant every warning in warnings {
+      every district: District {
+        warning.districts.has(district)
+          == notices.has(Notice { hazard: warning.hazard, district, terms: warning.terms })
+      }
+    }
+
+    invariant every done in notices[..at] {
+      any warning in warnings { warning.gives(done) }
+    }
+
     (hazard, terms) = (notice.hazard, copy notice.terms)
     if warnings.any(warning => warning.hazard == hazard and warning.terms == terms) { continue }
     districts = District.all.filter(district => notices.has(Notice { ..notice, district }))
