@@ -35,7 +35,9 @@ pub spec fn Proposal.is_apart_from(self, other: Proposal) -> Bool {
 }
 
 pub fn Proposal.touches(self, hazard: Hazard, district: District, hour: Int) -> Bool {
-  @hazard == hazard and @district == district and (@ended + @begun).any(terms => terms.covers(hour))
+  @hazard == hazard
+    and @district == district
+    and (@ended.any(terms => terms.covers(hour)) or @begun.any(terms => terms.covers(hour)))
 }
 
 pub fn Proposal.since(self, now: Hour) -> Proposal {

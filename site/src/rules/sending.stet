@@ -3,7 +3,7 @@ import ./compose { compose, differs, is_lane, is_right_for, tells_all, tells_onc
 import ./messages { Bulletin, Message }
 import ./notices { Notice, lane }
 import ./record { Record, brings }
-import ./terms { Terms, level_at }
+import ./terms { Terms, level_at, same_level }
 import ./weather { District, Hazard, Level }
 
 part sending_proofs

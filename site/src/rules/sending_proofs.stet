@@ -33,11 +33,6 @@ proof fn outcome_is_settled(
   }
 }
 
-proof fn same_level(a: [Terms], b: [Terms], hour: Int) {
-  require every terms: Terms { a.has(terms) == b.has(terms) }
-  claim level_at(a, hour) == level_at(b, hour)
-}
-
 // A message's own account of the levels is the record's.
 proof fn levels_agree(
   message: Message,

@@ -53,3 +53,12 @@ pub fn level_at(lane: [Terms], hour: Int) -> Level {
 
   highest
 }
+
+// An hour's level depends only on which warnings cover it.
+pub proof fn same_level(a: [Terms], b: [Terms], hour: Int) {
+  require every terms: Terms {
+    if terms.covers(hour) { a.has(terms) == b.has(terms) }
+  }
+
+  claim level_at(a, hour) == level_at(b, hour)
+}

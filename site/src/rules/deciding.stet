@@ -1,0 +1,79 @@
+// What a forecaster relies on when she decides, stated of the picture that would be sent.
+import ./changes { are_the_differences }
+import ./desk { Desk }
+import ./notices { Notice, lane }
+import ./proposals { Proposal }
+import ./sending { Slot, level }
+import ./terms { Terms, level_at, same_level }
+import ./weather { Level }
+
+spec fn level_in(picture: [Notice], slot: Slot) -> Level {
+  level_at(lane(picture, slot.hazard, slot.district), slot.hour)
+}
+
+// What she has kept as issued, or hasn't decided, stays as issued, whatever else she accepts.
+pub proof fn only_what_is_accepted_goes_out(desk: Desk, proposal: Proposal, notice: Notice) {
+  require desk.proposals().has(proposal) and proposal.concerns(notice)
+  require desk.choice_for(proposal) != :accept
+  claim desk.settled().has(notice) == desk.record.in_force().has(notice)
+}
+
+pub proof fn accepting_all_gives_the_draft(desk: Desk, notice: Notice) {
+  require every proposal in desk.proposals() { desk.choice_for(proposal) == :accept }
+  claim desk.settled().has(notice) == desk.drafted().has(notice)
+}
+
+// Each hour gets the level that the review showed for it, in any mix of decisions.
+pub proof fn levels_move_as_shown(desk: Desk, proposal: Proposal, slot: Slot) {
+  require desk.proposals().has(proposal) and proposal.touches(slot.hazard, slot.district, slot.hour)
+  require proposal.revision(desk.record.in_force()) returns _
+  claim level_in(desk.settled(), slot)
+    == if desk.choice_for(proposal) == :accept {
+      level_at(proposal.revision(desk.record.in_force()).after, slot.hour)
+    } else {
+      level(desk.record, slot)
+    }
+
+  revision = proposal.revision(desk.record.in_force())
+  shown = if desk.choice_for(proposal) == :accept { revision.after } else { revision.before }
+  settled = lane(desk.settled(), slot.hazard, slot.district)
+  prove every terms: Terms {
+    if terms.covers(slot.hour) { settled.has(terms) == shown.has(terms) }
+  } by {
+    decides_alone(desk, proposal, slot, proposal.notice(terms))
+  }
+
+  same_level(settled, shown, slot.hour)
+}
+
+// An hour that the review shows no change for keeps its level.
+pub proof fn other_levels_stay(desk: Desk, slot: Slot) {
+  require every proposal in desk.proposals() {
+    not proposal.touches(slot.hazard, slot.district, slot.hour)
+  }
+
+  claim level_in(desk.settled(), slot) == level(desk.record, slot)
+
+  same_level(
+    lane(desk.settled(), slot.hazard, slot.district),
+    lane(desk.record.in_force(), slot.hazard, slot.district),
+    slot.hour,
+  )
+}
+
+// Minor proposals raise, lower and lift nothing, however many are accepted along with others.
+pub proof fn minor_changes_move_no_level(desk: Desk, proposal: Proposal, slot: Slot) {
+  require desk.proposals().has(proposal) and proposal.is_minor(desk.record.in_force())
+  require proposal.touches(slot.hazard, slot.district, slot.hour)
+  claim level_in(desk.settled(), slot) == level(desk.record, slot)
+
+  levels_move_as_shown(desk, proposal, slot)
+}
+
+// The proposal that touches an hour is the only one that has a say in it.
+proof fn decides_alone(desk: Desk, proposal: Proposal, slot: Slot, notice: Notice) {
+  require desk.proposals().has(proposal) and proposal.touches(slot.hazard, slot.district, slot.hour)
+  require notice == proposal.notice(notice.terms) and notice.terms.covers(slot.hour)
+  claim desk.has_chosen(:accept, notice)
+    == (proposal.concerns(notice) and desk.choice_for(proposal) == :accept)
+}
