@@ -109,7 +109,7 @@ view ProposalRow(proposal: Proposal) {
       <strong>{@name}</strong>
       <Shifts revision={@revision}/>
       if @revision.shifts().is_empty() { <small class="muted">"No hour changes its level."</small> }
-      if @choice == :keep and @revision.weight() == :urgent {
+      if @choice == :keep and proposal.is_rise(state.issued) {
         <small class="danger">"{@name} won't be told of this rise."</small>
       }
     </div>

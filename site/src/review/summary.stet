@@ -9,21 +9,33 @@ import ../words/phrases
 // `key_hour` is an hour in which the change can be seen on a map.
 pub data Summary { change: Change, headline: Headline, weight: Weight, key_hour: Int }
 
+// Whether its label is true of one district, and plays down what happens in none.
+pub spec fn Summary.is_frank(self, issued: [Notice]) -> Bool {
+  (any proposal in @change.proposals {
+    proposal.revision(issued).headline() == @headline
+      and proposal.revision(issued).weight() == @weight
+  })
+    and every proposal in @change.proposals {
+      Int(proposal.revision(issued).weight()) <= Int(@weight)
+        and (proposal.revision(issued).headline() != :raised or @headline == :raised)
+    }
+}
+
 // A change is labelled by the most serious thing that it does to any district, and those come
 // first.
 pub fn summarize(changes: [Change], issued: [Notice]) -> List<Summary> {
-  summaries = changes.map(change => {
-    revisions = change.proposals.map(proposal => proposal.revision(issued))
-    worst = revisions.min_by(revision => Int(revision.headline())) else panic("an empty change")
-    Summary {
-      change,
-      headline: worst.headline(),
-      weight: worst.weight(),
-      key_hour: key_hour(worst),
-    }
-  })
+  claim is_permutation(result.map(summary => summary.change), changes)
+  claim every summary in result { summary.is_frank(issued) }
 
-  summaries.sorted_by(summary => Int(summary.headline))
+  changes.map(change => summary_of(change, issued)).sorted_by(summary => Int(summary.headline))
+}
+
+fn summary_of(change: Change, issued: [Notice]) -> Summary {
+  claim result.change == change and result.is_frank(issued)
+
+  revisions = change.proposals.map(proposal => proposal.revision(issued))
+  worst = revisions.min_by(revision => Int(revision.headline())) else panic("an empty change")
+  Summary { change, headline: worst.headline(), weight: worst.weight(), key_hour: key_hour(worst) }
 }
 
 fn key_hour(revision: Revision) -> Int {

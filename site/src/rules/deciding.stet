@@ -70,6 +70,29 @@ pub proof fn minor_changes_move_no_level(desk: Desk, proposal: Proposal, slot: S
   levels_move_as_shown(desk, proposal, slot)
 }
 
+// Once all is decided, a drafted rise either goes out in full, or she's told that she holds it
+// back.
+pub proof fn no_rise_is_dropped_quietly(desk: Desk, slot: Slot) {
+  require desk.undecided().is_empty()
+  require level_in(desk.drafted(), slot).is_above(level(desk.record, slot))
+  require level_in(desk.drafted(), slot).is_above(level_in(desk.settled(), slot))
+  claim desk.held_back().has(slot.district)
+
+  highest = level_in(desk.drafted(), slot)
+  drafted = lane(desk.drafted(), slot.hazard, slot.district)
+  terms = drafted.first_where(it => it.covers(slot.hour) and it.level == highest) else return
+  notice = Notice { hazard: slot.hazard, district: slot.district, terms }
+  prove not lane(desk.record.in_force(), slot.hazard, slot.district).has(terms)
+  prove not lane(desk.settled(), slot.hazard, slot.district).has(terms)
+  prove desk.drafted().has(notice)
+    and not desk.record.in_force().has(notice)
+    and not desk.settled().has(notice)
+  proposal = desk.proposals().first_where(it => it.concerns(notice)) else return
+  prove proposal.begun.has(terms) and not desk.undecided().has(proposal)
+  prove desk.choice_for(proposal) == :keep
+  prove not proposal.raises_nothing(desk.record.in_force())
+}
+
 // The proposal that touches an hour is the only one that has a say in it.
 proof fn decides_alone(desk: Desk, proposal: Proposal, slot: Slot, notice: Notice) {
   require desk.proposals().has(proposal) and proposal.touches(slot.hazard, slot.district, slot.hour)

@@ -141,10 +141,17 @@ pub fn Desk.accepted(self) -> List<Proposal> {
 
 // The districts in which she has turned down a rise.
 pub fn Desk.held_back(self) -> List<District> {
+  claim every district: District {
+    result.has(district) == any proposal in @proposals() {
+      proposal.district == district
+        and @choice_for(proposal) == :keep
+        and not proposal.raises_nothing(@record.in_force())
+    }
+  }
+
   issued = @record.in_force()
-  rises = @proposals().filter(
-    proposal => @choice_for(proposal) == :keep and proposal.revision(issued).weight() == :urgent
-  )
+  rises =
+    @proposals().filter(proposal => @choice_for(proposal) == :keep and proposal.is_rise(issued))
   District.all.filter(district => rises.any(proposal => proposal.district == district))
 }
 

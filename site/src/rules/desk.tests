@@ -100,3 +100,26 @@ test "a lowering isn't minor, and nor is a change that she has kept as issued" {
   reworded.decide(reworded.proposals()[..1], :keep)
   expect reworded.undecided_minor().map(proposal => proposal.district) == [:agder]
 }
+
+test "a rise that she turns down is held back, but not one that's accepted or undecided" {
+  var desk = edited(:set_level(:red))
+  expect desk.held_back().is_empty()
+  desk.decide(desk.proposals()[..1], :accept)
+  desk.decide(desk.undecided(), :keep)
+  expect desk.held_back() == [:agder]
+}
+
+test "a new district or a longer warning is a rise to hold back, and an easing or a rewording isn't" {
+  cases: List<(Edit, List<District>)> = [
+    (:toggle(:oslo), [:oslo]),
+    (:set_hours(6, 11), [:rogaland, :agder]),
+    (:set_hours(6, 10), []),
+    (:remove, []),
+    (:reword("Gales."), []),
+  ]
+  for (change, expected) in cases {
+    var desk = edited(change)
+    desk.decide(desk.proposals(), :keep)
+    expect desk.held_back() == expected
+  }
+}

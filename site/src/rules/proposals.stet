@@ -83,6 +83,12 @@ pub fn Proposal.revision(self, issued: [Notice]) -> Revision {
   Revision { before, after: before.filter(terms => not @ended.has(terms)) + @begun }
 }
 
+pub fn Proposal.is_rise(self, issued: [Notice]) -> Bool {
+  claim result == not @raises_nothing(issued)
+
+  @revision(issued).weight() == :urgent
+}
+
 // A minor proposal may be accepted along with others, unread. So it must never raise, lower or lift
 // a level.
 pub fn Proposal.is_minor(self, issued: [Notice]) -> Bool {
