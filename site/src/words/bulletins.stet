@@ -1,11 +1,15 @@
 // The words of a message.
 import ../rules/messages { Bulletin, Content, Message }
+import ../rules/revision { Revision }
 import ../rules/terms { Terms }
 import ../rules/weather { Hazard }
 import ./clock
 import ./phrases
 
 pub fn subject(content: Content) -> Text {
+  claim content.revision.headline() != :raised or result == "{content.hazard.label} warning raised"
+  claim (result == "{content.hazard.label} warning cancelled") == content.revision.after.is_empty()
+
   warning = "{content.hazard.label} warning"
   match content.revision.headline() {
     :new => "New {content.hazard.name} warning"
@@ -16,6 +20,8 @@ pub fn subject(content: Content) -> Text {
 }
 
 pub fn heading(terms: Terms, hazard: Hazard) -> Text {
+  claim result == "{terms.level.label} {hazard.name}, {clock.long_span(terms.from, terms.to)}"
+
   "{phrases.title(terms.level, hazard)}, {clock.long_span(terms.from, terms.to)}"
 }
 
@@ -26,37 +32,107 @@ pub fn file_name(bulletin: Bulletin) -> Text {
 }
 
 pub fn plain_text(bulletin: Bulletin) -> Text {
+  claim every message in bulletin.messages { result.contains("\n{lines_of(message).join("\n")}\n") }
+
   top = "Weather warnings, {clock.long(bulletin.hour)}. All times are Norwegian.\n"
   top + bulletin.messages.map(message => "\n{lines_of(message).join("\n")}\n").join("")
 }
 
 fn lines_of(message: Message) -> List<Text> {
-  (hazard, revision) = (message.content.hazard, copy message.content.revision)
-  urgency = if revision.weight() == :urgent { "URGENT: " } else { "" }
-  var lines: List<Text> = [
+  claim is_addressed(result, message)
+  claim tells_each_shift(result, message.content.revision)
+  claim tells_each_warning(result, message.content.revision, message.content.hazard)
+  claim result.has(all_clear(message.content.hazard)) == message.content.revision.after.is_empty()
+
+  revision = message.content.revision
+  opening_lines(message) + shift_lines(revision) + warning_lines(revision, message.content.hazard)
+}
+
+// Whether the lines open with what it is and who it's for, say URGENT just if some hour goes up,
+// and name each message that it replaces.
+spec fn is_addressed(lines: [Text], message: Message) -> Bool {
+  content = message.content
+  is_rise = any hour: Int { content.revision.rises_at(hour) }
+  lines.size >= 3
+    and lines[0] == "{message.kind().label} no. {message.number}"
+    and lines[1] == (if is_rise { "URGENT: {subject(content)}" } else { subject(content) })
+    and lines[2] == "To: {phrases.districts(message.districts)}"
+    and every number in content.replaces { lines.has("Replaces no. {number} for these districts.") }
+}
+
+fn opening_lines(message: Message) -> List<Text> {
+  claim is_addressed(result, message) and not result.has(all_clear(message.content.hazard))
+
+  urgency = if message.content.revision.weight() == :urgent { "URGENT: " } else { "" }
+  lines: List<Text> = [
     "{message.kind().label} no. {message.number}",
     "{urgency}{subject(message.content)}",
     "To: {phrases.districts(message.districts)}",
   ]
-  for number in message.content.replaces {
-    lines.push("Replaces no. {number} for these districts.")
-  }
+  lines + message.content.replaces.map(number => "Replaces no. {number} for these districts.")
+}
 
-  for shift in revision.shifts() {
-    lines.push(
+spec fn tells_each_shift(lines: [Text], revision: Revision) -> Bool {
+  every shift in revision.shifts() {
+    lines.has(
       "- {phrases.movement(shift.before, shift.after)}, {clock.long_span(shift.from, shift.to)}"
     )
   }
+}
 
-  for terms in revision.ended() { lines.push("Withdrawn: {heading(terms, hazard)}.") }
-  for terms in revision.begun() {
-    lines.push("In force: {heading(terms, hazard)}. {terms.wording}")
-  }
+fn shift_lines(revision: Revision) -> List<Text> {
+  claim tells_each_shift(result, revision)
+  claim every line in result { line.starts_with("- ") }
 
-  for terms in revision.standing() {
-    lines.push("Still in force: {heading(terms, hazard)}. {terms.wording}")
-  }
+  revision.shifts().map(
+    shift => "- {phrases.movement(shift.before, shift.after)}, {clock.long_span(shift.from, shift.to)}"
+  )
+}
 
+// Whether each warning that the districts had, or will have, is listed under what becomes of it.
+spec fn tells_each_warning(lines: [Text], revision: Revision, hazard: Hazard) -> Bool {
+  (every terms in revision.before { revision.after.has(terms) or withdraws(lines, terms, hazard) })
+    and every terms in revision.after {
+      gives(
+        lines,
+        if revision.before.has(terms) { "Still in force" } else { "In force" },
+        terms,
+        hazard,
+      )
+    }
+}
+
+spec fn withdraws(lines: [Text], terms: Terms, hazard: Hazard) -> Bool {
+  lines.has("Withdrawn: {heading(terms, hazard)}.")
+}
+
+spec fn gives(lines: [Text], label: Str, terms: Terms, hazard: Hazard) -> Bool {
+  lines.has("{label}: {heading(terms, hazard)}. {terms.wording}")
+}
+
+fn warning_lines(revision: Revision, hazard: Hazard) -> List<Text> {
+  claim tells_each_warning(result, revision, hazard)
+  claim result.has(all_clear(hazard)) == revision.after.is_empty()
+
+  var lines = withdrawn_lines(revision.ended(), hazard)
+    + in_force_lines("In force", revision.begun(), hazard)
+    + in_force_lines("Still in force", revision.standing(), hazard)
   if revision.after.is_empty() { lines.push(all_clear(hazard)) }
   lines
+}
+
+fn withdrawn_lines(warnings: [Terms], hazard: Hazard) -> List<Text> {
+  claim result.size == warnings.size
+    and every terms in warnings { withdraws(result, terms, hazard) }
+  claim not result.has(all_clear(hazard))
+
+  warnings.map(terms => "Withdrawn: {heading(terms, hazard)}.")
+}
+
+fn in_force_lines(label: Str, warnings: [Terms], hazard: Hazard) -> List<Text> {
+  claim result.size == warnings.size
+    and every terms in warnings { gives(result, label, terms, hazard) }
+  claim if label == "In force" or label == "Still in force" { not result.has(all_clear(hazard)) }
+
+  warnings.map(terms => "{label}: {heading(terms, hazard)}. {terms.wording}")
 }

@@ -57,7 +57,11 @@ pub fn long(hour: Int) -> Text { "{day(hour)} {time_of_day(hour)}" }
 // As in "Mon 06:00–14:00", or "Mon 22:00 – Tue 06:00".
 pub fn short_span(from: Int, to: Int) -> Text { span(from, to, short) }
 
-pub fn long_span(from: Int, to: Int) -> Text { span(from, to, long) }
+pub fn long_span(from: Int, to: Int) -> Text {
+  claim result.starts_with(long(from)) and result.ends_with(time_of_day(to))
+
+  span(from, to, long)
+}
 
 fn span(from: Int, to: Int, say: fn(Int) -> Text) -> Text {
   if date_of(from) == date_of(to) { return "{say(from)}–{time_of_day(to)}" }

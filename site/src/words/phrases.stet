@@ -4,12 +4,16 @@ import ../rules/weather { District, Hazard, Level }
 
 // As in "Troms, Agder and Oslo".
 pub fn list(items: [Text]) -> Text {
+  claim every item in items { result.contains(item) }
+
   last = items.last() else return ""
   if items.size == 1 { return last }
   "{items[..items.size - 1].join(", ")} and {last}"
 }
 
 pub fn districts(named: [District]) -> Text {
+  claim result == "All districts" or every district in named { result.contains(district.label) }
+
   if named.size == District.all.size { return "All districts" }
   list(named.map(district => Text(district.label)))
 }
@@ -22,6 +26,24 @@ pub fn describe(warning: Warning) -> Text {
 }
 
 pub fn movement(before: Level, after: Level) -> Text {
+  claim if after.is_above(before) {
+    result
+      == if before == :clear {
+        "{after.label} added"
+      } else {
+        "Raised from {before.name} to {after.name}"
+      }
+  }
+
+  claim if before.is_above(after) {
+    result
+      == if after == :clear {
+        "{before.label} lifted"
+      } else {
+        "Lowered from {before.name} to {after.name}"
+      }
+  }
+
   if before == after { return after.label }
   if before == :clear { return "{after.label} added" }
   if after == :clear { return "{before.label} lifted" }
