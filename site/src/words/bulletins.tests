@@ -1,4 +1,6 @@
+import ../audience { Redrawing, expect_told, read_bulletin }
 import ../rules/compose { compose }
+import ../rules/notices { Notice }
 import ../rules/record { Record }
 import ../rules/samples { wind }
 
@@ -39,4 +41,49 @@ test "a bulletin says what changes, what's withdrawn and what stands" {
     No wind warning is left in force.
 
     """
+}
+
+fn text_of(issued: [Notice], settled: [Notice]) -> Text {
+  var record = Record(0)
+  record.apply(compose(record, issued))
+  plain_text(Bulletin { hour: 0, messages: compose(record, settled) })
+}
+
+test "a new warning is urgent, and each of several withdrawn, new and standing ones is listed" {
+  standing = [wind(:oslo, :orange, 12, 13), wind(:oslo, :orange, 14, 15, wording: "Gales.")]
+  issued = standing.list() + [wind(:oslo, :red, 1, 2), wind(:oslo, :yellow, 3, 4)]
+  settled = standing.list()
+    + [wind(:oslo, :yellow, 6, 7), wind(:oslo, :yellow, 8, 9), wind(:agder, :red, 1, 2)]
+  expect text_of(issued, settled) == """
+    Weather warnings, Thu 1 Jan 01:00. All times are Norwegian.
+
+    Alert no. 2
+    URGENT: New wind warning
+    To: Agder
+    - Red added, Thu 1 Jan 02:00–03:00
+    In force: Red wind, Thu 1 Jan 02:00–03:00. Gusts.
+
+    Update no. 3
+    URGENT: Wind warning moved
+    To: Oslo
+    Replaces no. 1 for these districts.
+    - Red lifted, Thu 1 Jan 02:00–03:00
+    - Yellow lifted, Thu 1 Jan 04:00–05:00
+    - Yellow added, Thu 1 Jan 07:00–08:00
+    - Yellow added, Thu 1 Jan 09:00–10:00
+    Withdrawn: Red wind, Thu 1 Jan 02:00–03:00.
+    Withdrawn: Yellow wind, Thu 1 Jan 04:00–05:00.
+    In force: Yellow wind, Thu 1 Jan 07:00–08:00. Gusts.
+    In force: Yellow wind, Thu 1 Jan 09:00–10:00. Gusts.
+    Still in force: Orange wind, Thu 1 Jan 13:00–14:00. Gusts.
+    Still in force: Orange wind, Thu 1 Jan 15:00–16:00. Gales.
+
+    """
+}
+
+test "the text tells each district all that changes for it, and nothing else" (
+  redrawing: Redrawing,
+) {
+  (issued, settled) = (redrawing.issued(0), redrawing.settled(0))
+  expect_told(read_bulletin(text_of(issued, settled)), :text, issued, settled, 0)
 }
