@@ -1,5 +1,5 @@
 import test_tabs { css, open_tab }
-import ../reading { open_change, progress }
+import ../reading { go_to, open_change, progress }
 
 with test_tabs
 
@@ -17,6 +17,9 @@ test "each change is named and labelled, with the rises first" {
   ]
   expect tab.texts(css(".change .headline"))
     == ["Raised", "Raised", "New", "Extended", "Lowered", "Shortened", "Cancelled", "Reworded"]
+  expect tab.texts(css(".change .headline[data-weight=urgent]"))
+    == ["Raised", "Raised", "New", "Extended"]
+  expect tab.texts(css(".change .headline[data-weight=minor]")) == ["Reworded"]
   expect tab.attribute(css(".open .sign"), "data-level") == "red"
   expect tab.texts(css(".count")) == ["8"]
   expect tab.texts(css(".proposal .shifts li")) == [
@@ -55,6 +58,17 @@ test "districts can be decided one by one, and a decision can be taken back" {
   tab.click("Keep for Vestland")
   expect progress(tab)[0] == "To decide"
     and not tab.is_visible("Vestland won't be told of this rise.")
+}
+
+test "turning down more hours is pointed out as a rise, and turning down a cancellation isn't" {
+  tab = open_tab("/")
+  tab.click("Keep for Agder")
+  expect tab.texts(css(".proposal .danger")) == ["Agder won't be told of this rise."]
+  open_change(tab, "Vestfold and Østfold")
+  tab.click("Keep for Vestfold")
+  expect tab.count(css(".proposal .danger")) == 0
+  go_to(tab, "Messages")
+  expect tab.texts(css(".held-back")) == ["You're holding back a rise in Agder."]
 }
 
 test "accepting the minor changes takes the rewording, and nothing else" {

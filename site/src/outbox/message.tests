@@ -1,0 +1,97 @@
+import json
+import test_tabs { BrowserTab, css, open_blank_tab }
+import ../audience { Reading, Redrawing, expect_told, read_bulletin }
+import ../reading { go_to, send }
+import ../rules/desk { Desk }
+import ../rules/draft { Draft }
+import ../rules/notices { Notice }
+import ../rules/samples { wind }
+import ../rules/warnings { gather }
+import ../words/clock
+
+with test_tabs
+
+// Monday 1 March, at 10:00 in Norway.
+fn this_hour() -> Int { clock.hour_of(Clock.now()) }
+
+// Opens the messages of a desk that has issued one picture, and accepted another in its place.
+fn open_messages(issued: [Notice], settled: [Notice]) -> BrowserTab {
+  var desk = Desk(this_hour())
+  desk.work.draft = Draft(gather(issued))
+  desk.decide(desk.proposals(), :accept)
+  if not issued.is_empty() {
+    desk.send(desk.messages()) catch _ { panic("the first bulletin was refused") }
+  }
+
+  desk.work.draft = Draft(gather(settled))
+  desk.decide(desk.proposals(), :accept)
+  tab = open_blank_tab()
+  tab.store(:local, "desk", json.encode(desk))
+  tab.visit("/")
+  go_to(tab, "Messages")
+  tab
+}
+
+// The first list of cards is the newest.
+const cards = "ol.messages:first-of-type > .message"
+
+fn read_cards(tab: BrowserTab) -> List<Reading> {
+  List.filled_by(tab.count(css(cards)), at => {
+    card = "{cards}:nth-child({at + 1})"
+    Reading {
+      kind: tab.texts(css("{card} .links span"))[0].cut(' ').0,
+      is_urgent: tab.attribute(css("{card} .headline"), "data-weight") == "urgent",
+      subject: tab.texts(css("{card} header strong"))[0],
+      audience: tab.texts(css("{card} .audience"))[0],
+      shifts: tab.texts(css("{card} .shifts li")),
+      warnings: tab.texts(css("{card} .terms li")),
+    }
+  })
+}
+
+test "a card lists each of several withdrawn, new and standing warnings" {
+  now = this_hour()
+  standing = [
+    wind(:oslo, :orange, now + 9, now + 10),
+    wind(:oslo, :red, now + 11, now + 12, wording: "Storm."),
+  ]
+  tab = open_messages(
+    standing.list() + [wind(:oslo, :red, now, now + 1), wind(:oslo, :yellow, now + 2, now + 3)],
+    standing.list()
+      + [wind(:oslo, :yellow, now + 4, now + 5), wind(:oslo, :yellow, now + 6, now + 7)],
+  )
+  expect tab.texts(css(".message .terms li")) == [
+    "Withdrawn: Red wind, Mon 1 Mar 10:00–11:00",
+    "Withdrawn: Yellow wind, Mon 1 Mar 12:00–13:00",
+    "In force: Yellow wind, Mon 1 Mar 14:00–15:00. Gusts.",
+    "In force: Yellow wind, Mon 1 Mar 16:00–17:00. Gusts.",
+    "Still in force: Orange wind, Mon 1 Mar 19:00–20:00. Gusts.",
+    "Still in force: Red wind, Mon 1 Mar 21:00–22:00. Storm.",
+  ]
+  expect tab.texts(css(".message .shifts li")) == [
+    "Red lifted Mon 10:00–11:00",
+    "Yellow lifted Mon 12:00–13:00",
+    "Yellow added Mon 14:00–15:00",
+    "Yellow added Mon 16:00–17:00",
+  ]
+  expect tab.texts(css(".message .headline")) == ["Moved"]
+  expect tab.attribute(css(".message .headline"), "data-weight") == "urgent"
+  expect tab.attribute(css(".message .sign"), "data-level") == "red"
+}
+
+test "the cards, before and after sending, and the copied text tell each district all its news" (
+  redrawing: Redrawing,
+) {
+  set_time_limit(4m)
+  now = this_hour()
+  (issued, settled) = (redrawing.issued(now), redrawing.settled(now))
+  tab = open_messages(issued, settled)
+  expect_told(read_cards(tab), :card, issued, settled, now)
+  previewed = tab.texts(css(cards))
+  if previewed.is_empty() { return }
+
+  send(tab)
+  expect tab.texts(css(cards)) == previewed
+  tab.click("Copy bulletin {if issued.is_empty() { 1 } else { 2 }}")
+  expect_told(read_bulletin(tab.copied() else ""), :text, issued, settled, now)
+}
