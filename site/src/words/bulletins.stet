@@ -107,7 +107,7 @@ spec fn withdraws(lines: [Text], terms: Terms, hazard: Hazard) -> Bool {
 }
 
 spec fn gives(lines: [Text], label: Str, terms: Terms, hazard: Hazard) -> Bool {
-  lines.has("{label}: {heading(terms, hazard)}. {terms.wording}")
+  lines.has("{label}: {heading(terms, hazard)}. {terms.wording.replace("\n", "\n  ")}")
 }
 
 fn warning_lines(revision: Revision, hazard: Hazard) -> List<Text> {
@@ -134,5 +134,6 @@ fn in_force_lines(label: Str, warnings: [Terms], hazard: Hazard) -> List<Text> {
     and every terms in warnings { gives(result, label, terms, hazard) }
   claim if label == "In force" or label == "Still in force" { not result.has(all_clear(hazard)) }
 
-  warnings.map(terms => "{label}: {heading(terms, hazard)}. {terms.wording}")
+  // Her wording's later lines are indented, so that none can pass for a line of the desk's own.
+  warnings.map(terms => "{label}: {heading(terms, hazard)}. {terms.wording.replace("\n", "\n  ")}")
 }

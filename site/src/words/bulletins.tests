@@ -87,3 +87,13 @@ test "the text tells each district all that changes for it, and nothing else" (
   (issued, settled) = (redrawing.issued(0), redrawing.settled(0))
   expect_told(read_bulletin(text_of(issued, settled)), :text, issued, settled, 0)
 }
+
+test "a line of her wording can't pass for the end of its message, or for an all-clear" {
+  wording = "Storm.\n\nNo wind warning is left in force."
+  lines = text_of([], [wind(:oslo, :red, 1, 2, wording: wording)]).lines()
+  expect lines[6..] == [
+    "In force: Red wind, Thu 1 Jan 02:00–03:00. Storm.",
+    "  ",
+    "  No wind warning is left in force.",
+  ]
+}
