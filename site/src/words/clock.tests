@@ -1,3 +1,5 @@
+import tzdata
+
 fn at(utc: Str) -> Int { hour_of(time.parse(utc) else panic("not a time")) }
 
 expect long(at("2027-03-01T09:59:59Z")) == "Mon 1 Mar 10:00"
@@ -14,4 +16,11 @@ test "an hour is skipped in spring" {
 test "the hour that comes twice in autumn can be told apart" {
   expect hours_from("2027-10-30T23:00:00Z") == ["01:00", "02:00 CEST", "02:00 CET", "03:00"]
   expect hours_from("2026-10-24T23:00:00Z") == ["01:00", "02:00 CEST", "02:00 CET", "03:00"]
+}
+
+test "every hour for years to come is said as the time zone database has it" {
+  oslo = tzdata.load("Europe/Oslo") else panic("no such zone")
+  for hour in at("2026-01-01T00:00:00Z")..at("2038-01-01T00:00:00Z") {
+    expect long(hour).starts_with(oslo.format("%a %-d %b %H:%M", start_of(hour)))
+  }
 }
