@@ -51,7 +51,7 @@ pub fn Desk.proposals(self) -> List<Proposal> {
 }
 
 // A decision holds for just what was proposed. So if she accepts yellow and then redraws it as red,
-// she's asked again. Time passing doesn't undo it, though.
+// she's asked again. Time passing only undoes it if what's left is no longer the same proposal.
 pub fn Desk.choice_for(self, proposal: Proposal) -> Choice? {
   claim (result is none)
     == every decision in @work.decisions { not decision.is_about(proposal, @record.now) }
@@ -124,7 +124,10 @@ pub fn Desk.redraft(edit self, change: fn(edit Draft)) {
 
 // Starts the draft again from what's issued.
 pub fn Desk.discard_draft(edit self) {
-  claim @record == old @record
+  claim @record == old @record and @work.decisions.is_empty()
+  claim every notice: Notice {
+    @record.in_force().has(notice) == any item in @work.draft.items { item.warning.gives(notice) }
+  }
 
   @work = Work { draft: Draft(gather(@record.in_force())) }
 }

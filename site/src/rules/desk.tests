@@ -1,6 +1,7 @@
 import json
 import ./draft { Edit }
-import ./samples { wind }
+import ./samples { Few, Sketch, wind }
+import ./warnings { Warning }
 
 // Yellow was issued for Rogaland and Agder from 4 to 10. It's warning 1 in the draft.
 fn with_yellow() -> Desk {
@@ -122,4 +123,62 @@ test "a new district or a longer warning is a rise to hold back, and an easing o
     desk.decide(desk.proposals(), :keep)
     expect desk.held_back() == expected
   }
+}
+
+type Move = draw(Sketch) | erase(Few) | decide(Few, Choice) | accept_minor | wait(Few) | send
+
+fn decide_the_rest(edit desk: Desk) {
+  for at, proposal in desk.undecided() {
+    desk.decide([proposal], if at % 3 == 2 { :keep } else { :accept })
+  }
+}
+
+test "time doesn't alter what she decided, and nothing is left to review after sending" (
+  moves: List<Move>,
+) {
+  var desk = with_yellow()
+  for move in moves.first_items(20) {
+    match move {
+      :draw(sketch) => {
+        notice = sketch.notice(desk.record.now)
+        warning = Warning {
+          hazard: notice.hazard,
+          districts: [notice.district],
+          terms: notice.terms,
+        }
+
+        desk.redraft(draft => _ = draft.add(warning))
+      }
+      :erase(at) => {
+        id = desk.work.draft.items.get(at)?.id else continue
+        desk.redraft(draft => draft.apply(id, :remove))
+      }
+      :decide(at, choice) => desk.decide([desk.proposals().get(at) else continue], choice)
+      :accept_minor => desk.decide(desk.undecided_minor(), :accept)
+      :wait(hours) => {
+        decide_the_rest(edit desk)
+        (settled, later) = (desk.settled(), desk.record.now + hours + 1)
+        desk.advance(later)
+
+        // A change that has fallen into parts is put to her again, and can't be sent until then.
+        if not desk.undecided().is_empty() { continue }
+        expect Set.of(desk.settled()) == Set.of(settled.filter_map(notice => notice.since(later)))
+      }
+      :send => {
+        decide_the_rest(edit desk)
+        if desk.messages().is_empty() { continue }
+        desk.send(desk.messages())
+        expect desk.changes().is_empty()
+        expect json.try_decode<Desk>(json.encode(desk)) == desk
+      }
+    }
+  }
+}
+
+test "a change that falls into parts as time passes is put to her again" {
+  var desk = edited(:set_hours(11, 12))
+  desk.redraft(draft => _ = draft.add(gather([wind(:agder, :red, 14, 15)])[0]))
+  desk.decide(desk.proposals(), :accept)
+  desk.advance(10)
+  expect desk.undecided().map(proposal => proposal.district) == [:agder, :agder]
 }

@@ -30,6 +30,8 @@ pub table standard_wording(hazard: Hazard, level: Level) -> Str {
 }
 
 pub fn Draft.new(warnings: [Warning]) -> Draft {
+  claim result.items.map(item => item.warning) == warnings
+
   var draft = Draft { items: [], next_id: 1 }
   for warning in warnings { _ = draft.add(warning) }
   draft
