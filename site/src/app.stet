@@ -7,13 +7,20 @@ import ./commands
 import ./maps/maps { Maps }
 import ./masthead { Masthead }
 import ./panel { Panel }
+import ./rules/desk { Desk }
+import ./rules/example
 import ./state
 
 // A bulletin can't be taken back, so none goes out unless she has said yes.
 claim before state.send(_) { dialog.confirm returned true }
+claim never uses Desk.send except [state.send, example.desk]
 
 // Starting over erases the record, so that takes a yes too.
 claim before state.start_over(_) { dialog.confirm returned true }
+
+// An hour that's past can't be reopened, so only the clock or a yes may end one.
+claim before state.skip_ahead(_) { dialog.confirm returned true }
+claim never uses Desk.advance except [state.skip_ahead, state.catch_up, example.desk]
 
 view Page() {
   <div class="desk" on.keydown={commands.press(event)}>
