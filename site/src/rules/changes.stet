@@ -132,6 +132,7 @@ fn take_family(edit strangers: List<Node>, nodes: [Node]) -> List<Node> {
       (old strangers).has(node) == (family.has(node) or strangers.has(node))
     }
 
+    // The members before `at` have had all their relatives taken in.
     invariant at <= family.size and is_one_hazard(family) and are_strangers(family[..at], strangers)
 
     relatives = strangers.filter(other => are_related(family[at], other, nodes))

@@ -92,21 +92,13 @@ proof fn changes_are_the_differences(
         any proposal in changes[at].proposals { proposal.concerns(notice) }
       }
     }
-  } by {
-    difference_is_proposed(notice, changes[at], family)
   }
 
   prove every notice: Notice {
     issued.has(notice) == drafted.has(notice)
       or any proposal in proposals { proposal.concerns(notice) }
   } by {
-    if nodes.first_where(node => node.changes(notice)) is some(node) {
-      prove nodes.has(node)
-      if groups.find_where(family => family.has(node)) is some(at) {
-        prove any proposal in changes[at].proposals { proposal.concerns(notice) }
-        prove every proposal in changes[at].proposals { proposals.has(proposal) }
-      }
-    }
+    if nodes.first_where(node => node.changes(notice)) is some(node) { prove nodes.has(node) }
   }
 
   prove every i, first in changes {
@@ -130,11 +122,6 @@ proof fn proposal_is_true(
   require mark_differences(nodes, issued, drafted) and speaks_for(proposal, family)
   require every node in family { nodes.has(node) }
   claim proposal.is_true_of(issued, drafted)
-}
-
-proof fn difference_is_proposed(notice: Notice, change: Change, family: [Node]) {
-  require is_change_of(change, family) and any node in family { node.changes(notice) }
-  claim any proposal in change.proposals { proposal.concerns(notice) }
 }
 
 proof fn strangers_are_apart(a: Proposal, family: [Node], b: Proposal, others: [Node]) {

@@ -90,7 +90,6 @@ pub proof fn no_rise_is_dropped_quietly(desk: Desk, slot: Slot) {
   proposal = desk.proposals().first_where(it => it.concerns(notice)) else return
   prove proposal.begun.has(terms) and not desk.undecided().has(proposal)
   prove desk.choice_for(proposal) == :keep
-  prove not proposal.raises_nothing(desk.record.in_force())
 }
 
 // The proposal that touches an hour is the only one that has a say in it.

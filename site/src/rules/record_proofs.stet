@@ -25,7 +25,6 @@ proof fn level_is_reached(a: [Notice], b: [Notice], hazard: Hazard, district: Di
   terms =
     lane(a, hazard, district).first_where(it => it.covers(hour) and it.level == level) else return
   told = Notice { hazard, district, terms }
-  prove a.has(told) and any_says(a, told, hour)
   if b.first_where(notice => says(notice, told, hour)) is some(notice) {
     prove lane(b, hazard, district).has(notice.terms)
   }

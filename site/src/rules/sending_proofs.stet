@@ -22,14 +22,15 @@ proof fn outcome_is_settled(
   if messages.first_where(message => message.reaches(hazard, district)) is some(message) {
     prove is_right_for(message.content, district, record, settled)
 
-    // The message brings the lane's settled notices, and replaces all that was in force there.
+    // The message brings the lane's settled notices.
     prove message.announces(notice) == settled.has(notice)
+
+    // And it replaces all that was in force there.
     prove every entry in record.entries {
       if entry.notice.since(record.now) == notice { entry.is_replaced_by(messages) }
     }
   } else {
     prove not differs(record.in_force(), settled, hazard, district)
-    prove record.spares(notice, messages) == record.in_force().has(notice)
   }
 }
 
@@ -81,8 +82,6 @@ proof fn shifts_are_told(messages: [Message], before: Record, after: Record, set
       levels_agree(message, before, after, settled, slot)
       prove level(before, slot) == level(after, slot) or spells_out(message, slot, before, after)
     } else {
-      prove not differs(before.in_force(), settled, hazard, district)
-
       // A lane that gets no message has the same warnings as before, and so the same levels.
       same_level(
         lane(before.in_force(), hazard, district),
@@ -138,6 +137,4 @@ proof fn kind_is_right(
   }
 
   prove revision.after.is_empty() == not is_warned(after, hazard, district)
-  prove message.content.replaces.is_empty() == not is_warned(before, hazard, district)
-  prove is_warned(before, hazard, district) or is_warned(after, hazard, district)
 }
