@@ -14,9 +14,10 @@ pub view Sign(hazard: Hazard, level: Level) {
   <span class="sign" data-level={level.name}><HazardIcon hazard={hazard}/></span>
 }
 
-pub view HeadlineBadge(headline: Headline, weight: Weight) {
+// A message that leaves some warning standing mustn't look like an all-clear.
+pub view HeadlineBadge(headline: Headline, weight: Weight, leaves_some: Bool = false) {
   <span class="headline" data-headline={headline.name} data-weight={weight.name}>
-    {headline.label}
+    if headline == :cancelled and leaves_some { "Partly cancelled" } else { {headline.label} }
   </span>
 }
 

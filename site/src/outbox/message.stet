@@ -36,7 +36,11 @@ view MessageCard(message: Message) {
         <strong>{bulletins.subject(message.content)}</strong>
         <p class="audience">"To {phrases.districts(message.districts)}"</p>
       </div>
-      <HeadlineBadge headline={@revision.headline()} weight={@revision.weight()}/>
+      <HeadlineBadge
+        headline={@revision.headline()}
+        weight={@revision.weight()}
+        leaves_some={message.kind() != :cancel}
+      />
     </header>
     <Shifts revision={@revision}/>
     <ul class="terms bare">

@@ -95,3 +95,14 @@ test "the cards, before and after sending, and the copied text tell each distric
   tab.click("Copy bulletin {if issued.is_empty() { 1 } else { 2 }}")
   expect_told(read_bulletin(tab.copied() else ""), :text, issued, settled, now)
 }
+
+test "a card says Cancelled only when nothing is left standing" {
+  now = this_hour()
+  red = wind(:oslo, :red, now + 4, now + 6)
+  tab = open_messages(
+    [wind(:agder, :yellow, now, now + 2), wind(:oslo, :yellow, now, now + 2), red],
+    [red],
+  )
+  expect tab.texts(css(".message .audience")) == ["To Agder", "To Oslo"]
+  expect tab.texts(css(".message .headline")) == ["Cancelled", "Partly cancelled"]
+}
