@@ -18,6 +18,13 @@ pub fn Level.is_above(self, other: Level) -> Bool { Int(self) > Int(other) }
 claim Level.red.is_above(:orange)
   and Level.orange.is_above(:yellow)
   and Level.yellow.is_above(:clear)
+  and Level.red.is_above(:yellow)
+  and Level.red.is_above(:clear)
+  and Level.orange.is_above(:clear)
+
+claim every a: Level {
+  every b: Level { not (a.is_above(b) and b.is_above(a)) }
+}
 
 // Norway's counties, down the coast and round to the east, so that neighbours are close in a list.
 pub table District | label: Str {

@@ -12,7 +12,11 @@ pub fn list(items: [Text]) -> Text {
 }
 
 pub fn districts(named: [District]) -> Text {
-  claim result == "All districts" or every district in named { result.contains(district.label) }
+  claim if named.size == District.all.size {
+    result == "All districts"
+  } else {
+    every district in named { result.contains(district.label) }
+  }
 
   if named.size == District.all.size { return "All districts" }
   list(named.map(district => Text(district.label)))
