@@ -29,7 +29,7 @@ is saved in the browser. "Send" only updates that record, and nothing reaches th
 ## The rules that it keeps
 
 These are proved of every bulletin that the desk sends, in `site/src/rules/sending.stet` and
-`desk.stet`, for calls that return.
+`desk.stet`. Like all the proofs below, they're about calls that return.
 
 - **Applying the messages to the issued warnings gives exactly the settled picture,** down to each
   district's hours, level and wording.
@@ -37,46 +37,83 @@ These are proved of every bulletin that the desk sends, in `site/src/rules/sendi
   withdrawn in a message to that district. Each hour whose level goes up or down is spelled out with
   both levels. A warning that simply runs out needs no message.
 - **Hours already past are never rewritten.** No message changes the level or wording of a past hour,
-  and setting the clock back doesn't reopen one. Starting over erases the whole record.
+  and nor does anything else that's done to a desk. Setting the clock back doesn't reopen one.
+  Starting over replaces the desk, and so erases the whole record.
 - **An increase in severity is never hidden as a minor change.** If any hour goes up, even from no
   warning, the district's message is urgent. If that hour had a warning, it's headed "Raised",
-  whatever else it says. Nothing that "Accept minor changes" picks can raise a level.
+  whatever else it says.
 
-It's also proved that:
+**Proved of the review** (`changes.stet`, `desk.stet` and `deciding.stet`):
 
-- A message links to just the messages in force for its districts and hazard, and a district with
-  no news gets no message.
-- The settled picture follows the draft where a change was accepted, and is as issued elsewhere.
-- A bulletin goes out just when nothing is undecided and its messages are the ones that she was asked
-  about. If the hour ends while she's being asked, and that alters them, nothing is sent.
-- Sending and starting over both come after a yes. This relies on Stet's model of pages.
+- Every difference between the draft and what was issued is put to her, and nothing else is. No two
+  things that she decides touch the same hour of a district's wind or snow.
+- The picture that's sent follows the draft where she accepted it, and is as issued elsewhere. In
+  any mix of decisions, each hour gets the level that was worked out for its review.
+- A decision counts only for just what was proposed, so it lapses if that's redrawn.
+- What "Accept minor changes" picks is undecided, and raises, lowers and lifts no hour's level.
+- A district is listed as held back just if she has turned down a rise there. Once all is decided,
+  each drafted rise either goes out in full or is on that list.
+- A change is labelled urgent if it raises any of its districts, and minor only if it's minor in all.
+- A bulletin goes out just when nothing is undecided, and it has messages, and they're the ones that
+  she was asked about.
+
+**Proved of the messages** (`compose.stet`, `sending.stet` and `words/bulletins.stet`):
+
+- A district gets one message for each hazard with news, and no other. They're numbered on from
+  the last bulletin's, and kept as they were sent.
+- A message links to just the messages in force for its districts and hazard.
+- It's a cancellation just if nothing is left standing, and an alert just if nothing stood before.
+- The text to copy or download has every message, with a line for each withdrawn, new and standing
+  warning, each change of level and each link. A message is headed URGENT just if some hour goes up,
+  and has the all-clear just if nothing stands. That the text has no other lines, and that its dates
+  and times are right, is only tested.
+
+**Proved of the page,** which relies on Stet's model of pages:
+
+- The level that's worked out for a past hour on the chart and the maps is the one that was in force
+  when it ended, whatever is drafted.
+- Sending, letting hours pass and starting over each come after a yes, and no handler sends or moves
+  the desk's clock by another route.
+
+**Where the proofs stop.** No claim says what a view draws, or that a button passes the right values
+to the rules. Nor does one stop new code in `state.stet` from replacing the saved desk outright.
 
 **These are only tested:**
 
-- Finding the changes, and recognizing splits and mergers. Generated tests check that every
-  difference is in exactly one change, and that any mix of decisions moves the levels as shown.
-- That a district gets at most one message for each hazard, and how messages are numbered.
-- That a decision lapses when its change is redrawn, and the headline on a change's card.
-- The words of a message, Norwegian time, editing, Undo, saving, and all that the page draws.
+- The messages' cards. On generated warnings, the cards and the copied text are read back from the
+  page, and compared with a plain model of what each district must be told (`audience.tests`).
+- Which differences are grouped as one change, and whether that's called a split or a merger.
+- That the clock is read again at the moment of sending, so that nothing goes out if the hour has
+  ended meanwhile and that alters the messages.
+- That decisions outlast the hour, and that nothing is left to review after sending.
+- Norwegian time, which is compared with the time zone database for every hour from 2026 to 2037.
+- Joining hours into bars, editing, Undo, saving, two tabs at once, and all else that the page draws.
+
+**Checked at run time:** a saved desk is refused if it's malformed, or has a warning with no hours,
+level or district. One that was edited by hand and is well formed is believed.
 
 ## Where the brief was silent
 
 - The districts are the 15 counties, and the map of them is a sketch.
 - Times are Norwegian, and come from the device's clock. An hour is past once it has ended, so the
   hour under way can still be changed. A draft reaches 44 hours ahead.
-- Warnings may overlap, and the highest level counts.
+- Warnings may overlap, and the highest level counts. So a change that's wholly under a higher
+  warning can be minor, even from yellow to orange. A plain withdrawal never is.
 - A message replaces earlier ones only in its own districts, and repeats whatever still stands
   there. It's called a cancellation only if nothing does. That isn't how CAP's references work, so
   there's no CAP export.
 - She may turn down a rise, but the page says so beside the decision and above the messages.
+- If a change falls into parts as its first hours pass, she's asked about the parts afresh.
 - Sending starts the draft again from what's now issued, so changes that she turned down are dropped.
-- A warning whose wording is left blank goes out with a standard one for its level.
+- A warning whose wording is left blank goes out with a standard one for its level. In a bulletin's
+  text, a wording's later lines are indented, so that none can pass for an all-clear.
 
 ## The code
 
 `site/src/rules/` has no vars or views. Read it in this order: `terms`, `notices`, `revision`,
-`record`, `compose`, `sending`, `changes` and `desk`. `state.stet` holds the saved desk, and
-`looking.stet` what's open on the screen. The other folders each draw one part of the page.
+`record`, `compose`, `sending`, `changes`, `desk` and `deciding`. The `_proofs` files can be
+skipped. `state.stet` holds the saved desk, and `looking.stet` what's open on the screen. `words/`
+writes the text, and the other folders each draw one part of the page.
 
 It uses Stet's look, icons, tabs, menus, dialogs, toasts, tooltips, shortcuts, undo and diff view.
 These parts were left:
