@@ -72,15 +72,15 @@ These are proved of every bulletin that the desk sends, in `site/src/rules/sendi
 
 - The level that's worked out for a past hour on the chart and the maps is the one that was in force
   when it ended, whatever is drafted.
-- Sending, letting hours pass and starting over each come after a yes, and no handler sends or moves
-  the desk's clock by another route.
+- Sending, letting hours pass and starting over each come after a yes, and no other handler calls
+  `Desk.send` or `Desk.advance`, apart from following the device's clock and building the example.
 
 **Where the proofs stop.** No claim says what a view draws, or that a button passes the right values
 to the rules. Nor does one stop new code in `state.stet` from replacing the saved desk outright.
 
 **These are only tested:**
 
-- The messages' cards. On generated warnings, the cards and the copied text are read back from the
+- The messages' cards. On random warnings, the cards and the copied text are read back from the
   page, and compared with a plain model of what each district must be told (`audience.tests`).
 - Which differences are grouped as one change, and whether that's called a split or a merger.
 - That the clock is read again at the moment of sending, so that nothing goes out if the hour has

@@ -1,11 +1,12 @@
 import json
+import random
 import test_tabs { BrowserTab, css, open_blank_tab }
 import ../audience { Reading, Redrawing, expect_told, read_bulletin }
 import ../reading { go_to, send }
 import ../rules/desk { Desk }
 import ../rules/draft { Draft }
 import ../rules/notices { Notice }
-import ../rules/samples { wind }
+import ../rules/samples { Sketch, wind }
 import ../rules/warnings { gather }
 import ../words/clock
 
@@ -79,10 +80,27 @@ test "a card lists each of several withdrawn, new and standing warnings" {
   expect tab.attribute(css(".message .sign"), "data-level") == "red"
 }
 
-test "the cards, before and after sending, and the copied text tell each district all its news" (
-  redrawing: Redrawing,
-) {
-  set_time_limit(4m)
+fn some_sketches(edit dice: random.Rng) -> List<Sketch> {
+  List.filled_by(dice.below(7), _ => Sketch {
+    is_snow: dice.below(4) == 0,
+    district: dice.below(3),
+    level: dice.below(3),
+    start: dice.below(7),
+    length: dice.below(3),
+    is_terse: dice.below(2) == 0,
+  })
+}
+
+// Each run opens a page, so this takes a few crowded pictures and not hundreds of generated ones.
+test "the cards, before and after sending, and the copied text tell each district all its news" {
+  set_time_limit(120s)
+  var dice = random.new(each(0..24))
+  redrawing = Redrawing {
+    standing: some_sketches(edit dice),
+    dropped: some_sketches(edit dice),
+    added: some_sketches(edit dice),
+  }
+
   now = this_hour()
   (issued, settled) = (redrawing.issued(now), redrawing.settled(now))
   tab = open_messages(issued, settled)
