@@ -102,6 +102,16 @@ test "a lowering isn't minor, and nor is a change that she has kept as issued" {
   expect reworded.undecided_minor().map(proposal => proposal.district) == [:agder]
 }
 
+test "a warning that's raised under a higher one isn't offered as minor" {
+  var desk = with_yellow()
+  desk.redraft(draft => _ = draft.add(gather([wind(:agder, :red, 2, 12)])[0]))
+  desk.decide(desk.proposals(), :accept)
+  desk.send(desk.messages())
+  desk.redraft(draft => draft.apply(1, :set_level(:orange)))
+  expect desk.undecided().map(proposal => proposal.district) == [:rogaland, :agder]
+  expect desk.undecided_minor().is_empty()
+}
+
 test "a rise that she turns down is held back, but not one that's accepted or undecided" {
   var desk = edited(:set_level(:red))
   expect desk.held_back().is_empty()
