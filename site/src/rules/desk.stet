@@ -4,7 +4,7 @@ import ./changes { Change, are_the_differences, compare }
 import ./compose { compose }
 import ./draft { Draft }
 import ./messages { Message }
-import ./notices { Notice }
+import ./notices { Notice, lane }
 import ./proposals { Proposal, settle }
 import ./record { Record }
 import ./sending
@@ -105,6 +105,18 @@ pub fn Desk.decide(edit self, proposals: [Proposal], choice: Choice?) {
 pub fn Desk.undecided_minor(self) -> List<Proposal> {
   claim every proposal in result { proposal.raises_nothing(@record.in_force()) }
   claim every proposal in result { proposal.revision(@record.in_force()).keeps_levels() }
+
+  // Nothing that's accepted unread gives a district a level that it didn't have for those hours.
+  claim every proposal in result {
+    every terms in proposal.begun {
+      every hour in terms.from..terms.to {
+        any had in lane(@record.in_force(), proposal.hazard, proposal.district) {
+          had.level == terms.level and had.covers(hour)
+        }
+      }
+    }
+  }
+
   claim every proposal: Proposal {
     result.has(proposal) == (@undecided().has(proposal) and proposal.is_minor(@record.in_force()))
   }

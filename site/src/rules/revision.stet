@@ -2,6 +2,7 @@
 // forecaster's review and the public's messages are both described by this, so they can't disagree.
 import ./shifts { Shift }
 import ./terms { Terms, level_at }
+import ./weather { Level }
 
 pub data Revision { before: List<Terms>, after: List<Terms> }
 
@@ -70,9 +71,24 @@ pub spec fn Revision.keeps_levels(self) -> Bool {
   every hour: Int { level_at(@before, hour) == level_at(@after, hour) }
 }
 
+// Whether every hour has warnings of just the levels that it had, counting those under a higher
+// one.
+pub spec fn Revision.keeps_lower_levels_too(self) -> Bool {
+  every hour: Int {
+    every level: Level {
+      has_level(@before, level, hour) == has_level(@after, level, hour)
+    }
+  }
+}
+
+spec fn has_level(lane: [Terms], level: Level, hour: Int) -> Bool {
+  any terms in lane { terms.level == level and terms.covers(hour) }
+}
+
 pub fn Revision.weight(self) -> Weight {
   claim never panics
   claim (result == :urgent) == any hour: Int { @rises_at(hour) }
+  claim if result == :minor { @keeps_levels() and @keeps_lower_levels_too() }
 
   // A plain withdrawal isn't minor, even under a higher warning that keeps the level up.
   claim (result == :minor) == (@keeps_levels() and any terms in @after { not @before.has(terms) })
