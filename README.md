@@ -97,8 +97,8 @@ level or district. One that was edited by hand and is well formed is believed.
 - The districts are the 15 counties, and the map of them is a sketch.
 - Times are Norwegian, and come from the device's clock. An hour is past once it has ended, so the
   hour under way can still be changed. A draft reaches 44 hours ahead.
-- Warnings may overlap, and the highest level counts. So a change that's wholly under a higher
-  warning can be minor, even from yellow to orange. A plain withdrawal never is.
+- Warnings may overlap, and the highest level counts. A level that changes wholly under a higher
+  warning is headed "Revised", and is neither minor nor urgent. A plain withdrawal isn't minor either.
 - A message replaces earlier ones only in its own districts, and repeats whatever still stands
   there. It's called a cancellation only if nothing does. That isn't how CAP's references work, so
   there's no CAP export.

@@ -22,6 +22,7 @@
   white-space: nowrap;
 }
 
+.headline[data-weight="covered"] { background: var(--warning-soft); color: var(--warning); }
 .headline[data-weight="easing"] { background: var(--lifted); color: var(--on-lifted); }
 .headline[data-weight="urgent"] { background: var(--destructive-soft); color: var(--destructive); }
 .headline[data-headline="raised"] { background: #cc1425; color: #fff; }

@@ -114,6 +114,19 @@ test "the cards, before and after sending, and the copied text tell each distric
   expect_told(read_bulletin(tab.copied() else ""), :text, issued, settled, now)
 }
 
+test "a rise under a higher warning is marked in the review and in its message" {
+  now = this_hour()
+  red = wind(:oslo, :red, now, now + 6)
+  tab = open_messages(
+    [red, wind(:oslo, :yellow, now, now + 2)],
+    [red, wind(:oslo, :orange, now, now + 2)],
+  )
+  expect tab.texts(css(".message header")) == ["Wind warning revised To Oslo Revised"]
+  go_to(tab, "Review")
+  expect tab.texts(css(".change .headline[data-weight=covered]")) == ["Revised"]
+  expect tab.texts(css(".proposal small")) == ["A level changes under a higher warning."]
+}
+
 test "a card says Cancelled only when nothing is left standing" {
   now = this_hour()
   red = wind(:oslo, :red, now + 4, now + 6)

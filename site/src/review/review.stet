@@ -108,7 +108,11 @@ view ProposalRow(proposal: Proposal) {
     <div>
       <strong>{@name}</strong>
       <Shifts revision={@revision}/>
-      if @revision.shifts().is_empty() { <small class="muted">"No hour changes its level."</small> }
+      if @revision.weight() == :covered {
+        <small class="warning">"A level changes under a higher warning."</small>
+      } else if @revision.shifts().is_empty() {
+        <small class="muted">"No hour changes its level."</small>
+      }
       if @choice == :keep and proposal.is_rise(state.issued) {
         <small class="danger">"{@name} won't be told of this rise."</small>
       }

@@ -90,10 +90,13 @@ pub fn Proposal.is_rise(self, issued: [Notice]) -> Bool {
 }
 
 // A minor proposal may be accepted along with others, unread. So it must never raise, lower or lift
-// a level.
+// a level, even under a higher warning.
 pub fn Proposal.is_minor(self, issued: [Notice]) -> Bool {
   claim if result { @raises_nothing(issued) }
-  claim result == (@revision(issued).keeps_levels() and not @revision(issued).begun().is_empty())
+  claim result
+    == (@revision(issued).keeps_levels()
+      and @revision(issued).keeps_lower_levels_too()
+      and not @revision(issued).begun().is_empty())
 
   @revision(issued).weight() == :minor
 }

@@ -6,9 +6,10 @@ import ./weather { Level }
 
 pub data Revision { before: List<Terms>, after: List<Terms> }
 
-// These are in order of importance.
+// These are in order of importance. A covered change moves a level only under a higher warning.
 pub table Weight | label: Str {
   minor          | "Minor"
+  covered        | "Covered"
   easing         | "Easing"
   urgent         | "Urgent"
 }
@@ -21,6 +22,7 @@ pub table Headline | label: Str {
   lowered          | "Lowered"
   shortened        | "Shortened"
   cancelled        | "Cancelled"
+  revised          | "Revised"
   reworded         | "Reworded"
   restated         | "Same level"
 }
@@ -88,14 +90,39 @@ spec fn has_level(lane: [Terms], level: Level, hour: Int) -> Bool {
 pub fn Revision.weight(self) -> Weight {
   claim never panics
   claim (result == :urgent) == any hour: Int { @rises_at(hour) }
-  claim if result == :minor { @keeps_levels() and @keeps_lower_levels_too() }
+  claim if result == :minor { @keeps_lower_levels_too() }
 
   // A plain withdrawal isn't minor, even under a higher warning that keeps the level up.
-  claim (result == :minor) == (@keeps_levels() and any terms in @after { not @before.has(terms) })
+  claim (result is :minor | :covered)
+    == (@keeps_levels() and any terms in @after { not @before.has(terms) })
+  claim if result == :covered { not @keeps_lower_levels_too() }
 
   found = @shifts()
   if found.any(shift => shift.is_rise()) { return :urgent }
-  if found.is_empty() and not @only_ends() { :minor } else { :easing }
+  if not found.is_empty() or @only_ends() { return :easing }
+  if is_matched(@before, @after) and is_matched(@after, @before) { :minor } else { :covered }
+}
+
+// Whether each hour of each warning has one of the same level among the others.
+fn is_matched(warnings: [Terms], others: [Terms]) -> Bool {
+  claim never panics
+  claim result == every terms in warnings {
+    every hour in terms.from..terms.to { has_level(others, terms.level, hour) }
+  }
+
+  for at, terms in warnings {
+    invariant every done in warnings[..at] {
+      every hour in done.from..done.to { has_level(others, done.level, hour) }
+    }
+
+    for hour in terms.from..terms.to {
+      invariant every earlier in terms.from..hour { has_level(others, terms.level, earlier) }
+
+      if not others.any(other => other.level == terms.level and other.covers(hour)) { return false }
+    }
+  }
+
+  true
 }
 
 fn Revision.only_ends(self) -> Bool { @after.all(terms => @before.has(terms)) }
@@ -111,6 +138,7 @@ pub fn Revision.headline(self) -> Headline {
 
   // The other words are true as well.
   claim (result is :reworded | :restated) == (@weight() == :minor)
+  claim (result == :revised) == (@weight() == :covered)
   claim (result == :cancelled) == every terms in @after { @before.has(terms) }
   claim if result == :new { @ended().is_empty() }
   claim if result == :extended {
@@ -144,6 +172,7 @@ pub fn Revision.headline(self) -> Headline {
   if @only_ends() { return :cancelled }
   if found.any(shift => shift.after != :clear) { return :lowered }
   if not found.is_empty() { return :shortened }
+  if @weight() == :covered { return :revised }
   is_reworded = @begun().any(terms => not @before.any(earlier => earlier.wording == terms.wording))
   if is_reworded { :reworded } else { :restated }
 }

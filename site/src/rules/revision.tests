@@ -32,3 +32,14 @@ test "a warning that comes back worse at other hours is raised, and not just mov
 test "a cancellation isn't minor, even under a higher warning" {
   expect judge([spell(:yellow, 5, 6), orange], [orange]) == (:cancelled, :easing)
 }
+
+test "a level that changes under a higher warning isn't minor, though a rewording there is" {
+  (red, yellow) = (spell(:red, 2, 12), spell(:yellow, 4, 10))
+  reworded_red = spell(:red, 2, 12, wording: "Storm.")
+  expect judge([red, yellow], [red, orange]) == (:revised, :covered)
+  expect judge([red, yellow], [reworded_red, orange]) == (:revised, :covered)
+  expect judge([red], [red, orange]) == (:revised, :covered)
+  expect judge([red, orange], [red, yellow]) == (:revised, :covered)
+  expect judge([red, yellow], [reworded_red]) == (:revised, :covered)
+  expect judge([red, yellow], [reworded_red, yellow]) == (:reworded, :minor)
+}
