@@ -1,5 +1,5 @@
 import test_tabs { css, open_tab }
-import ../reading { go_to, open_change, progress }
+import ../reading { accept_the_rest, go_to, open_change, open_warning, progress }
 
 with test_tabs
 
@@ -116,4 +116,22 @@ test "accepting the rest of a change leaves alone a district that she has decide
   expect tab.attribute("Keep for Agder", "aria-pressed") == "true"
   tab.click("Accept change")
   expect progress(tab)[0] == "Accepted"
+}
+
+test "keeping one district's earlier wording doesn't give it to another in the same warning" {
+  tab = open_tab("/")
+  tab.click("Desk")
+  tab.click("Discard the draft")
+  open_warning(tab, "Yellow wind for Nordland")
+  tab.click("Merge with")
+  tab.click("Yellow wind for Troms, Tue 04:00")
+  tab.click("Review 1 change")
+  tab.click("Keep the earlier wording")
+  accept_the_rest(tab)
+  go_to(tab, "Messages")
+  expect tab.texts(css(".message .audience")) == ["To Troms", "To Nordland"]
+  expect tab.texts(css(".message .terms span")) == [
+    "Northerly gusts of 27 m/s. Mountain passes may close.",
+    "Gusts of 27 m/s in Lofoten. Bridges may close.",
+  ]
 }
