@@ -1,5 +1,10 @@
 import ./changes { compare }
-import ./samples { wind }
+import ./draft { Draft }
+import ./notices { Notice, lane }
+import ./samples { Sketch, wind }
+import ./terms { Terms }
+import ./warnings { gather }
+import ./weather { District, Hazard }
 
 test "two warnings that trade hours aren't taken for a rewording" {
   issued = [wind(:oslo, :red, 4, 7, wording: "Storm."), wind(:oslo, :yellow, 7, 10)]
@@ -14,4 +19,40 @@ test "a merger with new words offers each of the earlier wordings" {
   issued = [wind(:agder, :red, 4, 7, wording: "One."), wind(:oslo, :red, 4, 7, wording: "Two.")]
   change = compare(issued, [wind(:agder, :red, 4, 7), wind(:oslo, :red, 4, 7)])[0]
   expect rewordings(change).map(rewording => rewording.earlier_wording) == ["One.", "Two."]
+}
+
+// Each warning is for its own district and those before it, so that many are shared.
+fn shared_out(sketches: [Sketch]) -> List<Notice> {
+  sketches.first_items(4).flat_map(sketch => {
+    District.all[..sketch.district + 1].map(district => Notice { ..sketch.notice(0), district })
+  })
+}
+
+test "keeping a wording gives it back to each district that's named, and changes nothing else" (
+  only_issued: List<Sketch>,
+  only_drafted: List<Sketch>,
+) {
+  issued = only_issued.first_items(8).map(sketch => sketch.notice(0))
+  drafted = shared_out(only_drafted)
+  for rewording in compare(issued, drafted).flat_map(rewordings) {
+    (later, wording) = (rewording.later, rewording.earlier_wording)
+    var draft = Draft(gather(drafted))
+    draft.reword_like(later, wording)
+    for hazard in Hazard.all {
+      for district in District.all[..3] {
+        (was, is_now) = (lane(drafted, hazard, district), lane(draft.notices(0), hazard, district))
+        if hazard != later.hazard or not later.districts.has(district) {
+          expect is_now == was
+          continue
+        }
+
+        expect lane(issued, hazard, district).any(terms => terms.wording == wording)
+        expect Set.of(is_now) == Set.of(was.map(terms => if terms == later.terms {
+          Terms { ..terms, wording }
+        } else {
+          terms
+        }))
+      }
+    }
+  }
 }
