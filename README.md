@@ -103,6 +103,8 @@ level or district. One that was edited by hand and is well formed is believed.
   there. It's called a cancellation only if nothing does. That isn't how CAP's references work, so
   there's no CAP export.
 - She may turn down a rise, but the page says so beside the decision and above the messages.
+- Keeping an earlier wording gives it back only to the districts that had it, which may split the
+  drafted warning.
 - If a change falls into parts as its first hours pass, she's asked about the parts afresh.
 - Sending starts the draft again from what's now issued, so changes that she turned down are dropped.
 - A warning whose wording is left blank goes out with a standard one for its level. In a bulletin's

@@ -1,5 +1,6 @@
 // Which issued warning each drafted one comes from, within a change.
 import ./changes { Change }
+import ./proposals { Proposal }
 import ./warnings { Warning }
 
 pub fn descends(later: Warning, earlier: Warning, change: Change) -> Bool {
@@ -11,27 +12,29 @@ pub fn descends(later: Warning, earlier: Warning, change: Change) -> Bool {
     and later.districts.any(district => earlier.districts.has(district))
 }
 
-// A drafted warning, and words that some district was given in its place.
+// A drafted warning, in just the districts that were given these words in its place.
 pub data Rewording { later: Warning, earlier_wording: Text }
 
 pub fn rewordings(change: Change) -> List<Rewording> {
   var found = List<Rewording>()
   for later in change.drafted {
-    for earlier in change.issued {
-      if descends(later, earlier, change) and replaces_wording(later, earlier, change) {
-        found.push_unique(Rewording { later, earlier_wording: earlier.terms.wording })
-      }
+    sources = change.issued.filter(earlier => descends(later, earlier, change))
+    for wording in Set.of(sources.map(earlier => earlier.terms.wording)) {
+      alike = sources.filter(earlier => earlier.terms.wording == wording)
+      districts = change.proposals
+        .filter(proposal => alike.any(earlier => replaces_wording(later, earlier, proposal)))
+        .map(proposal => proposal.district)
+      if districts.is_empty() { continue }
+      found.push(Rewording { later: Warning { ..later, districts }, earlier_wording: wording })
     }
   }
 
   found
 }
 
-// Whether some district trades the one for the other, and gets words that it didn't have.
-fn replaces_wording(later: Warning, earlier: Warning, change: Change) -> Bool {
-  change.proposals.any(proposal => {
-    proposal.ended.has(earlier.terms)
-      and proposal.begun.has(later.terms)
-      and proposal.ended.all(terms => terms.wording != later.terms.wording)
-  })
+// Whether the district trades the one for the other, and gets words that it didn't have.
+fn replaces_wording(later: Warning, earlier: Warning, proposal: Proposal) -> Bool {
+  proposal.ended.has(earlier.terms)
+    and proposal.begun.has(later.terms)
+    and proposal.ended.all(terms => terms.wording != later.terms.wording)
 }

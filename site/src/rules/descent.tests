@@ -15,10 +15,11 @@ test "two warnings that trade hours aren't taken for a rewording" {
   expect change.issued.map(earlier => descends(change.drafted[1], earlier, change)) == [false, true]
 }
 
-test "a merger with new words offers each of the earlier wordings" {
+test "a merger with new words offers each district its own earlier wording" {
   issued = [wind(:agder, :red, 4, 7, wording: "One."), wind(:oslo, :red, 4, 7, wording: "Two.")]
   change = compare(issued, [wind(:agder, :red, 4, 7), wind(:oslo, :red, 4, 7)])[0]
   expect rewordings(change).map(rewording => rewording.earlier_wording) == ["One.", "Two."]
+  expect rewordings(change).map(rewording => rewording.later.districts) == [[:agder], [:oslo]]
 }
 
 // Each warning is for its own district and those before it, so that many are shared.

@@ -107,13 +107,21 @@ pub fn Draft.apply(edit self, id: Int, change: Edit) {
   if edit @items.first_where(item => item.id == id) is some(item) { item.warning = warning }
 }
 
-// Rewords every warning that goes out on the same terms as this one.
+// Rewords every warning that goes out on the same terms as this one, in this one's districts. Any
+// other districts are split off, and keep the words that they have.
 pub fn Draft.reword_like(edit self, like: Warning, wording: Str) {
+  var left_over = List<Warning>()
   for edit item in @items {
-    if item.warning.hazard == like.hazard and tidied(item.warning).terms == like.terms {
-      item.warning.terms.wording = wording
-    }
+    if item.warning.hazard != like.hazard or tidied(item.warning).terms != like.terms { continue }
+    named = item.warning.districts.filter(district => like.districts.has(district))
+    others = item.warning.districts.filter(district => not like.districts.has(district))
+    if named.is_empty() { continue }
+    if not others.is_empty() { left_over.push(Warning { ..item.warning, districts: others }) }
+    item.warning.districts = named
+    item.warning.terms.wording = wording
   }
+
+  for warning in left_over { _ = @add(warning) }
 }
 
 // Standard wording follows the level. Her own wording is left alone.
