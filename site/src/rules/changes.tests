@@ -27,6 +27,12 @@ test "a split by district is recognized, and is a merger when it's read backward
   expect outline(apart, south) == ["merged agder"]
 }
 
+test "a district that's split off and moved to later hours is a split, and not a cancellation" {
+  later = [wind(:rogaland, :orange, 4, 10), wind(:agder, :orange, 10, 16)]
+  expect outline(south, later) == ["split agder"]
+  expect outline(later, south) == ["merged agder"]
+}
+
 test "a split by hour is recognized" {
   halves = [wind(:oslo, :orange, 4, 7), wind(:oslo, :yellow, 7, 10)]
   expect outline([wind(:oslo, :orange, 4, 10)], halves) == ["split oslo"]
