@@ -106,3 +106,26 @@ test "whichever proposals are accepted, the levels change just as those ones sho
     }
   }
 }
+
+test "what's one change for a district stays one, whichever others share its warnings" (
+  only_issued: List<Sketch>,
+  only_drafted: List<Sketch>,
+  picks: u32,
+) {
+  (issued, drafted) = (sketched(only_issued), sketched(only_drafted))
+  var also_issued = List<Notice>(), also_drafted = List<Notice>()
+  for at, notice in issued + drafted {
+    if (picks >> (2 * at)) & 1 == 1 { also_issued.push(Notice { ..notice, district: :oslo }) }
+    if (picks >> (2 * at)) & 2 == 2 { also_drafted.push(Notice { ..notice, district: :oslo }) }
+  }
+
+  with_oslo =
+    compare(issued + also_issued, drafted + also_drafted).flat_map(change => change.proposals)
+  for alone in compare(issued, drafted).flat_map(change => change.proposals) {
+    notices = (alone.ended + alone.begun).map(terms => {
+      Notice { hazard: alone.hazard, district: alone.district, terms }
+    })
+
+    expect with_oslo.any(proposal => notices.all(notice => proposal.concerns(notice)))
+  }
+}
