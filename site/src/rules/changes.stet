@@ -145,7 +145,7 @@ fn take_family(edit strangers: List<Node>, nodes: [Node]) -> List<Node> {
 }
 
 fn are_related(a: Node, b: Node, nodes: [Node]) -> Bool {
-  are_entangled(a, b) or (could_be_move(a, b) and is_orphan(a, nodes) and is_orphan(b, nodes))
+  are_entangled(a, b) or is_move(a, b, nodes)
 }
 
 // They're one warning for different districts, or else they both change the same hour of a lane.
@@ -155,15 +155,24 @@ fn are_entangled(a: Node, b: Node) -> Bool {
       or (share_a_district(a, b) and a.warning.terms.overlaps(b.warning.terms)))
 }
 
-fn could_be_move(a: Node, b: Node) -> Bool {
+// A warning can move in one district, whatever becomes of it in the others.
+fn is_move(a: Node, b: Node, nodes: [Node]) -> Bool {
   a.is_issued != b.is_issued
     and a.warning.hazard == b.warning.hazard
-    and share_a_district(a, b)
     and gap(a.warning.terms, b.warning.terms) <= longest_move
+    and a.changed_in.any(
+      district => is_orphan(a, district, nodes) and is_orphan(b, district, nodes)
+    )
 }
 
-fn is_orphan(node: Node, nodes: [Node]) -> Bool {
-  not nodes.any(other => other.is_issued != node.is_issued and are_entangled(node, other))
+// Whether it changes in this district, where nothing on the other side changes any of its hours.
+fn is_orphan(node: Node, district: District, nodes: [Node]) -> Bool {
+  node.changed_in.has(district) and not nodes.any(other => {
+    other.is_issued != node.is_issued
+      and other.warning.hazard == node.warning.hazard
+      and other.changed_in.has(district)
+      and other.warning.terms.overlaps(node.warning.terms)
+  })
 }
 
 fn share_a_district(a: Node, b: Node) -> Bool {

@@ -8,6 +8,11 @@ pub fn descends(later: Warning, earlier: Warning, change: Change) -> Bool {
     return true
   }
 
+  // A warning that has moved shares no hour with the one that it was.
+  if change.proposals.any(it => it.ended == [earlier.terms] and it.begun == [later.terms]) {
+    return true
+  }
+
   later.terms.overlaps(earlier.terms)
     and later.districts.any(district => earlier.districts.has(district))
 }

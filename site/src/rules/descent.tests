@@ -15,6 +15,17 @@ test "two warnings that trade hours aren't taken for a rewording" {
   expect change.issued.map(earlier => descends(change.drafted[1], earlier, change)) == [false, true]
 }
 
+test "a district that moves from one shared warning to another is traced to both" {
+  (early, late) = (wind(:rogaland, :red, 4, 7), wind(:oslo, :red, 8, 10, wording: "Storm."))
+  change = compare(
+    [early, Notice { ..early, district: :agder }, late],
+    [early, Notice { ..late, district: :agder }, late],
+  )[0]
+  expect change.issued.map(earlier => descends(change.drafted[0], earlier, change)) == [true, false]
+  expect change.issued.map(earlier => descends(change.drafted[1], earlier, change)) == [true, true]
+  expect rewordings(change).map(rewording => rewording.later.districts) == [[:agder]]
+}
+
 test "a merger with new words offers each district its own earlier wording" {
   issued = [wind(:agder, :red, 4, 7, wording: "One."), wind(:oslo, :red, 4, 7, wording: "Two.")]
   change = compare(issued, [wind(:agder, :red, 4, 7), wind(:oslo, :red, 4, 7)])[0]
