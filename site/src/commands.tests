@@ -63,3 +63,27 @@ test "undo can't take back a bulletin, or erase another tab's work" {
   send(tab)
   expect tab.is_disabled("Undo")
 }
+
+test "a discarded draft can be brought back after another tab has noticed the hour" {
+  // Each tab looks at the clock every ten seconds from when it opened, so the idle one is first.
+  _ = open_tab("/")
+  wait(3s)
+  tab = open_tab("/")
+  tab.click("Desk")
+  tab.click("Discard the draft")
+  wait(1h)
+  expect tab.is_enabled("Undo")
+  tab.click("Undo")
+  expect tab.is_visible("0 of 8 decided")
+}
+
+test "typing can be undone even if its first key changed nothing" {
+  tab = open_tab("/")
+  open_warning(tab, "Red wind for Vestland")
+  tab.click("Orange")
+  tab.fire_event("Wording", "input")
+  tab.type("Wording", "Gales.")
+  tab.click("Undo")
+  expect tab.value("Wording").starts_with("Westerly gusts of 42")
+  expect tab.attribute("Orange", "aria-pressed") == "true"
+}
