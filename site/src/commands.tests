@@ -1,5 +1,8 @@
-import test_tabs { css, open_tab, wait }
+import json
+import random
+import test_tabs { BrowserTab, css, open_tab, wait }
 import ./reading { accept_the_rest, bars, go_to, open_warning, progress, send }
+import ./rules/desk { Desk, Work }
 
 with test_tabs
 
@@ -86,4 +89,42 @@ test "typing can be undone even if its first key changed nothing" {
   tab.click("Undo")
   expect tab.value("Wording").starts_with("Westerly gusts of 42")
   expect tab.attribute("Orange", "aria-pressed") == "true"
+}
+
+type Move = toggle_oslo | type_words | press_idle_key | let_an_hour_pass
+
+fn saved_work(tab: BrowserTab) -> Work {
+  json.try_decode<Desk>(tab.stored(:local, "desk") else "")?.work else panic("no desk is saved")
+}
+
+test "undo goes back through each edit and run of typing, while hours pass and another tab idles" {
+  set_time_limit(120s)
+  var dice = random.new(each(0..8))
+  _ = open_tab("/")
+  wait(3s)
+  tab = open_tab("/")
+  open_warning(tab, "Red wind for Vestland")
+
+  var earlier = List<Work>(), was_typing = false
+  for at in 0..8 {
+    (move, before) = (Move.all[dice.below(Move.all.size)], saved_work(tab))
+    match move {
+      :toggle_oslo => tab.click("Oslo")
+      :type_words => tab.type("Wording", "{at}")
+      :press_idle_key => tab.fire_event("Wording", "input")
+      :let_an_hour_pass => wait(1h)
+    }
+
+    if saved_work(tab) == before { continue }
+    is_typing = move != :toggle_oslo
+    if not (is_typing and was_typing) { earlier.push(before) }
+    was_typing = is_typing
+  }
+
+  for work in reverse earlier {
+    tab.click("Undo")
+    expect saved_work(tab) == work
+  }
+
+  expect tab.is_disabled("Undo")
 }
