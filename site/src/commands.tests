@@ -128,3 +128,15 @@ test "undo goes back through each edit and run of typing, while hours pass and a
 
   expect tab.is_disabled("Undo")
 }
+
+test "undo doesn't erase work that another tab saved just before an edit" {
+  tab = open_tab("/")
+  tab.click("Accept change")
+  var desk =
+    json.try_decode<Desk>(tab.stored(:local, "desk") else "") else panic("no desk is saved")
+  desk.decide(desk.undecided_minor(), :accept)
+  tab.store(:local, "desk", json.encode(desk), is_heard: false)
+  tab.click("Accept change")
+  tab.click("Undo")
+  expect tab.is_visible("2 of 8 decided") and tab.is_disabled("Undo")
+}

@@ -23,9 +23,12 @@ var history = undo.History<Work>.new(max_steps: 200)
 // The warning whose wording was the last thing changed. More typing there joins the same step.
 var typing_in: Int? = none
 
-live store = storage.slot("desk", example.desk(@opened_at), on.outside_change: forget_history())
+// The work as this tab last left it, which is where its steps lead back from.
+var left_as: Work? = none
 
-pub live desk = @store.value
+live store = storage.slot("desk", example.desk(@opened_at), on.outside_change: check_history(@desk.work))
+
+pub live desk: Desk = @store.value
 pub live now = @desk.record.now
 pub live hours_early = @now - @device_hour
 pub live issued = @desk.record.in_force()
@@ -66,12 +69,10 @@ pub fn add(warning: Warning) -> Int {
 }
 
 pub fn apply(id: Int, change: Edit) {
-  is_typing = change is :reword(_)
   rework(
     saved => saved.redraft(it => it.apply(id, change)),
-    joins_last: is_typing and @typing_in == id,
+    typed_in: if change is :reword(_) { id } else { none },
   )
-  if is_typing { @typing_in = id }
 }
 
 pub fn redraw(gesture: Gesture) {
@@ -92,11 +93,16 @@ pub fn invent_forecast() {
 pub fn discard_draft() { rework(saved => saved.discard_draft()) }
 
 // Changes the draft or the decisions, as one step that can be undone.
-fn rework(change: pure fn(edit Desk), joins_last: Bool = false) {
-  before = copy @desk.work
-  @store.change(saved => change(edit saved))
-  if not joins_last and @desk.work != before { @history.record(before) }
-  @typing_in = none
+fn rework(change: pure fn(edit Desk), typed_in: Int? = none) {
+  before = @store.change(saved => {
+    newest = copy saved.work
+    change(edit saved)
+    newest
+  })
+  check_history(before)
+  if @desk.work == before { return }
+  if typed_in is none or typed_in != @typing_in { @history.record(before) }
+  (@typing_in, @left_as) = (typed_in, copy @desk.work)
 }
 
 pub fn step_back() {
@@ -111,7 +117,12 @@ pub fn step_forward() {
 
 fn restore(work: Work) {
   @store.change(saved => saved.work = copy work)
-  @typing_in = none
+  (@typing_in, @left_as) = (none, work)
+}
+
+// Undo mustn't erase another tab's work. A tab that has only saved the new hour has done none.
+fn check_history(saved: Work) {
+  if @left_as != saved { forget_history() }
 }
 
 fn forget_history() {
