@@ -93,29 +93,33 @@ test "typing can be undone even if its first key changed nothing" {
 
 type Move = toggle_oslo | type_words | press_idle_key | let_an_hour_pass
 
-fn saved_work(tab: BrowserTab) -> Work {
-  json.try_decode<Desk>(tab.stored(:local, "desk") else "")?.work else panic("no desk is saved")
+fn saved(tab: BrowserTab) -> Desk {
+  json.try_decode<Desk>(tab.stored(:local, "desk") else "") else panic("no desk is saved")
 }
 
-test "undo goes back through each edit and run of typing, while hours pass and another tab idles" {
+fn save_next_hour_elsewhere(tab: BrowserTab) {
+  var desk = saved(tab)
+  desk.advance(desk.record.now + 1)
+  tab.store(:local, "desk", json.encode(desk))
+}
+
+test "undo goes back through each edit and run of typing, while another tab saves the hours" {
   set_time_limit(120s)
   var dice = random.new(each(0..8))
-  _ = open_tab("/")
-  wait(3s)
   tab = open_tab("/")
   open_warning(tab, "Red wind for Vestland")
 
   var earlier = List<Work>(), was_typing = false
   for at in 0..8 {
-    (move, before) = (Move.all[dice.below(Move.all.size)], saved_work(tab))
+    (move, before) = (Move.all[dice.below(Move.all.size)], saved(tab).work)
     match move {
       :toggle_oslo => tab.click("Oslo")
       :type_words => tab.type("Wording", "{at}")
       :press_idle_key => tab.fire_event("Wording", "input")
-      :let_an_hour_pass => wait(1h)
+      :let_an_hour_pass => save_next_hour_elsewhere(tab)
     }
 
-    if saved_work(tab) == before { continue }
+    if saved(tab).work == before { continue }
     is_typing = move != :toggle_oslo
     if not (is_typing and was_typing) { earlier.push(before) }
     was_typing = is_typing
@@ -123,7 +127,7 @@ test "undo goes back through each edit and run of typing, while hours pass and a
 
   for work in reverse earlier {
     tab.click("Undo")
-    expect saved_work(tab) == work
+    expect saved(tab).work == work
   }
 
   expect tab.is_disabled("Undo")
@@ -132,8 +136,7 @@ test "undo goes back through each edit and run of typing, while hours pass and a
 test "undo doesn't erase work that another tab saved just before an edit" {
   tab = open_tab("/")
   tab.click("Accept change")
-  var desk =
-    json.try_decode<Desk>(tab.stored(:local, "desk") else "") else panic("no desk is saved")
+  var desk = saved(tab)
   desk.decide(desk.undecided_minor(), :accept)
   tab.store(:local, "desk", json.encode(desk), is_heard: false)
   tab.click("Accept change")
