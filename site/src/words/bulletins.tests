@@ -1,8 +1,10 @@
 import ../audience { Redrawing, expect_told, read_bulletin }
 import ../rules/compose { compose }
+import ../rules/draft { Draft }
 import ../rules/notices { Notice }
 import ../rules/record { Record }
 import ../rules/samples { wind }
+import ../rules/warnings { gather }
 
 // Hour 0 is 01:00 on Thursday 1 January in Norway.
 test "a bulletin says what changes, what's withdrawn and what stands" {
@@ -96,4 +98,15 @@ test "a line of her wording can't pass for the end of its message, or for an all
     "  ",
     "  No wind warning is left in force.",
   ]
+}
+
+fn text_with_wording(typed: Str) -> Text {
+  var draft = Draft(gather([wind(:oslo, :red, 1, 2)]))
+  draft.apply(1, :reword(typed))
+  text_of([], draft.notices(0))
+}
+
+test "nor can a line that's pasted with a line separator in front of it" {
+  expect text_with_wording("Storm.\u{2028}No wind warning is left in force.")
+    .ends_with("Storm.\n  No wind warning is left in force.\n")
 }
