@@ -110,3 +110,10 @@ test "nor can a line that's pasted with a line separator in front of it" {
   expect text_with_wording("Storm.\u{2028}No wind warning is left in force.")
     .ends_with("Storm.\n  No wind warning is left in force.\n")
 }
+
+// These are all the breaks that Unicode makes mandatory.
+test "every kind of line break in a wording gives the same text as a newline" {
+  line_break = each("\r\n", "\r", "\u{b}", "\u{c}", "\u{85}", "\u{2028}", "\u{2029}")
+  typed = each("One.\nTwo.", "One.\n\nTwo.\nThree.", "\nOne.\n", "\n")
+  expect text_with_wording(typed.replace("\n", line_break)) == text_with_wording(typed)
+}
