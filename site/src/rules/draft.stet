@@ -92,7 +92,7 @@ pub fn Draft.apply(edit self, id: Int, change: Edit) {
     :set_level(level) => set_level(edit warning, level)
     :set_hours(from, to) => if from < to { warning.terms = Terms { ..warning.terms, from, to } }
     :toggle(district) => toggle(edit warning, district)
-    :reword(wording) => warning.terms.wording = wording
+    :reword(wording) => warning.terms.wording = with_newlines(wording)
     :split_at(hour) => _ = @add(split_at(edit warning, hour) else return)
     :split_off(district) => _ = @add(split_off(edit warning, district) else return)
     :absorb(other_id) => {
@@ -122,6 +122,16 @@ pub fn Draft.reword_like(edit self, like: Warning, wording: Str) {
   }
 
   for warning in left_over { _ = @add(warning) }
+}
+
+// Pasted text may break its lines in other ways, which a bulletin's text wouldn't indent.
+fn with_newlines(typed: Str) -> Text {
+  var wording = Text(typed)
+  for line_break in ["\r\n", "\r", "\u{b}", "\u{c}", "\u{85}", "\u{2028}", "\u{2029}"] {
+    wording = wording.replace(line_break, "\n")
+  }
+
+  wording
 }
 
 // Standard wording follows the level. Her own wording is left alone.
