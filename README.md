@@ -9,6 +9,22 @@ experimental.
     stet test           # some of the tests need Chromium
     stet prove
 
+## Questions for the owner
+
+- **Should a rise under a higher warning be urgent?** Yellow to orange under a standing red isn't
+  minor, but nor is it urgent, drawn on the chart or listed as held back, since the hour stays red.
+- **Should changes that she turned down outlast sending?** Today they're dropped with their wording,
+  and Undo can't bring them back. They could stay in the draft, to be decided again.
+- **Should the desk follow a clock that's put back?** Today it never does, so that the past stays
+  shut. If the device's date was once too late, or she let hours pass for practice, the warnings in
+  those hours have run out, and only starting over brings the desk back to the real time.
+- **Should old bulletins be moved out?** Today all are kept, and at four busy ones a day the
+  browser's 5 MB fills in about five months. The page then says that it couldn't save, but still
+  sends, and that bulletin is gone after a reload.
+- **Is 44 hours far enough ahead?** Before 04:00, it doesn't reach the end of tomorrow.
+- **Should discarding the draft, or inventing a forecast over it, ask first?** Today only Undo brings
+  it back, and Undo doesn't outlast a reload.
+
 ## Using it
 
 It opens on an invented storm, with eight changes waiting. The chart has a row for each county and a
@@ -41,7 +57,8 @@ These are proved of every bulletin that the desk sends, in `site/src/rules/sendi
   Starting over replaces the desk, and so erases the whole record.
 - **An increase in severity is never hidden as a minor change.** If any hour goes up, even from no
   warning, the district's message is urgent. If that hour had a warning, it's headed "Raised",
-  whatever else it says.
+  whatever else it says. A change isn't minor if it gives any hour a level of warning that it didn't
+  have, even under a higher one.
 
 **Proved of the review** (`changes.stet`, `desk.stet` and `deciding.stet`):
 
@@ -50,9 +67,11 @@ These are proved of every bulletin that the desk sends, in `site/src/rules/sendi
 - The picture that's sent follows the draft where she accepted it, and is as issued elsewhere. In
   any mix of decisions, each hour gets the level that was worked out for its review.
 - A decision counts only for just what was proposed, so it lapses if that's redrawn.
-- What "Accept minor changes" picks is undecided, and raises, lowers and lifts no hour's level.
+- What "Accept minor changes" picks is undecided, and leaves every hour with warnings of the same
+  levels as before.
 - A district is listed as held back just if she has turned down a rise there. Once all is decided,
-  each drafted rise either goes out in full or is on that list.
+  each drafted rise either goes out in full or is on that list. A rise here is one in an hour's
+  highest level.
 - A change is labelled urgent if it raises any of its districts, and minor only if it's minor in all.
 - A bulletin goes out just when nothing is undecided, and it has messages, and they're the ones that
   she was asked about.
@@ -60,7 +79,7 @@ These are proved of every bulletin that the desk sends, in `site/src/rules/sendi
 **Proved of the messages** (`compose.stet`, `sending.stet` and `words/bulletins.stet`):
 
 - A district gets one message for each hazard with news, and no other. They're numbered on from
-  the last bulletin's, and kept as they were sent.
+  the last bulletin's, and kept as they were sent. Only their headings are worked out afresh.
 - A message links to just the messages in force for its districts and hazard.
 - It's a cancellation just if nothing is left standing, and an alert just if nothing stood before.
 - The text to copy or download has every message, with a line for each withdrawn, new and standing
@@ -70,10 +89,10 @@ These are proved of every bulletin that the desk sends, in `site/src/rules/sendi
 
 **Proved of the page,** which relies on Stet's model of pages:
 
-- The level that's worked out for a past hour on the chart and the maps is the one that was in force
-  when it ended, whatever is drafted.
-- Sending, letting hours pass and starting over each come after a yes, and no other handler calls
-  `Desk.send` or `Desk.advance`, apart from following the device's clock and building the example.
+- The level that's worked out for a past hour, on the maps and under the pointer, is the one that was
+  in force when it ended, whatever is drafted. The chart's bars are only tested.
+- Sending, letting hours pass and starting over each come after a yes. Nothing else sends a bulletin
+  or ends an hour, apart from the device's clock and the making of the example.
 
 **Where the proofs stop.** No claim says what a view draws, or that a button passes the right values
 to the rules. Nor does one stop new code in `state.stet` from replacing the saved desk outright.
@@ -87,6 +106,7 @@ to the rules. Nor does one stop new code in `state.stet` from replacing the save
   ended meanwhile and that alters the messages.
 - That decisions outlast the hour, and that nothing is left to review after sending.
 - Norwegian time, which is compared with the time zone database for every hour from 2026 to 2037.
+- That keeping an earlier wording changes only the districts that had it.
 - Joining hours into bars, editing, Undo, saving, two tabs at once, and all else that the page draws.
 
 **Checked at run time:** a saved desk is refused if it's malformed, or has a warning with no hours,
@@ -105,8 +125,9 @@ level or district. One that was edited by hand and is well formed is believed.
 - She may turn down a rise, but the page says so beside the decision and above the messages.
 - Keeping an earlier wording gives it back only to the districts that had it, which may split the
   drafted warning.
-- If a change falls into parts as its first hours pass, she's asked about the parts afresh.
-- Sending starts the draft again from what's now issued, so changes that she turned down are dropped.
+- A warning that comes back in a district within six hours of where it was has moved, and is one
+  change there. If a change falls into parts as its first hours pass, she's asked about them afresh.
+- Sending starts the draft again from what's now issued.
 - A warning whose wording is left blank goes out with a standard one for its level. In a bulletin's
   text, a wording's later lines are indented, so that none can pass for an all-clear.
 
