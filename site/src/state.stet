@@ -26,7 +26,8 @@ var typing_in: Int? = none
 // The work as this tab last left it, which is where its steps lead back from.
 var left_as: Work? = none
 
-live store = storage.slot("desk", example.desk(@opened_at), on.outside_change: check_history(@desk.work))
+live store =
+  storage.slot("desk", example.desk(@opened_at), on.outside_change: check_history(@desk.work))
 
 pub live desk: Desk = @store.value
 pub live now = @desk.record.now
@@ -99,6 +100,7 @@ fn rework(change: pure fn(edit Desk), typed_in: Int? = none) {
     change(edit saved)
     newest
   })
+
   check_history(before)
   if @desk.work == before { return }
   if typed_in is none or typed_in != @typing_in { @history.record(before) }

@@ -116,7 +116,10 @@ pub fn Draft.reword_like(edit self, like: Warning, wording: Str) {
     named = item.warning.districts.filter(district => like.districts.has(district))
     others = item.warning.districts.filter(district => not like.districts.has(district))
     if named.is_empty() { continue }
-    if not others.is_empty() { left_over.push(Warning { ..item.warning, districts: others }) }
+    if not others.is_empty() {
+      left_over.push(Warning { ..item.warning, districts: others })
+    }
+
     item.warning.districts = named
     item.warning.terms.wording = wording
   }
