@@ -9,22 +9,6 @@ experimental.
     stet test           # some of the tests need Chromium
     stet prove
 
-## Questions for the owner
-
-- **Should a rise under a higher warning be urgent?** Yellow to orange under a standing red isn't
-  minor, but nor is it urgent, drawn on the chart or listed as held back, since the hour stays red.
-- **Should changes that she turned down outlast sending?** Today they're dropped with their wording,
-  and Undo can't bring them back. They could stay in the draft, to be decided again.
-- **Should the desk follow a clock that's put back?** Today it never does, so that the past stays
-  shut. If the device's date was once too late, or she let hours pass for practice, the warnings in
-  those hours have run out, and only starting over brings the desk back to the real time.
-- **Should old bulletins be moved out?** Today all are kept, and at four busy ones a day the
-  browser's 5 MB fills in about five months. The page then says that it couldn't save, but still
-  sends, and that bulletin is gone after a reload.
-- **Is 44 hours far enough ahead?** Before 04:00, it doesn't reach the end of tomorrow.
-- **Should discarding the draft, or inventing a forecast over it, ask first?** Today only Undo brings
-  it back, and Undo doesn't outlast a reload.
-
 ## Using it
 
 It opens on an invented storm, with eight changes waiting. The chart has a row for each county and a
@@ -112,11 +96,28 @@ to the rules. Nor does one stop new code in `state.stet` from replacing the save
 **Checked at run time:** a saved desk is refused if it's malformed, or has a warning with no hours,
 level or district. One that was edited by hand and is well formed is believed.
 
+## What the owner has decided
+
+- **Changes that she turned down outlast sending.** Sending leaves the draft as it is, so they're
+  undecided again, and are set against what's now issued. Nothing that she accepted is left to
+  review. Undo doesn't reach back past a sending.
+- **A draft reaches the end of tomorrow,** in Norwegian time, or 44 hours ahead if that's further.
+  The form, dragging, the chart and the maps all go that far.
+- **Discarding the draft asks first, and so does inventing a forecast over it,** whenever the draft
+  differs from what's issued. The question says how many changes it has, and a yes can be undone.
+- **Old bulletins all stay, but she's warned in time.** The browser keeps about 5 MB. Once the saved
+  desk passes four fifths of that, which is 4,000,000 bytes, every step says that it's nearly full.
+  Once it's full, nothing can be sent until she starts over.
+- **The desk never follows a clock that's put back.** While it's ahead of the real clock, the question
+  before sending says by how many hours, and that those count as past. She may still send.
+- **A rise wholly under a higher warning is headed "Revised".** It's never minor, but nor is it urgent
+  or listed as held back.
+
 ## Where the brief was silent
 
 - The districts are the 15 counties, and the map of them is a sketch.
 - Times are Norwegian, and come from the device's clock. An hour is past once it has ended, so the
-  hour under way can still be changed. A draft reaches 44 hours ahead.
+  hour under way can still be changed.
 - Warnings may overlap, and the highest level counts. A level that changes wholly under a higher
   warning is headed "Revised", and is neither minor nor urgent. A plain withdrawal isn't minor either.
 - A message replaces earlier ones only in its own districts, and repeats whatever still stands
@@ -127,7 +128,6 @@ level or district. One that was edited by hand and is well formed is believed.
   drafted warning.
 - A warning that comes back in a district within six hours of where it was has moved, and is one
   change there. If a change falls into parts as its first hours pass, she's asked about them afresh.
-- Sending starts the draft again from what's now issued.
 - A warning whose wording is left blank goes out with a standard one for its level. In a bulletin's
   text, a wording's later lines are indented, so that none can pass for an all-clear.
 
