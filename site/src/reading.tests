@@ -29,3 +29,8 @@ pub fn open_warning(tab: BrowserTab, title: Str) {
   go_to(tab, "Draft")
   tab.click(css(".item .names strong", text: title))
 }
+
+// The numbers of the messages on the screen, from the top.
+pub fn numbers_shown(tab: BrowserTab) -> List<Int> {
+  tab.texts(css(".message .links span")).filter_map(label => (try label.cut_last(' ').1).to_int())
+}
