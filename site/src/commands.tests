@@ -1,8 +1,8 @@
 import json
 import random
 import test_tabs { BrowserTab, css, open_tab, wait }
-import ./reading { accept_the_rest, bars, go_to, open_warning, progress, send }
-import ./rules/desk { Desk, Work }
+import ./reading { accept_the_rest, bars, go_to, open_warning, progress, saved, send }
+import ./rules/desk { Work }
 
 with test_tabs
 
@@ -92,10 +92,6 @@ test "typing can be undone even if its first key changed nothing" {
 }
 
 type Move = toggle_oslo | type_words | press_idle_key | let_an_hour_pass
-
-fn saved(tab: BrowserTab) -> Desk {
-  json.try_decode<Desk>(tab.stored(:local, "desk") else "") else panic("no desk is saved")
-}
 
 fn save_next_hour_elsewhere(tab: BrowserTab) {
   var desk = saved(tab)

@@ -1,6 +1,8 @@
 // Ways for page tests to read the page back. Their clock starts on Monday 1 March, at 10:00 in
 // Norway.
+import json
 import test_tabs { BrowserTab, css, role }
+import ./rules/desk { Desk }
 
 pub fn bars(tab: BrowserTab, district: Str) -> List<Text> {
   tab.texts(css("[data-district={district}] .bar .sr-only"))
@@ -33,4 +35,9 @@ pub fn open_warning(tab: BrowserTab, title: Str) {
 // The numbers of the messages on the screen, from the top.
 pub fn numbers_shown(tab: BrowserTab) -> List<Int> {
   tab.texts(css(".message .links span")).filter_map(label => (try label.cut_last(' ').1).to_int())
+}
+
+// The desk that a reload would open.
+pub fn saved(tab: BrowserTab) -> Desk {
+  json.try_decode<Desk>(tab.stored(:local, "desk") else "") else panic("no desk is saved")
 }

@@ -1,6 +1,10 @@
 // What the page does when the browser has little or no room left to save the desk.
+import json
+import random
 import test_tabs { BrowserTab, css, open_tab, wait }
-import ./reading { accept_the_rest, bars, go_to, numbers_shown, progress, send }
+import ./reading { accept_the_rest, bars, go_to, numbers_shown, progress, saved, send }
+import ./rules/desk { Desk }
+import ./rules/messages { Bulletin }
 
 with test_tabs
 
@@ -53,4 +57,58 @@ test "the page says that nothing was sent until she dismisses it, and Undo still
   tab.click("Undo")
   go_to(tab, "Review")
   expect tab.is_visible("7 of 8 decided")
+}
+
+type Move = fill_storage | make_room | reload | undo | let_hours_pass | send_a_warning
+
+// Drafts one more warning, unlike any other, accepts all that's drafted, and tries to send it.
+fn send_a_warning(tab: BrowserTab, wording: Str) {
+  go_to(tab, "Draft")
+  tab.click("New wind warning")
+  tab.type("Wording", wording)
+  tab.click(css(".panel-foot .primary"))
+  accept_the_rest(tab)
+  send(tab)
+}
+
+fn numbers_in(bulletins: [Bulletin]) -> List<Int> {
+  bulletins.flat_map(bulletin => bulletin.messages).map(message => message.number)
+}
+
+test "whatever two tabs do as storage fills and clears, all that's shown as sent stays saved" {
+  set_time_limit(120s)
+  var dice = random.new(each(0..6))
+  tabs = [open_tab("/"), open_tab("/")]
+  tabs[0].store(:local, "desk", json.encode(Desk(saved(tabs[0]).record.now)))
+  tabs[1].reload()
+
+  for at in 0..9 {
+    (tab, before) = (tabs[dice.below(2)], saved(tabs[0]).record.bulletins)
+    move = if at % 3 == 2 { :send_a_warning } else { Move.all[dice.below(Move.all.size)] }
+    match move {
+      :fill_storage => tab.set_storage_full(true)
+      :make_room => tab.set_storage_full(false)
+      :reload => tab.reload()
+      :undo => tab.press("ctrl+z")
+      :let_hours_pass => {
+        tab.click("Desk")
+        tab.click("Let 3 hours pass…")
+        tab.click("Let them pass")
+      }
+      :send_a_warning => {
+        send_a_warning(tab, "{at}")
+        is_saved = saved(tab).record.bulletins.size > before.size
+        expect tab.is_visible("Sent 1 message.") == is_saved and tab.is_visible(unsaved) != is_saved
+        tab.click(css("[data-kind] button"))
+      }
+    }
+
+    after = saved(tab).record.bulletins
+    expect after.starts_with(before)
+    expect numbers_in(after) == List.filled_by(after.size, earlier => earlier + 1)
+    for reader in tabs {
+      go_to(reader, "Sent")
+      expect numbers_in(after).starts_with(numbers_shown(reader).reversed())
+    }
+  }
 }

@@ -133,6 +133,9 @@ fn forget_history() {
 }
 
 pub fn send(reviewed: [Message]) {
+  // A bulletin only counts as sent once the browser has saved it.
+  claim if succeeds { not @store.has_failed }
+
   catch_up()
   @store.change(saved => saved.send(reviewed))
   forget_history()
