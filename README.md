@@ -98,6 +98,8 @@ level or district. One that was edited by hand and is well formed is believed.
 
 ## What the owner has decided
 
+- **A bulletin that can't be saved isn't sent.** The page says so until she dismisses it. The issued
+  warnings, the numbering, the draft, her decisions and Undo stay as they were, so she can try again.
 - **Changes that she turned down outlast sending.** Sending leaves the draft as it is, so they're
   undecided again, and are set against what's now issued. Nothing that she accepted is left to
   review. Undo doesn't reach back past a sending.

@@ -128,6 +128,10 @@ html, body { background: var(--sea); }
 }
 
 .panel-foot > :first-child { margin: 0 auto 0 0; }
+
+/* A toast that stays until it's dismissed mustn't cover those buttons. */
+.toasts { --toasts-inset: auto 1rem 5rem auto; }
+
 .bare { margin: 0; padding: 0; list-style: none; }
 .bare > li { margin: 0; }
 

@@ -59,6 +59,33 @@ test "the page says that nothing was sent until she dismisses it, and Undo still
   expect tab.is_visible("7 of 8 decided")
 }
 
+test "the notice that nothing was sent leaves the button free for another try" {
+  tab = refused_tab()
+  expect not tab.bounding_box(css("[data-kind=error]"))
+    .overlaps(tab.bounding_box("Send 10 messages"))
+}
+
+test "taking back a bulletin that wasn't saved doesn't erase one that another tab has sent" {
+  // A tab with decisions that it couldn't save stops following the other.
+  (tab, other) = (open_tab("/"), open_tab("/"))
+  tab.set_storage_full(true)
+  accept_the_rest(tab)
+  tab.set_storage_full(false)
+  other.click("Keep as issued")
+  accept_the_rest(other)
+  send(other)
+  sent = saved(other).record
+  send(tab)
+  expect tab.is_visible(unsaved) and sent.bulletins.size == 2 and saved(tab).record == sent
+}
+
+test "a tab whose bulletin wasn't saved goes on following the other" {
+  (tab, other) = (refused_tab(), open_tab("/"))
+  other.set_storage_full(false)
+  send(other)
+  expect tab.is_disabled("Send 0 messages")
+}
+
 type Move = fill_storage | make_room | reload | undo | let_hours_pass | send_a_warning
 
 // Drafts one more warning, unlike any other, accepts all that's drafted, and tries to send it.

@@ -7,7 +7,7 @@ import ./editor/forecast
 import ./review/summary { Progress }
 import ./rules/changes { Change }
 import ./rules/descent { Rewording }
-import ./rules/desk { Choice, Desk, Work }
+import ./rules/desk { Choice, Desk, Refusal, Work }
 import ./rules/draft { Edit }
 import ./rules/example
 import ./rules/messages { Message }
@@ -137,7 +137,18 @@ pub fn send(reviewed: [Message]) {
   claim if succeeds { not @store.has_failed }
 
   catch_up()
-  @store.change(saved => saved.send(reviewed))
+  unsent = @store.change(saved => {
+    newest = copy saved
+    saved.send(reviewed)
+    newest
+  })
+
+  // The slot holds on to what it couldn't save. `set` could erase another tab's bulletin.
+  if @store.has_failed {
+    @store.change(saved => saved = copy unsent)
+    fail Refusal.unsaved
+  }
+
   forget_history()
 }
 

@@ -77,4 +77,5 @@ action ask_to_send(reviewed: List<Message>) {
 table explain(refusal: Refusal) -> Str {
   :undecided                    => "Nothing was sent, since there's a new change to decide."
   :outdated or :nothing_to_send => "Nothing was sent, since the messages have changed. Please read them again."
+  :unsaved                      => "Nothing was sent, since the desk couldn't be saved."
 }

@@ -27,7 +27,7 @@ pub type Desk { pub readonly record: Record, pub work: Work }
 
 pub Desk is Json
 
-pub type Refusal = undecided | nothing_to_send | outdated
+pub type Refusal = undecided | nothing_to_send | outdated | unsaved
 
 pub fn Desk.new(now: Hour) -> Desk {
   Desk { record: Record(now), work: Work { draft: Draft([]) } }
