@@ -1,5 +1,5 @@
 import test_tabs { css, open_tab, wait }
-import ../reading { accept_the_rest, bars, go_to, send }
+import ../reading { accept_the_rest, bars, go_to, numbers_shown, progress, send }
 
 with test_tabs
 
@@ -70,8 +70,55 @@ test "sending issues what was settled, and a rise that's held back is pointed ou
   expect file.name == "warnings-9-16.txt" and tab.copied() == file.text()
   expect file.text()
     .contains("Cancellation no. 15\nWind warning cancelled\nTo: Vestfold and Østfold")
+}
+
+test "a change that she turned down outlasts sending, and goes out once she accepts it" {
+  tab = open_tab("/")
+  tab.click("Keep as issued")
+  accept_the_rest(tab)
+  send(tab)
+  expect numbers_shown(tab)[..9] == [9, 10, 11, 12, 13, 14, 15, 16, 1] and tab.is_disabled("Undo")
+  go_to(tab, "Review")
+  expect tab.texts(css(".change .names strong")) == ["Orange wind split into 2"]
+  expect progress(tab) == ["To decide"]
+
+  tab.reload()
+  expect tab.texts(css(".change .names strong")) == ["Orange wind split into 2"]
+  expect progress(tab) == ["To decide"]
+  tab.click("Accept change")
+  send(tab)
+  expect numbers_shown(tab)[..3] == [17, 18, 9]
+  expect tab.texts(css(".message header div"))[..2]
+    == ["Wind warning raised To Vestland", "Wind warning extended To Rogaland and Agder"]
+  expect tab.texts(css("#message-17 .terms li")).last()
+    == "In force: Red wind, Tue 2 Mar 00:00–14:00. Westerly gusts of 42 m/s. Stay indoors. Ferries will be cancelled."
+  for number in [17, 18] {
+    expect tab.texts(css("#message-{number} .links button")) == ["Replaces no. 5"]
+  }
+
   tab.reload()
   expect tab.is_visible("The draft says just what was issued, so there's nothing to review.")
+}
+
+test "one district's red can go out alone, and all the rest later" {
+  tab = open_tab("/")
+  tab.click("Accept for Vestland")
+  tab.click("Keep the rest")
+  for _ in 0..7 { tab.click("Keep as issued") }
+  send(tab)
+  expect numbers_shown(tab)[..2] == [9, 1]
+  expect tab.texts(css("#message-9 .audience")) == ["To Vestland"]
+
+  go_to(tab, "Messages")
+  tab.click("Go on reviewing")
+  expect tab.is_visible("0 of 8 decided")
+  expect not tab.has_text(css(".change .names small"), "Vestland")
+  accept_the_rest(tab)
+  send(tab)
+  expect numbers_shown(tab)[..10] == [10, 11, 12, 13, 14, 15, 16, 17, 18, 9]
+  expect not tab.texts(css(".message .audience"))[..9].any(it => it.contains("Vestland"))
+  expect tab.texts(css("#message-14 header div")) == ["Wind warning extended To Rogaland and Agder"]
+  expect tab.texts(css("#message-14 .links button")) == ["Replaces no. 5"]
 }
 
 test "declining the question sends nothing" {

@@ -210,6 +210,11 @@ pub fn Desk.proposed(self) -> List<Notice> {
   )
 }
 
+// Whether this notice is drafted or issued but not both, and so is put to her in the review.
+spec fn Desk.differs_in(self, notice: Notice) -> Bool {
+  @drafted().has(notice) != @record.in_force().has(notice)
+}
+
 pub fn Desk.messages(self) -> List<Message> { compose(@record, @settled()) }
 
 // Sends the messages that she has read. If an hour has ended since, or the draft has changed in
@@ -224,10 +229,18 @@ pub fn Desk.send(edit self, reviewed: [Message]) {
     sending.keeps_promises(reviewed, old @record, @record, (old self).settled())
   }
 
+  // The draft outlasts sending. What's left to review is just what she turned down, undecided
+  // again.
+  claim @work.draft == old @work.draft and @record.now == old @record.now
+  claim if succeeds { @work.decisions.is_empty() }
+  claim if succeeds {
+    every notice: Notice { @differs_in(notice) == (old self).has_chosen(:keep, notice) }
+  }
+
   if not @undecided().is_empty() { fail Refusal.undecided }
   if @messages() != reviewed { fail Refusal.outdated }
   if reviewed.is_empty() { fail Refusal.nothing_to_send }
   settled = @settled()
   _ = sending.send(edit @record, settled)
-  @discard_draft()
+  @work.decisions.clear()
 }

@@ -26,7 +26,11 @@ test "one district can take a change while another keeps what it was told" {
   desk.send(desk.messages())
   expect Set.of(desk.record.in_force())
     == Set.of([wind(:rogaland, :red, 4, 10), wind(:agder, :yellow, 4, 10)])
-  expect desk.changes().is_empty()
+  expect desk.undecided().map(proposal => proposal.district) == [:agder]
+
+  desk.decide(desk.undecided(), :accept)
+  desk.send(desk.messages())
+  expect desk.record.in_force().has(wind(:agder, :red, 4, 10)) and desk.changes().is_empty()
 }
 
 test "accepting a rewording doesn't accept the rise that's drawn after it" {
@@ -143,7 +147,14 @@ fn decide_the_rest(edit desk: Desk) {
   }
 }
 
-test "time doesn't alter what she decided, and nothing is left to review after sending" (
+// Each notice that these would end or begin, however they're grouped.
+fn differences(proposals: [Proposal]) -> Set<Notice> {
+  Set.of(proposals.flat_map(it => {
+    (it.ended + it.begun).map(terms => Notice { hazard: it.hazard, district: it.district, terms })
+  }))
+}
+
+test "time doesn't alter what she decided, and sending leaves just what she turned down" (
   moves: List<Move>,
 ) {
   var desk = with_yellow()
@@ -177,8 +188,11 @@ test "time doesn't alter what she decided, and nothing is left to review after s
       :send => {
         decide_the_rest(edit desk)
         if desk.messages().is_empty() { continue }
+        drafted = desk.drafted()
+        kept = desk.proposals().filter(proposal => desk.choice_for(proposal) == :keep)
         desk.send(desk.messages())
-        expect desk.changes().is_empty()
+        expect desk.drafted() == drafted and desk.undecided() == desk.proposals()
+        expect differences(desk.proposals()) == differences(kept)
         expect json.try_decode<Desk>(json.encode(desk)) == desk
       }
     }
