@@ -139,3 +139,22 @@ test "undo doesn't erase work that another tab saved just before an edit" {
   tab.click("Undo")
   expect tab.is_visible("2 of 8 decided") and tab.is_disabled("Undo")
 }
+
+// Another tab accepts all and sends it, which leaves the work just as this one last saw it.
+fn send_unheard(tab: BrowserTab) {
+  var desk = saved(tab)
+  desk.decide(desk.proposals(), :accept)
+  desk.send(desk.messages()) catch _ { panic("the other tab's bulletin was refused") }
+  tab.store(:local, "desk", json.encode(desk), is_heard: false)
+}
+
+test "undo doesn't reach back past a sending that this tab was slow to hear of" {
+  tab = open_tab("/")
+  open_warning(tab, "Red wind for Vestland")
+  tab.click("Oslo")
+  send_unheard(tab)
+  sent = saved(tab)
+  if each(false, true) { tab.click("Agder") }
+  tab.click("Undo")
+  expect saved(tab) == sent and tab.is_disabled("Undo")
+}
