@@ -2,7 +2,7 @@ import json
 import random
 import test_tabs { BrowserTab, css, open_tab, wait }
 import ./reading { accept_the_rest, bars, go_to, open_warning, progress, saved, send }
-import ./rules/desk { Work }
+import ./rules/desk { Desk, Work }
 
 with test_tabs
 
@@ -140,21 +140,40 @@ test "undo doesn't erase work that another tab saved just before an edit" {
   expect tab.is_visible("2 of 8 decided") and tab.is_disabled("Undo")
 }
 
-// Another tab accepts all and sends it, which leaves the work just as this one last saw it.
-fn send_unheard(tab: BrowserTab) {
-  var desk = saved(tab)
+// With nothing decided beforehand, this leaves the work just as it was.
+fn send_all(edit desk: Desk) {
   desk.decide(desk.proposals(), :accept)
   desk.send(desk.messages()) catch _ { panic("the other tab's bulletin was refused") }
-  tab.store(:local, "desk", json.encode(desk), is_heard: false)
 }
 
 test "undo doesn't reach back past a sending that this tab was slow to hear of" {
   tab = open_tab("/")
   open_warning(tab, "Red wind for Vestland")
   tab.click("Oslo")
-  send_unheard(tab)
-  sent = saved(tab)
+  var sent = saved(tab)
+  send_all(edit sent)
+  tab.store(:local, "desk", json.encode(sent), is_heard: false)
   if each(false, true) { tab.click("Agder") }
   tab.click("Undo")
   expect saved(tab) == sent and tab.is_disabled("Undo")
+}
+
+type Elsewhere = decides | redraws | sends
+
+test "neither Undo nor Redo changes what another tab has saved, heard of or not" {
+  tab = open_tab("/")
+  open_warning(tab, "Red wind for Vestland")
+  for district in ["Oslo", "Agder"] { tab.click(district) }
+  tab.click("Undo")
+
+  var desk = saved(tab)
+  match Elsewhere.all[each(0..Elsewhere.all.size)] {
+    :decides => desk.decide(desk.undecided_minor(), :accept)
+    :redraws => desk.redraft(draft => draft.apply(1, :remove))
+    :sends => send_all(edit desk)
+  }
+
+  tab.store(:local, "desk", json.encode(desk), is_heard: each(false, true))
+  tab.press(each("ctrl+z", "ctrl+shift+z"))
+  expect saved(tab) == desk and tab.is_disabled("Undo") and tab.is_disabled("Redo")
 }
