@@ -23,11 +23,18 @@ var history = undo.History<Work>.new(max_steps: 200)
 // The warning whose wording was the last thing changed. More typing there joins the same step.
 var typing_in: Int? = none
 
-// The work as this tab last left it, which is where its steps lead back from.
-var left_as: Work? = none
+// Sending can leave the work as it was, so this counts the bulletins too.
+data Stage { work: Work, bulletin_count: Int }
+
+fn stage_of(saved: Desk) -> Stage {
+  Stage { work: saved.work, bulletin_count: saved.record.bulletins.size }
+}
+
+// The desk as this tab last left it, which is where its steps lead back from.
+var left_as: Stage? = none
 
 live store =
-  storage.slot("desk", example.desk(@opened_at), on.outside_change: check_history(@desk.work))
+  storage.slot("desk", example.desk(@opened_at), on.outside_change: check_history(stage_of(@desk)))
 
 pub live desk: Desk = @store.value
 pub live now = @desk.record.now
@@ -96,15 +103,15 @@ pub fn discard_draft() { rework(saved => saved.discard_draft()) }
 // Changes the draft or the decisions, as one step that can be undone.
 fn rework(change: pure fn(edit Desk), typed_in: Int? = none) {
   before = @store.change(saved => {
-    newest = copy saved.work
+    newest = stage_of(saved)
     change(edit saved)
     newest
   })
 
   check_history(before)
-  if @desk.work == before { return }
-  if typed_in is none or typed_in != @typing_in { @history.record(before) }
-  (@typing_in, @left_as) = (typed_in, copy @desk.work)
+  if @desk.work == before.work { return }
+  if typed_in is none or typed_in != @typing_in { @history.record(before.work) }
+  (@typing_in, @left_as) = (typed_in, stage_of(@desk))
 }
 
 pub fn step_back() {
@@ -118,12 +125,20 @@ pub fn step_forward() {
 }
 
 fn restore(work: Work) {
-  @store.change(saved => saved.work = copy work)
-  (@typing_in, @left_as) = (none, work)
+  expected = copy @left_as
+  before = @store.change(saved => {
+    newest = stage_of(saved)
+    if newest == expected { saved.work = copy work }
+    newest
+  })
+
+  check_history(before)
+  (@typing_in, @left_as) = (none, stage_of(@desk))
 }
 
-// Undo mustn't erase another tab's work. A tab that has only saved the new hour has done none.
-fn check_history(saved: Work) {
+// Undo mustn't erase another tab's work, or reach back past its sending. A tab that has only saved
+// the new hour has done neither.
+fn check_history(saved: Stage) {
   if @left_as != saved { forget_history() }
 }
 
