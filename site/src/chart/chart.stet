@@ -7,7 +7,7 @@ import ../rules/weather { District, Hazard }
 import ../state
 import ../words/clock
 import ../words/phrases
-import ./bars { Bar, Cell, Comparison, hours_behind, hours_shown }
+import ./bars { Bar, Cell, Comparison, horizon, hours_behind }
 import ./gesture { Hold }
 import ./pointer
 
@@ -45,8 +45,9 @@ pub view Chart(comparison: Comparison, hazard: Hazard) {
 }
 
 live first_hour = state.now - hours_behind
+live end_hour = horizon(state.now)
 
-fn percent(hours: Int) -> F64 { F64(hours) * 100.0 / F64(hours_shown) }
+fn percent(hours: Int) -> F64 { F64(hours) * 100.0 / F64(@end_hour - @first_hour) }
 
 fn left_of(hour: Int) -> F64 { percent(hour - @first_hour) }
 
@@ -98,9 +99,9 @@ view Span(kind: Literal, district: District, covered: [Terms]) {
 
 view Axis() {
   <div class="axis" aria-hidden="true">
-    for hour in @first_hour..@first_hour + hours_shown {
+    for hour in @first_hour..@end_hour {
       (of_day, from_now) = (clock.hour_of_day(hour), (hour - state.now).abs())
-      if of_day == 0 and hour < @first_hour + hours_shown - 5 {
+      if of_day == 0 and hour < @end_hour - 5 {
         <b class="day" style.left="{left_of(hour)}%">{clock.day(hour)}</b>
       }
       if of_day % 3 == 0 and from_now > 2 {
@@ -118,7 +119,7 @@ view Axis() {
 }
 
 view Gridlines() {
-  for hour in @first_hour..@first_hour + hours_shown {
+  for hour in @first_hour..@end_hour {
     of_day = clock.hour_of_day(hour)
     if of_day % 3 == 0 {
       <div class="gridline" class.midnight={of_day == 0} style.left="{left_of(hour)}%"></div>

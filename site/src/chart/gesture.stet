@@ -3,7 +3,7 @@ import ../rules/draft { Draft, Item }
 import ../rules/terms { Hour, Terms }
 import ../rules/warnings { Warning }
 import ../rules/weather { District, Hazard, Level }
-import ./bars { hours_ahead, hours_behind, hours_shown }
+import ./bars { horizon, hours_behind, hours_shown }
 
 // A press within this many hours of a warning's end takes hold of that end.
 const grip = 0.6
@@ -19,7 +19,8 @@ pub fn Point.hour(self) -> Int {
 // edge.
 pub fn point_at(across: F64, down: F64, now: Hour) -> Point {
   row = (down * F64(District.all.size)).to_int_clamped(0, District.all.size - 1)
-  column = (across * F64(hours_shown)).clamp(0.0, F64(hours_shown) - 0.01)
+  width = F64(hours_shown(now))
+  column = (across * width).clamp(0.0, width - 0.01)
   Point { district: District.all[row], time: F64(now - hours_behind) + column }
 }
 
@@ -85,12 +86,12 @@ fn Gesture.drawn(self, level: Level, now: Hour) -> Warning? {
 
 // A warning keeps at least an hour, and stays between now and the end of the chart.
 fn Gesture.dragged(self, terms: Terms, now: Hour) -> (Hour, Hour) {
-  (distance, horizon) = (@end.hour() - @start.hour(), max(now + hours_ahead, terms.to))
+  (distance, latest) = (@end.hour() - @start.hour(), max(horizon(now), terms.to))
   match @hold {
     :pull_start(_) => ((terms.from + distance).clamp(now, terms.to - 1), terms.to)
-    :pull_end(_) => (terms.from, (terms.to + distance).clamp(terms.from + 1, horizon))
+    :pull_end(_) => (terms.from, (terms.to + distance).clamp(terms.from + 1, latest))
     else => {
-      allowed = distance.clamp(now - terms.from, horizon - terms.to)
+      allowed = distance.clamp(now - terms.from, latest - terms.to)
       (terms.from + allowed, terms.to + allowed)
     }
   }

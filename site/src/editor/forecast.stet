@@ -1,6 +1,6 @@
 // Invents a new forecast to practise on. It redraws the draft by the edits that she could make.
 import random
-import ../chart/bars { hours_ahead }
+import ../chart/bars
 import ../rules/draft { Draft, Item }
 import ../rules/terms { Hour, Terms }
 import ../rules/warnings { Warning }
@@ -13,7 +13,7 @@ pub fn redraw(edit draft: Draft, now: Hour, seed: Int) {
   var dice = random.new(seed)
   for item in copy draft.items {
     turn = Turn.all[dice.below(Turn.all.size)]
-    take_turn(edit draft, item, turn, hours: 2 + dice.below(4), horizon: now + hours_ahead)
+    take_turn(edit draft, item, turn, hours: 2 + dice.below(4), horizon: bars.horizon(now))
   }
 
   for hazard in Hazard.all {

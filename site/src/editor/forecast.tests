@@ -9,7 +9,7 @@ test "after any run of forecasts and decisions, the record is what its messages 
   for round in 0..3 {
     now = desk.record.now
     desk.redraft(draft => redraw(edit draft, now, Int(seed) + round))
-    expect desk.drafted().all(notice => notice.terms.to <= now + hours_ahead)
+    expect desk.drafted().all(notice => notice.terms.to <= bars.horizon(now))
     for proposal in desk.proposals() {
       desk.decide([proposal], if (picks >> (turn % 64)) & 1 == 0 { :accept } else { :keep })
       turn += 1
@@ -27,4 +27,13 @@ test "after any run of forecasts and decisions, the record is what its messages 
 
   replayed.advance(desk.record.now)
   expect replayed == desk.record
+}
+
+test "at night, a warning that lingers isn't cut back to 44 hours" (seed: u16) {
+  // This is 00:00 on 2 January 1970 in Norway, so tomorrow ends 48 hours on.
+  now = 23
+  terms = Terms { level: :orange, from: now + 30, to: now + 48, wording: "Gales." }
+  var draft = Draft([Warning { hazard: :wind, districts: [:oslo], terms }])
+  redraw(edit draft, now, seed)
+  expect draft.notices(now).map(notice => notice.terms.to).max() == now + 48
 }

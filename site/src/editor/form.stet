@@ -1,7 +1,7 @@
 // The fields of one drafted warning. Each takes effect at once, so there's nothing to save.
 import icons { Icon }
 import widgets/menus
-import ../chart/bars { hours_ahead }
+import ../chart/bars
 import ../rules/draft { standard_wording }
 import ../rules/terms { Hour, Terms }
 import ../rules/warnings { Warning }
@@ -49,7 +49,7 @@ view LevelField(id: Int, level: Level) {
 }
 
 view HoursFields(id: Int, terms: Terms) {
-  live horizon = state.now + hours_ahead
+  live horizon = bars.horizon(state.now)
 
   fn start_at(hour: Hour) { state.apply(id, :set_hours(hour, max(terms.to, hour + 1))) }
 

@@ -1,6 +1,6 @@
 // One hour on three maps: as it was issued, as it's drafted, and as it's settled so far.
 import icons { Icon }
-import ../chart/bars { Comparison, hours_behind, hours_shown }
+import ../chart/bars { Comparison, horizon, hours_behind }
 import ../chart/pointer
 import ../looking
 import ../rules/notices { Notice }
@@ -12,7 +12,7 @@ import ./norway
 var is_playing = false
 
 live first_hour = state.now - hours_behind
-live final_hour = @first_hour + hours_shown - 1
+live final_hour = horizon(state.now) - 1
 
 // The maps follow the pointer while it's on the chart.
 pub live shown_hour = pointer.point?.hour() else looking.hour.clamp(@first_hour, @final_hour)
@@ -45,7 +45,7 @@ pub view Maps() {
         aria-label="Hour on the maps"
         aria-valuetext={clock.short(@shown_hour)}
         min="0"
-        max={hours_shown - 1}
+        max={@final_hour - @first_hour}
         value={@shown_hour - @first_hour}
         on.input={looking.show_hour(@first_hour + value)}
       />

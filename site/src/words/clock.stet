@@ -35,6 +35,12 @@ fn date_of(hour: Int) -> time.Date { time.date(start_of(local(hour))) }
 
 pub fn hour_of_day(hour: Int) -> Int { local(hour) % 24 }
 
+// The midnight that ends the day after this hour's. The clocks never change around midnight.
+pub fn end_of_tomorrow(hour: Int) -> Int {
+  midnight = (local(hour) / 24 + 2) * 24
+  midnight - utc_offset(midnight)
+}
+
 pub fn weekday(hour: Int) -> Text { weekdays[date_of(hour).weekday() - 1] }
 
 // As in "Mon 1 Mar".

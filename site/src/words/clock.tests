@@ -24,3 +24,13 @@ test "every hour for years to come is said as the time zone database has it" {
     expect long(hour).starts_with(oslo.format("%a %-d %b %H:%M", start_of(hour)))
   }
 }
+
+test "tomorrow ends when the time zone database says that the second day from now begins" {
+  oslo = tzdata.load("Europe/Oslo") else panic("no such zone")
+  var midnights = List<Int>()
+  (first, last) = (at("2026-01-01T00:00:00Z"), at("2030-01-01T00:00:00Z"))
+  for hour in reverse first..last {
+    if midnights is [.., second, _] { expect end_of_tomorrow(hour) == second }
+    if oslo.format("%H", start_of(hour)) == "00" { midnights.push(hour) }
+  }
+}
