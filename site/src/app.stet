@@ -18,6 +18,11 @@ claim never uses Desk.send except [state.send, example.desk]
 // Starting over erases the record, so that takes a yes too.
 claim before state.start_over(_) { dialog.confirm returned true }
 
+// So does replacing a draft that differs from what's issued.
+claim before state.discard_draft() { dialog.confirm returned true or state.summaries.is_empty() }
+claim before state.invent_forecast() { dialog.confirm returned true or state.summaries.is_empty() }
+claim never uses Desk.discard_draft except [state.discard_draft]
+
 // An hour that's past can't be reopened, so only the clock or a yes may end one.
 claim before state.skip_ahead(_) { dialog.confirm returned true }
 claim never uses Desk.advance except [state.skip_ahead, state.catch_up, example.desk]

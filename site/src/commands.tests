@@ -74,6 +74,7 @@ test "a discarded draft can be brought back after another tab has noticed the ho
   tab = open_tab("/")
   tab.click("Desk")
   tab.click("Discard the draft")
+  tab.click("Discard")
   wait(1h)
   expect tab.is_enabled("Undo")
   tab.click("Undo")

@@ -4,6 +4,7 @@ import widgets/dialog
 import widgets/menus
 import ./help { Help }
 import ./looking
+import ./replacing
 import ./rules/desk { Desk }
 import ./rules/example
 import ./state
@@ -51,8 +52,8 @@ pub view Masthead() {
 view DeskMenu() {
   <menus.Menu class="ghost">
     view label() { "Desk" <Icon name={icons.chevron_down}/> }
-    <menus.MenuItem on.click={looking.practise()}>"Invent a new forecast"</menus.MenuItem>
-    <menus.MenuItem disabled={state.summaries.is_empty()} on.click={state.discard_draft()}>
+    <menus.MenuItem on.click={replacing.ask_to_invent()}>"Invent a new forecast"</menus.MenuItem>
+    <menus.MenuItem disabled={state.summaries.is_empty()} on.click={replacing.ask_to_discard()}>
       "Discard the draft"
     </menus.MenuItem>
     <menus.MenuItem on.click={ask_to_skip()}>"Let {skipped_hours} hours pass…"</menus.MenuItem>

@@ -1,5 +1,5 @@
 import test_tabs { BrowserTab, css, open_tab }
-import ./reading { accept_the_rest, bars, go_to, send }
+import ./reading { accept_the_rest, bars, go_to, saved, send }
 
 with test_tabs
 
@@ -21,10 +21,52 @@ test "letting hours pass moves the desk's clock, and says so" {
 
 test "a discarded draft can be brought back" {
   tab = open_tab("/")
+  tab.click("Accept change")
   choose(tab, "Discard the draft")
+  tab.click("Discard")
+  expect tab.is_visible("The draft says just what was issued, so there's nothing to review.")
+  tab.click("Wind")
   expect bars(tab, "vestland") == ["Tue 00:00–14:00: Orange"]
   tab.click("Undo")
-  expect tab.is_visible("0 of 8 decided")
+  expect tab.is_visible("1 of 8 decided")
+}
+
+test "discarding or inventing says how many changes the draft has, and a no changes nothing" {
+  tab = open_tab("/")
+  tab.click("Accept change")
+  go_to(tab, "Messages")
+  (desk, screen) = (saved(tab), tab.screen())
+  choose(tab, each("Discard the draft", "Invent a new forecast"))
+  expect tab.has_text(css("dialog"), "The draft has 8 changes.")
+  tab.press("ctrl+z")
+  if each(false, true) { tab.click("Cancel") } else { tab.press("escape") }
+  expect saved(tab) == desk and tab.screen() == screen
+}
+
+test "a forecast that's invented over the draft can be undone" {
+  tab = open_tab("/")
+  tab.click("Accept change")
+  desk = saved(tab)
+  choose(tab, "Invent a new forecast")
+  tab.click("Invent")
+  expect saved(tab).work.draft != desk.work.draft and tab.count(css(".open")) == 1
+  tab.click("Undo")
+  expect saved(tab) == desk
+}
+
+test "inventing asks over a change that she turned down, but not when there are none" {
+  tab = open_tab("/")
+  tab.click("Keep as issued")
+  accept_the_rest(tab)
+  send(tab)
+  choose(tab, "Invent a new forecast")
+  expect tab.has_text(css("dialog"), "The draft has 1 change.")
+  tab.click("Cancel")
+
+  choose(tab, "Start with an empty desk…")
+  tab.click("Erase and start over")
+  choose(tab, "Invent a new forecast")
+  expect tab.count(css("dialog")) == 0 and tab.is_visible("0 of 2 decided")
 }
 
 test "an empty desk can be taken through a first bulletin, and the example brought back" {

@@ -2,6 +2,7 @@
 import icons { Icon }
 import ../looking
 import ../parts { HeadlineBadge, Shifts, Sign }
+import ../replacing
 import ../rules/changes { Change }
 import ../rules/descent { Rewording, rewordings }
 import ../rules/desk { Choice }
@@ -19,7 +20,7 @@ pub view Review() {
       <div class="empty">
         <p>"The draft says just what was issued, so there's nothing to review."</p>
         <button class="primary" on.click={looking.go_to(:draft)}>"Redraw the warnings"</button>
-        <button on.click={looking.practise()}>"Invent a forecast to practise on"</button>
+        <button on.click={replacing.ask_to_invent()}>"Invent a forecast to practise on"</button>
       </div>
     }
     <ol class="accordion bare">

@@ -122,6 +122,7 @@ test "keeping one district's earlier wording doesn't give it to another in the s
   tab = open_tab("/")
   tab.click("Desk")
   tab.click("Discard the draft")
+  tab.click("Discard")
   open_warning(tab, "Yellow wind for Nordland")
   tab.click("Merge with")
   tab.click("Yellow wind for Troms, Tue 04:00")
