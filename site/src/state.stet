@@ -194,7 +194,7 @@ task follow_the_clock {
   }
 }
 
-fn catch_up() {
+pub fn catch_up() {
   hour: Hour = clock.hour_of(Clock.now())
   if hour > @now { @store.change(saved => saved.advance(hour)) }
   @device_hour = hour

@@ -61,8 +61,10 @@ pub view ListenerField() {
 action ask_to_send(reviewed: List<Message>) {
   skip if running
 
+  // The clock may have been put back since the page last looked.
+  state.catch_up()
   count = reviewed.size.with_noun("message", "messages")
-  detail = "They become the issued warnings, and can only be changed by further messages."
+  detail = consequences(state.hours_early)
   if not await dialog.confirm("Send {count}?", detail: detail, accept: "Send") { return }
   state.send(reviewed) catch refusal {
     toasts.show(explain(refusal), kind: :error, duration: 0s)
@@ -72,6 +74,14 @@ action ask_to_send(reviewed: List<Message>) {
   looking.select(none)
   looking.go_to(:sent)
   toasts.show("Sent {count}.", kind: :success)
+}
+
+fn consequences(hours_early: Int) -> Text {
+  always = "They become the issued warnings, and can only be changed by further messages."
+  if hours_early <= 0 { return always }
+  lead = hours_early.with_noun("hour", "hours")
+  those_count = if hours_early == 1 { "That hour counts" } else { "Those hours count" }
+  "{always} The desk is {lead} ahead of the real clock. {those_count} as past and can't be changed."
 }
 
 table explain(refusal: Refusal) -> Str {

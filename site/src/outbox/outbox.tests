@@ -130,6 +130,52 @@ test "declining the question sends nothing" {
   expect tab.is_enabled("Send 10 messages")
 }
 
+const usual_detail = "They become the issued warnings, and can only be changed by further messages."
+
+test "the question says nothing of the clock while the desk keeps time" {
+  tab = open_tab("/")
+  accept_the_rest(tab)
+  go_to(tab, "Messages")
+  tab.click("Send 10 messages")
+  expect tab.texts(css("dialog p")) == [usual_detail]
+}
+
+test "the question says how far the desk is ahead of the real clock, and she may still send" {
+  tab = open_tab("/")
+  for _ in 0..2 {
+    tab.click("Desk")
+    tab.click("Let 3 hours pass…")
+    tab.click("Let them pass")
+  }
+
+  accept_the_rest(tab)
+  go_to(tab, "Messages")
+  tab.click("Send 10 messages")
+  expect tab.texts(css("dialog p")) == [
+    "{usual_detail} The desk is 6 hours ahead of the real clock. Those hours count as past and can't be changed.",
+  ]
+  tab.click("Send")
+  expect tab.texts(css(".bulletin h2"))[0] == "Bulletin 2 Mon 1 Mar 16:00"
+}
+
+test "the question counts the hours by the clock as it is at that moment" {
+  // As below, the first five seconds of each hour go unwatched.
+  tab = open_tab("/")
+  wait(5s)
+  tab.reload()
+  tab.click("Desk")
+  tab.click("Let 3 hours pass…")
+  tab.click("Let them pass")
+  accept_the_rest(tab)
+  go_to(tab, "Messages")
+  wait(2h - 4s)
+  expect tab.texts(css(".clock small")) == ["2 h ahead of the real clock"]
+  tab.click("Send 10 messages")
+  expect tab.texts(css("dialog p")) == [
+    "{usual_detail} The desk is 1 hour ahead of the real clock. That hour counts as past and can't be changed.",
+  ]
+}
+
 test "if the hour ends while she's being asked, she has to read the messages again" {
   tab = open_tab("/")
   accept_the_rest(tab)
