@@ -85,6 +85,8 @@ html, body { background: var(--sea); }
 
 .panel [role="tablist"] { flex: none; padding-inline: 1rem; }
 
+.nearly-full { flex: none; margin: 0.9rem 1rem 0; }
+
 .panel [role="tabpanel"] {
   flex: 1;
   min-height: 0;

@@ -1,10 +1,16 @@
 // What the page does when the browser has little or no room left to save the desk.
 import json
 import random
-import test_tabs { BrowserTab, css, open_tab, wait }
-import ./reading { accept_the_rest, bars, go_to, numbers_shown, progress, saved, send }
+import test_tabs { BrowserTab, css, open_blank_tab, open_tab, wait }
+import ./reading {
+  accept_the_rest, bars, go_to, numbers_shown, open_warning, progress, saved, send,
+}
 import ./rules/desk { Desk }
+import ./rules/draft { Draft }
 import ./rules/messages { Bulletin }
+import ./rules/samples { wind }
+import ./rules/warnings { gather }
+import ./words/clock
 
 with test_tabs
 
@@ -138,4 +144,62 @@ test "whatever two tabs do as storage fills and clears, all that's shown as sent
       expect numbers_in(after).starts_with(numbers_shown(reader).reversed())
     }
   }
+}
+
+// Opens a desk that's saved in just so many bytes, most of them in ten long-winded bulletins. One
+// new warning is drafted.
+fn open_desk_of(bytes: Int) -> BrowserTab {
+  now = clock.hour_of(Clock.now())
+  var desk = Desk(now - 10)
+  for hour in now - 10..now {
+    wording = "x".repeat(bytes / 20 - 300)
+    desk.work.draft = Draft(gather([wind(:agder, :yellow, hour, hour + 1, wording: wording)]))
+    desk.decide(desk.proposals(), :accept)
+    desk.send(desk.messages()) catch _ { panic("an old bulletin was refused") }
+    desk.advance(hour + 1)
+  }
+
+  desk.work.draft = Draft(gather([wind(:oslo, :red, now, now + 6, wording: "")]))
+  desk.work.draft.apply(1, :reword("x".repeat(bytes - json.encode(desk).size)))
+  tab = open_blank_tab()
+  tab.store(:local, "desk", json.encode(desk))
+  tab.visit("/")
+  tab
+}
+
+fn is_warned(tab: BrowserTab) -> Bool { tab.count(css(".nearly-full")) > 0 }
+
+test "a desk of 4.5 MB says on every step that it's nearly full, until she starts over" {
+  set_time_limit(120s)
+  tab = open_desk_of(4_500_000)
+  accept_the_rest(tab)
+  for step in ["Draft", "Review", "Messages", "Sent"] {
+    go_to(tab, step)
+    expect tab.has_text(
+      css(".nearly-full"),
+      "The desk is nearly full. Once it's full, nothing can be sent until you start over",
+    )
+  }
+
+  send(tab)
+  expect tab.is_visible("Sent 1 message.") and saved(tab).record.bulletins.size == 11
+  expect is_warned(tab)
+  tab.click("Desk")
+  tab.click("Start the example again…")
+  tab.click("Erase and start over")
+  expect not is_warned(tab)
+}
+
+test "a desk of 3.5 MB isn't nearly full" {
+  set_time_limit(120s)
+  expect not is_warned(open_desk_of(3_500_000))
+}
+
+test "the notice comes as soon as the saved desk passes 4,000,000 bytes" {
+  set_time_limit(120s)
+  tab = open_desk_of(4_000_000)
+  open_warning(tab, "Red wind for Oslo")
+  expect not is_warned(tab)
+  tab.click("Orange")
+  expect is_warned(tab)
 }

@@ -16,6 +16,9 @@ import ./rules/terms { Hour }
 import ./rules/warnings { Warning }
 import ./words/clock
 
+// Four fifths of the 5 MB that a browser keeps for a site.
+const nearly_full_bytes = 4_000_000
+
 var opened_at = clock.hour_of(Clock.now())
 var device_hour = @opened_at
 var history = undo.History<Work>.new(max_steps: 200)
@@ -32,6 +35,8 @@ fn stage_of(saved: Desk) -> Stage {
 
 // The desk as this tab last left it, which is where its steps lead back from.
 var left_as: Stage? = none
+
+pub var is_nearly_full = false
 
 live store =
   storage.slot("desk", example.desk(@opened_at), on.outside_change: check_history(stage_of(@desk)))
@@ -174,6 +179,13 @@ pub fn skip_ahead(hours: Int) {
 pub fn start_over(fresh: Desk) {
   @store.set(fresh)
   forget_history()
+}
+
+// This reads what's saved, which is quicker than encoding a large desk again at each key.
+task watch_the_size {
+  restart on @desk
+
+  @is_nearly_full = (Storage.get(:local, "desk")?.size else 0) > nearly_full_bytes
 }
 
 // A sleeping computer doesn't count its sleep, so this looks often and doesn't wait for the hour.
