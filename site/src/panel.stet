@@ -9,6 +9,11 @@ import ./state
 
 pub view Panel() {
   <aside class="panel card">
+    if state.is_nearly_full {
+      <p class="alert warning nearly-full" role="status">
+        "The desk is nearly full. Once it's full, nothing can be sent until you start over, so do that on a calm day. First download any bulletins that you want to keep."
+      </p>
+    }
     <tabs.Tabs
       id="steps"
       aria-label="Steps"
@@ -23,11 +28,6 @@ pub view Panel() {
         }
       }
     </tabs.Tabs>
-    if state.is_nearly_full {
-      <p class="alert warning nearly-full" role="status">
-        "The desk is nearly full. Once it's full, nothing can be sent until you start over, so do that on a calm day. First download any bulletins that you want to keep."
-      </p>
-    }
     <tabs.Panel id="steps">
       match looking.step {
         :draft => <Editor/>
