@@ -106,7 +106,7 @@ test "a lowering isn't minor, and nor is a change that she has kept as issued" {
   expect reworded.undecided_minor().map(proposal => proposal.district) == [:agder]
 }
 
-test "a warning that's raised under a higher one isn't offered as minor" {
+test "a warning that's raised under a higher one isn't offered as minor, or listed as held back" {
   var desk = with_yellow()
   desk.redraft(draft => _ = draft.add(gather([wind(:agder, :red, 2, 12)])[0]))
   desk.decide(desk.proposals(), :accept)
@@ -114,6 +114,8 @@ test "a warning that's raised under a higher one isn't offered as minor" {
   desk.redraft(draft => draft.apply(1, :set_level(:orange)))
   expect desk.undecided().map(proposal => proposal.district) == [:rogaland, :agder]
   expect desk.undecided_minor().is_empty()
+  desk.decide(desk.undecided(), :keep)
+  expect desk.held_back() == [:rogaland]
 }
 
 test "a rise that she turns down is held back, but not one that's accepted or undecided" {
