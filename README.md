@@ -23,8 +23,9 @@ maps show any one hour.
 3. **Messages.** Read what each district will be told, and send it.
 4. **Sent.** Follow the links between messages, and copy or download a bulletin as text.
 
-The Desk menu invents another forecast to practise on, lets hours pass, or starts over. Everything
-is saved in the browser. "Send" only updates that record, and nothing reaches the public.
+The Desk menu invents another forecast to practise on, discards the draft, lets hours pass, or starts
+over. Everything is saved in the browser. "Send" only updates that record, and nothing reaches the
+public.
 
 ## The rules that it keeps
 
@@ -57,8 +58,10 @@ These are proved of every bulletin that the desk sends, in `site/src/rules/sendi
   each drafted rise either goes out in full or is on that list. A rise here is one in an hour's
   highest level.
 - A change is labelled urgent if it raises any of its districts, and minor only if it's minor in all.
-- A bulletin goes out just when nothing is undecided, and it has messages, and they're the ones that
-  she was asked about.
+- Provided that it can be saved, a bulletin goes out just when nothing is undecided, and it has
+  messages, and they're the ones that she was asked about.
+- Sending never changes the draft. What then differs from the issued warnings is just what she turned
+  down, and none of it is decided.
 
 **Proved of the messages** (`compose.stet`, `sending.stet` and `words/bulletins.stet`):
 
@@ -77,6 +80,10 @@ These are proved of every bulletin that the desk sends, in `site/src/rules/sendi
   in force when it ended, whatever is drafted. The chart's bars are only tested.
 - Sending, letting hours pass and starting over each come after a yes. Nothing else sends a bulletin
   or ends an hour, apart from the device's clock and the making of the example.
+- Discarding the draft and inventing a forecast each come after a yes, unless there's no change to
+  review.
+- Sending only succeeds if the browser's storage has reported no failure in saving it. Putting the
+  desk back after a failure is only tested.
 
 **Where the proofs stop.** No claim says what a view draws, or that a button passes the right values
 to the rules. Nor does one stop new code in `state.stet` from replacing the saved desk outright.
@@ -88,10 +95,19 @@ to the rules. Nor does one stop new code in `state.stet` from replacing the save
 - Which differences are grouped as one change, and whether that's called a split or a merger.
 - That the clock is read again at the moment of sending, so that nothing goes out if the hour has
   ended meanwhile and that alters the messages.
-- That decisions outlast the hour, and that nothing is left to review after sending.
-- Norwegian time, which is compared with the time zone database for every hour from 2026 to 2037.
+- That a bulletin that's shown as sent outlasts a reload, and that its numbers aren't used again. Two
+  tabs take random steps while the storage fills and clears (`saving.tests`).
+- That decisions outlast the hour.
+- Norwegian time, which is compared with the time zone database for every hour from 2026 to 2037, and
+  the end of tomorrow, to 2029. How far the form, dragging, the chart and the maps reach.
+- What the questions say, and the notice that the desk is nearly full.
 - That keeping an earlier wording changes only the districts that had it.
 - Joining hours into bars, editing, Undo, saving, two tabs at once, and all else that the page draws.
+
+**What the browser can't promise.** One that's killed may lose its last minute of saves, and of two
+tabs that save within a few milliseconds, one may lose. A tab with edits that it couldn't save stops
+following the others, and if one of them saves, it can't send until it's reloaded. If the storage is
+full from the first visit, the example and its invented first bulletin are made afresh at each reload.
 
 **Checked at run time:** a saved desk is refused if it's malformed, or has a warning with no hours,
 level or district. One that was edited by hand and is well formed is believed.
@@ -120,8 +136,8 @@ level or district. One that was edited by hand and is well formed is believed.
 - The districts are the 15 counties, and the map of them is a sketch.
 - Times are Norwegian, and come from the device's clock. An hour is past once it has ended, so the
   hour under way can still be changed.
-- Warnings may overlap, and the highest level counts. A level that changes wholly under a higher
-  warning is headed "Revised", and is neither minor nor urgent. A plain withdrawal isn't minor either.
+- Warnings may overlap, and the highest level counts. A lowering wholly under a higher warning is
+  headed "Revised", as a rise is. A plain withdrawal isn't minor either.
 - A message replaces earlier ones only in its own districts, and repeats whatever still stands
   there. It's called a cancellation only if nothing does. That isn't how CAP's references work, so
   there's no CAP export.
