@@ -21,11 +21,41 @@ maps show any one hour.
    Accept it or keep what was issued, whole or district by district. You can also take the new level
    and hours with the earlier wording.
 3. **Messages.** Read what each district will be told, and send it.
-4. **Sent.** Follow the links between messages, and copy or download a bulletin as text.
+4. **Sent.** Follow the links between messages, and copy or download a bulletin as text. It shows the
+   newest 20 bulletins, with a button for 20 more. A link to an older message still reaches it.
 
 The Desk menu invents another forecast to practise on, discards the draft, lets hours pass, or starts
 over. Everything is saved in the browser. "Send" only updates that record, and nothing reaches the
 public.
+
+## Handing over
+
+**Hand over,** in the Desk menu, downloads one file, named for the desk's date and hour. It has every
+bulletin, the issued warnings, the past and the draft, and alters none of them. It works when storage
+is full. Until this desk next sends, takes over or starts over, the question before sending says when
+it was handed over, and that sending from both desks would repeat numbers. She may still send.
+
+**Take over…** reads such a file in the next forecaster's browser.
+
+- **The file must have all this desk's bulletins,** each with the same hour and messages, and may have
+  more. Otherwise it's refused, either as older, naming the bulletins that it lacks, or naming the
+  first that differs. Any file suits a desk that has sent nothing.
+- **It's refused as damaged** if it can't be read, or if its bulletins, applied in order, don't give
+  its issued warnings, past and numbering.
+- **One question comes first.** It gives the count of new bulletins, their first and last message
+  numbers, and the districts whose issued level goes up in an hour that isn't past.
+- **The desk takes the later of the two desks' hours.** If that's ahead of the real clock, the question
+  says by how much.
+- **The past is what the public was told at the time.** Each new bulletin counts from the hour when it
+  was sent, even if that's past here. No earlier hour changes, and no bulletin is dropped or altered.
+- **The draft becomes the file's, except where she has work of her own.** Each district's wind and snow
+  are taken separately, without the past hours. Where her draft differs both from what this desk had
+  issued and from the file's draft, the question shows both. She picks "Keep mine" or "Take the
+  file's", and it starts on the file's. This may split a drafted warning.
+- **Afterwards every change is undecided,** and is set against what's now issued. Numbers and links
+  carry on, nothing is sent, and Undo doesn't reach back past taking over.
+- **A no or a refusal changes nothing,** Undo included. Nor is anything taken over if it can't be
+  saved, or if another tab or the clock has meanwhile made the question untrue.
 
 ## The rules that it keeps
 
@@ -114,8 +144,10 @@ level or district. One that was edited by hand and is well formed is believed.
 
 ## What the owner has decided
 
-- **A bulletin that can't be saved isn't sent.** The page says so until she dismisses it. The issued
-  warnings, the numbering, the draft, her decisions and Undo stay as they were, so she can try again.
+- **A bulletin that can't be saved isn't sent.** The issued warnings, the numbering, the draft, her
+  decisions and Undo stay as they were, so she can try again.
+- **A notice that nothing was sent, or taken over, stays** until she dismisses it, or until a later
+  sending or taking over succeeds.
 - **Changes that she turned down outlast sending.** Sending leaves the draft as it is, so they're
   undecided again, and are set against what's now issued. Nothing that she accepted is left to
   review. Undo doesn't reach back past a sending.
