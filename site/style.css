@@ -134,6 +134,9 @@ html, body { background: var(--sea); }
 /* A toast that stays until it's dismissed mustn't cover those buttons. */
 .toasts { --toasts-inset: auto 1rem 5rem auto; }
 
+/* A refusal needs no button but its × (refusals.stet). */
+.toast button:empty { display: none; }
+
 .bare { margin: 0; padding: 0; list-style: none; }
 .bare > li { margin: 0; }
 

@@ -65,6 +65,17 @@ test "the page says that nothing was sent until she dismisses it, and Undo still
   expect tab.is_visible("7 of 8 decided")
 }
 
+test "every notice that nothing was sent goes once a later try works" {
+  tab = refused_tab()
+  for _ in 0..each(0, 2) { send(tab) }
+  go_to(tab, "Draft")
+  wait(10m)
+  expect tab.is_visible(unsaved)
+  tab.set_storage_full(false)
+  send(tab)
+  expect tab.is_visible("Sent 10 messages.") and not tab.screen().contains("Nothing was sent")
+}
+
 test "the notice that nothing was sent leaves the button free for another try" {
   tab = refused_tab()
   expect not tab.bounding_box(css("[data-kind=error]"))

@@ -3,6 +3,7 @@ import icons { Icon }
 import widgets/dialog
 import widgets/toasts
 import ../looking
+import ../refusals
 import ../rules/desk { Refusal }
 import ../rules/messages { Message }
 import ../rules/weather { District }
@@ -67,10 +68,11 @@ action ask_to_send(reviewed: List<Message>) {
   detail = consequences(state.hours_early)
   if not await dialog.confirm("Send {count}?", detail: detail, accept: "Send") { return }
   state.send(reviewed) catch refusal {
-    toasts.show(explain(refusal), kind: :error, duration: 0s)
+    refusals.show(explain(refusal))
     return
   }
 
+  refusals.withdraw()
   looking.select(none)
   looking.go_to(:sent)
   toasts.show("Sent {count}.", kind: :success)
