@@ -18,10 +18,34 @@ pub type Record {
   // These hold for any method that's added later, too.
   claim every method { @keeps_past_of(old self) }
   claim every method { (old @bulletins).is_prefix_of(@bulletins) }
+  claim every method { if (old self).is_as_told() { @is_as_told() } }
 
 pub Record is Json
 
-pub fn Record.new(now: Hour) -> Record { Record { now } }
+pub fn Record.new(now: Hour) -> Record {
+  claim result.is_as_told()
+
+  Record { now }
+}
+
+// Whether the issued warnings and the past are just what the bulletins give.
+pub spec fn Record.is_as_told(self) -> Bool {
+  @entries == entries_given(@bulletins)
+    and are_in_order(@bulletins)
+    and every bulletin in @bulletins { bulletin.hour <= @now }
+}
+
+pub spec fn are_in_order(bulletins: [Bulletin]) -> Bool {
+  every j, later in bulletins { every i in 0..j { bulletins[i].hour <= later.hour } }
+}
+
+// What these bulletins leave, if each is applied in turn at the hour when it was sent.
+pub spec fn entries_given(bulletins: [Bulletin]) -> [Entry] {
+  last = bulletins.last() else return []
+  entries_given(bulletins[..bulletins.size - 1])
+    .filter_map(entry => entry.after(last.messages, last.hour))
+    + arriving(last.messages, last.hour)
+}
 
 // Whether this hour had these words at this level, in this lane. The notice's own hours don't
 // count.

@@ -1,0 +1,54 @@
+// The file that takes a desk to the next shift. It comes from outside, so it's only believed if its
+// bulletins bear it out.
+import json { Json }
+import ./desk { Desk }
+import ./draft { Draft }
+import ./messages { Bulletin }
+import ./record { Record }
+import ./warnings { Warning }
+
+data Contents { record: Record, draft: List<Warning> }
+Contents is Json { is_saved = true }
+
+// Only `read` makes one.
+pub type Handover { pub readonly record: Record, pub readonly draft: Draft }
+  claim @record.is_as_told() and is_numbered(@record.bulletins)
+
+// Her decisions aren't handed over, since the next forecaster makes her own.
+pub fn write(desk: Desk) -> Text {
+  draft = desk.work.draft.items.map(item => item.warning)
+  json.encode(Contents { record: desk.record, draft })
+}
+
+// Gives none if the file is damaged.
+pub fn read(text: Str) -> Handover? {
+  contents = try json.try_decode<Contents>(text)
+  if not is_sound(contents.record) { return none }
+  Handover { record: contents.record, draft: Draft(contents.draft) }
+}
+
+fn is_sound(record: Record) -> Bool {
+  claim result == (record.is_as_told() and is_numbered(record.bulletins))
+
+  var replayed = Record(0)
+  for bulletin in record.bulletins {
+    replayed.advance(bulletin.hour)
+    replayed.apply(bulletin.messages)
+  }
+
+  replayed.advance(record.now)
+  replayed == record and is_numbered(record.bulletins)
+}
+
+// Whether each bulletin has messages, and they're numbered from 1 with no gap.
+fn is_numbered(bulletins: [Bulletin]) -> Bool {
+  claim result
+    == ((every bulletin in bulletins { bulletin.messages.size > 0 })
+      and every at, message in bulletins.flat_map(it => it.messages) { message.number == at + 1 })
+
+  for at, message in bulletins.flat_map(bulletin => bulletin.messages) {
+    if message.number != at + 1 { return false }
+  }
+
+  bulletins.all(bulletin => not bulletin.messages.is_empty())
+}
