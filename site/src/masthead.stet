@@ -2,6 +2,7 @@
 import icons { Icon }
 import widgets/dialog
 import widgets/menus
+import ./handing/handing
 import ./help { Help }
 import ./looking
 import ./replacing
@@ -57,6 +58,7 @@ view DeskMenu() {
       "Discard the draft"
     </menus.MenuItem>
     <menus.MenuItem on.click={ask_to_skip()}>"Let {skipped_hours} hours pass…"</menus.MenuItem>
+    <menus.MenuItem on.click={handing.hand_over()}>"Hand over"</menus.MenuItem>
     <menus.MenuItem on.click={ask_to_start_over(with_example: true)}>
       "Start the example again…"
     </menus.MenuItem>

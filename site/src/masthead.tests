@@ -1,12 +1,7 @@
-import test_tabs { BrowserTab, css, open_tab }
-import ./reading { accept_the_rest, bars, go_to, saved, send }
+import test_tabs { css, open_tab }
+import ./reading { accept_the_rest, bars, choose, go_to, saved, send }
 
 with test_tabs
-
-fn choose(tab: BrowserTab, command: Str) {
-  tab.click("Desk")
-  tab.click(command)
-}
 
 test "letting hours pass moves the desk's clock, and says so" {
   tab = open_tab("/")

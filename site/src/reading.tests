@@ -16,6 +16,11 @@ pub fn open_change(tab: BrowserTab, districts: Str) {
 
 pub fn go_to(tab: BrowserTab, step: Str) { tab.click(role(:tab, step)) }
 
+pub fn choose(tab: BrowserTab, command: Str) {
+  tab.click("Desk")
+  tab.click(command)
+}
+
 // Accepts the open change, and each undecided one after it.
 pub fn accept_the_rest(tab: BrowserTab) {
   while tab.is_visible("Accept change") { tab.click("Accept change") }

@@ -1,4 +1,5 @@
 // The desk as the page holds it. It's saved in the browser, and only these functions change it.
+import json { Json }
 import storage
 import extra/undo
 import widgets/toasts
@@ -41,6 +42,13 @@ pub var is_nearly_full = false
 live store =
   storage.slot("desk", example.desk(@opened_at), on.outside_change: check_history(stage_of(@desk)))
 
+// The desk's hour when it was last handed over, and how many bulletins went with it. This is saved
+// apart from the desk, so that handing over on full storage leaves the desk with no unsaved edit.
+data Reminder { hour: Hour, bulletin_count: Int }
+Reminder is Json
+
+live reminder = storage.slot<Reminder?>("handed-over", none, shows_notice: false)
+
 pub live desk: Desk = @store.value
 pub live now = @desk.record.now
 pub live hours_early = @now - @device_hour
@@ -54,6 +62,12 @@ pub live sent = @desk.record.bulletins.flat_map(bulletin => bulletin.messages)
 pub live open_count = @summaries.count(item => progress_of(item.change) == :open)
 pub live can_undo = @history.can_undo()
 pub live can_redo = @history.can_redo()
+
+// Sending ends the reminder, in whichever tab, by adding a bulletin.
+pub live handed_over_at: Hour? = match @reminder.value {
+  some(noted) if noted.bulletin_count >= @desk.record.bulletins.size => noted.hour
+  else => none
+}
 
 pub fn progress_of(change: Change) -> Progress {
   summary.progress(change.proposals.map(proposal => @desk.choice_for(proposal)))
@@ -172,12 +186,34 @@ pub fn send(reviewed: [Message]) {
   forget_history()
 }
 
+// Returns the desk to put in the file.
+pub fn hand_over() -> Desk {
+  catch_up()
+
+  // A tab with edits that it couldn't save stops following the others, and may lack their bulletins.
+  saved = json.try_decode<Desk>(Storage.get(:local, "desk") else "") else @desk
+  newest = if saved.record.bulletins.size > @desk.record.bulletins.size { saved } else { @desk }
+  @reminder.set(Reminder { hour: newest.record.now, bulletin_count: newest.record.bulletins.size })
+  newest
+}
+
+// Full storage may have room again.
+task save_the_reminder {
+  run while @reminder.has_failed
+
+  loop {
+    await sleep(1s)
+    @reminder.set(copy @reminder.value)
+  }
+}
+
 pub fn skip_ahead(hours: Int) {
   @store.change(saved => saved.advance(saved.record.now + hours))
 }
 
 pub fn start_over(fresh: Desk) {
   @store.set(fresh)
+  @reminder.set(none)
   forget_history()
 }
 

@@ -8,6 +8,7 @@ import ../rules/desk { Refusal }
 import ../rules/messages { Message }
 import ../rules/weather { District }
 import ../state
+import ../words/clock
 import ../words/phrases
 import ./message { MessageList }
 
@@ -65,7 +66,7 @@ action ask_to_send(reviewed: List<Message>) {
   // The clock may have been put back since the page last looked.
   state.catch_up()
   count = reviewed.size.with_noun("message", "messages")
-  detail = consequences(state.hours_early)
+  detail = consequences(state.hours_early) + reminder(state.handed_over_at)
   if not await dialog.confirm("Send {count}?", detail: detail, accept: "Send") { return }
   state.send(reviewed) catch refusal {
     refusals.show(explain(refusal))
@@ -84,6 +85,12 @@ fn consequences(hours_early: Int) -> Text {
   lead = hours_early.with_noun("hour", "hours")
   those_count = if hours_early == 1 { "That hour counts" } else { "Those hours count" }
   "{always} The desk is {lead} ahead of the real clock. {those_count} as past and can't be changed."
+}
+
+fn reminder(handed_over_at: Int?) -> Text {
+  hour = handed_over_at else return ""
+  when = "{clock.day(hour)} at {clock.time_of_day(hour)}"
+  " This desk was handed over on {when}. Sending from both desks would repeat message numbers."
 }
 
 table explain(refusal: Refusal) -> Str {

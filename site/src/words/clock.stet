@@ -60,6 +60,9 @@ pub fn short(hour: Int) -> Text { "{weekday(hour)} {time_of_day(hour)}" }
 
 pub fn long(hour: Int) -> Text { "{day(hour)} {time_of_day(hour)}" }
 
+// As in "2027-03-01-0600", which can be part of a file's name.
+pub fn stamp(hour: Int) -> Text { "{date_of(hour)}-{hour_of_day(hour).zero_pad(2)}00" }
+
 // As in "Mon 06:00–14:00", or "Mon 22:00 – Tue 06:00".
 pub fn short_span(from: Int, to: Int) -> Text { span(from, to, short) }
 

@@ -1,0 +1,114 @@
+import test_tabs { BrowserTab, css, open_tab, wait }
+import ../reading { accept_the_rest, choose, go_to, saved, send }
+
+with test_tabs
+
+// Returns the file's text.
+pub fn handed_over(tab: BrowserTab) -> Text {
+  choose(tab, "Hand over")
+  tab.downloads().last()?.text() else panic("nothing was downloaded")
+}
+
+// Accepts what's undecided, reads the question before sending, and says no.
+pub fn question_before_sending(tab: BrowserTab) -> Text {
+  go_to(tab, "Messages")
+  if tab.is_visible("Go on reviewing") { tab.click("Go on reviewing") }
+  accept_the_rest(tab)
+  go_to(tab, "Messages")
+  tab.click(css(".panel-foot .primary"))
+  question = tab.texts(css("dialog p"))[0]
+  tab.click("Cancel")
+  question
+}
+
+pub const usual_question =
+  "They become the issued warnings, and can only be changed by further messages."
+
+pub const reminded = "{usual_question} This desk was handed over on Mon 1 Mar at 10:00. Sending from both desks would repeat message numbers."
+
+test "handing over downloads the whole desk and alters nothing, even when storage is full" {
+  tab = open_tab("/")
+  tab.click("Accept change")
+  desk = saved(tab)
+  tab.set_storage_full(each(false, true))
+  file = handover.read(handed_over(tab)) else panic("the file is damaged")
+  expect tab.downloads().map(it => it.name) == ["desk-2027-03-01-1000.json"]
+  expect file.record == desk.record and file.draft.notices(desk.record.now) == desk.drafted()
+  expect saved(tab) == desk and tab.is_visible("1 of 8 decided") and tab.is_enabled("Undo")
+}
+
+test "the file is named for the desk's own date and hour, in Norway" {
+  tab = open_tab("/")
+  wait(11h)
+  choose(tab, "Let 3 hours pass…")
+  tab.click("Let them pass")
+  choose(tab, "Hand over")
+  expect tab.downloads()[0].name == "desk-2027-03-02-0000.json"
+}
+
+test "the question before sending says when the desk was handed over, until it next sends" {
+  (tab, other) = (open_tab("/"), open_tab("/"))
+  choose(tab, "Hand over")
+  wait(1h)
+  tab.reload()
+  tab.click("Keep as issued")
+  expect question_before_sending(tab) == reminded and question_before_sending(other) == reminded
+
+  tab.set_storage_full(true)
+  send(tab)
+  tab.set_storage_full(false)
+  expect question_before_sending(tab) == reminded
+
+  send(tab)
+  expect tab.is_visible("Sent 8 messages.")
+  tab.reload()
+  expect question_before_sending(tab) == usual_question
+}
+
+test "starting over ends the reminder" {
+  tab = open_tab("/")
+  choose(tab, "Hand over")
+  choose(tab, "Start the example again…")
+  tab.click("Erase and start over")
+  if each(false, true) { tab.reload() }
+  expect question_before_sending(tab) == usual_question
+}
+
+test "a reminder that couldn't be saved is still given, and is saved once there's room" {
+  tab = open_tab("/")
+  tab.set_storage_full(true)
+  choose(tab, "Hand over")
+  wait(5s)
+  expect question_before_sending(tab) == reminded
+  tab.set_storage_full(false)
+  wait(2s)
+  tab.reload()
+  expect question_before_sending(tab) == reminded
+}
+
+test "a tab that handed over on full storage goes on following the other" {
+  (tab, other) = (open_tab("/"), open_tab("/"))
+  tab.set_storage_full(true)
+  choose(tab, "Hand over")
+  tab.set_storage_full(false)
+  other.click("Keep as issued")
+  accept_the_rest(other)
+  send(other)
+  go_to(tab, "Messages")
+  tab.click("Go on reviewing")
+  expect tab.is_visible("0 of 1 decided") and question_before_sending(tab) == usual_question
+}
+
+test "the file has the edits that a tab couldn't save, unless it has missed a bulletin" {
+  (tab, other) = (open_tab("/"), open_tab("/"))
+  tab.set_storage_full(true)
+  choose(tab, "Discard the draft")
+  tab.click("Discard")
+  file = handover.read(handed_over(tab)) else panic("the file is damaged")
+  expect Set.of(file.draft.notices(file.record.now)) == Set.of(file.record.in_force())
+
+  tab.set_storage_full(false)
+  accept_the_rest(other)
+  send(other)
+  expect handover.read(handed_over(tab))?.record.bulletins.size == 2
+}
