@@ -161,6 +161,12 @@ pub fn Record.advance(edit self, hour: Hour) {
   @now = max(@now, hour)
 }
 
+pub fn Record.as_of(self, hour: Hour) -> Record {
+  var later = copy self
+  later.advance(hour)
+  later
+}
+
 pub fn Entry.is_replaced_by(self, messages: [Message]) -> Bool {
   messages.any(message => {
     message.reaches(@notice.hazard, @notice.district) and message.content.replaces.has(@message)
