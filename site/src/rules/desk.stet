@@ -3,11 +3,13 @@ import json { Json }
 import ./changes { Change, are_the_differences, compare }
 import ./compose { compose }
 import ./draft { Draft }
+import ./handover { Handover }
 import ./messages { Message }
 import ./notices { Notice, lane }
 import ./proposals { Proposal, settle }
 import ./record { Record }
 import ./sending
+import ./takeover { Objection, Place, Question, place_of }
 import ./terms { Hour }
 import ./warnings { gather }
 import ./weather { District }
@@ -20,8 +22,10 @@ pub data Work { draft: Draft, decisions: List<Decision> = [] }
 
 pub type Desk { pub readonly record: Record, pub work: Work }
   // These hold for any method that's added later, too.
-  claim every method { @record.keeps_past_of(old @record) }
-  claim every method except [send] {
+  claim every method except [take_over] { @record.keeps_past_of(old @record) }
+  claim every method { (old @record.bulletins).is_prefix_of(@record.bulletins) }
+  claim every method { if (old @record).is_as_told() { @record.is_as_told() } }
+  claim every method except [send, take_over] {
     @record.entries == old @record.entries and @record.bulletins == old @record.bulletins
   }
 
@@ -243,4 +247,53 @@ pub fn Desk.send(edit self, reviewed: [Message]) {
   settled = @settled()
   _ = sending.send(edit @record, settled)
   @work.decisions.clear()
+}
+
+// Takes a file over, keeping her own draft in the places that she picked. If another tab or the clock
+// has made the question that she answered untrue, nothing changes.
+pub fn Desk.take_over(edit self, file: Handover, asked: Question, kept: [Place], real_hour: Hour) {
+  claim succeeds == (takeover.ask(old self, file, real_hour) returns question and question == asked)
+  claim if fails { identical(self, old self) }
+
+  // Nothing is sent, and the issued warnings and the past are just what the bulletins give.
+  claim if succeeds { @record.bulletins == file.record.bulletins and @record.is_as_told() }
+  claim if succeeds { @record.now == max(old @record.now, file.record.now) }
+
+  // No hour before the first new bulletin changes. If there's none, no hour does.
+  claim if succeeds and (old @record).is_as_told() {
+    every told: Notice {
+      every hour: Int {
+        (any added in @record.bulletins[(old @record.bulletins.size)..] { added.hour <= hour })
+          or @record.says(told, hour) == (old @record).says(told, hour)
+      }
+    }
+  }
+
+  claim if succeeds { @work.decisions.is_empty() and @work != old @work }
+  claim if succeeds {
+    every notice: Notice {
+      @drafted().has(notice)
+        == if asked.offers(place_of(notice)) and kept.has(place_of(notice)) {
+          (old @work.draft).notices(@record.now).has(notice)
+        } else {
+          file.draft.notices(@record.now).has(notice)
+        }
+    }
+  }
+
+  // Whatever she had added to the issued warnings, or taken from them, stays so unless she was asked.
+  claim if succeeds {
+    every notice: Notice {
+      drafted = (old @work.draft).notices(@record.now).has(notice)
+      drafted == (old @record).as_of(@record.now).in_force().has(notice)
+        or drafted == @drafted().has(notice)
+        or asked.offers(place_of(notice))
+    }
+  }
+
+  question = takeover.ask(self, file, real_hour) catch _ { fail Objection.outdated }
+  if question != asked { fail Objection.outdated }
+  picked = kept.filter(place => asked.offers(place))
+  @work = Work { draft: takeover.combine(@work.draft, file.draft, picked) }
+  @record = file.record.as_of(@record.now)
 }

@@ -1,12 +1,15 @@
-// Whether a desk may take a file over, and what its forecaster has to be asked first.
+// Whether a desk may take a file over, what its forecaster has to be asked first, and what becomes
+// of her draft.
 import ./compose { differs, is_lane }
 import ./desk { Desk }
+import ./draft { Draft }
 import ./handover { Handover }
 import ./messages { Bulletin }
 import ./notices { Notice, lane }
 import ./record { Record }
 import ./revision { Revision }
 import ./terms { Hour, Terms, level_at }
+import ./warnings { Warning }
 import ./weather { District, Hazard }
 
 // Bulletins are named by their numbers, which count from 1.
@@ -14,6 +17,10 @@ pub type Objection = damaged | older(first: Int, last: Int) | differs(Int) | out
 
 // One district's wind or snow.
 pub data Place { hazard: Hazard, district: District }
+
+pub fn place_of(notice: Notice) -> Place {
+  Place { hazard: notice.hazard, district: notice.district }
+}
 
 // Her own draft there, and what would take its place.
 pub data Clash { key place: Place, mine: List<Terms>, theirs: List<Terms> }
@@ -55,6 +62,8 @@ pub fn ask(desk: Desk, file: Handover, real_hour: Hour) -> Question {
     ),
   }
 }
+
+pub fn Question.offers(self, place: Place) -> Bool { @choices.any(choice => choice.place == place) }
 
 fn check_bulletins(ours: [Bulletin], theirs: [Bulletin]) {
   claim succeeds == ours.is_prefix_of(theirs)
@@ -117,4 +126,41 @@ fn revision_at(place: Place, before: [Notice], after: [Notice]) -> Revision {
     before: lane(before, place.hazard, place.district),
     after: lane(after, place.hazard, place.district),
   }
+}
+
+// Her draft in the places where she keeps it, and the file's everywhere else.
+pub fn combine(mine: Draft, theirs: Draft, kept: [Place]) -> Draft {
+  claim every now: Hour {
+    every notice: Notice {
+      result.notices(now).has(notice)
+        == if kept.has(place_of(notice)) {
+          mine.notices(now).has(notice)
+        } else {
+          theirs.notices(now).has(notice)
+        }
+    }
+  }
+
+  // Its ids are new even if nothing else is, which tells other tabs that their Undo stops here.
+  claim result.next_id > mine.next_id
+
+  var draft = Draft { items: [], next_id: mine.next_id + 1 }
+  for warning in shares(theirs, kept, is_kept: false) + shares(mine, kept, is_kept: true) {
+    _ = draft.add(warning)
+  }
+
+  draft
+}
+
+// Each warning, for just those of its districts that are kept, or just those that aren't.
+fn shares(draft: Draft, kept: [Place], is_kept: Bool) -> List<Warning> {
+  draft.items.filter_map(item => share(item.warning, kept, is_kept))
+}
+
+fn share(warning: Warning, kept: [Place], is_kept: Bool) -> Warning? {
+  districts = warning.districts.filter(
+    district => kept.has(Place { hazard: warning.hazard, district }) == is_kept
+  )
+  if districts.is_empty() { return none }
+  Warning { ..warning, districts }
 }

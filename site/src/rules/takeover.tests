@@ -1,7 +1,9 @@
 import ./draft { Draft }
-import ./handover { send_all }
+import ./example
+import ./handover { Move, play, send_all }
 import ./samples { snow, spell, wind }
 import ./warnings { gather }
+import ./weather { Level }
 
 fn file_of(desk: Desk) -> Handover {
   handover.read(handover.write(desk)) else panic("a desk's own file was refused")
@@ -99,4 +101,113 @@ test "what she drafted for hours that the file has left behind is shown, but isn
   // Nothing is lost if those hours were past here too, or if the public was told the same.
   expect ask(at_hour(desk, 3), file_of(with_yellow()), 0).too_late.is_empty()
   expect ask(desk, file_of(at_hour(sending(desk, desk.drafted()), 3)), 0).too_late.is_empty()
+}
+
+test "keeping hers in one district splits both drafts' warnings, and decides nothing" {
+  (here, there) = (wind(:rogaland, :red, 0, 10), wind(:rogaland, :orange, 0, 10))
+  var desk = drafting(with_yellow(), [here, red, snow(:agder, :red, 0, 4)])
+  desk.decide(desk.proposals(), :accept)
+  file = file_of(drafting(with_yellow(), [there, orange, wind(:oslo, :red, 0, 4)]))
+
+  // Oslo isn't a choice, so picking it does nothing.
+  desk.take_over(file, ask(desk, file, 0), [agder, Place { hazard: :wind, district: :oslo }], 0)
+  expect Set.of(desk.drafted()) == Set.of([there, red, wind(:oslo, :red, 0, 4)])
+  expect desk.undecided().size == 3
+}
+
+test "nothing is taken over once the question is untrue, but an hour that alters none of it may pass" {
+  file = file_of(sending(with_yellow(), [orange]))
+  asked = ask(with_yellow(), file, 0)
+  for changed in [
+    sending(with_yellow(), [red]),
+    sending(with_yellow(), [orange]),
+    drafting(with_yellow(), [red]),
+    at_hour(with_yellow(), 1),
+  ] {
+    var desk = copy changed
+    expect desk.take_over(file, asked, [], 0) fails Objection.outdated
+    expect desk == changed
+  }
+
+  var desk = at_hour(with_yellow(), 1)
+  desk.take_over(file, asked, [], 1)
+  expect desk.record.past() == [wind(:agder, :orange, 0, 1)]
+}
+
+// A plain model. An hour has what its district was last told, in a bulletin sent by that hour.
+fn told_at(bulletins: [Bulletin], place: Place, hour: Int) -> Set<(Level, Text)> {
+  var told = List<Terms>()
+  for bulletin in bulletins {
+    for message in bulletin.messages {
+      is_heard = message.content.hazard == place.hazard and message.districts.has(place.district)
+      if is_heard and bulletin.hour <= hour { told = copy message.content.revision.after }
+    }
+  }
+
+  words_at(told, hour)
+}
+
+fn words_at(warnings: [Terms], hour: Int) -> Set<(Level, Text)> {
+  Set.of(warnings.filter(it => it.from <= hour < it.to).map(it => (it.level, it.wording)))
+}
+
+fn highest(told: Set<(Level, Text)>) -> Int {
+  var level = 0
+  for said in told { level = max(level, Int(said.0)) }
+  level
+}
+
+fn terms_in(picture: [Notice], place: Place) -> List<Terms> {
+  picture
+    .filter(it => it.hazard == place.hazard and it.district == place.district)
+    .map(it => it.terms)
+}
+
+test "two desks that have drifted apart come together as a plain model says" (
+  shared: List<Move>,
+  here: List<Move>,
+  there: List<Move>,
+  keeps_wind: Bool,
+) {
+  var desk = example.desk(100)
+  play(edit desk, shared)
+  var other = copy desk
+  play(edit other, there + [:send] + shared)
+  play(edit desk, here.filter(move => move != :send))
+
+  (before, file) = (copy desk, file_of(other))
+  question = ask(desk, file, 100)
+  kept = question.choices.map(it => it.place).filter(it => (it.hazard == :wind) == keeps_wind)
+  desk.take_over(file, question, kept, 100)
+  now = max(before.record.now, other.record.now)
+  expect desk.record.now == now and desk.record.bulletins == other.record.bulletins
+
+  var risen = Set<District>()
+  for hazard in Hazard.all {
+    // The moves draw in just these districts.
+    for district in District.all[..3] {
+      place = Place { hazard, district }
+      (past, issued) =
+        (terms_in(desk.record.past(), place), terms_in(desk.record.in_force(), place))
+      for hour in 90..now + 40 {
+        told = told_at(other.record.bulletins, place, hour)
+        expect words_at(if hour < now { past } else { issued }, hour) == told
+        if hour >= now and highest(told) > highest(told_at(before.record.bulletins, place, hour)) {
+          risen.add(district)
+        }
+      }
+
+      mine = Set.of(terms_in(at_hour(before, now).drafted(), place))
+      theirs = Set.of(terms_in(at_hour(other, now).drafted(), place))
+      is_her_own = mine != Set.of(terms_in(at_hour(before, now).record.in_force(), place))
+      expect question.offers(place) == (is_her_own and mine != theirs)
+      expect Set.of(terms_in(desk.drafted(), place)) == if kept.has(place) { mine } else { theirs }
+    }
+  }
+
+  for district in District.all[..3] { expect question.rises.has(district) == risen.has(district) }
+
+  // The desk carries on, and can be handed back.
+  send_all(edit desk)
+  expect ask(other, file_of(desk), 100).bulletin_count <= 1
 }
