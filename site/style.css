@@ -137,6 +137,16 @@ html, body { background: var(--sea); }
 /* A refusal needs no button but its × (refusals.stet). */
 .toast button:empty { display: none; }
 
+dialog.take-over[open] {
+  display: flex;
+  flex-direction: column;
+  gap: 0;
+  width: 42rem;
+  max-width: calc(100vw - 1rem);
+  max-height: calc(100dvh - 1rem);
+  padding: 0;
+}
+
 .bare { margin: 0; padding: 0; list-style: none; }
 .bare > li { margin: 0; }
 

@@ -4,6 +4,7 @@ import widgets/toasts
 import widgets/tooltips
 import ./chart/board { Board }
 import ./commands
+import ./handing/taking { TakeOver }
 import ./maps/maps { Maps }
 import ./masthead { Masthead }
 import ./panel { Panel }
@@ -27,6 +28,9 @@ claim never uses Desk.discard_draft except [state.discard_draft]
 claim before state.skip_ahead(_) { dialog.confirm returned true }
 claim never uses Desk.advance except [state.skip_ahead, state.catch_up, example.desk]
 
+// Taking over adds bulletins and can end hours, so it has to go the way that checks the saving.
+claim never uses Desk.take_over except [state.take_over]
+
 view Page() {
   <div class="desk" on.keydown={commands.press(event)}>
     <Masthead/>
@@ -34,6 +38,7 @@ view Page() {
       <div class="pictures"><Board/><Maps/></div>
       <Panel/>
     </main>
+    <TakeOver/>
     <dialog.ConfirmDialog/>
     <toasts.ToastList/>
     <tooltips.Tooltips/>

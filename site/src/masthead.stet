@@ -3,6 +3,7 @@ import icons { Icon }
 import widgets/dialog
 import widgets/menus
 import ./handing/handing
+import ./handing/taking
 import ./help { Help }
 import ./looking
 import ./replacing
@@ -59,6 +60,7 @@ view DeskMenu() {
     </menus.MenuItem>
     <menus.MenuItem on.click={ask_to_skip()}>"Let {skipped_hours} hours pass…"</menus.MenuItem>
     <menus.MenuItem on.click={handing.hand_over()}>"Hand over"</menus.MenuItem>
+    <menus.MenuItem on.click={taking.choose_file()}>"Take over…"</menus.MenuItem>
     <menus.MenuItem on.click={ask_to_start_over(with_example: true)}>
       "Start the example again…"
     </menus.MenuItem>
@@ -87,7 +89,7 @@ action ask_to_skip() {
 action ask_to_start_over(with_example: Bool = false) {
   skip if running
 
-  detail = "This erases the draft and every bulletin that was sent from this browser."
+  detail = "This erases the draft and every bulletin that was sent from this browser or taken over."
   if await dialog.confirm(
     "Start over?",
     detail: detail,

@@ -11,8 +11,10 @@ import ./rules/descent { Rewording }
 import ./rules/desk { Choice, Desk, Refusal, Work }
 import ./rules/draft { Edit }
 import ./rules/example
+import ./rules/handover { Handover }
 import ./rules/messages { Message }
 import ./rules/proposals { Proposal }
+import ./rules/takeover { Objection, Place, Question }
 import ./rules/terms { Hour }
 import ./rules/warnings { Warning }
 import ./words/clock
@@ -171,19 +173,40 @@ pub fn send(reviewed: [Message]) {
   claim if succeeds { not @store.has_failed }
 
   catch_up()
-  unsent = @store.change(saved => {
+  if not change_for_good(saved => saved.send(reviewed)) { fail Refusal.unsaved }
+}
+
+pub fn question_about(file: Handover) -> Question {
+  catch_up()
+  takeover.ask(@desk, file, @device_hour)
+}
+
+pub fn take_over(file: Handover, asked: Question, kept: [Place]) {
+  claim if succeeds { not @store.has_failed }
+
+  catch_up()
+  hour = @device_hour
+  if not change_for_good(saved => saved.take_over(file, asked, kept, hour)) { fail Objection.unsaved }
+  @reminder.set(none)
+}
+
+// Makes a change that Undo can't reach past. If it can't be saved, this puts the desk back and
+// returns false.
+fn change_for_good<E>(change: pure fn(edit Desk) fails E) -> Bool {
+  before = @store.change(saved => {
     newest = copy saved
-    saved.send(reviewed)
+    change(edit saved)
     newest
   })
 
   // The slot holds on to what it couldn't save. `set` could erase another tab's bulletin.
   if @store.has_failed {
-    @store.change(saved => saved = copy unsent)
-    fail Refusal.unsaved
+    @store.change(saved => saved = copy before)
+    return false
   }
 
   forget_history()
+  true
 }
 
 // Returns the desk to put in the file.

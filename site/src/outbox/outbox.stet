@@ -82,9 +82,7 @@ action ask_to_send(reviewed: List<Message>) {
 fn consequences(hours_early: Int) -> Text {
   always = "They become the issued warnings, and can only be changed by further messages."
   if hours_early <= 0 { return always }
-  lead = hours_early.with_noun("hour", "hours")
-  those_count = if hours_early == 1 { "That hour counts" } else { "Those hours count" }
-  "{always} The desk is {lead} ahead of the real clock. {those_count} as past and can't be changed."
+  "{always} {phrases.ahead_of_the_clock(hours_early)}"
 }
 
 fn reminder(handed_over_at: Int?) -> Text {

@@ -54,6 +54,12 @@ pub fn movement(before: Level, after: Level) -> Text {
   "{if after.is_above(before) { "Raised" } else { "Lowered" }} from {before.name} to {after.name}"
 }
 
+pub fn ahead_of_the_clock(hours: Int) -> Text {
+  lead = hours.with_noun("hour", "hours")
+  those_count = if hours == 1 { "That hour counts" } else { "Those hours count" }
+  "The desk is {lead} ahead of the real clock. {those_count} as past and can't be changed."
+}
+
 expect districts([:troms, :agder, :oslo]) == "Troms, Agder and Oslo"
 expect movement(:yellow, :red) == "Raised from yellow to red"
 expect movement(:red, :clear) == "Red lifted"

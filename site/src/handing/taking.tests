@@ -1,0 +1,205 @@
+// The ticket's cases. A and B are different browsers, which both start from the example.
+import test_tabs { BrowserTab, css, open_tab, wait }
+import ../reading {
+  accept_the_rest, bars, choose, go_to, numbers_shown, open_warning, progress, saved, send,
+}
+import ./handing { handed_over, question_before_sending, reminded, usual_question }
+
+with test_tabs
+
+pub fn open_browser(name: Str) -> BrowserTab { open_tab("/", browser: name) }
+
+pub fn give(tab: BrowserTab, file: Str) {
+  tab.add_file("desk.json", "application/json", file.bytes)
+  choose(tab, "Take over…")
+  tab.type(css("input[type=file]"), "desk.json")
+}
+
+pub fn facts(tab: BrowserTab) -> List<Text> { tab.texts(css(".facts p")) }
+
+fn choices(tab: BrowserTab) -> List<Text> { tab.texts(css(".choice legend")) }
+
+fn empty_the_desk(tab: BrowserTab) {
+  choose(tab, "Start with an empty desk…")
+  tab.click("Erase and start over")
+}
+
+pub fn discard(tab: BrowserTab) {
+  choose(tab, "Discard the draft")
+  tab.click("Discard")
+}
+
+pub fn skip_three_hours(tab: BrowserTab) {
+  choose(tab, "Let 3 hours pass…")
+  tab.click("Let them pass")
+}
+
+pub fn after_sending_vestland() -> BrowserTab {
+  a = open_browser("A")
+  a.click("Accept for Vestland")
+  a.click("Keep the rest")
+  for _ in 0..7 { a.click("Keep as issued") }
+  send(a)
+  a
+}
+
+pub fn after_sending_all() -> BrowserTab {
+  a = open_browser("A")
+  accept_the_rest(a)
+  send(a)
+  a
+}
+
+fn copied_bulletins(tab: BrowserTab) -> List<Text> {
+  go_to(tab, "Sent")
+  var texts = List<Text>()
+  for number in 1..=tab.count(css(".bulletin")) {
+    tab.click("Copy bulletin {number}")
+    texts.push(tab.copied() else "")
+  }
+
+  texts
+}
+
+fn has_nothing_to_review(tab: BrowserTab) -> Bool {
+  go_to(tab, "Review")
+  tab.is_visible("The draft says just what was issued, so there's nothing to review.")
+}
+
+const no_choices =
+  "The draft becomes the file's, with every change undecided. This can't be undone."
+
+test "an empty desk takes over, and its numbers and links carry on" {
+  (a, b) = (after_sending_vestland(), open_browser("B"))
+  empty_the_desk(b)
+  give(b, handed_over(a))
+  expect facts(b) == [
+    "The file has 2 new bulletins, with messages nos. 1 to 9.",
+    "The issued level goes up in Finnmark, Troms, Nordland, Trøndelag, Møre og Romsdal, Vestland, Rogaland, Agder, Telemark, Vestfold, Østfold, Buskerud and Innlandet.",
+    no_choices,
+  ]
+  expect choices(b).is_empty()
+  b.click("Take over")
+  expect b.is_visible("Took over the desk.")
+
+  if each(false, true) { b.reload() }
+  expect progress(b) == List.filled(8, Text("To decide")) and b.is_disabled("Undo")
+  expect copied_bulletins(b) == copied_bulletins(a) and copied_bulletins(b).size == 2
+  go_to(b, "Review")
+  accept_the_rest(b)
+  send(b)
+  expect b.texts(css(".bulletin h2"))[0] == "Bulletin 3 Mon 1 Mar 10:00"
+  expect numbers_shown(b)[..10] == [10, 11, 12, 13, 14, 15, 16, 17, 18, 9]
+  expect b.texts(css("#message-14 header div")) == ["Wind warning extended To Rogaland and Agder"]
+  expect b.texts(css("#message-14 .links button")) == ["Replaces no. 5"]
+}
+
+test "the desk is handed back, which ends the reminder, and the same file can be taken twice" {
+  (a, b) = (after_sending_vestland(), open_browser("B"))
+  empty_the_desk(b)
+  give(b, handed_over(a))
+  b.click("Take over")
+  accept_the_rest(b)
+  send(b)
+  expect question_before_sending(a) == reminded
+  a.reload()
+  expect question_before_sending(a) == reminded
+
+  file = handed_over(b)
+  give(a, file)
+  expect facts(a) == [
+    "The file has 1 new bulletin, with messages nos. 10 to 18.",
+    "The issued level goes up in Finnmark, Troms, Rogaland, Agder, Telemark, Oslo, Akershus and Buskerud.",
+    no_choices,
+  ]
+  a.click("Take over")
+  expect has_nothing_to_review(a)
+
+  // This time it's taking over alone that ends the reminder, since no bulletin comes.
+  record = saved(a).record
+  choose(a, "Hand over")
+  give(a, file)
+  expect facts(a)
+    == ["The file has no new bulletins.", "No district's issued level goes up.", no_choices]
+  a.click("Take over")
+  expect saved(a).record == record and has_nothing_to_review(a)
+
+  go_to(a, "Draft")
+  a.click("Wind")
+  a.click("New wind warning")
+  expect question_before_sending(a) == usual_question and numbers_shown(a) == [19]
+}
+
+test "the desk takes the later hour, and the past is what the public was told" {
+  (a, b) = (after_sending_all(), open_browser("B"))
+  discard(b)
+  skip_three_hours(if each(false, true) { a } else { b })
+  give(b, handed_over(a))
+  expect b.texts(css(".reading > *")).size == 1
+    and facts(b) == [
+      "The file has 1 new bulletin, with messages nos. 9 to 18.",
+      "The issued level goes up in Finnmark, Troms, Vestland, Rogaland, Agder, Telemark, Oslo, Akershus and Buskerud.",
+      "The desk is 3 hours ahead of the real clock. Those hours count as past and can't be changed.",
+      no_choices,
+    ]
+  b.click("Take over")
+  expect b.texts(css(".clock")) == ["Mon 1 Mar 13:00 in Norway 3 h ahead of the real clock"]
+  expect has_nothing_to_review(b)
+  b.click("Snow")
+  expect bars(b, "troms") == [
+    "Mon 09:00–10:00: Orange (past)",
+    "Mon 10:00–13:00: Yellow (past)",
+    "Mon 13:00–22:00: Yellow",
+  ]
+}
+
+test "she keeps her own draft where she picks it, and takes the file's elsewhere" {
+  (a, b) = (after_sending_all(), open_browser("B"))
+  discard(b)
+  b.click("Wind")
+  open_warning(b, "Orange wind for Vestland, Rogaland and Agder")
+  b.type("Until", "Tue 16:00")
+  b.click("New wind warning")
+  give(b, handed_over(a))
+  expect choices(b) == ["Wind in Vestland", "Wind in Rogaland", "Wind in Agder", "Wind in Oslo"]
+  expect b.texts(css("#choice-wind-vestland label")) == [
+    "Keep mine Orange, Tue 2 Mar 00:00–16:00. Westerly gusts of 33 m/s. Avoid exposed places. Ferries may be cancelled.",
+    "Take the file's Red, Tue 2 Mar 00:00–14:00. Westerly gusts of 42 m/s. Stay indoors. Ferries will be cancelled.",
+  ]
+  expect b.texts(css("#choice-wind-oslo label")) == [
+    "Keep mine Yellow, Mon 1 Mar 10:00–16:00. Strong gusts are expected. Secure loose objects.",
+    "Take the file's No warning",
+  ]
+  expect b.count(css(".theirs :checked")) == 4
+
+  if each(false, true) {
+    b.click("Take over")
+    expect has_nothing_to_review(b)
+    return
+  }
+
+  for district in ["vestland", "agder", "oslo"] {
+    b.click(css("#choice-wind-{district} .mine input"))
+  }
+
+  b.click(css("#choice-wind-agder .theirs input"))
+  b.click("Take over")
+  expect b.texts(css(".change .names small")).sorted() == ["Oslo", "Vestland"]
+  expect progress(b) == ["To decide", "To decide"] and b.is_disabled("Undo")
+  expect bars(b, "oslo") == ["Mon 10:00–16:00: Yellow added"]
+  expect bars(b, "vestland")
+    == ["Tue 00:00–14:00: Lowered from red to orange", "Tue 14:00–16:00: Orange added"]
+  for district in ["rogaland", "agder"] { expect bars(b, district) == ["Tue 00:00–19:00: Orange"] }
+}
+
+test "the question shows what she drafted for hours that are past in the file" {
+  (a, b) = (open_browser("A"), open_browser("B"))
+  skip_three_hours(a)
+  give(b, handed_over(a))
+  expect choices(b).is_empty()
+    and b.texts(css(".too-late > *")) == [
+      "Snow in Troms",
+      "You drafted Yellow, Mon 1 Mar 10:00–13:00. 20 cm of snow, with drifting. Allow extra time.",
+      "The public was told Orange, Mon 1 Mar 10:00–13:00. 40 cm of snow, with drifting. Roads may close.",
+    ]
+}
