@@ -26,7 +26,11 @@ pub view Ask(question: Question, on.accept: List<Place>, on.decline) {
         <h3>"Your own draft differs in {question.choices.size.with_noun("place", "places")}"</h3>
       }
       for choice in question.choices {
-        <Choice choice={choice} keeps_mine={@kept.has(choice.place)} on.pick={pick(choice.place, value)}/>
+        <Choice
+          choice={choice}
+          keeps_mine={@kept.has(choice.place)}
+          on.pick={pick(choice.place, value)}
+        />
       }
       if not question.too_late.is_empty() {
         <h3>"Too late to keep"</h3>
@@ -59,7 +63,9 @@ fn facts(question: Question) -> List<Text> {
   ]
   if question.hours_early > 0 { said.push(phrases.ahead_of_the_clock(question.hours_early)) }
   unless = if question.choices.is_empty() { "" } else { ", except where you keep yours" }
-  said.push("The draft becomes the file's{unless}, with every change undecided. This can't be undone.")
+  said.push(
+    "The draft becomes the file's{unless}, with every change undecided. This can't be undone."
+  )
   said
 }
 
@@ -74,7 +80,12 @@ view Choice(choice: Clash, keeps_mine: Bool, on.pick: Bool) {
       <Warnings lane={choice.mine}/>
     </label>
     <label class="theirs">
-      <input type="radio" name="draft-{@group}" checked={not keeps_mine} on.change={on.pick(false)}/>
+      <input
+        type="radio"
+        name="draft-{@group}"
+        checked={not keeps_mine}
+        on.change={on.pick(false)}
+      />
       <b>"Take the file's"</b>
       <Warnings lane={choice.theirs}/>
     </label>
