@@ -194,4 +194,7 @@ dialog.take-over[open] {
   .masthead { gap: 0.1rem 0.6rem; padding: 0.6rem 0.8rem 0.3rem; }
   .masthead h1 { flex: 1 0 80%; }
   .clock { margin: 0 auto 0 0; font-size: 0.85rem; }
+
+  /* Earlier refusals would cover the question, so they wait until it's answered. */
+  :root:has(.take-over) .toasts { display: none; }
 }

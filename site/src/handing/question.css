@@ -7,6 +7,7 @@ p { margin: 0; }
   display: grid;
   grid-template-columns: minmax(0, 1fr);
   gap: 0.9rem;
+  margin: 0;
   padding: 0.2rem 1rem 1rem;
   overflow-y: auto;
   outline-offset: -2px;

@@ -201,6 +201,16 @@ test "Undo doesn't reach back past another tab's taking over, even of the very s
   expect b.is_disabled("Undo")
 }
 
+test "on a phone, an earlier refusal doesn't cover the question, and is still there after a no" {
+  b = open_browser("B")
+  b.resize(360, 640)
+  give(b, "")
+  give(b, handed_over(after_sending_all()))
+  expect not b.is_visible(damaged)
+  b.click("Cancel")
+  expect_refusal(b, damaged)
+}
+
 // Drafts both hazards for every district.
 fn draft_everywhere(tab: BrowserTab, level: Level, wording: Str) {
   var desk = saved(tab)
