@@ -186,8 +186,9 @@ pub fn take_over(file: Handover, asked: Question, kept: [Place]) {
 
   catch_up()
   hour = @device_hour
-  if not change_for_good(saved => saved.take_over(file, asked, kept, hour)) { fail Objection.unsaved }
-  @reminder.set(none)
+  if not change_for_good(saved => saved.take_over(file, asked, kept, hour)) {
+    fail Objection.unsaved
+  }
 }
 
 // Makes a change that Undo can't reach past. If it can't be saved, this puts the desk back and
@@ -213,12 +214,15 @@ fn change_for_good<E>(change: pure fn(edit Desk) fails E) -> Bool {
 pub fn hand_over() -> Desk {
   catch_up()
 
-  // A tab with edits that it couldn't save stops following the others, and may lack their bulletins.
+  // A tab with edits that it couldn't save stops following the others, and may lack their
+  // bulletins.
   saved = json.try_decode<Desk>(Storage.get(:local, "desk") else "") else @desk
   newest = if saved.record.bulletins.size > @desk.record.bulletins.size { saved } else { @desk }
   @reminder.set(Reminder { hour: newest.record.now, bulletin_count: newest.record.bulletins.size })
   newest
 }
+
+pub fn end_reminder() { @reminder.set(none) }
 
 // Full storage may have room again.
 task save_the_reminder {
@@ -236,7 +240,7 @@ pub fn skip_ahead(hours: Int) {
 
 pub fn start_over(fresh: Desk) {
   @store.set(fresh)
-  @reminder.set(none)
+  end_reminder()
   forget_history()
 }
 

@@ -46,6 +46,7 @@ fn accept(kept: [Place]) {
     return refuse(objection)
   }
 
+  state.end_reminder()
   refusals.withdraw()
   looking.start_over()
   toasts.show("Took over the desk.", kind: :success)

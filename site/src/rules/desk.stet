@@ -7,7 +7,7 @@ import ./handover { Handover }
 import ./messages { Message }
 import ./notices { Notice, lane }
 import ./proposals { Proposal, settle }
-import ./record { Record }
+import ./record { Record, agree_until_they_part }
 import ./sending
 import ./takeover { Objection, Place, Question, place_of }
 import ./terms { Hour }
@@ -24,7 +24,9 @@ pub type Desk { pub readonly record: Record, pub work: Work }
   // These hold for any method that's added later, too.
   claim every method except [take_over] { @record.keeps_past_of(old @record) }
   claim every method { (old @record.bulletins).is_prefix_of(@record.bulletins) }
-  claim every method { if (old @record).is_as_told() { @record.is_as_told() } }
+  claim every method {
+    if (old @record).is_as_told() { @record.is_as_told() }
+  }
   claim every method except [send, take_over] {
     @record.entries == old @record.entries and @record.bulletins == old @record.bulletins
   }
@@ -249,14 +251,17 @@ pub fn Desk.send(edit self, reviewed: [Message]) {
   @work.decisions.clear()
 }
 
-// Takes a file over, keeping her own draft in the places that she picked. If another tab or the clock
-// has made the question that she answered untrue, nothing changes.
+// Takes a file over, keeping her own draft in the places that she picked. If another tab or the
+// clock has made the question that she answered untrue, nothing changes.
 pub fn Desk.take_over(edit self, file: Handover, asked: Question, kept: [Place], real_hour: Hour) {
   claim succeeds == (takeover.ask(old self, file, real_hour) returns question and question == asked)
   claim if fails { identical(self, old self) }
 
   // Nothing is sent, and the issued warnings and the past are just what the bulletins give.
-  claim if succeeds { @record.bulletins == file.record.bulletins and @record.is_as_told() }
+  claim if succeeds {
+    @record.bulletins == file.record.bulletins and @record.is_as_told()
+  }
+
   claim if succeeds { @record.now == max(old @record.now, file.record.now) }
 
   // No hour before the first new bulletin changes. If there's none, no hour does.
@@ -281,19 +286,42 @@ pub fn Desk.take_over(edit self, file: Handover, asked: Question, kept: [Place],
     }
   }
 
-  // Whatever she had added to the issued warnings, or taken from them, stays so unless she was asked.
-  claim if succeeds {
+  // Whatever she had added to the issued warnings, or taken from them, stays so unless she was
+  // asked.
+  claim if succeeds and @drafted() returns after {
     every notice: Notice {
       drafted = (old @work.draft).notices(@record.now).has(notice)
       drafted == (old @record).as_of(@record.now).in_force().has(notice)
-        or drafted == @drafted().has(notice)
+        or drafted == after.has(notice)
         or asked.offers(place_of(notice))
     }
   }
 
   question = takeover.ask(self, file, real_hour) catch _ { fail Objection.outdated }
   if question != asked { fail Objection.outdated }
+  spec now = max(@record.now, file.record.now)
+  spec mine = @work.draft.notices(now)
+  spec issued = @record.as_of(now).in_force()
+  spec theirs = file.draft.notices(now)
+  prove every notice: Notice {
+    mine.has(notice) == issued.has(notice)
+      or mine.has(notice) == theirs.has(notice)
+      or asked.offers(place_of(notice))
+  } by {
+    takeover.work_is_offered(asked, mine, issued, theirs, notice)
+  }
+
   picked = kept.filter(place => asked.offers(place))
   @work = Work { draft: takeover.combine(@work.draft, file.draft, picked) }
+  spec before = @record
   @record = file.record.as_of(@record.now)
+  prove every told: Notice {
+    every hour: Int {
+      not before.is_as_told()
+        or (any added in @record.bulletins[before.bulletins.size..] { added.hour <= hour })
+        or @record.says(told, hour) == before.says(told, hour)
+    }
+  } by {
+    if before.is_as_told() { agree_until_they_part(before, @record, told, hour) }
+  }
 }

@@ -31,7 +31,13 @@ fn is_sound(record: Record) -> Bool {
   claim result == (record.is_as_told() and is_numbered(record.bulletins))
 
   var replayed = Record(0)
-  for bulletin in record.bulletins {
+  for at, bulletin in record.bulletins {
+    invariant replayed.is_as_told()
+    invariant if record.is_as_told() {
+      replayed.bulletins == record.bulletins[..at]
+        and replayed.now == if at == 0 { 0 } else { record.bulletins[at - 1].hour }
+    }
+
     replayed.advance(bulletin.hour)
     replayed.apply(bulletin.messages)
   }

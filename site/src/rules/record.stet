@@ -18,7 +18,9 @@ pub type Record {
   // These hold for any method that's added later, too.
   claim every method { @keeps_past_of(old self) }
   claim every method { (old @bulletins).is_prefix_of(@bulletins) }
-  claim every method { if (old self).is_as_told() { @is_as_told() } }
+  claim every method {
+    if (old self).is_as_told() { @is_as_told() }
+  }
 
 pub Record is Json
 
@@ -36,14 +38,16 @@ pub spec fn Record.is_as_told(self) -> Bool {
 }
 
 pub spec fn are_in_order(bulletins: [Bulletin]) -> Bool {
-  every j, later in bulletins { every i in 0..j { bulletins[i].hour <= later.hour } }
+  every j, later in bulletins {
+    every i in 0..j { bulletins[i].hour <= later.hour }
+  }
 }
 
 // What these bulletins leave, if each is applied in turn at the hour when it was sent.
 pub spec fn entries_given(bulletins: [Bulletin]) -> [Entry] {
   last = bulletins.last() else return []
   entries_given(bulletins[..bulletins.size - 1])
-    .filter_map(entry => entry.after(last.messages, last.hour))
+      .filter_map(entry => entry.after(last.messages, last.hour))
     + arriving(last.messages, last.hour)
 }
 
@@ -124,6 +128,17 @@ pub proof fn hours_pass_as_issued(
   levels_match(later.past(), earlier.in_force(), hazard, district, hour)
 }
 
+// Two records that share their first bulletins agree on each hour before the first of the others.
+pub proof fn agree_until_they_part(shorter: Record, longer: Record, told: Notice, hour: Int) {
+  require shorter.is_as_told() and longer.is_as_told()
+  require shorter.bulletins.is_prefix_of(longer.bulletins)
+  claim (any added in longer.bulletins[shorter.bulletins.size..] { added.hour <= hour })
+    or longer.says(told, hour) == shorter.says(told, hour)
+
+  if any added in longer.bulletins[shorter.bulletins.size..] { added.hour <= hour } { return }
+  later_bulletins_spare(longer.bulletins, shorter.bulletins.size, told, hour)
+}
+
 // The numbers of the messages that are in force in a lane.
 pub fn Record.sources(self, hazard: Hazard, district: District) -> List<Int> {
   claim every number: Int {
@@ -162,6 +177,10 @@ pub fn Record.advance(edit self, hour: Hour) {
 }
 
 pub fn Record.as_of(self, hour: Hour) -> Record {
+  claim result.now == max(@now, hour)
+    and result.entries == @entries
+    and result.bulletins == @bulletins
+
   var later = copy self
   later.advance(hour)
   later

@@ -29,3 +29,22 @@ proof fn level_is_reached(a: [Notice], b: [Notice], hazard: Hazard, district: Di
     prove lane(b, hazard, district).has(notice.terms)
   }
 }
+
+spec fn entries_say(entries: [Entry], told: Notice, hour: Int) -> Bool {
+  any entry in entries { says(entry.notice, told, hour) }
+}
+
+// Bulletins change no hour before the first of them.
+proof fn later_bulletins_spare(bulletins: [Bulletin], count: Int, told: Notice, hour: Int) {
+  require 0 <= count <= bulletins.size
+  require every at in count..bulletins.size { hour < bulletins[at].hour }
+  claim entries_say(entries_given(bulletins), told, hour)
+    == entries_say(entries_given(bulletins[..count]), told, hour)
+
+  if count == bulletins.size { return }
+  earlier = bulletins[..bulletins.size - 1]
+  later_bulletins_spare(earlier, count, told, hour)
+  prove earlier[..count] == bulletins[..count]
+  prove entries_say(entries_given(bulletins), told, hour)
+    == entries_say(entries_given(earlier), told, hour)
+}

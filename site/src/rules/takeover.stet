@@ -2,7 +2,7 @@
 // of her draft.
 import ./compose { differs, is_lane }
 import ./desk { Desk }
-import ./draft { Draft }
+import ./draft { Draft, tidied }
 import ./handover { Handover }
 import ./messages { Bulletin }
 import ./notices { Notice, lane }
@@ -45,6 +45,28 @@ pub fn ask(desk: Desk, file: Handover, real_hour: Hour) -> Question {
       and result.hours_early == max(hour - real_hour, 0)
   }
 
+  claim if succeeds {
+    every district: District {
+      result.rises.has(district) == any hazard: Hazard {
+        goes_up(
+          desk.record.as_of(hour).in_force(),
+          file.record.as_of(hour).in_force(),
+          hazard,
+          district,
+        )
+      }
+    }
+  }
+
+  claim if succeeds {
+    are_the_clashes(
+      result.choices,
+      desk.work.draft.notices(hour),
+      desk.record.as_of(hour).in_force(),
+      file.draft.notices(hour),
+    )
+  }
+
   check_bulletins(desk.record.bulletins, file.record.bulletins)
   added = file.record.bulletins[desk.record.bulletins.size..]
   now = max(desk.record.now, file.record.now)
@@ -81,31 +103,79 @@ fn first_and_last(bulletins: [Bulletin]) -> (Int, Int)? {
 
 fn rises(before: [Notice], after: [Notice]) -> List<District> {
   claim every district: District {
-    result.has(district) == any hazard: Hazard {
-      any hour: Int {
-        level_at(lane(after, hazard, district), hour)
-          .is_above(level_at(lane(before, hazard, district), hour))
-      }
-    }
+    result.has(district) == any hazard: Hazard { goes_up(before, after, hazard, district) }
   }
 
-  District.all.filter(district => Hazard.all.any(hazard => {
-    revision_at(Place { hazard, district }, before, after).weight() == :urgent
-  }))
+  District.all.filter(
+    district => Hazard.all.any(hazard => is_rise(before, after, hazard, district))
+  )
 }
 
-// The places where her draft differs both from what was issued and from what would replace it.
-fn clashes(mine: [Notice], issued: [Notice], theirs: [Notice]) -> List<Clash> {
-  claim every place: Place {
-    (any clash in result { clash.place == place })
-      == (differs(issued, mine, place.hazard, place.district)
-        and differs(theirs, mine, place.hazard, place.district))
+spec fn goes_up(before: [Notice], after: [Notice], hazard: Hazard, district: District) -> Bool {
+  any hour: Int {
+    level_at(lane(after, hazard, district), hour)
+      .is_above(level_at(lane(before, hazard, district), hour))
   }
+}
 
-  claim every clash in result {
-    is_lane(clash.mine, mine, clash.place.hazard, clash.place.district)
-      and is_lane(clash.theirs, theirs, clash.place.hazard, clash.place.district)
+fn is_rise(before: [Notice], after: [Notice], hazard: Hazard, district: District) -> Bool {
+  claim result == goes_up(before, after, hazard, district)
+
+  revision_at(Place { hazard, district }, before, after).weight() == :urgent
+}
+
+// Whether her draft differs here both from what was issued and from what would replace it.
+spec fn is_contested(place: Place, mine: [Notice], issued: [Notice], theirs: [Notice]) -> Bool {
+  differs(issued, mine, place.hazard, place.district)
+    and differs(theirs, mine, place.hazard, place.district)
+}
+
+spec fn Clash.shows(self, mine: [Notice], theirs: [Notice]) -> Bool {
+  is_lane(@mine, mine, @place.hazard, @place.district)
+    and is_lane(@theirs, theirs, @place.hazard, @place.district)
+}
+
+// Whether these are for just the contested places, and show all of both sides there.
+pub spec fn are_the_clashes(
+  found: [Clash],
+  mine: [Notice],
+  issued: [Notice],
+  theirs: [Notice],
+) -> Bool {
+  (every clash in found {
+    is_contested(clash.place, mine, issued, theirs) and clash.shows(mine, theirs)
+  })
+    and every hazard: Hazard {
+      every district: District {
+        if is_contested(Place { hazard, district }, mine, issued, theirs) {
+          any clash in found { clash.place == Place { hazard, district } }
+        }
+      }
+    }
+}
+
+// All that she has added to the issued warnings, or taken from them, is in the file or put to her.
+pub proof fn work_is_offered(
+  question: Question,
+  mine: [Notice],
+  issued: [Notice],
+  theirs: [Notice],
+  notice: Notice,
+) {
+  require are_the_clashes(question.choices, mine, issued, theirs)
+  claim mine.has(notice) == issued.has(notice)
+    or mine.has(notice) == theirs.has(notice)
+    or question.offers(place_of(notice))
+
+  prove notice == Notice { hazard: notice.hazard, district: notice.district, terms: notice.terms }
+
+  if mine.has(notice) != issued.has(notice) and mine.has(notice) != theirs.has(notice) {
+    prove is_contested(place_of(notice), mine, issued, theirs)
   }
+}
+
+fn clashes(mine: [Notice], issued: [Notice], theirs: [Notice]) -> List<Clash> {
+  claim are_the_clashes(result, mine, issued, theirs)
 
   Hazard.all.flat_map(hazard => District.all.filter_map(district => {
     clash_at(Place { hazard, district }, mine, issued, theirs)
@@ -113,6 +183,9 @@ fn clashes(mine: [Notice], issued: [Notice], theirs: [Notice]) -> List<Clash> {
 }
 
 fn clash_at(place: Place, mine: [Notice], issued: [Notice], theirs: [Notice]) -> Clash? {
+  claim (result is not none) == is_contested(place, mine, issued, theirs)
+  claim if result is some(clash) { clash.place == place and clash.shows(mine, theirs) }
+
   replacing = revision_at(place, mine, theirs)
   if replacing.changes_nothing() or revision_at(place, issued, mine).changes_nothing() {
     return none
@@ -144,20 +217,50 @@ pub fn combine(mine: Draft, theirs: Draft, kept: [Place]) -> Draft {
   // Its ids are new even if nothing else is, which tells other tabs that their Undo stops here.
   claim result.next_id > mine.next_id
 
+  warnings = shares(theirs, kept, is_kept: false) + shares(mine, kept, is_kept: true)
   var draft = Draft { items: [], next_id: mine.next_id + 1 }
-  for warning in shares(theirs, kept, is_kept: false) + shares(mine, kept, is_kept: true) {
+  for at, warning in warnings {
+    invariant draft.next_id > mine.next_id
+    invariant draft.items.map(item => item.warning) == warnings[..at]
+
     _ = draft.add(warning)
+  }
+
+  prove every now: Hour {
+    every notice: Notice {
+      draft.notices(now).has(notice) == any warning in warnings { drafts(warning, notice, now) }
+    }
   }
 
   draft
 }
 
+spec fn drafts(warning: Warning, notice: Notice, now: Hour) -> Bool {
+  warning.hazard == notice.hazard
+    and warning.districts.has(notice.district)
+    and tidied(warning).terms.since(now) == notice.terms
+}
+
 // Each warning, for just those of its districts that are kept, or just those that aren't.
 fn shares(draft: Draft, kept: [Place], is_kept: Bool) -> List<Warning> {
+  claim every now: Hour {
+    every notice: Notice {
+      (any warning in result { drafts(warning, notice, now) })
+        == (kept.has(place_of(notice)) == is_kept and draft.notices(now).has(notice))
+    }
+  }
+
   draft.items.filter_map(item => share(item.warning, kept, is_kept))
 }
 
 fn share(warning: Warning, kept: [Place], is_kept: Bool) -> Warning? {
+  claim every now: Hour {
+    every notice: Notice {
+      (result is some(shared) and drafts(shared, notice, now))
+        == (kept.has(place_of(notice)) == is_kept and drafts(warning, notice, now))
+    }
+  }
+
   districts = warning.districts.filter(
     district => kept.has(Place { hazard: warning.hazard, district }) == is_kept
   )
