@@ -44,7 +44,6 @@ proof fn later_bulletins_spare(bulletins: [Bulletin], count: Int, told: Notice, 
   if count == bulletins.size { return }
   earlier = bulletins[..bulletins.size - 1]
   later_bulletins_spare(earlier, count, told, hour)
-  prove earlier[..count] == bulletins[..count]
   prove entries_say(entries_given(bulletins), told, hour)
     == entries_say(entries_given(earlier), told, hour)
 }

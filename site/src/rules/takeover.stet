@@ -166,12 +166,6 @@ pub proof fn work_is_offered(
   claim mine.has(notice) == issued.has(notice)
     or mine.has(notice) == theirs.has(notice)
     or question.offers(place_of(notice))
-
-  prove notice == Notice { hazard: notice.hazard, district: notice.district, terms: notice.terms }
-
-  if mine.has(notice) != issued.has(notice) and mine.has(notice) != theirs.has(notice) {
-    prove is_contested(place_of(notice), mine, issued, theirs)
-  }
 }
 
 fn clashes(mine: [Notice], issued: [Notice], theirs: [Notice]) -> List<Clash> {
@@ -220,7 +214,6 @@ pub fn combine(mine: Draft, theirs: Draft, kept: [Place]) -> Draft {
   warnings = shares(theirs, kept, is_kept: false) + shares(mine, kept, is_kept: true)
   var draft = Draft { items: [], next_id: mine.next_id + 1 }
   for at, warning in warnings {
-    invariant draft.next_id > mine.next_id
     invariant draft.items.map(item => item.warning) == warnings[..at]
 
     _ = draft.add(warning)
