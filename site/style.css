@@ -196,5 +196,5 @@ dialog.take-over[open] {
   .clock { margin: 0 auto 0 0; font-size: 0.85rem; }
 
   /* Earlier refusals would cover the question, so they wait until it's answered. */
-  :root:has(.take-over) .toasts { display: none; }
+  .taking-over .toasts { display: none; }
 }
