@@ -24,9 +24,9 @@ maps show any one hour.
 4. **Sent.** Follow the links between messages, and copy or download a bulletin as text. It shows the
    newest 20 bulletins, with a button for 20 more. A link to an older message still reaches it.
 
-The Desk menu invents another forecast to practise on, discards the draft, lets hours pass, or starts
-over. Everything is saved in the browser. "Send" only updates that record, and nothing reaches the
-public.
+The Desk menu invents another forecast to practise on, discards the draft, lets hours pass, hands
+the desk over, or starts over. Everything is saved in the browser. "Send" only updates that record,
+and nothing reaches the public.
 
 ## Handing over
 
@@ -51,11 +51,13 @@ it was handed over, and that sending from both desks would repeat numbers. She m
 - **The draft becomes the file's, except where she has work of her own.** Each district's wind and snow
   are taken separately, without the past hours. Where her draft differs both from what this desk had
   issued and from the file's draft, the question shows both. She picks "Keep mine" or "Take the
-  file's", and it starts on the file's. This may split a drafted warning.
+  file's", and it starts on the file's. This may split a drafted warning. If the file's hour is the
+  later one, the question also shows what she drafted for the hours between, which can't be kept.
 - **Afterwards every change is undecided,** and is set against what's now issued. Numbers and links
   carry on, nothing is sent, and Undo doesn't reach back past taking over.
 - **A no or a refusal changes nothing,** Undo included. Nor is anything taken over if it can't be
-  saved, or if another tab or the clock has meanwhile made the question untrue.
+  saved, or if another tab or the clock has meanwhile made the question untrue. On a phone, earlier
+  notices are out of sight while the question is open.
 
 ## The rules that it keeps
 
@@ -69,7 +71,8 @@ These are proved of every bulletin that the desk sends, in `site/src/rules/sendi
   both levels. A warning that simply runs out needs no message.
 - **Hours already past are never rewritten.** No message changes the level or wording of a past hour,
   and nor does anything else that's done to a desk. Setting the clock back doesn't reopen one.
-  Starting over replaces the desk, and so erases the whole record.
+  Starting over replaces the desk, and so erases the whole record. Taking over fills in what another
+  desk told the public, from the hour of its first new bulletin.
 - **An increase in severity is never hidden as a minor change.** If any hour goes up, even from no
   warning, the district's message is urgent. If that hour had a warning, it's headed "Raised",
   whatever else it says. A change isn't minor if it gives any hour a level of warning that it didn't
@@ -104,16 +107,31 @@ These are proved of every bulletin that the desk sends, in `site/src/rules/sendi
   and has the all-clear just if nothing stands. That the text has no other lines, and that its dates
   and times are right, is only tested.
 
+**Proved of taking over** (`handover.stet`, `takeover.stet` and `desk.stet`):
+
+- A file that can be parsed passes the check for damage just if its bulletins are in order of time,
+  are numbered from 1 with no gap, and give its issued warnings and past.
+- She's asked just if the file has all this desk's bulletins. A yes then works just if the question
+  would still be the same, provided that the desk can be saved.
+- Afterwards the desk has just the file's bulletins, so none is dropped, altered or sent. The issued
+  warnings and the past are just what those give, and the hour is the later of the two.
+- No hour before the first new bulletin changes, unless the saved desk was edited by hand.
+- The question has the right count of bulletins, districts with a rise and hours ahead of the clock.
+  It has a choice, with both drafts in full, just where hers differs from the issued and the file's.
+- The draft is hers where she picked that, and the file's elsewhere, and nothing is decided. No change
+  that she drafted is lost without a choice, in the hours that aren't past at either desk. Showing her
+  those for the hours between the two desks is only tested.
+
 **Proved of the page,** which relies on Stet's model of pages:
 
 - The level that's worked out for a past hour, on the maps and under the pointer, is the one that was
   in force when it ended, whatever is drafted. The chart's bars are only tested.
 - Sending, letting hours pass and starting over each come after a yes. Nothing else sends a bulletin
-  or ends an hour, apart from the device's clock and the making of the example.
+  or ends an hour, apart from the device's clock, taking over and the making of the example.
 - Discarding the draft and inventing a forecast each come after a yes, unless there's no change to
   review.
-- Sending only succeeds if the browser's storage has reported no failure in saving it. Putting the
-  desk back after a failure is only tested.
+- Sending and taking over only succeed if the browser's storage has reported no failure in saving
+  them. Putting the desk back after a failure is only tested.
 
 **Where the proofs stop.** No claim says what a view draws, or that a button passes the right values
 to the rules. Nor does one stop new code in `state.stet` from replacing the saved desk outright.
@@ -127,6 +145,10 @@ to the rules. Nor does one stop new code in `state.stet` from replacing the save
   ended meanwhile and that alters the messages.
 - That a bulletin that's shown as sent outlasts a reload, and that its numbers aren't used again. Two
   tabs take random steps while the storage fills and clears (`saving.tests`).
+- That a desk's own file reads back whole, that taking over comes after a yes, the message numbers in
+  its question, and which bulletins a refusal names. Two desks drift apart at random and come together,
+  and are compared with a plain model of what the public was told (`takeover.tests`).
+- The reminder of a handover, when the notices go, and which bulletins Sent shows.
 - That decisions outlast the hour.
 - Norwegian time, which is compared with the time zone database for every hour from 2026 to 2037, and
   the end of tomorrow, to 2029. How far the form, dragging, the chart and the maps reach.
@@ -138,9 +160,12 @@ to the rules. Nor does one stop new code in `state.stet` from replacing the save
 tabs that save within a few milliseconds, one may lose. A tab with edits that it couldn't save stops
 following the others, and if one of them saves, it can't send until it's reloaded. If the storage is
 full from the first visit, the example and its invented first bulletin are made afresh at each reload.
+On full storage, the reminder of a handover is saved once there's room, and a reload before then loses
+it. A tab that has missed another's bulletin hands over the saved desk, without its own unsaved edits.
 
 **Checked at run time:** a saved desk is refused if it's malformed, or has a warning with no hours,
-level or district. One that was edited by hand and is well formed is believed.
+level or district. One that was edited by hand and is well formed is believed. So is a file whose draft
+was edited, or whose bulletins and issued warnings were edited to agree.
 
 ## What the owner has decided
 
@@ -184,12 +209,12 @@ level or district. One that was edited by hand and is well formed is believed.
 ## The code
 
 `site/src/rules/` has no vars or views. Read it in this order: `terms`, `notices`, `revision`,
-`record`, `compose`, `sending`, `changes`, `desk` and `deciding`. The `_proofs` files can be
-skipped. `state.stet` holds the saved desk, and `looking.stet` what's open on the screen. `words/`
-writes the text, and the other folders each draw one part of the page.
+`record`, `compose`, `sending`, `changes`, `desk`, `deciding`, `handover` and `takeover`. The
+`_proofs` files can be skipped. `state.stet` holds the saved desk, and `looking.stet` what's open on
+the screen. `words/` writes the text, and the other folders each draw one part of the page.
 
-It uses Stet's look, icons, tabs, menus, dialogs, toasts, tooltips, shortcuts, undo and diff view.
-These parts were left:
+It uses Stet's look, icons, tabs, menus, dialogs, toasts, tooltips, shortcuts, undo, diff view and the
+file button from uploads. These parts were left:
 
 - `data_table`, since the chart is a drawing with bars to drag, and its rows are never sorted.
 - `range_slider`, since a warning's hours have to be read and picked exactly, by name.

@@ -5,7 +5,8 @@ import ./commands
 
 pub view Help(on.close) {
   <dialog.Dialog class="help" aria-label="How it works" on.close={on.close()}>
-    <h2>"How it works"</h2>
+    // Without this the focus would start on Close, and a phone would open at the bottom.
+    <h2 tabindex="-1" autofocus>"How it works"</h2>
     <p>
       "A new forecast has come in, and the public has already been warned. What do they need to hear now?"
     </p>
@@ -23,9 +24,16 @@ pub view Help(on.close) {
     <p>
       "No district loses a warning without being told. Past hours are never rewritten. A rise in severity is never passed off as minor."
     </p>
+    <p>
+      <b>"Handing over. "</b>
+      "At the end of a shift, Hand over in the Desk menu downloads the desk as one file. The next forecaster opens it with Take over, and her numbers and links carry on. Send from one desk only, or numbers will repeat."
+    </p>
+    <p>
+      "The file must have every bulletin that her desk has sent, so any file suits an empty desk. She's asked first, and where she has drafted something else, she picks her own draft or the file's. Taking over sends nothing, and can't be undone."
+    </p>
     <shortcuts.Sheet commands={commands.all}/>
     <p class="muted">
-      "The example's weather is invented. Everything stays in this browser, and nothing reaches the public."
+      "The example's weather is invented. Everything stays in this browser unless you hand it over, and nothing reaches the public."
     </p>
     <button class="primary" on.click={on.close()}>"Close"</button>
   </dialog.Dialog>

@@ -82,6 +82,14 @@ test "an empty desk can be taken through a first bulletin, and the example broug
   expect tab.is_visible("0 of 8 decided") and tab.count(css(".open")) == 1
 }
 
+test "the help explains handing over, and opens at its top on a phone" {
+  tab = open_tab("/")
+  tab.resize(360, 640)
+  tab.click("How it works")
+  expect tab.bounding_box(css("dialog h2")).y > 0.0
+  expect tab.has_text(css("dialog"), "Hand over in the Desk menu downloads the desk as one file.")
+}
+
 test "the review's keys do nothing behind the help" {
   tab = open_tab("/")
   tab.click("How it works")
