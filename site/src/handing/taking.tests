@@ -203,3 +203,33 @@ test "the question shows what she drafted for hours that are past in the file" {
       "The public was told Orange, Mon 1 Mar 10:00–13:00. 40 cm of snow, with drifting. Roads may close.",
     ]
 }
+
+// This was written by the version before there was any handing over.
+const old_desk = [
+  `{"record":{"now":501080,"entries":[{"notice":{"hazard":"wind","district":"agder","terms":`,
+  `{"level":"yellow","from":501079,"to":501080,"wording":"Gusts."}},"message":1},{"notice":`,
+  `{"hazard":"wind","district":"agder","terms":{"level":"red","from":501080,"to":501090,`,
+  `"wording":"Gusts."}},"message":2}],"bulletins":[{"hour":501079,"messages":[{"number":1,`,
+  `"districts":["agder"],"content":{"hazard":"wind","revision":{"before":[],"after":[{"level":`,
+  `"yellow","from":501079,"to":501090,"wording":"Gusts."}]},"replaces":[]}}]},{"hour":501080,`,
+  `"messages":[{"number":2,"districts":["agder"],"content":{"hazard":"wind","revision":{"before":`,
+  `[{"level":"yellow","from":501080,"to":501090,"wording":"Gusts."}],"after":[{"level":"red",`,
+  `"from":501080,"to":501090,"wording":"Gusts."}]},"replaces":[1]}}]}]},"work":{"draft":`,
+  `{"items":[],"next_id":2},"decisions":[]}}`,
+].join("")
+
+test "a desk that was already saved opens, and can be handed over" {
+  (a, b) = (open_browser("A"), open_browser("B"))
+  a.store(:local, "desk", old_desk, is_heard: false)
+  a.reload()
+  empty_the_desk(b)
+  give(b, handed_over(a))
+  b.click("Take over")
+  for tab in [a, b] {
+    expect bars(tab, "agder") == [
+      "Mon 08:00–09:00: Yellow (past)",
+      "Mon 09:00–10:00: Red (past)",
+      "Mon 10:00–19:00: Red lifted",
+    ]
+  }
+}
