@@ -131,8 +131,8 @@ html, body { background: var(--sea); }
 
 .panel-foot > :first-child { margin: 0 auto 0 0; }
 
-/* A toast that stays until it's dismissed mustn't cover those buttons. */
-.toasts { --toasts-inset: auto 1rem 5rem auto; }
+/* A toast that stays until it's dismissed mustn't cover the panel's buttons. */
+.toasts { --toasts-inset: auto auto 1rem 1rem; }
 
 /* A refusal needs no button but its × (refusals.stet). */
 .toast button:empty { display: none; }
@@ -188,6 +188,7 @@ dialog.take-over[open] {
 @media (max-width: 1100px) {
   .desk > main { grid-template-columns: minmax(0, 1fr); padding: 0.6rem; }
   .panel { position: static; height: auto; }
+  .toasts { --toasts-inset: auto 1rem 5rem auto; }
 }
 
 @media (max-width: 700px) {

@@ -78,6 +78,7 @@ test "every notice that nothing was sent goes once a later try works" {
 
 test "the notice that nothing was sent leaves the button free for another try" {
   tab = refused_tab()
+  if each(false, true) { tab.scroll_by(css(".maps"), 0, 400) }
   expect not tab.bounding_box(css("[data-kind=error]"))
     .overlaps(tab.bounding_box("Send 10 messages"))
 }
