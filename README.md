@@ -21,12 +21,31 @@ maps show any one hour.
    Accept it or keep what was issued, whole or district by district. You can also take the new level
    and hours with the earlier wording.
 3. **Messages.** Read what each district will be told, and send it.
-4. **Sent.** Follow the links between messages, and copy or download a bulletin as text. It shows the
-   newest 20 bulletins, with a button for 20 more. A link to an older message still reaches it.
+4. **Sent.** Follow the links between messages, repeat one, and copy or download a bulletin as text. It
+   shows the newest 20 bulletins, with a button for 20 more. A link to an older message still reaches it.
 
 The Desk menu invents another forecast to practise on, discards the draft, lets hours pass, hands
 the desk over, or starts over. Everything is saved in the browser. "Send" only updates that record,
 and nothing reaches the public.
+
+## Repeating a warning
+
+Each message in Sent has a **Repeat** button, unless it's a cancellation. It asks first, naming the
+districts. A yes sends a bulletin at the desk's hour, with one message under the next number.
+
+- **It's called a "Repeat",** and is headed "Wind warning still in force", or the same for snow. It lists
+  the picked message's warnings as "Still in force", and is never urgent.
+- **It replaces the picked message,** so the next update links to the repeat, which can be repeated too.
+  It's shown, copied, downloaded and handed over like any other. "As heard in" doesn't narrow who gets it.
+- **It only says what's still true.** It leaves out any district where the picked message has been
+  replaced, even by a repeat, and the question names those too. It also leaves out the hours that are
+  past, as an update does. If no district or no hour is left, the page says so, and nothing changes.
+- **It sends nothing from the draft,** and leaves the draft and her decisions as they were. So she can
+  repeat in the middle of a review.
+- **It counts as a sending.** The question says if the desk is ahead of the real clock, or was handed
+  over. Nothing goes out that can't be saved, and Undo doesn't reach back past it.
+- **A yes holds for the districts that she was asked about.** If another tab or the clock has changed
+  those meanwhile, nothing is sent.
 
 ## Handing over
 
