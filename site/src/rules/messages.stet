@@ -14,6 +14,7 @@ pub data Bulletin { hour: Hour, messages: List<Message> }
 pub table Kind | label: Str {
   alert        | "Alert"
   update       | "Update"
+  repeat       | "Repeat"
   cancel       | "Cancellation"
 }
 
@@ -21,10 +22,12 @@ pub table Kind | label: Str {
 // for an all-clear.
 pub fn Message.kind(self) -> Kind {
   claim (result == :cancel) == @content.revision.after.is_empty()
-  claim (result == :update) == (@content.revision.after.size > 0 and @content.replaces.size > 0)
+  claim (result is :update | :repeat) == (@content.revision.after.size > 0 and @content.replaces.size > 0)
+  claim (result == :repeat) == (@content.revision.is_repeat() and @content.replaces.size > 0)
 
   if @content.revision.after.is_empty() { return :cancel }
-  if @content.replaces.is_empty() { :alert } else { :update }
+  if @content.replaces.is_empty() { return :alert }
+  if @content.revision.is_repeat() { :repeat } else { :update }
 }
 
 pub fn Message.reaches(self, hazard: Hazard, district: District) -> Bool {

@@ -8,6 +8,7 @@ pub data Revision { before: List<Terms>, after: List<Terms> }
 
 // These are in order of importance. A covered change moves a level only under a higher warning.
 pub table Weight | label: Str {
+  unchanged      | "Unchanged"
   minor          | "Minor"
   covered        | "Covered"
   easing         | "Easing"
@@ -25,6 +26,7 @@ pub table Headline | label: Str {
   revised          | "Revised"
   reworded         | "Reworded"
   restated         | "Same level"
+  repeated         | "Repeat"
 }
 
 pub fn Revision.ended(self) -> List<Terms> {
@@ -53,6 +55,14 @@ pub fn Revision.standing(self) -> List<Terms> {
 
 pub fn Revision.changes_nothing(self) -> Bool {
   @only_ends() and @before.all(terms => @after.has(terms))
+}
+
+// A repeat gives a district just the warnings that it already has.
+pub fn Revision.is_repeat(self) -> Bool {
+  claim result
+    == (@after.size > 0 and every terms: Terms { @before.has(terms) == @after.has(terms) })
+
+  not @after.is_empty() and @changes_nothing()
 }
 
 pub fn Revision.shifts(self) -> List<Shift> { shifts.between(@before, @after) }
@@ -96,7 +106,9 @@ pub fn Revision.weight(self) -> Weight {
   claim (result is :minor | :covered)
     == (@keeps_levels() and any terms in @after { not @before.has(terms) })
   claim if result == :covered { not @keeps_lower_levels_too() }
+  claim (result == :unchanged) == @is_repeat()
 
+  if @is_repeat() { return :unchanged }
   found = @shifts()
   if found.any(shift => shift.is_rise()) { return :urgent }
   if not found.is_empty() or @only_ends() { return :easing }
@@ -139,7 +151,8 @@ pub fn Revision.headline(self) -> Headline {
   // The other words are true as well.
   claim (result is :reworded | :restated) == (@weight() == :minor)
   claim (result == :revised) == (@weight() == :covered)
-  claim (result == :cancelled) == every terms in @after { @before.has(terms) }
+  claim (result is :cancelled | :repeated) == every terms in @after { @before.has(terms) }
+  claim (result == :repeated) == @is_repeat()
   claim if result == :new { @ended().is_empty() }
   claim if result == :extended {
     not any hour: Int { @is_lifted_at(hour) }
@@ -157,6 +170,7 @@ pub fn Revision.headline(self) -> Headline {
     not any hour: Int { @is_lowered_at(hour) }
   }
 
+  if @is_repeat() { return :repeated }
   found = @shifts()
   prove every shift in found {
     if shift.after == :clear { @is_lifted_at(shift.from) }

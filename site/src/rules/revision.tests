@@ -16,6 +16,7 @@ expect judge([orange], [spell(:orange, 6, 12)]) == (:moved, :urgent)
 expect judge([orange], [spell(:orange, 6, 10)]) == (:shortened, :easing)
 expect judge([orange], [spell(:orange, 4, 10, wording: "Storm.")]) == (:reworded, :minor)
 expect judge([orange], [spell(:orange, 4, 7), spell(:orange, 7, 10)]) == (:restated, :minor)
+expect judge([orange], [orange]) == (:repeated, :unchanged)
 
 test "one worse hour outweighs any amount of easing" {
   expect judge([orange], [spell(:yellow, 4, 9), spell(:red, 9, 10)]) == (:raised, :urgent)

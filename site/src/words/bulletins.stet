@@ -9,12 +9,14 @@ import ./phrases
 pub fn subject(content: Content) -> Text {
   claim content.revision.headline() != :raised or result == "{content.hazard.label} warning raised"
   claim (result == "{content.hazard.label} warning cancelled") == content.revision.after.is_empty()
+  claim (result == "{content.hazard.label} warning still in force") == content.revision.is_repeat()
 
   warning = "{content.hazard.label} warning"
   match content.revision.headline() {
     :new => "New {content.hazard.name} warning"
     :cancelled if not content.revision.after.is_empty() => "{warning} partly cancelled"
     :restated => "{warning} restated"
+    :repeated => "{warning} still in force"
     headline => "{warning} {headline.name}"
   }
 }

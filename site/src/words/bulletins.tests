@@ -3,7 +3,7 @@ import ../rules/compose { compose }
 import ../rules/draft { Draft }
 import ../rules/notices { Notice }
 import ../rules/record { Record }
-import ../rules/samples { wind }
+import ../rules/samples { spell, wind }
 import ../rules/warnings { gather }
 
 // Hour 0 is 01:00 on Thursday 1 January in Norway.
@@ -41,6 +41,27 @@ test "a bulletin says what changes, what's withdrawn and what stands" {
     - Yellow lifted, Thu 1 Jan 02:00–04:00
     Withdrawn: Yellow wind, Thu 1 Jan 02:00–04:00.
     No wind warning is left in force.
+
+    """
+}
+
+test "a message that changes nothing is a repeat, and can't pass for a cancellation" {
+  standing: List<Terms> = [
+    spell(:red, 1, 3, wording: "Drifts."),
+    spell(:yellow, 0, 9, wording: "Sleet."),
+  ]
+  revision = Revision { before: standing, after: standing }
+  content = Content { hazard: :snow, revision, replaces: [1] }
+  repeat = Message { number: 2, districts: [:agder, :oslo], content }
+  expect plain_text(Bulletin { hour: 0, messages: [repeat] }) == """
+    Weather warnings, Thu 1 Jan 01:00. All times are Norwegian.
+
+    Repeat no. 2
+    Snow warning still in force
+    To: Agder and Oslo
+    Replaces no. 1 for these districts.
+    Still in force: Red snow, Thu 1 Jan 02:00–04:00. Drifts.
+    Still in force: Yellow snow, Thu 1 Jan 01:00–10:00. Sleet.
 
     """
 }
