@@ -8,6 +8,7 @@ import ./messages { Message }
 import ./notices { Notice, lane }
 import ./proposals { Proposal, settle }
 import ./record { Record, agree_until_they_part }
+import ./repeating { Obstacle, repeat_of }
 import ./sending
 import ./takeover { Objection, Place, Question, place_of }
 import ./terms { Hour }
@@ -27,7 +28,7 @@ pub type Desk { pub readonly record: Record, pub work: Work }
   claim every method {
     if (old @record).is_as_told() { @record.is_as_told() }
   }
-  claim every method except [send, take_over] {
+  claim every method except [send, repeat, take_over] {
     @record.entries == old @record.entries and @record.bulletins == old @record.bulletins
   }
 
@@ -249,6 +250,16 @@ pub fn Desk.send(edit self, reviewed: [Message]) {
   settled = @settled()
   _ = sending.send(edit @record, settled)
   @work.decisions.clear()
+}
+
+// Sends a message again, provided that it would go to the districts that she was asked about.
+pub fn Desk.repeat(edit self, picked: Message, asked: [District]) {
+  claim identical(@work, old @work) and @record.now == old @record.now
+  claim if fails { identical(self, old self) }
+
+  message = repeat_of(@record, picked)
+  if message.districts != asked { fail Obstacle.outdated }
+  @record.apply([message])
 }
 
 // Takes a file over, keeping her own draft in the places that she picked. If another tab or the
