@@ -15,6 +15,8 @@ import ./state
 // A bulletin can't be taken back, so none goes out unless she has said yes.
 claim before state.send(_) { dialog.confirm returned true }
 claim never uses Desk.send except [state.send, example.desk]
+claim before state.repeat(_, _) { dialog.confirm returned true }
+claim never uses Desk.repeat except [state.repeat]
 
 // Starting over erases the record, so that takes a yes too.
 claim before state.start_over(_) { dialog.confirm returned true }

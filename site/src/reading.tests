@@ -32,6 +32,16 @@ pub fn send(tab: BrowserTab) {
   tab.click("Send")
 }
 
+pub fn press_repeat(tab: BrowserTab, number: Int) {
+  go_to(tab, "Sent")
+  tab.click("Repeat message {number}")
+}
+
+pub fn repeat(tab: BrowserTab, number: Int) {
+  press_repeat(tab, number)
+  tab.click("Send")
+}
+
 pub fn open_warning(tab: BrowserTab, title: Str) {
   go_to(tab, "Draft")
   tab.click(css(".item .names strong", text: title))

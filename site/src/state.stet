@@ -14,9 +14,11 @@ import ./rules/example
 import ./rules/handover { Handover }
 import ./rules/messages { Message }
 import ./rules/proposals { Proposal }
+import ./rules/repeating { Obstacle, repeat_of }
 import ./rules/takeover { Objection, Place, Question }
 import ./rules/terms { Hour }
 import ./rules/warnings { Warning }
+import ./rules/weather { District }
 import ./words/clock
 
 // Four fifths of the 5 MB that a browser keeps for a site.
@@ -174,6 +176,18 @@ pub fn send(reviewed: [Message]) {
 
   catch_up()
   if not change_for_good(saved => saved.send(reviewed)) { fail Refusal.unsaved }
+}
+
+pub fn who_would_hear(picked: Message) -> List<District> {
+  catch_up()
+  repeat_of(@desk.record, picked).districts
+}
+
+pub fn repeat(picked: Message, asked: [District]) {
+  claim if succeeds { not @store.has_failed }
+
+  catch_up()
+  if not change_for_good(saved => saved.repeat(picked, asked)) { fail Obstacle.unsaved }
 }
 
 pub fn question_about(file: Handover) -> Question {

@@ -50,7 +50,7 @@ pub fn after_sending_all() -> BrowserTab {
   a
 }
 
-fn copied_bulletins(tab: BrowserTab) -> List<Text> {
+pub fn copied_bulletins(tab: BrowserTab) -> List<Text> {
   go_to(tab, "Sent")
   var texts = List<Text>()
   for number in 1..=tab.count(css(".bulletin")) {

@@ -63,7 +63,7 @@ view SentBulletin(bulletin: Bulletin, number: Int) {
       "Download"
     </button>
   </div>
-  <MessageList messages={bulletin.messages}/>
+  <MessageList messages={bulletin.messages} are_sent/>
 }
 
 fn download(bulletin: Bulletin) {

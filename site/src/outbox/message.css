@@ -33,7 +33,10 @@ p { margin: 0; }
 .terms span { display: block; white-space: pre-line; }
 .ended { color: var(--muted-foreground); }
 
+footer { display: flex; align-items: center; gap: 0.5rem; }
+
 .links {
+  flex: 1;
   display: flex;
   flex-wrap: wrap;
   align-items: baseline;

@@ -7,19 +7,20 @@ import ../rules/weather { Hazard }
 import ../state
 import ../words/bulletins
 import ../words/phrases
+import ./repeat { RepeatButton }
 
-pub view MessageList(messages: [Message]) {
+pub view MessageList(messages: [Message], are_sent: Bool = false) {
   live heard = messages.filter(message => looking.is_listening_to(message))
 
   <ol class="messages bare">
-    for message in @heard { <MessageCard message={message}/> }
+    for message in @heard { <MessageCard message={message} is_sent={are_sent}/> }
   </ol>
   if @heard.is_empty() and looking.listener is some(district) {
     <p class="muted">"Nothing here is for {district.label}."</p>
   }
 }
 
-view MessageCard(message: Message) {
+view MessageCard(message: Message, is_sent: Bool) {
   live hazard = message.content.hazard
   live revision = message.content.revision
   live level = @revision.after.max_by(terms => Int(terms.level))?.level else :clear
@@ -57,7 +58,10 @@ view MessageCard(message: Message) {
       }
       if @revision.after.is_empty() { <li data-level="clear">{bulletins.all_clear(@hazard)}</li> }
     </ul>
-    <Links message={message}/>
+    <footer>
+      <Links message={message}/>
+      if is_sent and message.kind() != :cancel { <RepeatButton message={message}/> }
+    </footer>
   </li>
 }
 

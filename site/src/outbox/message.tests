@@ -109,7 +109,8 @@ test "the cards, before and after sending, and the copied text tell each distric
   if previewed.is_empty() { return }
 
   send(tab)
-  expect tab.texts(css(cards)) == previewed
+  expect tab.texts(css(cards))
+    == previewed.map(card => if card.contains("Cancellation no.") { card } else { "{card} Repeat" })
   tab.click("Copy bulletin {if issued.is_empty() { 1 } else { 2 }}")
   expect_told(read_bulletin(tab.copied() else ""), :text, issued, settled, now)
 }

@@ -66,7 +66,8 @@ action ask_to_send(reviewed: List<Message>) {
   // The clock may have been put back since the page last looked.
   state.catch_up()
   count = reviewed.size.with_noun("message", "messages")
-  detail = consequences(state.hours_early) + reminder(state.handed_over_at)
+  detail =
+    "They become the issued warnings, and can only be changed by further messages.{cautions()}"
   if not await dialog.confirm("Send {count}?", detail: detail, accept: "Send") { return }
   state.send(reviewed) catch refusal {
     refusals.show(explain(refusal))
@@ -79,10 +80,15 @@ action ask_to_send(reviewed: List<Message>) {
   toasts.show("Sent {count}.", kind: :success)
 }
 
-fn consequences(hours_early: Int) -> Text {
-  always = "They become the issued warnings, and can only be changed by further messages."
-  if hours_early <= 0 { return always }
-  "{always} {phrases.ahead_of_the_clock(hours_early)}"
+// What the question before any sending has to add. Each sentence has a space in front of it.
+pub fn cautions() -> Text {
+  ahead = if state.hours_early > 0 {
+    " {phrases.ahead_of_the_clock(state.hours_early)}"
+  } else {
+    ""
+  }
+
+  ahead + reminder(state.handed_over_at)
 }
 
 fn reminder(handed_over_at: Int?) -> Text {

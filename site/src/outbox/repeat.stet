@@ -1,0 +1,62 @@
+// The button that says a sent message again.
+import icons { Icon }
+import widgets/dialog
+import widgets/toasts
+import ../looking
+import ../refusals
+import ../rules/messages { Message }
+import ../rules/repeating { Obstacle }
+import ../rules/weather { District }
+import ../state
+import ../words/phrases
+import ./outbox
+
+pub view RepeatButton(message: Message) {
+  <button
+    class="ghost small"
+    aria-label="Repeat message {message.number}"
+    on.click={ask_to_repeat(message)}
+  >
+    <Icon name={icons.repeat}/>
+    "Repeat"
+  </button>
+}
+
+action ask_to_repeat(picked: Message) {
+  skip if running
+
+  districts = state.who_would_hear(picked) catch obstacle { return refuse(obstacle, picked) }
+  detail = consequences(picked, districts) + outbox.cautions()
+  if not await dialog.confirm("Repeat no. {picked.number}?", detail: detail, accept: "Send") {
+    return
+  }
+
+  state.repeat(picked, districts) catch obstacle { return refuse(obstacle, picked) }
+  refusals.withdraw()
+  number = state.sent[state.sent.size - 1].number
+  looking.follow(number)
+  toasts.show("Repeated no. {picked.number} as no. {number}.", kind: :success)
+}
+
+fn consequences(picked: Message, districts: [District]) -> Text {
+  warning = "{picked.content.hazard.name} warning"
+  var said = "{phrases.districts(districts)} will be told that the {warning} is still in force."
+  left_out = picked.districts.filter(district => not districts.has(district))
+  if not left_out.is_empty() {
+    said.add(" This leaves out {phrases.districts(left_out)},")
+    said.add(" where no. {picked.number} has been replaced.")
+  }
+
+  "{said} Nothing from the draft is sent."
+}
+
+fn refuse(obstacle: Obstacle, picked: Message) {
+  reason = match obstacle {
+    :past => "all the hours in no. {picked.number} are past."
+    :replaced => "no. {picked.number} has been replaced in all its districts."
+    :outdated => "another tab has changed the desk meanwhile. Please pick the message again."
+    :unsaved => "the desk couldn't be saved."
+  }
+
+  refusals.show("Nothing was sent, since {reason}")
+}
