@@ -1,8 +1,11 @@
-import test_tabs { BrowserTab, css, open_tab }
+import test_tabs { BrowserTab, css, open_tab, wait }
 import ../handing/handing { handed_over }
-import ../handing/taking { copied_bulletins, facts, give, open_browser, skip_three_hours }
+import ../handing/taking {
+  after_sending_all, after_sending_vestland, copied_bulletins, facts, give, open_browser,
+  skip_three_hours,
+}
 import ../reading {
-  accept_the_rest, go_to, numbers_shown, press_repeat, progress, repeat, saved, send,
+  accept_the_rest, bars, choose, go_to, numbers_shown, press_repeat, progress, repeat, saved, send,
 }
 
 with test_tabs
@@ -160,5 +163,147 @@ test "a repeat goes out at the desk's hour, and the question says if that's ahea
   expect tab.texts(css("#message-9 .audience, #message-9 li")) == [
     "To Finnmark",
     "Still in force: Yellow wind, Tue 2 Mar 08:00–18:00. Northerly gusts of 27 m/s. Mountain passes may close.",
+  ]
+}
+
+test "a district that has heard something since is left out, and the question says so" {
+  tab = after_sending_vestland()
+  tab.type("As heard in", "Vestland")
+  press_repeat(tab, 5)
+  expect question(tab)
+    == "Repeat no. 5? Rogaland and Agder will be told that the wind warning is still in force. This leaves out Vestland, where no. 5 has been replaced. Nothing from the draft is sent."
+  tab.click("Send")
+  expect tab.texts(css("#message-10 .audience")) == ["To Rogaland and Agder"]
+  expect links(tab, 5)[1..]
+    == ["Replaced by no. 9 in Vestland", "Replaced by no. 10 in Rogaland and Agder"]
+  expect bars(tab, "vestland") == ["Tue 00:00–14:00: Red"]
+}
+
+test "a message that's been raised or cancelled everywhere isn't repeated, and the page says why" {
+  tab = after_sending_all()
+  (desk, number) = (saved(tab), each(5, 6))
+  press_repeat(tab, number)
+  wait(1m)
+  expect tab.is_visible(
+    "Nothing was sent, since no. {number} has been replaced in all its districts."
+  )
+  expect tab.count(css("dialog")) == 0 and saved(tab) == desk
+}
+
+test "a warning under way is repeated from this hour, and one that has ended isn't repeated" {
+  tab = open_tab("/")
+  repeat(tab, 4)
+  expect tab.texts(css("#message-9 li b")) == ["Yellow wind, Mon 1 Mar 10:00–20:00."]
+  expect bars(tab, "more") == ["Mon 07:00–10:00: Yellow (past)", "Mon 10:00–20:00: Yellow"]
+
+  go_to(tab, "Review")
+  tab.click("Accept change")
+  for _ in 0..4 { skip_three_hours(tab) }
+  desk = saved(tab)
+  press_repeat(tab, 9)
+  expect tab.is_visible("Nothing was sent, since all the hours in no. 9 are past.")
+  expect tab.count(css("dialog")) == 0 and saved(tab) == desk and tab.is_enabled("Undo")
+}
+
+test "a yes looks at the clock, in case the hour or the warning ended a moment ago" {
+  // The page looks every ten seconds, so the first five of each hour now go unwatched.
+  tab = open_tab("/")
+  wait(5s)
+  tab.reload()
+  press_repeat(tab, 4)
+  wait(1h - 4s)
+  tab.click("Send")
+  expect titles(tab)[0] == "Bulletin 2 Mon 1 Mar 11:00"
+  expect tab.texts(css("#message-9 li b")) == ["Yellow wind, Mon 1 Mar 11:00–20:00."]
+
+  press_repeat(tab, 9)
+  wait(9h)
+  tab.click("Send")
+  expect tab.is_visible("Nothing was sent, since all the hours in no. 9 are past.")
+  expect titles(tab).size == 2
+}
+
+test "two tabs that are both about to repeat never share a number, or repeat one message twice" {
+  (tab, other) = (open_tab("/"), open_tab("/"))
+  is_same = each(false, true)
+  press_repeat(tab, 5)
+  repeat(other, if is_same { 5 } else { 8 })
+  tab.click("Send")
+  if is_same {
+    expect tab.is_visible("Nothing was sent, since no. 5 has been replaced in all its districts.")
+    expect numbers_shown(tab)[..2] == [9, 1]
+  } else {
+    expect numbers_shown(tab)[..3] == [10, 9, 1] and links(tab, 10)[1] == "Replaces no. 5"
+  }
+}
+
+test "nothing is repeated if another tab has made the question untrue" {
+  (tab, other) = (open_tab("/"), open_tab("/"))
+  press_repeat(tab, 5)
+  if each(false, true) {
+    other.click("Accept for Vestland")
+    other.click("Keep the rest")
+    for _ in 0..7 { other.click("Keep as issued") }
+    send(other)
+  } else {
+    choose(other, "Start with an empty desk…")
+    other.click("Erase and start over")
+  }
+
+  desk = saved(other)
+  tab.click("Send")
+  expect saved(tab) == desk
+    and tab.is_visible(
+      "Nothing was sent, since another tab has changed the desk meanwhile. Please pick the message again."
+    )
+}
+
+test "another tab's repeat stops Undo, and the messages that were about to take its number" {
+  (tab, other) = (open_tab("/"), open_tab("/"))
+  accept_the_rest(tab)
+  go_to(tab, "Messages")
+  tab.click("Send 10 messages")
+  repeat(other, 5)
+  tab.click("Send")
+  expect tab.is_visible(
+    "Nothing was sent, since the messages have changed. Please read them again."
+  )
+  expect tab.is_disabled("Undo")
+  send(tab)
+  expect numbers_shown(tab)[..11] == [10, 11, 12, 13, 14, 15, 16, 17, 18, 19, 9]
+}
+
+test "a repeat from a tab that has missed a bulletin doesn't erase that, or reuse its number" {
+  (tab, other) = (open_tab("/"), open_tab("/"))
+  tab.set_storage_full(true)
+  tab.click("Accept change")
+  tab.set_storage_full(false)
+  repeat(other, 8)
+  record = saved(other).record
+  repeat(tab, 5)
+  expect tab.is_visible(unsaved) and saved(tab).record == record
+}
+
+// This was written by the version before there were repeats.
+const old_file = [
+  `{"record":{"now":501079,"entries":[{"notice":{"hazard":"wind","district":"agder","terms":`,
+  `{"level":"yellow","from":501079,"to":501090,"wording":"Gusts."}},"message":1}],"bulletins":`,
+  `[{"hour":501079,"messages":[{"number":1,"districts":["agder"],"content":{"hazard":"wind",`,
+  `"revision":{"before":[],"after":[{"level":"yellow","from":501079,"to":501090,"wording":`,
+  `"Gusts."}]},"replaces":[]}}]}]},"draft":[{"hazard":"wind","districts":["agder"],"terms":`,
+  `{"level":"yellow","from":501079,"to":501090,"wording":"Gusts."}}]}`,
+].join("")
+
+test "a file that was already handed over can be taken, and its message repeated" {
+  tab = open_tab("/")
+  choose(tab, "Start with an empty desk…")
+  tab.click("Erase and start over")
+  give(tab, old_file)
+  tab.click("Take over")
+  repeat(tab, 1)
+  expect tab.texts(css(".message li")) == [
+    "Still in force: Yellow wind, Mon 1 Mar 10:00–19:00. Gusts.",
+    "Yellow added Mon 08:00–19:00",
+    "In force: Yellow wind, Mon 1 Mar 08:00–19:00. Gusts.",
   ]
 }
