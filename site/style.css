@@ -197,5 +197,5 @@ dialog.take-over[open] {
   .clock { margin: 0 auto 0 0; font-size: 0.85rem; }
 
   /* Earlier refusals would cover the question, so they wait until it's answered. */
-  .taking-over .toasts { display: none; }
+  .asking .toasts { display: none; }
 }

@@ -7,6 +7,7 @@ import ./commands
 import ./handing/taking { TakeOver }
 import ./maps/maps { Maps }
 import ./masthead { Masthead }
+import ./outbox/repeat
 import ./panel { Panel }
 import ./rules/desk { Desk }
 import ./rules/example
@@ -34,7 +35,7 @@ claim never uses Desk.advance except [state.skip_ahead, state.catch_up, example.
 claim never uses Desk.take_over except [state.take_over]
 
 view Page() {
-  <div class="desk" class.taking-over={taking.is_asking} on.keydown={commands.press(event)}>
+  <div class="desk" class.asking={taking.is_asking or repeat.is_asking} on.keydown={commands.press(event)}>
     <Masthead/>
     <main>
       <div class="pictures"><Board/><Maps/></div>

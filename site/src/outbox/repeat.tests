@@ -190,6 +190,17 @@ test "a message that's been raised or cancelled everywhere isn't repeated, and t
   expect tab.count(css("dialog")) == 0 and saved(tab) == desk
 }
 
+test "on a phone, earlier refusals don't cover the question, and are still there after a no" {
+  tab = after_sending_all()
+  for number in [1, 2, 3] { press_repeat(tab, number) }
+  press_repeat(tab, 9)
+  tab.resize(360, 640)
+  refusal = "Nothing was sent, since no. 3 has been replaced in all its districts."
+  expect not tab.is_visible(refusal)
+  tab.click("Cancel")
+  expect tab.is_visible(refusal)
+}
+
 test "a warning under way is repeated from this hour, and one that has ended isn't repeated" {
   tab = open_tab("/")
   repeat(tab, 4)
