@@ -35,7 +35,11 @@ claim never uses Desk.advance except [state.skip_ahead, state.catch_up, example.
 claim never uses Desk.take_over except [state.take_over]
 
 view Page() {
-  <div class="desk" class.asking={taking.is_asking or repeat.is_asking} on.keydown={commands.press(event)}>
+  <div
+    class="desk"
+    class.asking={taking.is_asking or repeat.is_asking}
+    on.keydown={commands.press(event)}
+  >
     <Masthead/>
     <main>
       <div class="pictures"><Board/><Maps/></div>

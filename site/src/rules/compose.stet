@@ -73,6 +73,7 @@ pub fn compose(record: Record, settled: [Notice]) -> List<Message> {
   claim tells_all(result, record, settled) and tells_once(result)
   claim every at, message in result { message.number == record.next_number() + at }
   claim every message in result { not message.districts.is_empty() }
+  claim every message in result { not message.content.revision.is_repeat() }
 
   news = all_news(record, settled)
   first_number = record.next_number()

@@ -3,7 +3,7 @@ import json { Json }
 import ./changes { Change, are_the_differences, compare }
 import ./compose { compose }
 import ./draft { Draft }
-import ./handover { Handover }
+import ./handover { Handover, is_numbered }
 import ./messages { Message }
 import ./notices { Notice, lane }
 import ./proposals { Proposal, settle }
@@ -28,6 +28,9 @@ pub type Desk { pub readonly record: Record, pub work: Work }
   claim every method {
     if (old @record).is_as_told() { @record.is_as_told() }
   }
+  claim every method {
+    if is_numbered(old @record.bulletins) { is_numbered(@record.bulletins) }
+  }
   claim every method except [send, repeat, take_over] {
     @record.entries == old @record.entries and @record.bulletins == old @record.bulletins
   }
@@ -37,6 +40,8 @@ pub Desk is Json
 pub type Refusal = undecided | nothing_to_send | outdated | unsaved
 
 pub fn Desk.new(now: Hour) -> Desk {
+  claim result.record.is_as_told() and is_numbered(result.record.bulletins)
+
   Desk { record: Record(now), work: Work { draft: Draft([]) } }
 }
 
@@ -254,12 +259,21 @@ pub fn Desk.send(edit self, reviewed: [Message]) {
 
 // Sends a message again, provided that it would go to the districts that she was asked about.
 pub fn Desk.repeat(edit self, picked: Message, asked: [District]) {
-  claim identical(@work, old @work) and @record.now == old @record.now
+  claim succeeds == (repeat_of(old @record, picked) returns message and message.districts == asked)
   claim if fails { identical(self, old self) }
+
+  // The brief's promises are kept, and the settled picture is just what was already issued.
+  claim if succeeds and repeat_of(old @record, picked) returns message {
+    sending.keeps_promises([message], old @record, @record, (old @record).in_force())
+  }
+
+  // Her draft and her decisions are as they were, and so is what the draft differs in.
+  claim identical(@work, old @work) and @record.now == old @record.now
+  claim every notice: Notice { @differs_in(notice) == (old self).differs_in(notice) }
 
   message = repeat_of(@record, picked)
   if message.districts != asked { fail Obstacle.outdated }
-  @record.apply([message])
+  repeating.send(edit @record, message)
 }
 
 // Takes a file over, keeping her own draft in the places that she picked. If another tab or the

@@ -47,7 +47,7 @@ fn is_sound(record: Record) -> Bool {
 }
 
 // Whether each bulletin has messages, and they're numbered from 1 with no gap.
-fn is_numbered(bulletins: [Bulletin]) -> Bool {
+pub fn is_numbered(bulletins: [Bulletin]) -> Bool {
   claim result
     == ((every bulletin in bulletins { bulletin.messages.size > 0 })
       and every at, message in bulletins.flat_map(it => it.messages) { message.number == at + 1 })

@@ -22,7 +22,8 @@ pub table Kind | label: Str {
 // for an all-clear.
 pub fn Message.kind(self) -> Kind {
   claim (result == :cancel) == @content.revision.after.is_empty()
-  claim (result is :update | :repeat) == (@content.revision.after.size > 0 and @content.replaces.size > 0)
+  claim (result is :update | :repeat)
+    == (@content.revision.after.size > 0 and @content.replaces.size > 0)
   claim (result == :repeat) == (@content.revision.is_repeat() and @content.replaces.size > 0)
 
   if @content.revision.after.is_empty() { return :cancel }

@@ -1,15 +1,57 @@
 // Says a sent message again. A repeat is only ever news of what's in force, so it leaves out the
 // hours that are past, and the districts that have heard something since.
+import ./compose { is_lane }
 import ./messages { Content, Message }
-import ./notices { lane }
-import ./record { Record }
+import ./notices { Notice, lane }
+import ./record { Record, brings }
 import ./revision { Revision }
-import ./terms { Hour, Terms }
+import ./sending { Slot, files_each, has_right_kind, keeps_promises, level }
+import ./terms { Hour, Terms, same_level }
 import ./weather { District }
 
 pub type Obstacle = past | replaced | outdated | unsaved
 
+// Whether this is one of the message's warnings, less the hours that are past.
+spec fn is_left_of(rest: Terms, revision: Revision, now: Hour) -> Bool {
+  any terms in revision.after { terms.since(now) == rest }
+}
+
+// Whether it's the one message in force in the district, and what's left of it is all that stands.
+pub spec fn is_current(picked: Message, district: District, record: Record) -> Bool {
+  hazard = picked.content.hazard
+  picked.districts.has(district)
+    and record.sources(hazard, district) == [picked.number]
+    and every terms: Terms {
+      record.in_force().has(Notice { hazard, district, terms })
+        == is_left_of(terms, picked.content.revision, record.now)
+    }
+}
+
+// Whether each of its districts is told of all its warnings, with none added, withdrawn or changed,
+// and of just the messages that are in force there.
+pub spec fn says_what_stands(message: Message, record: Record) -> Bool {
+  content = message.content
+  message.kind() == :repeat and every district in message.districts {
+    is_lane(content.revision.after, record.in_force(), content.hazard, district)
+      and content.replaces == record.sources(content.hazard, district)
+  }
+}
+
 pub fn repeat_of(record: Record, picked: Message) -> Message {
+  claim succeeds
+    == ((any bulletin in record.bulletins { bulletin.messages.has(picked) })
+      and any district: District { is_current(picked, district, record) })
+  claim if succeeds {
+    result.number == record.next_number()
+      and result.content.hazard == picked.content.hazard
+      and result.content.replaces == [picked.number]
+      and every district: District {
+        result.districts.has(district) == is_current(picked, district, record)
+      }
+  }
+
+  claim if succeeds { says_what_stands(result, record) }
+
   // Another tab may have started over since she picked it.
   if not record.bulletins.any(bulletin => bulletin.messages.has(picked)) { fail Obstacle.outdated }
   warnings = what_is_left(picked.content.revision, record.now)
@@ -29,8 +71,15 @@ pub fn repeat_of(record: Record, picked: Message) -> Message {
 
 // A message's warnings from the hour under way, in the order that it listed them.
 fn what_is_left(revision: Revision, now: Hour) -> List<Terms> {
+  claim every rest: Terms { result.has(rest) == is_left_of(rest, revision, now) }
+
   var left = List<Terms>()
-  for terms in revision.begun() + revision.standing() {
+  listed = revision.begun() + revision.standing()
+  for at, terms in listed {
+    invariant every rest: Terms {
+      left.has(rest) == any done in listed[..at] { done.since(now) == rest }
+    }
+
     if terms.since(now) is some(rest) { left.push_unique(rest) }
   }
 
@@ -38,8 +87,85 @@ fn what_is_left(revision: Revision, now: Hour) -> List<Terms> {
 }
 
 fn stands_in(district: District, picked: Message, warnings: [Terms], record: Record) -> Bool {
+  claim result
+    == (record.sources(picked.content.hazard, district) == [picked.number]
+      and is_lane(warnings, record.in_force(), picked.content.hazard, district))
+
   hazard = picked.content.hazard
   issued = lane(record.in_force(), hazard, district)
   record.sources(hazard, district) == [picked.number]
     and Revision { before: issued, after: warnings }.changes_nothing()
+}
+
+// A repeat keeps the brief's promises, with the issued warnings as the settled picture.
+pub fn send(edit record: Record, message: Message) {
+  proved require says_what_stands(message, record)
+  claim keeps_promises([message], old record, record, (old record).in_force())
+  claim record.now == old record.now
+
+  spec before = record
+  record.apply([message])
+  prove every notice: Notice {
+    record.in_force().has(notice) == before.in_force().has(notice)
+  } by {
+    outcome_is_as_issued(message, before, notice)
+  }
+
+  // All that was in force in its districts is replaced, so the next update there links to it alone.
+  prove every district in message.districts {
+    every entry in before.entries {
+      if entry.is_in_force(message.content.hazard, district, before.now) {
+        entry.is_replaced_by([message])
+      }
+    }
+  }
+
+  prove every district in message.districts {
+    every entry in record.entries {
+      if entry.is_in_force(message.content.hazard, district, record.now) {
+        entry.message == message.number
+      }
+    }
+  }
+
+  prove every district in message.districts {
+    every number in record.sources(message.content.hazard, district) { number == message.number }
+  }
+
+  prove files_each([message], before, record)
+  prove every slot: Slot { level(before, slot) == level(record, slot) } by {
+    same_level(
+      lane(before.in_force(), slot.hazard, slot.district),
+      lane(record.in_force(), slot.hazard, slot.district),
+      slot.hour,
+    )
+  }
+
+  prove every district in message.districts {
+    has_right_kind(message, district, before, record)
+  } by {
+    hazard = message.content.hazard
+    prove before.in_force()
+      .has(Notice { hazard, district, terms: message.content.revision.after[0] })
+  }
+}
+
+// A lane that hears the repeat is replaced by what it had, and the others are left alone.
+proof fn outcome_is_as_issued(message: Message, record: Record, notice: Notice) {
+  require says_what_stands(message, record)
+  claim (record.spares(notice, [message]) or brings([message], notice, record.now))
+    == record.in_force().has(notice)
+
+  prove every given: Notice {
+    if message.announces(given) {
+      record.in_force().has(given) and given.since(record.now) == given
+    }
+  }
+
+  if message.reaches(notice.hazard, notice.district) {
+    prove message.announces(notice) == record.in_force().has(notice)
+    prove every entry in record.entries {
+      if entry.notice.since(record.now) == notice { entry.is_replaced_by([message]) }
+    }
+  }
 }

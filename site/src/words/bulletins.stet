@@ -46,6 +46,14 @@ fn lines_of(message: Message) -> List<Text> {
   claim tells_each_warning(result, message.content.revision, message.content.hazard)
   claim result.has(all_clear(message.content.hazard)) == message.content.revision.after.is_empty()
 
+  // A repeat isn't urgent, and after its links it only lists what's still in force.
+  claim if message.kind() == :repeat {
+    result[1] == "{message.content.hazard.label} warning still in force"
+      and every line in result[3 + message.content.replaces.size..] {
+        line.starts_with("Still in force: ")
+      }
+  }
+
   revision = message.content.revision
   opening_lines(message) + shift_lines(revision) + warning_lines(revision, message.content.hazard)
 }
@@ -64,6 +72,7 @@ spec fn is_addressed(lines: [Text], message: Message) -> Bool {
 
 fn opening_lines(message: Message) -> List<Text> {
   claim is_addressed(result, message) and not result.has(all_clear(message.content.hazard))
+  claim result.size == 3 + message.content.replaces.size
 
   urgency = if message.content.revision.weight() == :urgent { "URGENT: " } else { "" }
   lines: List<Text> = [
@@ -85,6 +94,7 @@ spec fn tells_each_shift(lines: [Text], revision: Revision) -> Bool {
 fn shift_lines(revision: Revision) -> List<Text> {
   claim tells_each_shift(result, revision)
   claim every line in result { line.starts_with("- ") }
+  claim if revision.is_repeat() { result.is_empty() }
 
   revision.shifts().map(
     shift => "- {phrases.movement(shift.before, shift.after)}, {clock.long_span(shift.from, shift.to)}"
@@ -115,6 +125,9 @@ spec fn gives(lines: [Text], label: Str, terms: Terms, hazard: Hazard) -> Bool {
 fn warning_lines(revision: Revision, hazard: Hazard) -> List<Text> {
   claim tells_each_warning(result, revision, hazard)
   claim result.has(all_clear(hazard)) == revision.after.is_empty()
+  claim if revision.is_repeat() {
+    every line in result { line.starts_with("Still in force: ") }
+  }
 
   var lines = withdrawn_lines(revision.ended(), hazard)
     + in_force_lines("In force", revision.begun(), hazard)
@@ -135,6 +148,7 @@ fn in_force_lines(label: Str, warnings: [Terms], hazard: Hazard) -> List<Text> {
   claim result.size == warnings.size
     and every terms in warnings { gives(result, label, terms, hazard) }
   claim if label == "In force" or label == "Still in force" { not result.has(all_clear(hazard)) }
+  claim every line in result { line.starts_with("{label}: ") }
 
   // Her wording's later lines are indented, so that none can pass for a line of the desk's own.
   warnings.map(terms => "{label}: {heading(terms, hazard)}. {terms.wording.replace("\n", "\n  ")}")
