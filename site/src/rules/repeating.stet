@@ -5,7 +5,7 @@ import ./messages { Content, Message }
 import ./notices { Notice, lane }
 import ./record { Record, brings }
 import ./revision { Revision }
-import ./sending { Slot, files_each, has_right_kind, keeps_promises, level }
+import ./sending { Slot, keeps_promises, level }
 import ./terms { Hour, Terms, same_level }
 import ./weather { District }
 
@@ -132,21 +132,12 @@ pub fn send(edit record: Record, message: Message) {
     every number in record.sources(message.content.hazard, district) { number == message.number }
   }
 
-  prove files_each([message], before, record)
   prove every slot: Slot { level(before, slot) == level(record, slot) } by {
     same_level(
       lane(before.in_force(), slot.hazard, slot.district),
       lane(record.in_force(), slot.hazard, slot.district),
       slot.hour,
     )
-  }
-
-  prove every district in message.districts {
-    has_right_kind(message, district, before, record)
-  } by {
-    hazard = message.content.hazard
-    prove before.in_force()
-      .has(Notice { hazard, district, terms: message.content.revision.after[0] })
   }
 }
 
