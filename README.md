@@ -44,8 +44,9 @@ districts. A yes sends a bulletin at the desk's hour, with one message under the
   repeat in the middle of a review.
 - **It counts as a sending.** The question says if the desk is ahead of the real clock, or was handed
   over. Nothing goes out that can't be saved, and Undo doesn't reach back past it.
-- **A yes holds for the districts that she was asked about.** If another tab or the clock has changed
-  those meanwhile, nothing is sent.
+- **A yes holds for the districts that she was asked about.** If another tab has changed those
+  meanwhile, nothing is sent. If an hour has ended, the repeat starts from the new one. On a phone,
+  earlier notices are out of sight while the question is open.
 
 ## Handing over
 
@@ -80,8 +81,9 @@ it was handed over, and that sending from both desks would repeat numbers. She m
 
 ## The rules that it keeps
 
-These are proved of every bulletin that the desk sends, in `site/src/rules/sending.stet` and
-`desk.stet`. Like all the proofs below, they're about calls that return.
+These are proved of every bulletin that the desk sends, in `site/src/rules/sending.stet`,
+`repeating.stet` and `desk.stet`. For a repeat, the settled picture is what was already issued. Like all
+the proofs below, they're about calls that return.
 
 - **Applying the messages to the issued warnings gives exactly the settled picture,** down to each
   district's hours, level and wording.
@@ -110,21 +112,36 @@ These are proved of every bulletin that the desk sends, in `site/src/rules/sendi
   each drafted rise either goes out in full or is on that list. A rise here is one in an hour's
   highest level.
 - A change is labelled urgent if it raises any of its districts, and minor only if it's minor in all.
-- Provided that it can be saved, a bulletin goes out just when nothing is undecided, and it has
-  messages, and they're the ones that she was asked about.
-- Sending never changes the draft. What then differs from the issued warnings is just what she turned
-  down, and none of it is decided.
+- Provided that it can be saved, a bulletin of changes goes out just when nothing is undecided, and it
+  has messages, and they're the ones that she was asked about.
+- Sending it never changes the draft. What then differs from the issued warnings is just what she
+  turned down, and none of it is decided.
 
 **Proved of the messages** (`compose.stet`, `sending.stet` and `words/bulletins.stet`):
 
-- A district gets one message for each hazard with news, and no other. They're numbered on from
-  the last bulletin's, and kept as they were sent. Only their headings are worked out afresh.
+- In a bulletin of changes, a district gets one message for each hazard with news, and no other, and
+  none is called a repeat. Messages are kept as they were sent. Only their headings are worked out afresh.
+- Whatever a desk sends, repeats or takes over, its messages stay numbered from 1 with no gap, so no two
+  share a number. Its record also stays one that passes taking over's check for damage.
 - A message links to just the messages in force for its districts and hazard.
 - It's a cancellation just if nothing is left standing, and an alert just if nothing stood before.
 - The text to copy or download has every message, with a line for each withdrawn, new and standing
   warning, each change of level and each link. A message is headed URGENT just if some hour goes up,
   and has the all-clear just if nothing stands. That the text has no other lines, and that its dates
   and times are right, is only tested.
+
+**Proved of repeating** (`repeating.stet`, `desk.stet` and `words/bulletins.stet`):
+
+- A repeat goes to just those of the picked message's districts where that's the one message in force,
+  and its warnings, less the past hours, are all that stands. It's refused just if there are none, or
+  the message isn't this desk's. A yes works just if they're the districts that she was asked about,
+  provided that the desk can be saved.
+- It lists just the warnings in force there, and replaces just the picked message. Afterwards the same
+  warnings are in force everywhere, and the next update in its districts links to it alone.
+- Its text is headed "still in force" and not URGENT, and below its links has only "Still in force" lines.
+- The draft and her decisions are untouched, and the draft differs from what's issued just as it did.
+  That the review then groups those differences as before, so that each decision still counts, is only
+  tested.
 
 **Proved of taking over** (`handover.stet`, `takeover.stet` and `desk.stet`):
 
@@ -145,12 +162,12 @@ These are proved of every bulletin that the desk sends, in `site/src/rules/sendi
 
 - The level that's worked out for a past hour, on the maps and under the pointer, is the one that was
   in force when it ended, whatever is drafted. The chart's bars are only tested.
-- Sending, letting hours pass and starting over each come after a yes. Nothing else sends a bulletin
-  or ends an hour, apart from the device's clock, taking over and the making of the example.
+- Sending, repeating, letting hours pass and starting over each come after a yes. Nothing else sends a
+  bulletin or ends an hour, apart from the device's clock, taking over and the making of the example.
 - Discarding the draft and inventing a forecast each come after a yes, unless there's no change to
   review.
-- Sending and taking over only succeed if the browser's storage has reported no failure in saving
-  them. Putting the desk back after a failure is only tested.
+- Sending, repeating and taking over only succeed if the browser's storage has reported no failure in
+  saving them. Putting the desk back after a failure is only tested.
 
 **Where the proofs stop.** No claim says what a view draws, or that a button passes the right values
 to the rules. Nor does one stop new code in `state.stet` from replacing the saved desk outright.
@@ -167,6 +184,8 @@ to the rules. Nor does one stop new code in `state.stet` from replacing the save
 - That a desk's own file reads back whole, that taking over comes after a yes, the message numbers in
   its question, and which bulletins a refusal names. Two desks drift apart at random and come together,
   and are compared with a plain model of what the public was told (`takeover.tests`).
+- That a message can be repeated in a district until that next hears of the hazard, and which reason a
+  refusal gives. Random desks are compared with a plain model (`repeating.tests`).
 - The reminder of a handover, when the notices go, and which bulletins Sent shows.
 - That decisions outlast the hour.
 - Norwegian time, which is compared with the time zone database for every hour from 2026 to 2037, and
@@ -228,9 +247,9 @@ was edited, or whose bulletins and issued warnings were edited to agree.
 ## The code
 
 `site/src/rules/` has no vars or views. Read it in this order: `terms`, `notices`, `revision`,
-`record`, `compose`, `sending`, `changes`, `desk`, `deciding`, `handover` and `takeover`. The
-`_proofs` files can be skipped. `state.stet` holds the saved desk, and `looking.stet` what's open on
-the screen. `words/` writes the text, and the other folders each draw one part of the page.
+`record`, `compose`, `sending`, `changes`, `desk`, `deciding`, `repeating`, `handover` and
+`takeover`. The `_proofs` files can be skipped. `state.stet` holds the saved desk, and `looking.stet`
+what's open on the screen. `words/` writes the text, and the other folders each draw one part of the page.
 
 It uses Stet's look, icons, tabs, menus, dialogs, toasts, tooltips, shortcuts, undo, diff view and the
 file button from uploads. These parts were left:

@@ -25,6 +25,13 @@ pub view Help(on.close) {
       "No district loses a warning without being told. Past hours are never rewritten. A rise in severity is never passed off as minor."
     </p>
     <p>
+      <b>"Repeating. "</b>
+      "If the public may have forgotten a warning, press Repeat on its message in Sent. After a yes, its districts are told that it's still in force, and the repeat replaces that message. Your draft and decisions stay as they are, but Undo stops there."
+    </p>
+    <p>
+      "A repeat leaves out past hours, and any district where the message has been replaced. If that leaves nothing, it isn't sent."
+    </p>
+    <p>
       <b>"Handing over. "</b>
       "At the end of a shift, Hand over in the Desk menu downloads the desk as one file. The next forecaster opens it with Take over, and her numbers and links carry on. Send from one desk only, or numbers will repeat."
     </p>

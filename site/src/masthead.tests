@@ -88,6 +88,7 @@ test "the help explains handing over, and opens at its top on a phone" {
   tab.click("How it works")
   expect tab.bounding_box(css("dialog h2")).y > 0.0
   expect tab.has_text(css("dialog"), "Hand over in the Desk menu downloads the desk as one file.")
+  expect tab.has_text(css("dialog"), "press Repeat on its message in Sent.")
 }
 
 test "the review's keys do nothing behind the help" {

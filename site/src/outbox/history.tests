@@ -70,3 +70,13 @@ test "a link reaches a message in an older bulletin, and leads back again" {
   tab.click("Show 20 more")
   expect titles(tab) == titles_from(45, 6)
 }
+
+test "a linked message has its Repeat button too, and a repeat joins the newest 20" {
+  tab = open_sent(45)
+  tab.click("Replaces no. 2")
+  tab.click("Repeat message 2")
+  expect tab.is_visible("Nothing was sent, since no. 2 has been replaced in all its districts.")
+  tab.click("Repeat message 44")
+  tab.click("Send")
+  expect tab.is_focused(css("#message-46")) and titles(tab) == titles_from(46, 27)
+}
