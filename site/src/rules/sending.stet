@@ -128,6 +128,17 @@ pub fn send(edit record: Record, settled: [Notice]) -> List<Message> {
     outcome_is_settled(messages, before, settled, notice)
   }
 
+  // All that was in force in a lane that gets a message is replaced, so only that message is left.
+  prove every message in messages {
+    every district in message.districts {
+      every entry in record.entries {
+        if entry.is_in_force(message.content.hazard, district, record.now) {
+          entry.message == message.number
+        }
+      }
+    }
+  }
+
   proof losses_are_told(messages, before, record, settled)
   proof shifts_are_told(messages, before, record, settled)
   proof rises_are_plain(messages, before, record, settled)
