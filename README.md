@@ -82,8 +82,8 @@ it was handed over, and that sending from both desks would repeat numbers. She m
 ## The rules that it keeps
 
 These are proved of every bulletin that the desk sends, in `site/src/rules/sending.stet`,
-`repeating.stet` and `desk.stet`. For a repeat, the settled picture is what was already issued. Like all
-the proofs below, they're about calls that return.
+`repeating.stet` and `desk.stet`. The settled picture is the issued warnings with the changes that she
+accepted. For a repeat, it's what was already issued.
 
 - **Applying the messages to the issued warnings gives exactly the settled picture,** down to each
   district's hours, level and wording.
@@ -92,76 +92,84 @@ the proofs below, they're about calls that return.
   both levels. A warning that simply runs out needs no message.
 - **Hours already past are never rewritten.** No message changes the level or wording of a past hour,
   and nor does anything else that's done to a desk. Setting the clock back doesn't reopen one.
-  Starting over replaces the desk, and so erases the whole record. Taking over fills in what another
-  desk told the public, from the hour of its first new bulletin.
+  Taking over fills in what another desk told the public, from the hour of its first new bulletin.
 - **An increase in severity is never hidden as a minor change.** If any hour goes up, even from no
   warning, the district's message is urgent. If that hour had a warning, it's headed "Raised",
   whatever else it says. A change isn't minor if it gives any hour a level of warning that it didn't
   have, even under a higher one.
 
+Two things are outside these rules. Starting over erases the whole record, with any warnings that are
+still in force, and tells no district. And bulletins that are taken over are only checked for damage, so
+what they say was withdrawn, raised or lowered is taken on trust.
+
 **Proved of the review** (`changes.stet`, `desk.stet` and `deciding.stet`):
 
-- Every difference between the draft and what was issued is put to her, and nothing else is. No two
-  things that she decides touch the same hour of a district's wind or snow.
-- The picture that's sent follows the draft where she accepted it, and is as issued elsewhere. In
-  any mix of decisions, each hour gets the level that was worked out for its review.
+- She has to decide every difference between the draft and what was issued, and nothing else. No two
+  decisions touch the same hour of a district's wind or snow. Showing her how the wording differs is
+  only tested, and can go wrong where warnings overlap (REVIEWS.md).
+- What's sent follows the draft where she accepted it, and is as issued elsewhere. Accepting one change
+  gives its hours the same levels, whatever she decides about the others.
 - A decision counts only for just what was proposed, so it lapses if that's redrawn.
 - What "Accept minor changes" picks is undecided, and leaves every hour with warnings of the same
   levels as before.
-- A district is listed as held back just if she has turned down a rise there. Once all is decided,
+- The districts listed as held back are those where she has turned down a rise. Once all is decided,
   each drafted rise either goes out in full or is on that list. A rise here is one in an hour's
   highest level.
 - A change is labelled urgent if it raises any of its districts, and minor only if it's minor in all.
-- Provided that it can be saved, a bulletin of changes goes out just when nothing is undecided, and it
-  has messages, and they're the ones that she was asked about.
+- A bulletin of changes is refused if anything is undecided, if it has no messages, or if they aren't
+  the ones that she was asked about. Otherwise it goes out, provided that it can be saved.
 - Sending it never changes the draft. What then differs from the issued warnings is just what she
   turned down, and none of it is decided.
 
 **Proved of the messages** (`compose.stet`, `sending.stet` and `words/bulletins.stet`):
 
 - In a bulletin of changes, a district gets one message for each hazard with news, and no other, and
-  none is called a repeat. Messages are kept as they were sent. Only their headings are worked out afresh.
+  none is called a repeat.
+- A sent message's number, districts, links and warnings never change. Its heading and text are worked
+  out from those each time that it's shown.
 - Whatever a desk sends, repeats or takes over, its messages stay numbered from 1 with no gap, so no two
-  share a number. Its record also stays one that passes taking over's check for damage.
+  share a number. Its record always passes the check for damage that taking over makes.
 - A message links to just the messages in force for its districts and hazard.
-- It's a cancellation just if nothing is left standing, and an alert just if nothing stood before.
+- It's a cancellation if nothing is left standing, and an alert if nothing stood before. No other
+  message is called either.
 - The text to copy or download has every message, with a line for each withdrawn, new and standing
-  warning, each change of level and each link. A message is headed URGENT just if some hour goes up,
-  and has the all-clear just if nothing stands. That the text has no other lines, and that its dates
-  and times are right, is only tested.
+  warning, each change of level and each link. A message is headed URGENT exactly when some hour goes
+  up, and has the all-clear exactly when nothing stands. That the text has no extra lines or districts,
+  and that its dates and times are right, is only tested.
 
 **Proved of repeating** (`repeating.stet`, `desk.stet` and `words/bulletins.stet`):
 
-- A repeat goes to just those of the picked message's districts where that's the one message in force,
-  and its warnings, less the past hours, are all that stands. It's refused just if there are none, or
-  the message isn't this desk's. A yes works just if they're the districts that she was asked about,
-  provided that the desk can be saved.
+- A repeat goes to each of the picked message's districts where that message still says all that's in
+  force for its hazard, and no other message is in force. It goes nowhere else.
+- It's refused if there's no such district, if they aren't the districts that she was asked about, or if
+  the message isn't this desk's. Otherwise a yes sends it, provided that the desk can be saved.
 - It lists just the warnings in force there, and replaces just the picked message. Afterwards the same
   warnings are in force everywhere, and the next update in its districts links to it alone.
 - Its text is headed "still in force" and not URGENT, and below its links has only "Still in force" lines.
-- The draft and her decisions are untouched, and the draft differs from what's issued just as it did.
-  That the review then groups those differences as before, so that each decision still counts, is only
-  tested.
+- The draft and her saved decisions are untouched, and the same differences are left to review. That
+  each decision still counts afterwards is only tested.
 
 **Proved of taking over** (`handover.stet`, `takeover.stet` and `desk.stet`):
 
-- A file that can be parsed passes the check for damage just if its bulletins are in order of time,
-  are numbered from 1 with no gap, and give its issued warnings and past.
-- She's asked just if the file has all this desk's bulletins. A yes then works just if the question
-  would still be the same, provided that the desk can be saved.
+- A file that can be read passes the check for damage exactly when its bulletins are in order of time,
+  number their messages from 1 with no gap, and give its issued warnings and past.
+- It's refused if it lacks any of this desk's bulletins, or if the question is no longer true when she
+  says yes. Otherwise it's taken over, provided that the desk can be saved.
 - Afterwards the desk has just the file's bulletins, so none is dropped, altered or sent. The issued
   warnings and the past are just what those give, and the hour is the later of the two.
 - No hour before the first new bulletin changes, unless the saved desk was edited by hand.
 - The question has the right count of bulletins, districts with a rise and hours ahead of the clock.
-  It has a choice, with both drafts in full, just where hers differs from the issued and the file's.
+  It offers a choice, with both drafts in full, wherever hers differs both from what's issued and from
+  the file's, and nowhere else.
 - The draft is hers where she picked that, and the file's elsewhere, and nothing is decided. No change
-  that she drafted is lost without a choice, in the hours that aren't past at either desk. Showing her
-  those for the hours between the two desks is only tested.
+  that she drafted is lost without a choice, in the hours that aren't past at either desk. The list of
+  what's "Too late to keep" is only tested, and can include work that did go out (REVIEWS.md).
 
 **Proved of the page,** which relies on Stet's model of pages:
 
-- The level that's worked out for a past hour, on the maps and under the pointer, is the one that was
-  in force when it ended, whatever is drafted. The chart's bars are only tested.
+- The maps and the pointer's readout give a past hour the level that was in force when it ended,
+  whatever is drafted. That's proved of working the level out. Drawing it, and the chart's bars, are
+  only tested.
 - Sending, repeating, letting hours pass and starting over each come after a yes. Nothing else sends a
   bulletin or ends an hour, apart from the device's clock, taking over and the making of the example.
 - Discarding the draft and inventing a forecast each come after a yes, unless there's no change to
@@ -170,7 +178,8 @@ the proofs below, they're about calls that return.
   saving them. Putting the desk back after a failure is only tested.
 
 **Where the proofs stop.** No claim says what a view draws, or that a button passes the right values
-to the rules. Nor does one stop new code in `state.stet` from replacing the saved desk outright.
+to the rules. Nor does one stop new code in `state.stet` from replacing the saved desk outright. And
+none rules out a step that crashes or never finishes.
 
 **These are only tested:**
 
@@ -191,7 +200,8 @@ to the rules. Nor does one stop new code in `state.stet` from replacing the save
 - Norwegian time, which is compared with the time zone database for every hour from 2026 to 2037, and
   the end of tomorrow, to 2029. How far the form, dragging, the chart and the maps reach.
 - What the questions say, and the notice that the desk is nearly full.
-- That keeping an earlier wording changes only the districts that had it.
+- That keeping an earlier wording changes only the districts that had it. Where warnings overlap, it
+  can give one warning another's words (REVIEWS.md).
 - Joining hours into bars, editing, Undo, saving, two tabs at once, and all else that the page draws.
 
 **What the browser can't promise.** One that's killed may lose its last minute of saves, and of two
@@ -202,8 +212,8 @@ On full storage, the reminder of a handover is saved once there's room, and a re
 it. A tab that has missed another's bulletin hands over the saved desk, without its own unsaved edits.
 
 **Checked at run time:** a saved desk is refused if it's malformed, or has a warning with no hours,
-level or district. One that was edited by hand and is well formed is believed. So is a file whose draft
-was edited, or whose bulletins and issued warnings were edited to agree.
+level or district. One that was edited by hand and is well formed is believed. So is an edited file,
+as long as its bulletins still give its issued warnings, past and numbering.
 
 ## What the owner has decided
 
