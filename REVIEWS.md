@@ -72,3 +72,83 @@ README.md names or implies these gaps, and I saw each of them.
    another tab let 3 hours pass and handed over. The yes sent it at 13:00, with no word of either.
 7. **Should refusals replace each other?** Each refused repeat leaves a notice. In a window of 1024 by 768,
    seven of them cover part of the next question and of its Send button.
+
+## 9 January 2027, a second look, at 36e76cc
+
+I read the code and used the built page in Chromium, looking where the review above didn't.
+
+- **Drawing:** about 6,100 random steps in two tabs, with some 900 drags. After each, the form and the chart's
+  issued levels agreed with the saved desk, and so did the drafted levels in Draft. Nothing crashed. The maps
+  were right for all 48 hours of the example.
+- **Reviewing:** several changes in one district, a yellow that leads into a red, mergers, decisions as hours
+  pass, and 11 kinds of rewording.
+- **Also:** touch, keys in menus and fields, composed letters, blocked storage, a saved desk cut short, 11
+  wrong or re-encoded files, and dragging on a 3.8 MB desk, which kept up.
+
+I saw no wrong level or hour in a message. There are three more bugs, and bugs 1 and 2 are still open. Each
+case starts on Mon 1 Mar 2027 at 10:00, on an empty desk, with wind for Oslo and blank wordings, unless it
+says otherwise.
+
+### Bug 3: two separate changes in a district can give its message a heading that's true of neither
+
+**Input.** Send yellow for Mon 10:00–14:00, and orange for Tue 12:00–18:00 with "Gusts of 33 m/s." Redraw the
+yellow as orange for Mon 14:00–18:00, and change the full stop in Tuesday's wording to "!". The review has
+two changes, "Raised" and "Reworded". Accept both and send.
+
+**Right answer.** "URGENT: Wind warning raised", as the review says. That's what goes out if Tuesday's
+wording is left alone, and a minor change to another day's warning shouldn't play down a rise.
+
+**What it did.** It sent "URGENT: Wind warning moved". The lines below the heading are right.
+
+**Two more inputs.**
+
+- On the example, add yellow wind for Nordland on Tue 18:00–22:00, which is 12 hours after its other warning
+  ends. The review says "New" and "Reworded". Once all is accepted, no. 14 is headed "URGENT: Wind warning
+  extended", though nothing is extended. The heading should tell of a new warning.
+- Send red for Mon 12:00–16:00 and yellow for Tue 12:00–18:00. Remove the red, and make the yellow an hour
+  longer. The review says "Cancelled" and "Extended", but the message is headed "URGENT: Wind warning moved".
+  Nothing has moved, and README.md keeps that word for a warning that comes back within six hours.
+
+### Bug 4: the wording goes wrong as in bug 1, even where no warnings overlap
+
+README.md gives this gap only for overlapping warnings, so a fix for those alone may miss these.
+
+**Input.** Send yellow for 14:00–18:00 with "Gusts of 20 m/s.", and red for 18:00–22:00 with "Gusts of 40 m/s.
+Stay indoors." Have the red take over an hour sooner, at 17:00, and change its 40 to 42. In Review, press the
+first "Keep the earlier wording", accept, and send.
+
+**Right answer.** The red gets its own earlier wording back. If the yellow's is offered too, the boxes say
+which is which.
+
+**What it did.** There are two boxes, both headed only "Wording for Oslo", and the first has the yellow's
+words. After the press both are gone, and this goes out:
+
+    In force: Red wind, Mon 1 Mar 17:00–22:00. Gusts of 20 m/s.
+
+**A second input.** Send yellow for 10:00–14:00 with "Gusts of 20 m/s.", and yellow for 14:00–18:00 with "Gusts
+of 27 m/s. Bridges will close." Open the first, and merge it with the second. The afternoon's wording is
+replaced by the morning's, so the review should show that and let her keep it. Its card shows no wording,
+and says "Same level" and "No hour changes its level". "Accept minor changes" takes it, and the message is
+headed "Wind warning restated", with the bridges gone.
+
+### Bug 5: the end of an hour can join two decided changes, and drop both decisions
+
+**Input.** Send yellow for 10:00–16:00. Shorten it to end at 11:00, and add orange for 18:00–22:00. Accept the
+orange, and keep the yellow as issued. Wait until 11:00.
+
+**Right answer.** Both decisions stand, since she has redrawn nothing. README.md says that decisions outlast
+the hour, and its one exception is a change that falls into parts.
+
+**What it did.** The two became one undecided change, "Raised". She can now only accept the orange by lifting
+the yellow too, unless she redraws. Nothing is sent wrongly, since she's asked again.
+
+### For the owner to decide
+
+8. **Should a rise under a higher warning still be pointed out when something else eases?** I sent red for
+   10:00–18:00 over yellow for 12:00–16:00, then raised the yellow to orange and ended the red at 17:00. The
+   review and the message both said "Shortened", with no note that a level changes under a higher warning.
+   README.md says that such a rise is headed "Revised".
+9. **Should the example take the place of a saved desk that can't be read?** I cut one character off a saved
+   desk. The page showed the example with a notice, and saved it when the hour ended. After a reload there
+   was no notice, so the invented warnings passed for the issued ones. The old text is still in the
+   browser's storage, but the page neither says so nor offers it.
