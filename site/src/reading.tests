@@ -1,8 +1,44 @@
 // Ways for page tests to read the page back. Their clock starts on Monday 1 March, at 10:00 in
 // Norway.
 import json
-import test_tabs { BrowserTab, css, role }
+import test_tabs { BrowserTab, css, open_blank_tab, role }
 import ./rules/desk { Desk }
+import ./rules/draft { Draft }
+import ./rules/notices { Notice }
+import ./rules/samples { wind }
+import ./rules/warnings { gather }
+import ./rules/weather { Level }
+import ./words/clock
+
+// Wind for Oslo. The hours are Monday's, so 36 is noon on Tuesday.
+pub fn oslo(level: Level, from: Int, to: Int, wording: Str = "") -> Notice {
+  midnight = clock.hour_of(Clock.now()) - 10
+  wind(:oslo, level, midnight + from, midnight + to, wording: wording)
+}
+
+// Opens the review of a desk that has sent one picture, and has another in its draft.
+pub fn open_review(issued: [Notice], drafted: [Notice]) -> BrowserTab {
+  var desk = Desk(clock.hour_of(Clock.now()))
+  desk.work.draft = Draft(gather(issued))
+  desk.decide(desk.proposals(), :accept)
+  desk.send(desk.messages()) catch _ { panic("the first bulletin was refused") }
+  desk.work.draft = Draft(gather(drafted))
+  tab = open_blank_tab()
+  tab.store(:local, "desk", json.encode(desk))
+  tab.visit("/")
+  tab
+}
+
+// Accepts what's undecided in such a review, sends it, and returns its one message's lines from the
+// heading on.
+pub fn sent_lines(tab: BrowserTab) -> List<Text> {
+  accept_the_rest(tab)
+  send(tab)
+  tab.click("Copy bulletin 2")
+  (tab.copied() else "").lines()[3..].map(line => Text(line))
+}
+
+pub fn labels(tab: BrowserTab) -> List<Text> { tab.texts(css(".change .headline")) }
 
 pub fn bars(tab: BrowserTab, district: Str) -> List<Text> {
   tab.texts(css("[data-district={district}] .bar .sr-only"))
