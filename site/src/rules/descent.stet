@@ -1,7 +1,9 @@
 // Which issued warning each drafted one comes from, within a change.
 import ./changes { Change }
 import ./proposals { Proposal }
+import ./terms { Terms }
 import ./warnings { Warning }
+import ./weather { District }
 
 pub fn descends(later: Warning, earlier: Warning, change: Change) -> Bool {
   if change.issued.size == 1 or change.drafted.size == 1 or later.terms == earlier.terms {
@@ -20,7 +22,32 @@ pub fn descends(later: Warning, earlier: Warning, change: Change) -> Bool {
 // A drafted warning, in just the districts that were given these words in its place.
 pub data Rewording { later: Warning, earlier_wording: Text }
 
+// Whether a district that trades one warning for the other keeps its words, or is shown that it
+// doesn't.
+spec fn is_shown(earlier: Terms, later: Terms, district: District, boxes: [Rewording]) -> Bool {
+  earlier.wording == later.wording or any box in boxes {
+    box.earlier_wording == earlier.wording
+      and box.later.terms == later
+      and box.later.districts.has(district)
+  }
+}
+
 pub fn rewordings(change: Change) -> List<Rewording> {
+  // No words are replaced unseen, and none take their place unseen.
+  claim every proposal in change.proposals {
+    every earlier in proposal.ended {
+      proposal.begun.is_empty()
+        or any later in proposal.begun { is_shown(earlier, later, proposal.district, result) }
+    }
+  }
+
+  claim every proposal in change.proposals {
+    every later in proposal.begun {
+      proposal.ended.is_empty()
+        or any earlier in proposal.ended { is_shown(earlier, later, proposal.district, result) }
+    }
+  }
+
   var found = List<Rewording>()
   for later in change.drafted {
     sources = change.issued.filter(earlier => descends(later, earlier, change))

@@ -68,3 +68,52 @@ test "keeping a wording gives it back to each district that's named, and changes
     }
   }
 }
+
+// Leaves those that score the highest.
+fn best(candidates: [Terms], score: fn(Terms) -> Int) -> List<Terms> {
+  highest = candidates.map(score).max()
+  candidates.filter(candidate => score(candidate) == highest)
+}
+
+fn hours_of(terms: Terms) -> List<Int> {
+  List.filled_by(terms.to - terms.from, at => terms.from + at)
+}
+
+// The rule as README.md gives it, one test after another.
+fn plainly_most_alike(terms: Terms, others: [Terms]) -> Terms? {
+  var left = best(others, it => if it.from == terms.from and it.to == terms.to { 1 } else { 0 })
+  left = best(left, it => if it.level == terms.level { 1 } else { 0 })
+  left = best(left, it => hours_of(it).count(hour => terms.covers(hour)))
+  left = best(left, it => -it.from)
+  left = best(left, it => Int(it.level))
+  left = best(left, it => if it.wording == terms.wording { 1 } else { 0 })
+  best(left, it => -it.to).min_by(it => it.wording)
+}
+
+// The issued and the drafted warning of each box that a district should have.
+fn plain_boxes(proposal: Proposal) -> List<(Terms, Terms)> {
+  var pairs = List<(Terms, Terms)>()
+  for later in proposal.begun {
+    if plainly_most_alike(later, proposal.ended) is some(earlier) { pairs.push((earlier, later)) }
+  }
+
+  for earlier in proposal.ended {
+    if pairs.any(pair => pair.0 == earlier) { continue }
+    if plainly_most_alike(earlier, proposal.begun) is some(later) { pairs.push((earlier, later)) }
+  }
+
+  pairs.filter(((earlier, later)) => earlier.wording != later.wording)
+}
+
+test "each district's boxes set its warnings against the most alike, and against no others" (
+  only_issued: List<Sketch>,
+  only_drafted: List<Sketch>,
+) {
+  for change in compare(shared_out(only_issued), shared_out(only_drafted)) {
+    for proposal in change.proposals {
+      boxes = rewordings(change).filter(box => box.later.districts.has(proposal.district))
+      expect Set.of(boxes.map(box => (box.earlier_wording, box.later.terms)))
+        == Set.of(plain_boxes(proposal).map(((earlier, later)) => (earlier.wording, later)))
+    }
+  }
+}
