@@ -28,6 +28,18 @@ The Desk menu invents another forecast to practise on, discards the draft, lets 
 the desk over, or starts over. Everything is saved in the browser. "Send" only updates that record,
 and nothing reaches the public.
 
+## Keeping an earlier wording
+
+The draft doesn't record which warning became which, so **the review guesses.** In each district of a
+change, it sets each drafted warning against the most alike of the issued warnings that the change ends.
+That goes by the same hours, then the same level, then most hours in common, then the earliest start,
+then the highest level. Any issued warning that's left over is set against the most alike drafted one.
+A tie that remains goes to the same wording, and then to the earliest end.
+
+Each pair whose wordings differ has a box, which names both warnings' levels and hours. Its button rewords
+just that drafted warning, in the box's districts, which may split it. A minor change with a box is
+"Reworded". So is one that only adds new words under a warning that stands.
+
 ## Repeating a warning
 
 Each message in Sent has a **Repeat** button, unless it's a cancellation. It asks first, naming the
@@ -105,8 +117,10 @@ what they say was withdrawn, raised or lowered is taken on trust.
 **Proved of the review** (`changes.stet`, `desk.stet` and `deciding.stet`):
 
 - She has to decide every difference between the draft and what was issued, and nothing else. No two
-  decisions touch the same hour of a district's wind or snow. Showing her how the wording differs is
-  only tested, and can go wrong where warnings overlap (REVIEWS.md).
+  decisions touch the same hour of a district's wind or snow.
+- Where a change both ends and begins warnings in a district, each of them is in a box, or is paired
+  with one that has the same words. A box only offers a district the words of a warning that it loses.
+- Keeping a wording gives it to that drafted warning in the box's districts, and alters no other.
 - What's sent follows the draft where she accepted it, and is as issued elsewhere. Accepting one change
   gives its hours the same levels, whatever she decides about the others.
 - A decision counts only for just what was proposed, so it lapses if that's redrawn.
@@ -200,8 +214,8 @@ none rules out a step that crashes or never finishes.
 - Norwegian time, which is compared with the time zone database for every hour from 2026 to 2037, and
   the end of tomorrow, to 2029. How far the form, dragging, the chart and the maps reach.
 - What the questions say, and the notice that the desk is nearly full.
-- That keeping an earlier wording changes only the districts that had it. Where warnings overlap, it
-  can give one warning another's words (REVIEWS.md).
+- Which warnings are the most alike. Random changes' boxes are compared with a plain model
+  (`descent.tests`).
 - Joining hours into bars, editing, Undo, saving, two tabs at once, and all else that the page draws.
 
 **What the browser can't promise.** One that's killed may lose its last minute of saves, and of two
@@ -247,8 +261,6 @@ as long as its bulletins still give its issued warnings, past and numbering.
   there. It's called a cancellation only if nothing does. That isn't how CAP's references work, so
   there's no CAP export.
 - She may turn down a rise, but the page says so beside the decision and above the messages.
-- Keeping an earlier wording gives it back only to the districts that had it, which may split the
-  drafted warning.
 - A warning that comes back in a district within six hours of where it was has moved, and is one
   change there. If a change falls into parts as its first hours pass, she's asked about them afresh.
 - A warning whose wording is left blank goes out with a standard one for its level. In a bulletin's

@@ -90,7 +90,7 @@ pub fn decide(proposals: [Proposal], choice: Choice?) {
 pub fn accept_minor() { decide(@desk.undecided_minor(), :accept) }
 
 pub fn keep_wording(rewording: Rewording) {
-  rework(saved => saved.redraft(it => it.reword_like(rewording.later, rewording.earlier_wording)))
+  rework(saved => saved.redraft(it => it.reword_like(rewording.later, rewording.earlier.wording)))
 }
 
 // Returns the new warning's id.

@@ -30,6 +30,8 @@ path { fill: none; stroke: var(--level); stroke-width: 5px; vector-effect: non-s
 
 .caption { display: flex; align-items: baseline; justify-content: space-between; gap: 0.5rem; }
 .caption button { flex: none; }
+.pair { margin: 0 0 0.2rem; font-size: 0.78rem; }
+.pair b { font-weight: 600; }
 
 /* A wording is a sentence or two, so the count of changed paragraphs says nothing. */
 .wording :global(.prose-toolbar) { display: none; }

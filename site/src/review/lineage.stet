@@ -3,6 +3,7 @@ import extra/diff_view
 import extra/prose_diff
 import ../rules/changes { Change }
 import ../rules/descent { Rewording, descends }
+import ../rules/terms { Terms }
 import ../rules/warnings { Warning }
 import ../words/clock
 import ../words/phrases
@@ -23,12 +24,14 @@ view Side(warnings: [Warning], label: Str, nothing: Str) {
       <li class="warning" data-level={warning.terms.level.name}>
         <b>"{warning.terms.level.label}: {phrases.districts(warning.districts)}"</b>
         " "
-        <span>{clock.short_span(warning.terms.from, warning.terms.to)}</span>
+        <span>{hours(warning.terms)}</span>
       </li>
     }
     if warnings.is_empty() { <li class="nothing">{nothing}</li> }
   </ul>
 }
+
+fn hours(terms: Terms) -> Text { clock.short_span(terms.from, terms.to) }
 
 // Each side shares its height equally among its warnings, so their middles are known.
 view Links(change: Change) {
@@ -46,6 +49,7 @@ view Links(change: Change) {
 fn middle(at: Int, count: Int) -> Int { (at * 100 + 50) / count }
 
 pub view Wording(rewording: Rewording, on.keep) {
+  live earlier = rewording.earlier
   live later = rewording.later
 
   <div class="wording">
@@ -53,8 +57,12 @@ pub view Wording(rewording: Rewording, on.keep) {
       <small>"Wording for {phrases.districts(@later.districts)}"</small>
       <button class="link small" on.click={on.keep()}>"Keep the earlier wording"</button>
     </div>
+    <p class="pair">
+      <b>"{@later.terms.level.label} {hours(@later.terms)}"</b>
+      ", in place of {@earlier.level.name} {hours(@earlier)}"
+    </p>
     <diff_view.Prose
-      before={prose_diff.from_text(rewording.earlier_wording)}
+      before={prose_diff.from_text(@earlier.wording)}
       after={prose_diff.from_text(@later.terms.wording)}
       whole_text={true}
     />

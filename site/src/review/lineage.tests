@@ -7,7 +7,7 @@ with test_tabs
 
 fn boxes(tab: BrowserTab) -> List<Text> { tab.texts(css(".wording .pair")) }
 
-fn keep_first(tab: BrowserTab) { tab.click(css(".lineage + .wording .caption button")) }
+const first_button = css(".lineage + .wording .caption button")
 
 fn in_force(lines: [Text]) -> List<Text> { lines.filter(line => line.starts_with("In force: ")) }
 
@@ -24,7 +24,7 @@ test "a red that takes over from a yellow sooner gets its own earlier words back
     ],
   )
   shown = boxes(tab)
-  keep_first(tab)
+  tab.click(first_button)
   lines = sent_lines(tab)
   expect in_force(lines) == [
     "In force: Yellow wind, Mon 1 Mar 14:00–17:00. Gusts of 20 m/s.",
@@ -47,6 +47,12 @@ test "a warning and its core that each go up a level can each keep their own wor
     "In force: Orange wind, Mon 1 Mar 10:00–16:00. Strong gusts are expected. Secure loose objects.",
     "In force: Red wind, Mon 1 Mar 12:00–14:00. Very strong gusts are expected. Avoid exposed places. Ferries may be cancelled.",
   ]
+}
+
+test "a double click keeps one warning's words, and not the next one's as well" {
+  tab = open_review(yellow_with_a_core(), [oslo(:orange, 10, 16), oslo(:red, 12, 14)])
+  tab.double_click(first_button)
+  expect boxes(tab) == ["Red Mon 12:00–14:00, in place of orange Mon 12:00–14:00"]
 }
 
 test "two warnings that swap their words are each shown as reworded" {

@@ -77,7 +77,8 @@ view Details(change: Change) {
 
   <div class="details">
     <Lineage change={change}/>
-    for at, rewording in rewordings(change) key at {
+    // With this key, a double click can't press the button of the box that comes next.
+    for rewording in rewordings(change) key (rewording.earlier, rewording.later.terms) {
       <Wording rewording={rewording} on.keep={keep_wording(rewording)}/>
     }
     <ul class="proposals bare">

@@ -1,9 +1,10 @@
 // Which issued warning each drafted one comes from, within a change.
 import ./changes { Change }
+import ./pairing { Pair, pairs }
 import ./proposals { Proposal }
 import ./terms { Terms }
 import ./warnings { Warning }
-import ./weather { District }
+import ./weather { District, Hazard }
 
 pub fn descends(later: Warning, earlier: Warning, change: Change) -> Bool {
   if change.issued.size == 1 or change.drafted.size == 1 or later.terms == earlier.terms {
@@ -19,16 +20,15 @@ pub fn descends(later: Warning, earlier: Warning, change: Change) -> Bool {
     and later.districts.any(district => earlier.districts.has(district))
 }
 
-// A drafted warning, in just the districts that were given these words in its place.
-pub data Rewording { later: Warning, earlier_wording: Text }
+// An issued warning and a drafted one with other words, in just the districts that pair them. The
+// review shows each as a box.
+pub data Rewording { earlier: Terms, later: Warning }
 
 // Whether a district that trades one warning for the other keeps its words, or is shown that it
 // doesn't.
 spec fn is_shown(earlier: Terms, later: Terms, district: District, boxes: [Rewording]) -> Bool {
   earlier.wording == later.wording or any box in boxes {
-    box.earlier_wording == earlier.wording
-      and box.later.terms == later
-      and box.later.districts.has(district)
+    box.earlier == earlier and box.later.terms == later and box.later.districts.has(district)
   }
 }
 
@@ -48,25 +48,56 @@ pub fn rewordings(change: Change) -> List<Rewording> {
     }
   }
 
-  var found = List<Rewording>()
-  for later in change.drafted {
-    sources = change.issued.filter(earlier => descends(later, earlier, change))
-    for wording in Set.of(sources.map(earlier => earlier.terms.wording)) {
-      alike = sources.filter(earlier => earlier.terms.wording == wording)
-      districts = change.proposals
-        .filter(proposal => alike.any(earlier => replaces_wording(later, earlier, proposal)))
-        .map(proposal => proposal.district)
-      if districts.is_empty() { continue }
-      found.push(Rewording { later: Warning { ..later, districts }, earlier_wording: wording })
+  // A box only offers a district the words of a warning that it loses, for one that it gains.
+  claim every box in result {
+    box.later.hazard == change.hazard
+      and box.earlier.wording != box.later.terms.wording
+      and every district in box.later.districts {
+        any proposal in change.proposals {
+          proposal.district == district
+            and proposal.ended.has(box.earlier)
+            and proposal.begun.has(box.later.terms)
+        }
+      }
+  }
+
+  boxes_for(change.hazard, reworded_pairs(change.proposals))
+}
+
+fn reworded_pairs(proposals: [Proposal]) -> List<(Pair, District)> {
+  claim every it in result {
+    it.0.is_reworded() and any proposal in proposals {
+      proposal.district == it.1
+        and proposal.ended.has(it.0.earlier)
+        and proposal.begun.has(it.0.later)
     }
   }
 
-  found
+  claim every proposal in proposals {
+    every pair in pairs(proposal.ended, proposal.begun) {
+      not pair.is_reworded() or result.has((pair, proposal.district))
+    }
+  }
+
+  proposals.flat_map(proposal => {
+    pairs(proposal.ended, proposal.begun)
+      .filter(pair => pair.is_reworded())
+      .map(pair => (pair, proposal.district))
+  })
 }
 
-// Whether the district trades the one for the other, and gets words that it didn't have.
-fn replaces_wording(later: Warning, earlier: Warning, proposal: Proposal) -> Bool {
-  proposal.ended.has(earlier.terms)
-    and proposal.begun.has(later.terms)
-    and proposal.ended.all(terms => terms.wording != later.terms.wording)
+// Districts that have the same pair share a box.
+fn boxes_for(hazard: Hazard, found: [(Pair, District)]) -> List<Rewording> {
+  claim every box in result {
+    box.later.hazard == hazard and every district in box.later.districts {
+      found.has((Pair { earlier: box.earlier, later: box.later.terms }, district))
+    }
+  }
+
+  claim every it in found { is_shown(it.0.earlier, it.0.later, it.1, result) }
+
+  Set.of(found.map(it => it.0)).keys().map(pair => {
+    districts = found.filter(it => it.0 == pair).map(it => it.1)
+    Rewording { earlier: pair.earlier, later: Warning { hazard, districts, terms: pair.later } }
+  })
 }

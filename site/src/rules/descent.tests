@@ -29,7 +29,7 @@ test "a district that moves from one shared warning to another is traced to both
 test "a merger with new words offers each district its own earlier wording" {
   issued = [wind(:agder, :red, 4, 7, wording: "One."), wind(:oslo, :red, 4, 7, wording: "Two.")]
   change = compare(issued, [wind(:agder, :red, 4, 7), wind(:oslo, :red, 4, 7)])[0]
-  expect rewordings(change).map(rewording => rewording.earlier_wording) == ["One.", "Two."]
+  expect rewordings(change).map(rewording => rewording.earlier.wording) == ["One.", "Two."]
   expect rewordings(change).map(rewording => rewording.later.districts) == [[:agder], [:oslo]]
 }
 
@@ -47,7 +47,7 @@ test "keeping a wording gives it back to each district that's named, and changes
   issued = only_issued.first_items(8).map(sketch => sketch.notice(0))
   drafted = shared_out(only_drafted)
   for rewording in compare(issued, drafted).flat_map(rewordings) {
-    (later, wording) = (rewording.later, rewording.earlier_wording)
+    (later, wording) = (rewording.later, rewording.earlier.wording)
     var draft = Draft(gather(drafted))
     draft.reword_like(later, wording)
     for hazard in Hazard.all {
@@ -112,8 +112,9 @@ test "each district's boxes set its warnings against the most alike, and against
   for change in compare(shared_out(only_issued), shared_out(only_drafted)) {
     for proposal in change.proposals {
       boxes = rewordings(change).filter(box => box.later.districts.has(proposal.district))
-      expect Set.of(boxes.map(box => (box.earlier_wording, box.later.terms)))
-        == Set.of(plain_boxes(proposal).map(((earlier, later)) => (earlier.wording, later)))
+      expected = plain_boxes(proposal)
+      expect boxes.size == expected.size
+        and Set.of(boxes.map(box => (box.earlier, box.later.terms))) == Set.of(expected)
     }
   }
 }

@@ -107,11 +107,34 @@ pub fn Draft.apply(edit self, id: Int, change: Edit) {
   if edit @items.first_where(item => item.id == id) is some(item) { item.warning = warning }
 }
 
+spec fn Draft.gives(self, notice: Notice) -> Bool {
+  any item in @items { tidied(item.warning).gives(notice) }
+}
+
+// Whether a warning gives this notice, once what it shares with `like` has the other wording.
+spec fn gives_reworded(warning: Warning, like: Warning, wording: Text, notice: Notice) -> Bool {
+  (tidied(warning).gives(notice) and not like.gives(notice))
+    or (tidied(warning).gives(Notice { ..notice, terms: like.terms })
+      and tidied(Warning { ..like, terms: Terms { ..like.terms, wording } }).gives(notice))
+}
+
 // Rewords every warning that goes out on the same terms as this one, in this one's districts. Any
 // other districts are split off, and keep the words that they have.
 pub fn Draft.reword_like(edit self, like: Warning, wording: Str) {
+  claim every notice: Notice {
+    @gives(notice) == any item in old @items { gives_reworded(item.warning, like, wording, notice) }
+  }
+
   var left_over = List<Warning>()
-  for edit item in @items {
+  spec before = @items
+  for at, edit item in @items {
+    invariant every i in at..@items.size { @items[i] == before[i] }
+    invariant every notice: Notice {
+      (any i in 0..at { gives_reworded(before[i].warning, like, wording, notice) })
+        == ((any i in 0..at { tidied(@items[i].warning).gives(notice) })
+          or any rest in left_over { tidied(rest).gives(notice) })
+    }
+
     if item.warning.hazard != like.hazard or tidied(item.warning).terms != like.terms { continue }
     named = item.warning.districts.filter(district => like.districts.has(district))
     others = item.warning.districts.filter(district => not like.districts.has(district))
@@ -124,7 +147,12 @@ pub fn Draft.reword_like(edit self, like: Warning, wording: Str) {
     item.warning.terms.wording = wording
   }
 
-  for warning in left_over { _ = @add(warning) }
+  spec kept = @items.map(item => item.warning)
+  for at, warning in left_over {
+    invariant @items.map(item => item.warning) == kept + left_over[..at]
+
+    _ = @add(warning)
+  }
 }
 
 // Pasted text may break its lines in other ways, which a bulletin's text wouldn't indent.

@@ -1,5 +1,6 @@
 // What becomes of one lane, and how much that matters to the people who live there. The
 // forecaster's review and the public's messages are both described by this, so they can't disagree.
+import ./pairing { pairs }
 import ./shifts { Shift }
 import ./terms { Terms, level_at }
 import ./weather { Level }
@@ -150,6 +151,10 @@ pub fn Revision.headline(self) -> Headline {
 
   // The other words are true as well.
   claim (result is :reworded | :restated) == (@weight() == :minor)
+  claim if result == :restated {
+    every pair in pairs(@ended(), @begun()) { pair.earlier.wording == pair.later.wording }
+  }
+
   claim (result == :revised) == (@weight() == :covered)
   claim (result is :cancelled | :repeated) == every terms in @after { @before.has(terms) }
   claim (result == :repeated) == @is_repeat()
@@ -187,8 +192,13 @@ pub fn Revision.headline(self) -> Headline {
   if found.any(shift => shift.after != :clear) { return :lowered }
   if not found.is_empty() { return :shortened }
   if @weight() == :covered { return :revised }
-  is_reworded = @begun().any(terms => not @before.any(earlier => earlier.wording == terms.wording))
-  if is_reworded { :reworded } else { :restated }
+  if @is_reworded() { :reworded } else { :restated }
+}
+
+// A warning that's added under another has nothing to be paired with, but may bring new words.
+fn Revision.is_reworded(self) -> Bool {
+  pairs(@ended(), @begun()).any(pair => pair.is_reworded())
+    or @begun().any(terms => not @before.any(earlier => earlier.wording == terms.wording))
 }
 
 // A yellow morning that gives way to an orange afternoon raises no hour that had a warning. It's

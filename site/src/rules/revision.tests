@@ -18,6 +18,11 @@ expect judge([orange], [spell(:orange, 4, 10, wording: "Storm.")]) == (:reworded
 expect judge([orange], [spell(:orange, 4, 7), spell(:orange, 7, 10)]) == (:restated, :minor)
 expect judge([orange], [orange]) == (:repeated, :unchanged)
 
+test "a warning that's added under one of its level is reworded only if it has new words" {
+  expect judge([orange], [orange, spell(:orange, 5, 6, wording: "Storm.")]) == (:reworded, :minor)
+  expect judge([orange], [orange, spell(:orange, 5, 6)]) == (:restated, :minor)
+}
+
 test "one worse hour outweighs any amount of easing" {
   expect judge([orange], [spell(:yellow, 4, 9), spell(:red, 9, 10)]) == (:raised, :urgent)
 }
