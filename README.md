@@ -40,6 +40,14 @@ Each pair whose wordings differ has a box, which names both warnings' levels and
 just that drafted warning, in the box's districts, which may split it. A minor change with a box is
 "Reworded". So is one that only adds new words under a warning that stands.
 
+## Headings
+
+A district's separate changes are those that the review would find if no other district had any, and each
+is labelled alone. A message is headed by the first of these that one of them has: raised, new, extended,
+moved, lowered, shortened, cancelled, revised, reworded, restated. So is a card that holds several, where
+"restated" reads "Same level". A message is URGENT if any hour goes up, and "partly cancelled" if it's
+headed cancelled and some warning still stands.
+
 ## Repeating a warning
 
 Each message in Sent has a **Repeat** button, unless it's a cancellation. It asks first, naming the
@@ -143,6 +151,9 @@ what they say was withdrawn, raised or lowered is taken on trust.
   out from those each time that it's shown.
 - Whatever a desk sends, repeats or takes over, its messages stay numbered from 1 with no gap, so no two
   share a number. Its record always passes the check for damage that taking over makes.
+- A message that begins a warning is headed by the most important of its separate changes, and any
+  other as a cancellation or a repeat. It's raised, new, extended or moved exactly when some hour goes
+  up, and is only revised, reworded or restated if no hour's level changes.
 - A message links to just the messages in force for its districts and hazard.
 - It's a cancellation if nothing is left standing, and an alert if nothing stood before. No other
   message is called either.
@@ -200,6 +211,8 @@ none rules out a step that crashes or never finishes.
 - The messages' cards. On random warnings, the cards and the copied text are read back from the
   page, and compared with a plain model of what each district must be told (`audience.tests`).
 - Which differences are grouped as one change, and whether that's called a split or a merger.
+- That the changes behind a heading are the ones that she accepted. Random messages and cards are compared
+  with a review of each district alone (`summary.tests`).
 - That the clock is read again at the moment of sending, so that nothing goes out if the hour has
   ended meanwhile and that alters the messages.
 - That a bulletin that's shown as sent outlasts a reload, and that its numbers aren't used again. Two

@@ -9,15 +9,14 @@ import ../words/phrases
 // `key_hour` is an hour in which the change can be seen on a map.
 pub data Summary { change: Change, headline: Headline, weight: Weight, key_hour: Int }
 
-// Whether its label is true of one district, and plays down what happens in none.
+// Whether its headline and its weight are each true of some district, and play down what happens in
+// none.
 pub spec fn Summary.is_frank(self, issued: [Notice]) -> Bool {
-  (any proposal in @change.proposals {
-    proposal.revision(issued).headline() == @headline
-      and proposal.revision(issued).weight() == @weight
-  })
+  (any proposal in @change.proposals { proposal.revision(issued).headline() == @headline })
+    and (any proposal in @change.proposals { proposal.revision(issued).weight() == @weight })
     and every proposal in @change.proposals {
       Int(proposal.revision(issued).weight()) <= Int(@weight)
-        and (proposal.revision(issued).headline() != :raised or @headline == :raised)
+        and Int(@headline) <= Int(proposal.revision(issued).headline())
     }
 }
 
@@ -35,7 +34,9 @@ fn summary_of(change: Change, issued: [Notice]) -> Summary {
 
   revisions = change.proposals.map(proposal => proposal.revision(issued))
   worst = revisions.min_by(revision => Int(revision.headline())) else panic("an empty change")
-  Summary { change, headline: worst.headline(), weight: worst.weight(), key_hour: key_hour(worst) }
+  weight =
+    revisions.map(revision => revision.weight()).max_by(it => Int(it)) else panic("an empty change")
+  Summary { change, headline: worst.headline(), weight, key_hour: key_hour(worst) }
 }
 
 fn key_hour(revision: Revision) -> Int {

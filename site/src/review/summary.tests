@@ -31,7 +31,7 @@ fn Forecasts.labels(self, hazard: Hazard, district: District, within: [Proposal]
   compare(issued, drafted)
     .flat_map(change => change.proposals)
     .filter(it => is_accepted(Notice { hazard, district, terms: (it.ended + it.begun)[0] }, within))
-    .map(it => Text(it.revision(issued).headline().name))
+    .map(it => Text(it.revision(issued).label().name))
 }
 
 const by_importance = [

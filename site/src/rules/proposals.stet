@@ -80,7 +80,11 @@ pub fn Proposal.revision(self, issued: [Notice]) -> Revision {
   }
 
   before = lane(issued, @hazard, @district)
-  Revision { before, after: before.filter(terms => not @ended.has(terms)) + @begun }
+  Revision { before, after: @applied_to(before) }
+}
+
+pub fn Proposal.applied_to(self, before: [Terms]) -> List<Terms> {
+  before.filter(terms => not @ended.has(terms)) + @begun
 }
 
 pub fn Proposal.is_rise(self, issued: [Notice]) -> Bool {

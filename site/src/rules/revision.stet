@@ -1,9 +1,14 @@
 // What becomes of one lane, and how much that matters to the people who live there. The
 // forecaster's review and the public's messages are both described by this, so they can't disagree.
+import ./changes { are_the_differences, compare }
+import ./notices { Notice }
 import ./pairing { pairs }
+import ./proposals { Proposal }
 import ./shifts { Shift }
-import ./terms { Terms, level_at }
+import ./terms { Terms, level_at, same_level }
 import ./weather { Level }
+
+part revision_proofs
 
 pub data Revision { before: List<Terms>, after: List<Terms> }
 
@@ -16,6 +21,7 @@ pub table Weight | label: Str {
   urgent         | "Urgent"
 }
 
+// These are in order of importance too, with the most important first.
 pub table Headline | label: Str {
   raised           | "Raised"
   new              | "New"
@@ -140,8 +146,81 @@ fn is_matched(warnings: [Terms], others: [Terms]) -> Bool {
 
 fn Revision.only_ends(self) -> Bool { @after.all(terms => @before.has(terms)) }
 
-// The one word that sums it up. Where several fit, it's the one that people most need to hear.
+// The one word that sums it up, which is the label of its most important change.
 pub fn Revision.headline(self) -> Headline {
+  claim never panics
+  claim @only_ends()
+    or ((any change in @separate_changes() { change.label() == result })
+      and every change in @separate_changes() { Int(result) <= Int(change.label()) })
+
+  // However the changes are told apart, no rise is played down, and none is made up.
+  claim if any hour: Int { @rises_at(hour) and level_at(@before, hour) != :clear } {
+    result == :raised
+  }
+
+  claim (result is :raised | :new | :extended | :moved) == any hour: Int { @rises_at(hour) }
+  claim if result is :revised | :reworded | :restated { @keeps_levels() }
+  claim (result == :repeated) == @is_repeat()
+  claim if @only_ends() and not @is_repeat() { result == :cancelled }
+
+  if @only_ends() { return @label() }
+  labels = @separate_changes().map(change => change.label())
+  labels.min_by(label => Int(label)) else panic("a warning begins in no change")
+}
+
+// What each change would do by itself, if the review had only this lane's to find.
+fn Revision.separate_changes(self) -> List<Revision> {
+  claim never panics
+  claim every terms in @begun() {
+    any change in result { change.begun().has(terms) }
+  }
+
+  claim every change in result {
+    change.before == @before and every hour: Int {
+      level_at(change.after, hour) == level_at(@before, hour)
+        or level_at(change.after, hour) == level_at(@after, hour)
+    }
+  }
+
+  claim every hour: Int {
+    level_at(@before, hour) == level_at(@after, hour)
+      or any change in result { level_at(change.after, hour) == level_at(@after, hour) }
+  }
+
+  (ended, begun) = (in_one_lane(@ended()), in_one_lane(@begun()))
+  proposals = compare(ended, begun).flat_map(change => change.proposals)
+  proof differences_are_its_changes(self, proposals, ended, begun)
+  changes =
+    proposals.map(proposal => Revision { before: @before, after: proposal.applied_to(@before) })
+  prove every at, change in changes {
+    every hour: Int {
+      level_at(change.after, hour)
+        == level_at(if touches(proposals[at], hour) { @after } else { @before }, hour)
+    }
+  } by {
+    settles_its_hours(self, proposals, proposals[at], change.after, hour)
+  }
+
+  prove every hour: Int {
+    level_at(@before, hour) == level_at(@after, hour)
+      or any change in changes { level_at(change.after, hour) == level_at(@after, hour) }
+  } by {
+    is_touched_or_kept(self, proposals, hour)
+  }
+
+  changes
+}
+
+// The review treats every lane alike, so it makes no difference which this is.
+fn in_one_lane(lane: [Terms]) -> List<Notice> {
+  claim is_in_one_lane(result, lane)
+
+  lane.map(terms => Notice { hazard: :wind, district: :oslo, terms })
+}
+
+// The word for it, if it's a single change. Where several fit, it's the one that people most need
+// to hear.
+pub fn Revision.label(self) -> Headline {
   claim never panics
   claim if any hour: Int { @rises_at(hour) and level_at(@before, hour) != :clear } {
     result == :raised
@@ -156,6 +235,7 @@ pub fn Revision.headline(self) -> Headline {
   }
 
   claim (result == :revised) == (@weight() == :covered)
+  claim if result is :revised | :reworded | :restated | :repeated { @keeps_levels() }
   claim (result is :cancelled | :repeated) == every terms in @after { @before.has(terms) }
   claim (result == :repeated) == @is_repeat()
   claim if result == :new { @ended().is_empty() }
