@@ -1,5 +1,5 @@
 import test_tabs { BrowserTab, css, open_tab, wait }
-import ../reading { accept_the_rest, choose, go_to, saved, send }
+import ../reading { accept_the_rest, choose, go_to, press_repeat, repeat, saved, send }
 
 with test_tabs
 
@@ -25,6 +25,14 @@ pub const usual_question =
   "They become the issued warnings, and can only be changed by further messages."
 
 pub const reminded = "{usual_question} This desk was handed over on Mon 1 Mar at 10:00. Sending from both desks would repeat message numbers."
+
+// Reads the question before repeating a message, and says no.
+fn question_before_repeating(tab: BrowserTab, number: Int) -> Text {
+  press_repeat(tab, number)
+  question = tab.texts(css("dialog p"))[0]
+  tab.click("Cancel")
+  question
+}
 
 test "handing over downloads the whole desk and alters nothing, even when storage is full" {
   tab = open_tab("/")
@@ -63,6 +71,23 @@ test "the question before sending says when the desk was handed over, until it n
   expect tab.is_visible("Sent 8 messages.")
   tab.reload()
   expect question_before_sending(tab) == usual_question
+}
+
+test "a repeat leaves the reminder on, and sending changes ends it" {
+  tab = open_tab("/")
+  choose(tab, "Hand over")
+  repeat(tab, 5)
+  var questions: List<Text> = [question_before_repeating(tab, 9)]
+  tab.reload()
+  questions.push(question_before_repeating(tab, 9))
+  questions.push(question_before_sending(tab))
+  for question in questions {
+    expect question.contains("This desk was handed over on Mon 1 Mar at 10:00")
+    expect question.contains("the other desk may have changed the warnings since")
+  }
+
+  send(tab)
+  expect question_before_repeating(tab, 10).ends_with("Nothing from the draft is sent.")
 }
 
 test "starting over ends the reminder" {
