@@ -68,6 +68,17 @@ pub fn send(tab: BrowserTab) {
   tab.click("Send")
 }
 
+// Drafts one more warning, unlike any other, accepts all that's drafted, and tries to send it.
+pub fn send_a_warning(tab: BrowserTab, wording: Str) {
+  go_to(tab, "Draft")
+  tab.click("Wind")
+  tab.click("New wind warning")
+  tab.type("Wording", wording)
+  tab.click(css(".panel-foot .primary"))
+  accept_the_rest(tab)
+  send(tab)
+}
+
 pub fn press_repeat(tab: BrowserTab, number: Int) {
   go_to(tab, "Sent")
   tab.click("Repeat message {number}")

@@ -3,7 +3,7 @@ import json
 import random
 import test_tabs { BrowserTab, css, open_blank_tab, open_tab, wait }
 import ./reading {
-  accept_the_rest, bars, go_to, numbers_shown, open_warning, progress, saved, send,
+  accept_the_rest, bars, go_to, numbers_shown, open_warning, progress, saved, send, send_a_warning,
 }
 import ./rules/desk { Desk }
 import ./rules/draft { Draft }
@@ -105,16 +105,6 @@ test "a tab whose bulletin wasn't saved goes on following the other" {
 }
 
 type Move = fill_storage | make_room | reload | undo | let_hours_pass | send_a_warning
-
-// Drafts one more warning, unlike any other, accepts all that's drafted, and tries to send it.
-fn send_a_warning(tab: BrowserTab, wording: Str) {
-  go_to(tab, "Draft")
-  tab.click("New wind warning")
-  tab.type("Wording", wording)
-  tab.click(css(".panel-foot .primary"))
-  accept_the_rest(tab)
-  send(tab)
-}
 
 fn numbers_in(bulletins: [Bulletin]) -> List<Int> {
   bulletins.flat_map(bulletin => bulletin.messages).map(message => message.number)

@@ -1,5 +1,9 @@
 import test_tabs { BrowserTab, css, open_tab, wait }
-import ../reading { accept_the_rest, choose, go_to, press_repeat, repeat, saved, send }
+import ../reading {
+  accept_the_rest, choose, go_to, open_review, oslo, press_repeat, repeat, saved, send,
+  send_a_warning,
+}
+import ./taking { give, skip_three_hours }
 
 with test_tabs
 
@@ -136,4 +140,53 @@ test "the file has the edits that a tab couldn't save, unless it has missed a bu
   accept_the_rest(other)
   send(other)
   expect handover.read(handed_over(tab))?.record.bulletins.size == 2
+}
+
+// All that can be done to a desk, and whether the reminder outlasts it.
+table Move        | keeps_reminder: Bool {
+  draft_a_warning | true
+  let_hours_pass  | true
+  reload          | true
+  repeat_newest   | true
+  send_changes    | false
+  take_over       | false
+  start_over      | false
+}
+
+test "only sending changes, taking over and starting over end the reminder, in any tab" {
+  set_time_limit(120s)
+  warnings = [oslo(:orange, 12, 20)]
+  (tab, other) = (open_review(warnings, warnings), open_tab("/"))
+  choose(other, "Hand over")
+  move = each(Move.all)
+  match move {
+    :draft_a_warning => {
+      go_to(tab, "Draft")
+      tab.click("New wind warning")
+    }
+    :let_hours_pass => skip_three_hours(tab)
+    :reload => tab.reload()
+    :repeat_newest => repeat(tab, 1)
+    :send_changes => send_a_warning(tab, "Gales.")
+    :take_over => {
+      give(tab, handover.write(saved(tab)))
+      tab.click("Take over")
+    }
+    :start_over => {
+      choose(tab, "Start the example again…")
+      tab.click("Erase and start over")
+    }
+  }
+
+  // A repeat on top of that neither ends it nor brings it back.
+  expect question_before_repeating(tab, newest(tab)).contains("handed over") == move.keeps_reminder
+  repeat(tab, newest(tab))
+  expect question_before_repeating(other, newest(other)).contains("handed over")
+    == move.keeps_reminder
+}
+
+// The last message that can be repeated.
+fn newest(tab: BrowserTab) -> Int {
+  messages = saved(tab).record.bulletins.flat_map(bulletin => bulletin.messages)
+  messages.last_where(message => message.kind() != :cancel)?.number else panic("nothing is sent")
 }
