@@ -63,7 +63,8 @@ districts. A yes sends a bulletin at the desk's hour, with one message under the
 - **It sends nothing from the draft,** and leaves the draft and her decisions as they were. So she can
   repeat in the middle of a review.
 - **It counts as a sending.** The question says if the desk is ahead of the real clock, or was handed
-  over. Nothing goes out that can't be saved, and Undo doesn't reach back past it.
+  over. Nothing goes out that can't be saved, and Undo doesn't reach back past it. But it leaves the
+  reminder of a handover on.
 - **A yes holds for the districts that she was asked about.** If another tab has changed those
   meanwhile, nothing is sent. If an hour has ended, the repeat starts from the new one. On a phone,
   earlier notices are out of sight while the question is open.
@@ -72,8 +73,9 @@ districts. A yes sends a bulletin at the desk's hour, with one message under the
 
 **Hand over,** in the Desk menu, downloads one file, named for the desk's date and hour. It has every
 bulletin, the issued warnings, the past and the draft, and alters none of them. It works when storage
-is full. Until this desk next sends, takes over or starts over, the question before sending says when
-it was handed over, and that sending from both desks would repeat numbers. She may still send.
+is full. Until this desk next sends changes, takes over or starts over, the question before sending or
+repeating says when it was handed over, that the other desk may have changed the warnings since, and that
+sending from both desks would repeat numbers. She may still send.
 
 **Take over…** reads such a file in the next forecaster's browser.
 

@@ -67,9 +67,9 @@ pub live open_count = @summaries.count(item => progress_of(item.change) == :open
 pub live can_undo = @history.can_undo()
 pub live can_redo = @history.can_redo()
 
-// Sending ends the reminder, in whichever tab, by adding a bulletin.
+// Sending changes ends the reminder, in whichever tab, by adding their bulletin. A repeat doesn't.
 pub live handed_over_at: Hour? = match @reminder.value {
-  some(noted) if noted.bulletin_count >= @desk.record.bulletins.size => noted.hour
+  some(noted) if not @desk.record.has_changes_after(noted.bulletin_count) => noted.hour
   else => none
 }
 

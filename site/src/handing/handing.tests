@@ -28,7 +28,7 @@ pub fn question_before_sending(tab: BrowserTab) -> Text {
 pub const usual_question =
   "They become the issued warnings, and can only be changed by further messages."
 
-pub const reminded = "{usual_question} This desk was handed over on Mon 1 Mar at 10:00. Sending from both desks would repeat message numbers."
+pub const reminded = "{usual_question} This desk was handed over on Mon 1 Mar at 10:00, and the other desk may have changed the warnings since. Sending from both desks would repeat message numbers."
 
 // Reads the question before repeating a message, and says no.
 fn question_before_repeating(tab: BrowserTab, number: Int) -> Text {
@@ -58,7 +58,7 @@ test "the file is named for the desk's own date and hour, in Norway" {
   expect tab.downloads()[0].name == "desk-2027-03-02-0000.json"
 }
 
-test "the question before sending says when the desk was handed over, until it next sends" {
+test "the question before sending says when the desk was handed over, until it sends changes" {
   (tab, other) = (open_tab("/"), open_tab("/"))
   choose(tab, "Hand over")
   wait(1h)

@@ -94,7 +94,7 @@ pub fn cautions() -> Text {
 fn reminder(handed_over_at: Int?) -> Text {
   hour = handed_over_at else return ""
   when = "{clock.day(hour)} at {clock.time_of_day(hour)}"
-  " This desk was handed over on {when}. Sending from both desks would repeat message numbers."
+  " This desk was handed over on {when}, and the other desk may have changed the warnings since. Sending from both desks would repeat message numbers."
 }
 
 table explain(refusal: Refusal) -> Str {

@@ -140,15 +140,13 @@ test "a repeat is handed over like any message, and the question before the next
   b.click("Take over")
   for tab in [a, b] { expect copied_bulletins(tab)[1..] == [fifth_again] }
 
-  press_repeat(a, 8)
-  expect question(a).ends_with(
-    " is sent. This desk was handed over on Mon 1 Mar at 10:00. Sending from both desks would repeat message numbers."
-  )
-
-  // Like any sending, it ends the reminder.
-  a.click("Send")
-  press_repeat(a, 10)
-  expect question(a).ends_with("Nothing from the draft is sent.")
+  for number in [8, 10] {
+    press_repeat(a, number)
+    expect question(a).ends_with(
+      " is sent. This desk was handed over on Mon 1 Mar at 10:00, and the other desk may have changed the warnings since. Sending from both desks would repeat message numbers."
+    )
+    a.click("Send")
+  }
 }
 
 test "a repeat goes out at the desk's hour, and the question says if that's ahead of the clock" {
