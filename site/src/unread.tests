@@ -1,0 +1,78 @@
+import test_tabs { BrowserTab, css, open_tab, wait }
+import ./handing/handing { handed_over }
+import ./handing/taking { after_sending_all, give, open_browser }
+import ./reading { accept_the_rest, choose, go_to, numbers_shown, saved, send_a_warning }
+
+with test_tabs
+
+const unread = "the saved desk couldn't be read"
+
+fn mentions_it(tab: BrowserTab) -> Bool { tab.screen().lower_ascii().contains(unread) }
+
+fn spoil(tab: BrowserTab, text: Str) {
+  tab.store(:local, "desk", text, is_heard: false)
+  tab.reload()
+}
+
+fn cut_short(text: Str) -> Text { text.first_bytes(text.size - 1) }
+
+fn expect_unread(tab: BrowserTab, text: Str) {
+  go_to(tab, "Sent")
+  expect tab.count(css(".bulletin")) == 0
+  expect tab.has_text(
+    css(".unread"),
+    "The saved desk couldn't be read, and warnings may still be in force.",
+  )
+  tab.click("Download the unread text")
+  expect tab.downloads().last()?.text() == text
+}
+
+fn draft_and_accept(tab: BrowserTab) {
+  go_to(tab, "Draft")
+  tab.click("New wind warning")
+  tab.click(css(".panel-foot .primary"))
+  accept_the_rest(tab)
+}
+
+fn expect_refusals(tab: BrowserTab) {
+  go_to(tab, "Messages")
+  tab.click("Send 1 message")
+  expect tab.is_visible("Nothing was sent, since {unread}.") and tab.count(css("dialog")) == 0
+  downloads = tab.downloads().size
+  choose(tab, "Hand over")
+  expect tab.is_visible("Nothing was handed over, since {unread}.")
+  expect tab.downloads().size == downloads
+}
+
+test "a desk that's cut short gives way to an empty one, which says so until she takes over" {
+  set_time_limit(120s)
+  tab = after_sending_all()
+  file = handed_over(tab)
+  text = cut_short(tab.stored(:local, "desk") else "")
+  spoil(tab, text)
+  expect tab.count(css(".bar")) == 0
+  for step in ["Draft", "Review", "Messages", "Sent"] {
+    go_to(tab, step)
+    expect tab.is_visible(css(".unread")) and tab.is_visible("Download the unread text")
+  }
+
+  draft_and_accept(tab)
+  wait(1h)
+  tab.reload()
+  other = open_browser("A")
+  for reader in [tab, other] {
+    expect_unread(reader, text)
+    expect_refusals(reader)
+  }
+
+  give(tab, file)
+  tab.click("Take over")
+  expect not mentions_it(tab) and not mentions_it(other)
+  tab.reload()
+  go_to(tab, "Sent")
+  expect not mentions_it(tab)
+  expect tab.texts(css(".bulletin h2"))
+    == ["Bulletin 2 Mon 1 Mar 10:00", "Bulletin 1 Mon 1 Mar 04:00"]
+  send_a_warning(tab, "Gales.")
+  expect numbers_shown(tab)[..2] == [19, 9]
+}
