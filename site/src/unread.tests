@@ -1,7 +1,10 @@
+import random
 import test_tabs { BrowserTab, css, open_tab, wait }
 import ./handing/handing { handed_over }
-import ./handing/taking { after_sending_all, give, open_browser }
-import ./reading { accept_the_rest, choose, go_to, numbers_shown, saved, send_a_warning }
+import ./handing/taking { after_sending_all, give, open_browser, skip_three_hours }
+import ./reading {
+  accept_the_rest, choose, go_to, numbers_shown, open_review, oslo, saved, send_a_warning,
+}
 
 with test_tabs
 
@@ -75,4 +78,70 @@ test "a desk that's cut short gives way to an empty one, which says so until she
     == ["Bulletin 2 Mon 1 Mar 10:00", "Bulletin 1 Mon 1 Mar 04:00"]
   send_a_warning(tab, "Gales.")
   expect numbers_shown(tab)[..2] == [19, 9]
+}
+
+// All that can happen to the desk without her yes to replacing it.
+type Move =
+  | draft
+  | undo
+  | invent
+  | let_hours_pass
+  | wait_an_hour
+  | fill_storage
+  | make_room
+  | reload
+
+fn make(tab: BrowserTab, move: Move) {
+  match move {
+    :draft => draft_and_accept(tab)
+    :undo => tab.press("ctrl+z")
+    :invent => {
+      choose(tab, "Invent a new forecast")
+      if tab.is_visible("Invent") { tab.click("Invent") }
+    }
+    :let_hours_pass => skip_three_hours(tab)
+    :wait_an_hour => wait(1h)
+    :fill_storage => tab.set_storage_full(true)
+    :make_room => tab.set_storage_full(false)
+    :reload => tab.reload()
+  }
+}
+
+test "however a desk is spoiled and whatever two tabs then do, it's unread until she starts over" {
+  set_time_limit(120s)
+  warnings = [oslo(:red, 12, 20, wording: "Storm i Møre.\n\"Bli inne.\"")]
+  tabs = [open_review(warnings, warnings), open_tab("/")]
+  sound = tabs[0].stored(:local, "desk") else ""
+  texts: List<Text> = [
+    "",
+    "null",
+    "\{}",
+    "\{ damaged",
+    cut_short(sound),
+    "{sound}\n{sound}",
+    sound.replace("red", "purple"),
+    sound.replace("red", "clear"),
+  ]
+  seed = each(0..8)
+  var dice = random.new(seed)
+
+  // Both tabs are open as it happens.
+  tabs[0].store(:local, "desk", texts[seed])
+  for _ in 0..5 {
+    for reader in tabs { expect_unread(reader, texts[seed]) }
+    make(tabs[dice.below(2)], Move.all[dice.below(Move.all.size)])
+  }
+
+  tabs[0].set_storage_full(false)
+  for tab in tabs {
+    tab.reload()
+    expect_unread(tab, texts[seed])
+  }
+
+  choose(tabs[0], "Start with an empty desk…")
+  tabs[0].click("Erase and start over")
+  for tab in tabs { expect not mentions_it(tab) }
+  send_a_warning(tabs[0], "Gales.")
+  tabs[0].reload()
+  expect not mentions_it(tabs[0]) and saved(tabs[0]).record.bulletins.size == 1
 }
