@@ -11,7 +11,7 @@ experimental.
 
 ## Using it
 
-It opens on an invented storm, with eight changes waiting. The chart has a row for each county and a
+A first visit opens on an invented storm, with eight changes waiting. The chart has a row for each county and a
 column for each hour, where the thin line is what was issued and the thick bar is the draft. The
 maps show any one hour.
 
@@ -101,6 +101,17 @@ sending from both desks would repeat numbers. She may still send.
   saved, or if another tab or the clock has meanwhile made the question untrue. On a phone, earlier
   notices are out of sight while the question is open.
 
+## A saved desk that can't be read
+
+The page shows an empty desk, which can take over any sound file. **The example never replaces a saved desk
+without her yes.** Until she takes over or starts over, every step says that the saved desk couldn't be read
+and that warnings may still be in force, and offers the unread text as a download. On a narrow screen that
+comes above the chart. She can draft and review, but sending and handing over are refused, with that reason.
+All this outlasts reloads, edits and passing hours, and holds in every tab.
+
+The unread text is saved inside the empty desk, so taking over or starting over erases it, as the notice
+says. It takes about a fifth more room there. So if it's over some 4.3 MB, her edits can't be saved until then.
+
 ## The rules that it keeps
 
 These are proved of every bulletin that the desk sends, in `site/src/rules/sending.stet`,
@@ -141,7 +152,8 @@ what they say was withdrawn, raised or lowered is taken on trust.
   highest level.
 - A change is labelled urgent if it raises any of its districts, and minor only if it's minor in all.
 - A bulletin of changes is refused if anything is undecided, if it has no messages, or if they aren't
-  the ones that she was asked about. Otherwise it goes out, provided that it can be saved.
+  the ones that she was asked about. Otherwise it goes out, provided that the saved desk was read, and
+  can be saved.
 - Sending it never changes the draft. What then differs from the issued warnings is just what she
   turned down, and none of it is decided.
 
@@ -169,7 +181,8 @@ what they say was withdrawn, raised or lowered is taken on trust.
 - A repeat goes to each of the picked message's districts where that message still says all that's in
   force for its hazard, and no other message is in force. It goes nowhere else.
 - It's refused if there's no such district, if they aren't the districts that she was asked about, or if
-  the message isn't this desk's. Otherwise a yes sends it, provided that the desk can be saved.
+  the message isn't this desk's. Otherwise a yes sends it, provided that the saved desk was read, and can
+  be saved.
 - It lists just the warnings in force there, and replaces just the picked message. Afterwards the same
   warnings are in force everywhere, and the next update in its districts links to it alone.
 - Its text is headed "still in force" and not URGENT, and below its links has only "Still in force" lines.
@@ -201,6 +214,9 @@ what they say was withdrawn, raised or lowered is taken on trust.
   bulletin or ends an hour, apart from the device's clock, taking over and the making of the example.
 - Discarding the draft and inventing a forecast each come after a yes, unless there's no change to
   review.
+- Text that can't be read as a desk gives an empty one, which holds just that text. Nothing is sent or
+  handed over from such a desk, and it keeps the text until it takes over or is replaced. That the page
+  opens what's saved in this way is only tested, with desks that are spoiled under two tabs (`unread.tests`).
 - Sending, repeating and taking over only succeed if the browser's storage has reported no failure in
   saving them. Putting the desk back after a failure is only tested.
 
@@ -239,8 +255,9 @@ following the others, and if one of them saves, it can't send until it's reloade
 full from the first visit, the example and its invented first bulletin are made afresh at each reload.
 On full storage, the reminder of a handover is saved once there's room, and a reload before then loses
 it. A tab that has missed another's bulletin hands over the saved desk, without its own unsaved edits.
+Once the browser's data for the site is cleared, the page can't tell that from a first visit.
 
-**Checked at run time:** a saved desk is refused if it's malformed, or has a warning with no hours,
+**Checked at run time:** a saved desk can't be read if it's malformed, or has a warning with no hours,
 level or district. One that was edited by hand and is well formed is believed. So is an edited file,
 as long as its bulletins still give its issued warnings, past and numbering.
 

@@ -85,7 +85,9 @@ html, body { background: var(--sea); }
 
 .panel [role="tablist"] { flex: none; padding-inline: 1rem; }
 
-.nearly-full { flex: none; margin: 0.9rem 1rem 0; }
+.nearly-full, .unread { flex: none; margin: 0.9rem 1rem 0; }
+.unread { display: grid; justify-items: start; gap: 0.5rem; }
+.unread p { margin: 0; }
 
 .panel [role="tabpanel"] {
   flex: 1;
@@ -188,6 +190,9 @@ dialog.take-over[open] {
 @media (max-width: 1100px) {
   .desk > main { grid-template-columns: minmax(0, 1fr); padding: 0.6rem; }
   .panel { position: static; height: auto; }
+
+  /* An empty chart mustn't be all that the first screen shows of a desk that couldn't be read. */
+  .panel:has(> .unread) { order: -1; }
   .toasts { --toasts-inset: auto 1rem 5rem auto; }
 }
 

@@ -98,15 +98,3 @@ test "the review's keys do nothing behind the help" {
   tab.click("Close")
   expect tab.is_visible("0 of 8 decided")
 }
-
-test "a saved desk that can't be read is reported" {
-  tab = open_tab("/")
-  tab.store(:local, "desk", "\{ damaged", is_heard: false)
-  tab.reload()
-  expect tab.is_visible("The saved desk couldn't be read, so this is the example.")
-
-  // The damaged text stays where it is until there's something new to save, and is then set aside.
-  expect tab.stored(:local, "desk") == "\{ damaged"
-  tab.click("Accept change")
-  expect tab.stored(:local, "desk.unread") == "\{ damaged"
-}

@@ -6,9 +6,11 @@ import ./outbox/history { History }
 import ./outbox/outbox { Outbox }
 import ./review/review { Review }
 import ./state
+import ./unread { UnreadNotice }
 
 pub view Panel() {
   <aside class="panel card">
+    <UnreadNotice/>
     if state.is_nearly_full {
       <p class="alert warning nearly-full" role="status">
         "The desk is nearly full. Once it's full, nothing can be sent until you start over, so do that on a calm day. First download any bulletins that you want to keep."

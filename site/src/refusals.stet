@@ -1,4 +1,4 @@
-// The notices that say why nothing was sent, or taken over.
+// The notices that say why nothing was sent, handed over or taken over.
 import widgets/toasts
 
 // A notice stays until she dismisses it, or until `withdraw`. Only a toast with a button can be

@@ -2,13 +2,12 @@
 import json { Json }
 import storage
 import extra/undo
-import widgets/toasts
 import ./chart/gesture { Gesture }
 import ./editor/forecast
 import ./review/summary { Progress }
 import ./rules/changes { Change }
 import ./rules/descent { Rewording }
-import ./rules/desk { Choice, Desk, Refusal, Work }
+import ./rules/desk { Choice, Desk, Refusal, Work, read }
 import ./rules/draft { Edit }
 import ./rules/example
 import ./rules/handover { Handover }
@@ -43,8 +42,13 @@ var left_as: Stage? = none
 
 pub var is_nearly_full = false
 
-live store =
-  storage.slot("desk", example.desk(@opened_at), on.outside_change: check_history(stage_of(@desk)))
+// Every text opens as some desk, so the example is only for when nothing is saved.
+live store = storage.slot(
+  "desk",
+  example.desk(@opened_at),
+  from_text: text => read(text, @opened_at),
+  on.outside_change: check_history(stage_of(@desk)),
+)
 
 // The desk's hour when it was last handed over, and how many bulletins went with it. This is saved
 // apart from the desk, so that handing over on full storage leaves the desk with no unsaved edit.
@@ -54,6 +58,7 @@ Reminder is Json
 live reminder = storage.slot<Reminder?>("handed-over", none, shows_notice: false)
 
 pub live desk: Desk = @store.value
+pub live is_unread = @desk.unread is not none
 pub live now = @desk.record.now
 pub live hours_early = @now - @device_hour
 pub live issued = @desk.record.in_force()
@@ -224,14 +229,17 @@ fn change_for_good<E>(change: pure fn(edit Desk) fails E) -> Bool {
   true
 }
 
-// Returns the desk to put in the file.
-pub fn hand_over() -> Desk {
+// Returns the desk to put in the file, or none if it only stands in for one that couldn't be read.
+pub fn hand_over() -> Desk? {
+  claim if result is some(handed) { handed.unread is none }
+
   catch_up()
 
   // A tab with edits that it couldn't save stops following the others, and may lack their
   // bulletins.
   saved = json.try_decode<Desk>(Storage.get(:local, "desk") else "") else @desk
   newest = if saved.record.bulletins.size > @desk.record.bulletins.size { saved } else { @desk }
+  if newest.unread is not none { return none }
   @reminder.set(Reminder { hour: newest.record.now, bulletin_count: newest.record.bulletins.size })
   newest
 }
@@ -267,14 +275,6 @@ task watch_the_size {
 
 // A sleeping computer doesn't count its sleep, so this looks often and doesn't wait for the hour.
 task follow_the_clock {
-  if @store.is_unreadable {
-    toasts.show(
-      "The saved desk couldn't be read, so this is the example.",
-      kind: :error,
-      duration: 0s,
-    )
-  }
-
   // Saving the example at once fixes its hours.
   if @store.found is none { @store.set(copy @desk) }
   loop {

@@ -1,16 +1,22 @@
+import json
 import random
-import test_tabs { BrowserTab, css, open_tab, wait }
+import test_tabs { BrowserTab, css, open_blank_tab, open_tab, wait }
 import ./handing/handing { handed_over }
 import ./handing/taking { after_sending_all, give, open_browser, skip_three_hours }
 import ./reading {
-  accept_the_rest, choose, go_to, numbers_shown, open_review, oslo, saved, send_a_warning,
+  accept_the_rest, choose, go_to, numbers_shown, open_review, oslo, press_repeat, saved,
+  send_a_warning,
 }
+import ./rules/desk { Desk }
+import ./words/clock
 
 with test_tabs
 
 const unread = "the saved desk couldn't be read"
 
-fn mentions_it(tab: BrowserTab) -> Bool { tab.screen().lower_ascii().contains(unread) }
+fn mentions_it(tab: BrowserTab) -> Bool {
+  tab.texts(css(".unread, .toast")).join(" ").lower_ascii().contains(unread)
+}
 
 fn spoil(tab: BrowserTab, text: Str) {
   tab.store(:local, "desk", text, is_heard: false)
@@ -68,6 +74,7 @@ test "a desk that's cut short gives way to an empty one, which says so until she
     expect_refusals(reader)
   }
 
+  expect mentions_it(tab) and mentions_it(other)
   give(tab, file)
   tab.click("Take over")
   expect not mentions_it(tab) and not mentions_it(other)
@@ -144,4 +151,56 @@ test "however a desk is spoiled and whatever two tabs then do, it's unread until
   send_a_warning(tabs[0], "Gales.")
   tabs[0].reload()
   expect not mentions_it(tabs[0]) and saved(tabs[0]).record.bulletins.size == 1
+}
+
+test "an example that couldn't be saved at first never replaces what's been saved since" {
+  tab = open_blank_tab()
+  tab.set_storage_full(true)
+  tab.visit("/")
+  tab.set_storage_full(false)
+  text = each(json.encode(Desk(clock.hour_of(Clock.now()))), "\{ damaged")
+  tab.store(:local, "desk", text)
+  tab.press("a")
+  expect tab.stored(:local, "desk") == text
+}
+
+test "nothing goes out if the desk is spoiled while she's being asked, heard of or not" {
+  tab = open_tab("/")
+  if each(false, true) {
+    press_repeat(tab, 5)
+  } else {
+    accept_the_rest(tab)
+    go_to(tab, "Messages")
+    tab.click("Send 10 messages")
+  }
+
+  tab.store(:local, "desk", "\{ damaged", is_heard: each(false, true))
+  tab.click("Send")
+  expect tab.is_visible("Nothing was sent, since {unread}.")
+  expect_unread(tab, "\{ damaged")
+}
+
+test "the desk stays unread after a no, or a taking over that can't be saved" {
+  tab = open_tab("/")
+  file = handed_over(tab)
+  spoil(tab, "\{ damaged")
+  choose(tab, "Start the example again…")
+  tab.click("Cancel")
+  tab.set_storage_full(true)
+  give(tab, file)
+  tab.click("Take over")
+  expect tab.is_visible("Nothing was taken over, since the desk couldn't be saved.")
+  expect_unread(tab, "\{ damaged")
+  tab.reload()
+  expect_unread(tab, "\{ damaged")
+}
+
+test "a phone's first screen says so, where an empty chart could pass for a calm day" {
+  tab = open_tab("/")
+  tab.resize(390, 640)
+  spoil(tab, "\{ damaged")
+  box = tab.bounding_box(css(".unread"))
+  expect box.y >= 0.0
+    and box.y + box.height <= 640.0
+    and not tab.overflows_horizontally(css("html"))
 }

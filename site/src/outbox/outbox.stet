@@ -65,6 +65,7 @@ action ask_to_send(reviewed: List<Message>) {
 
   // The clock may have been put back since the page last looked.
   state.catch_up()
+  if state.is_unread { return refusals.show(explain(:unread)) }
   count = reviewed.size.with_noun("message", "messages")
   detail =
     "They become the issued warnings, and can only be changed by further messages.{cautions()}"
@@ -98,6 +99,7 @@ fn reminder(handed_over_at: Int?) -> Text {
 }
 
 table explain(refusal: Refusal) -> Str {
+  :unread                       => "Nothing was sent, since the saved desk couldn't be read."
   :undecided                    => "Nothing was sent, since there's a new change to decide."
   :outdated or :nothing_to_send => "Nothing was sent, since the messages have changed. Please read them again."
   :unsaved                      => "Nothing was sent, since the desk couldn't be saved."

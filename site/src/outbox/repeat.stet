@@ -54,6 +54,7 @@ fn consequences(picked: Message, districts: [District]) -> Text {
 
 fn refuse(obstacle: Obstacle, picked: Message) {
   reason = match obstacle {
+    :unread => "the saved desk couldn't be read."
     :past => "all the hours in no. {picked.number} are past."
     :replaced => "no. {picked.number} has been replaced in all its districts."
     :outdated => "another tab has changed the desk meanwhile. Please pick the message again."

@@ -21,8 +21,14 @@ pub data Decision { proposal: Proposal, choice: Choice }
 // All that isn't sent yet, and so all that Undo may bring back.
 pub data Work { draft: Draft, decisions: List<Decision> = [] }
 
-pub type Desk { pub readonly record: Record, pub work: Work }
+// `unread` is the text of a saved desk that couldn't be read, which this one stands in for. It's
+// saved with the rest, so the one write that replaces this desk is also what frees its room.
+pub type Desk { pub readonly record: Record, pub work: Work, pub readonly unread: Text? = none }
   // These hold for any method that's added later, too.
+  claim every method except [take_over] { @unread == old @unread }
+  claim every method except [take_over] {
+    @unread is none or @record.bulletins == old @record.bulletins
+  }
   claim every method except [take_over] { @record.keeps_past_of(old @record) }
   claim every method { (old @record.bulletins).is_prefix_of(@record.bulletins) }
   claim every method {
@@ -37,12 +43,26 @@ pub type Desk { pub readonly record: Record, pub work: Work }
 
 pub Desk is Json
 
-pub type Refusal = undecided | nothing_to_send | outdated | unsaved
+pub type Refusal = unread | undecided | nothing_to_send | outdated | unsaved
 
 pub fn Desk.new(now: Hour) -> Desk {
   claim result.record.is_as_told() and is_numbered(result.record.bulletins)
 
   Desk { record: Record(now), work: Work { draft: Draft([]) } }
+}
+
+// The desk that a saved text opens as.
+pub fn read(text: Str, now: Hour) -> Desk {
+  claim if json.try_decode<Desk>(text) is some(saved) {
+    result == saved
+  } else {
+    result.unread == text
+      and result.record.bulletins.is_empty()
+      and result.record.entries.is_empty()
+      and result.work.draft.items.is_empty()
+  }
+
+  json.try_decode<Desk>(text) else Desk { ..Desk(now), unread: text }
 }
 
 pub fn Desk.advance(edit self, hour: Hour) {
@@ -233,7 +253,8 @@ pub fn Desk.messages(self) -> List<Message> { compose(@record, @settled()) }
 // another tab, they may no longer be the right ones, and then nothing goes out.
 pub fn Desk.send(edit self, reviewed: [Message]) {
   claim succeeds
-    == ((old self).undecided().is_empty()
+    == (old @unread is none
+      and (old self).undecided().is_empty()
       and not reviewed.is_empty()
       and (old self).messages() == reviewed)
   claim if fails { identical(self, old self) }
@@ -249,6 +270,7 @@ pub fn Desk.send(edit self, reviewed: [Message]) {
     every notice: Notice { @differs_in(notice) == (old self).has_chosen(:keep, notice) }
   }
 
+  if @unread is not none { fail Refusal.unread }
   if not @undecided().is_empty() { fail Refusal.undecided }
   if @messages() != reviewed { fail Refusal.outdated }
   if reviewed.is_empty() { fail Refusal.nothing_to_send }
@@ -259,7 +281,10 @@ pub fn Desk.send(edit self, reviewed: [Message]) {
 
 // Sends a message again, provided that it would go to the districts that she was asked about.
 pub fn Desk.repeat(edit self, picked: Message, asked: [District]) {
-  claim succeeds == (repeat_of(old @record, picked) returns message and message.districts == asked)
+  claim succeeds
+    == (old @unread is none
+      and repeat_of(old @record, picked) returns message
+      and message.districts == asked)
   claim if fails { identical(self, old self) }
 
   // The brief's promises are kept, and the settled picture is just what was already issued.
@@ -271,6 +296,7 @@ pub fn Desk.repeat(edit self, picked: Message, asked: [District]) {
   claim identical(@work, old @work) and @record.now == old @record.now
   claim every notice: Notice { @differs_in(notice) == (old self).differs_in(notice) }
 
+  if @unread is not none { fail Obstacle.unread }
   message = repeat_of(@record, picked)
   if message.districts != asked { fail Obstacle.outdated }
   repeating.send(edit @record, message)
@@ -299,7 +325,10 @@ pub fn Desk.take_over(edit self, file: Handover, asked: Question, kept: [Place],
     }
   }
 
-  claim if succeeds { @work.decisions.is_empty() and @work != old @work }
+  claim if succeeds {
+    @work.decisions.is_empty() and @work != old @work and @unread is none
+  }
+
   claim if succeeds {
     every notice: Notice {
       @drafted().has(notice)
@@ -338,6 +367,7 @@ pub fn Desk.take_over(edit self, file: Handover, asked: Question, kept: [Place],
 
   picked = kept.filter(place => asked.offers(place))
   @work = Work { draft: takeover.combine(@work.draft, file.draft, picked) }
+  @unread = none
   spec before = @record
   @record = file.record.as_of(@record.now)
   prove every told: Notice {

@@ -16,6 +16,9 @@ pub type Handover { pub readonly record: Record, pub readonly draft: Draft }
 
 // Her decisions aren't handed over, since the next forecaster makes her own.
 pub fn write(desk: Desk) -> Text {
+  // A desk that only stands in for another would pass for one with no warnings.
+  proved require desk.unread is none
+
   draft = desk.work.draft.items.map(item => item.warning)
   json.encode(Contents { record: desk.record, draft })
 }

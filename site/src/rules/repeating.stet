@@ -9,7 +9,7 @@ import ./sending { Slot, keeps_promises, level }
 import ./terms { Hour, Terms, same_level }
 import ./weather { District }
 
-pub type Obstacle = past | replaced | outdated | unsaved
+pub type Obstacle = unread | past | replaced | outdated | unsaved
 
 // Whether this is one of the message's warnings, less the hours that are past.
 spec fn is_left_of(rest: Terms, revision: Revision, now: Hour) -> Bool {
