@@ -1,6 +1,7 @@
-import test_tabs { BrowserTab, css }
-import ./handing/taking { after_sending_all }
-import ./reading { numbers_shown, press_repeat }
+import test_tabs { BrowserTab, css, open_tab }
+import ./handing/handing { handed_over }
+import ./handing/taking { after_sending_all, give }
+import ./reading { choose, go_to, numbers_shown, open_review, oslo, press_repeat, repeat }
 
 with test_tabs
 
@@ -27,4 +28,48 @@ test "of seven refused repeats only the last shows, and it doesn't cover the nex
   tab.click("Send")
   expect numbers_shown(tab)[0] == 19 and tab.texts(css("#message-19 .audience")) == ["To Innlandet"]
   expect refusals(tab).is_empty()
+}
+
+test "a refusal replaces the one before, whatever each is about" {
+  tab = open_tab("/")
+  tab.set_storage_full(true)
+  for _ in 0..2 {
+    give(tab, "")
+    expect refusals(tab).size == 1 and refusals(tab)[0].starts_with("Nothing was taken over")
+    repeat(tab, 1)
+    expect refusals(tab).size == 1 and refusals(tab)[0].starts_with("Nothing was sent")
+  }
+}
+
+type Asking = send | repeat | take_over | invent | discard | skip | start_over
+
+test "no kind of notice covers any question, at any width, and they're all there after a no" {
+  set_time_limit(120s)
+  tab = open_review([oslo(:yellow, 12, 20)], [oslo(:red, 12, 20)])
+  tab.set_storage_full(true)
+  tab.click("Accept change")
+  give(tab, "")
+  file = handed_over(tab)
+  match each(Asking.all) {
+    :send => {
+      go_to(tab, "Messages")
+      tab.click("Send 1 message")
+    }
+    :repeat => press_repeat(tab, 1)
+    :take_over => give(tab, file)
+    :invent => choose(tab, "Invent a new forecast")
+    :discard => choose(tab, "Discard the draft")
+    :skip => choose(tab, "Let 3 hours pass…")
+    :start_over => choose(tab, "Start with an empty desk…")
+  }
+
+  // So low a window leaves a notice nowhere else to go.
+  for width in [320, 390, 768, 1024, 1280, 1920] {
+    tab.resize(width, 320)
+    expect_uncovered(tab)
+  }
+
+  tab.click("Cancel")
+  expect refusals(tab).size == 1
+    and tab.is_visible("Your changes couldn't be saved on this device.")
 }
