@@ -66,8 +66,7 @@ districts. A yes sends a bulletin at the desk's hour, with one message under the
   over. Nothing goes out that can't be saved, and Undo doesn't reach back past it. But it leaves the
   reminder of a handover on.
 - **A yes holds for the districts that she was asked about.** If another tab has changed those
-  meanwhile, nothing is sent. If an hour has ended, the repeat starts from the new one. On a phone,
-  earlier notices are out of sight while the question is open.
+  meanwhile, nothing is sent. If an hour has ended, the repeat starts from the new one.
 
 ## Handing over
 
@@ -98,8 +97,7 @@ sending from both desks would repeat numbers. She may still send.
 - **Afterwards every change is undecided,** and is set against what's now issued. Numbers and links
   carry on, nothing is sent, and Undo doesn't reach back past taking over.
 - **A no or a refusal changes nothing,** Undo included. Nor is anything taken over if it can't be
-  saved, or if another tab or the clock has meanwhile made the question untrue. On a phone, earlier
-  notices are out of sight while the question is open.
+  saved, or if another tab or the clock has meanwhile made the question untrue.
 
 ## A saved desk that can't be read
 
@@ -265,8 +263,10 @@ as long as its bulletins still give its issued warnings, past and numbering.
 
 - **A bulletin that can't be saved isn't sent.** The issued warnings, the numbering, the draft, her
   decisions and Undo stay as they were, so she can try again.
-- **A notice that nothing was sent, or taken over, stays** until she dismisses it, or until a later
-  sending or taking over succeeds.
+- **A notice that nothing was sent, handed over or taken over stays** until she dismisses it, a new
+  refusal replaces it, or a later sending or taking over succeeds. It also goes with a desk that couldn't
+  be read.
+- **No notice covers a question,** at any width. They're out of sight until it's answered.
 - **Changes that she turned down outlast sending.** Sending leaves the draft as it is, so they're
   undecided again, and are set against what's now issued. Nothing that she accepted is left to
   review. Undo doesn't reach back past a sending.

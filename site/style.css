@@ -136,6 +136,9 @@ html, body { background: var(--sea); }
 /* A toast that stays until it's dismissed mustn't cover the panel's buttons. */
 .toasts { --toasts-inset: auto auto 1rem 1rem; }
 
+/* Stet moves notices into an open dialog. They could cover a question, so they wait for its answer. */
+[role="alertdialog"] > :is(.toasts, #notices) { display: none; }
+
 /* A refusal needs no button but its × (refusals.stet). */
 .toast button:empty { display: none; }
 
@@ -200,7 +203,4 @@ dialog.take-over[open] {
   .masthead { gap: 0.1rem 0.6rem; padding: 0.6rem 0.8rem 0.3rem; }
   .masthead h1 { flex: 1 0 80%; }
   .clock { margin: 0 auto 0 0; font-size: 0.85rem; }
-
-  /* Earlier refusals would cover the question, so they wait until it's answered. */
-  .asking .toasts { display: none; }
 }

@@ -7,7 +7,6 @@ import ./commands
 import ./handing/taking { TakeOver }
 import ./maps/maps { Maps }
 import ./masthead { Masthead }
-import ./outbox/repeat
 import ./panel { Panel }
 import ./rules/desk { Desk }
 import ./rules/example
@@ -35,11 +34,7 @@ claim never uses Desk.advance except [state.skip_ahead, state.catch_up, example.
 claim never uses Desk.take_over except [state.take_over]
 
 view Page() {
-  <div
-    class="desk"
-    class.asking={taking.is_asking or repeat.is_asking}
-    on.keydown={commands.press(event)}
-  >
+  <div class="desk" on.keydown={commands.press(event)}>
     <Masthead/>
     <main>
       <div class="pictures"><Board/><Maps/></div>

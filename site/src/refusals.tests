@@ -8,8 +8,9 @@ with test_tabs
 fn refusals(tab: BrowserTab) -> List<Text> { tab.texts(css("[data-kind=error]")) }
 
 fn expect_uncovered(tab: BrowserTab) {
-  question = tab.bounding_box(css("dialog"))
-  for notice in tab.bounding_boxes(css(".toast, #notices")) { expect not notice.overlaps(question) }
+  (question, notices) = (tab.bounding_box(css("dialog")), css(".toast, #notices"))
+  expect not tab.is_visible(notices)
+    or not tab.bounding_boxes(notices).any(it => it.overlaps(question))
 }
 
 test "of seven refused repeats only the last shows, and it doesn't cover the next question" {

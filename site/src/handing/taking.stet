@@ -11,7 +11,6 @@ import ./question { Ask }
 data Offer { file: Handover, question: Question }
 
 var offer: Offer? = none
-pub live is_asking = @offer is not none
 
 // The chooser is drawn outside the menu, which has closed by the time that she has picked a file.
 pub fn choose_file() { Window.click_match("#take-over-file", 0) }

@@ -11,8 +11,6 @@ import ../state
 import ../words/phrases
 import ./outbox
 
-pub live is_asking = ask_to_repeat.running
-
 pub view RepeatButton(message: Message) {
   <button
     class="ghost small"
