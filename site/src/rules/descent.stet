@@ -33,7 +33,13 @@ spec fn is_shown(earlier: Terms, later: Terms, district: District, boxes: [Rewor
 }
 
 pub fn rewordings(change: Change) -> List<Rewording> {
-  // No words are replaced unseen, and none take their place unseen.
+  claim every proposal in change.proposals {
+    every pair in pairs(proposal.ended, proposal.begun) {
+      is_shown(pair.earlier, pair.later, proposal.district, result)
+    }
+  }
+
+  // However they're paired, no words are replaced unseen, and none take their place unseen.
   claim every proposal in change.proposals {
     every earlier in proposal.ended {
       proposal.begun.is_empty()
