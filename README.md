@@ -38,7 +38,8 @@ A tie that remains goes to the same wording, and then to the earliest end.
 
 Each pair whose wordings differ has a box, which names both warnings' levels and hours. Its button rewords
 just that drafted warning, in the box's districts, which may split it. A minor change with a box is
-"Reworded". So is one that only adds new words under a warning that stands.
+"Reworded". So is one that only adds new words under a warning that stands. But a card that holds several
+separate changes is labelled as below, even if a box pairs a warning of one with a warning of another.
 
 ## Headings
 
@@ -137,8 +138,8 @@ what they say was withdrawn, raised or lowered is taken on trust.
 
 - She has to decide every difference between the draft and what was issued, and nothing else. No two
   decisions touch the same hour of a district's wind or snow.
-- Where a change both ends and begins warnings in a district, each of them is in a box, or is paired
-  with one that has the same words. A box only offers a district the words of a warning that it loses.
+- Where a change both ends and begins warnings in a district, each of them is in a pair, and each pair
+  whose wordings differ has a box. A box only offers a district the words of a warning that it loses.
 - Keeping a wording gives it to that drafted warning in the box's districts, and alters no other.
 - What's sent follows the draft where she accepted it, and is as issued elsewhere. Accepting one change
   gives its hours the same levels, whatever she decides about the others.
@@ -165,7 +166,8 @@ what they say was withdrawn, raised or lowered is taken on trust.
   share a number. Its record always passes the check for damage that taking over makes.
 - A message that begins a warning is headed by the most important of its separate changes, and any
   other as a cancellation or a repeat. It's raised, new, extended or moved exactly when some hour goes
-  up, and is only revised, reworded or restated if no hour's level changes.
+  up, and is only revised, reworded or restated if no hour's level changes. Putting that into words is
+  only tested, apart from "raised", "cancelled" and "still in force".
 - A message links to just the messages in force for its districts and hazard.
 - It's a cancellation if nothing is left standing, and an alert if nothing stood before. No other
   message is called either.
@@ -201,7 +203,7 @@ what they say was withdrawn, raised or lowered is taken on trust.
   the file's, and nowhere else.
 - The draft is hers where she picked that, and the file's elsewhere, and nothing is decided. No change
   that she drafted is lost without a choice, in the hours that aren't past at either desk. The list of
-  what's "Too late to keep" is only tested, and can include work that did go out (REVIEWS.md).
+  what's "Too late to keep" is only tested, and can include work that did go out (see Limits).
 
 **Proved of the page,** which relies on Stet's model of pages:
 
@@ -239,7 +241,7 @@ none rules out a step that crashes or never finishes.
 - That a message can be repeated in a district until that next hears of the hazard, and which reason a
   refusal gives. Random desks are compared with a plain model (`repeating.tests`).
 - The reminder of a handover, when the notices go, and which bulletins Sent shows.
-- That decisions outlast the hour.
+- That a decision outlasts the hour, if its change neither falls into parts nor is joined to another.
 - Norwegian time, which is compared with the time zone database for every hour from 2026 to 2037, and
   the end of tomorrow, to 2029. How far the form, dragging, the chart and the maps reach.
 - What the questions say, and the notice that the desk is nearly full.
@@ -252,12 +254,34 @@ tabs that save within a few milliseconds, one may lose. A tab with edits that it
 following the others, and if one of them saves, it can't send until it's reloaded. If the storage is
 full from the first visit, the example and its invented first bulletin are made afresh at each reload.
 On full storage, the reminder of a handover is saved once there's room, and a reload before then loses
-it. A tab that has missed another's bulletin hands over the saved desk, without its own unsaved edits.
-Once the browser's data for the site is cleared, the page can't tell that from a first visit.
+it. Once the browser's data for the site is cleared, the page can't tell that from a first visit.
 
 **Checked at run time:** a saved desk can't be read if it's malformed, or has a warning with no hours,
 level or district. One that was edited by hand and is well formed is believed. So is an edited file,
 as long as its bulletins still give its issued warnings, past and numbering.
+
+## Limits
+
+The reviews found these, and they stay as they are. REVIEWS.md has the inputs.
+
+- **The end of an hour can undo decisions.** It can join two changes into one, or part one into several,
+  and she's then asked afresh. A joined change can only be accepted whole in a district, unless she redraws.
+- **A rise under a higher warning isn't pointed out when something else eases** in the same change. That's
+  labelled by the easing, such as "Shortened". The message still lists the warning at its new level.
+- **"Too late to keep" can list work that did go out,** if a repeat or an update has since listed that
+  warning as still in force. Nothing is lost.
+- **A clock that jumps ahead isn't asked about.** The hours that it skips are past for good, with their
+  warnings and what was drafted for them, so those can't be updated, cancelled or repeated.
+- **Starting over doesn't say that warnings are still in force,** though it erases them with no message,
+  and is the only way out of a full desk.
+- **Taking over doesn't check what a message says stood before,** or how far the file's draft reaches. So
+  an edited file can make a past rise read as a rewording, or draft a warning that lasts for years.
+- **"Hand over" doesn't say when it leaves out her edits.** A tab that has missed another's bulletin hands
+  over the saved desk, without what it couldn't save itself.
+- **A yes doesn't lapse when the question's cautions change.** If another tab hands over while she's being
+  asked, or lets hours pass before a repeat, it goes out with no word of that.
+- **A very large desk is slow.** With 1,650 bulletins and 628 drafted warnings, a step takes up to 2
+  seconds, and a key in a wording 0.3.
 
 ## What the owner has decided
 
@@ -279,8 +303,8 @@ as long as its bulletins still give its issued warnings, past and numbering.
   Once it's full, nothing can be sent until she starts over.
 - **The desk never follows a clock that's put back.** While it's ahead of the real clock, the question
   before sending says by how many hours, and that those count as past. She may still send.
-- **A rise wholly under a higher warning is headed "Revised".** It's never minor, but nor is it urgent
-  or listed as held back.
+- **A rise wholly under a higher warning is labelled "Revised",** if no hour's highest level moves in the
+  same change. It's never minor, but nor is it urgent or listed as held back.
 
 ## Where the brief was silent
 
@@ -288,13 +312,13 @@ as long as its bulletins still give its issued warnings, past and numbering.
 - Times are Norwegian, and come from the device's clock. An hour is past once it has ended, so the
   hour under way can still be changed.
 - Warnings may overlap, and the highest level counts. A lowering wholly under a higher warning is
-  headed "Revised", as a rise is. A plain withdrawal isn't minor either.
+  labelled as such a rise is. A plain withdrawal isn't minor either.
 - A message replaces earlier ones only in its own districts, and repeats whatever still stands
   there. It's called a cancellation only if nothing does. That isn't how CAP's references work, so
   there's no CAP export.
 - She may turn down a rise, but the page says so beside the decision and above the messages.
 - A warning that comes back in a district within six hours of where it was has moved, and is one
-  change there. If a change falls into parts as its first hours pass, she's asked about them afresh.
+  change there.
 - A warning whose wording is left blank goes out with a standard one for its level. In a bulletin's
   text, a wording's later lines are indented, so that none can pass for an all-clear.
 
@@ -302,7 +326,7 @@ as long as its bulletins still give its issued warnings, past and numbering.
 
 `site/src/rules/` has no vars or views. Read it in this order: `terms`, `notices`, `revision`,
 `record`, `compose`, `sending`, `changes`, `desk`, `deciding`, `repeating`, `handover` and
-`takeover`. The `_proofs` files can be skipped. `state.stet` holds the saved desk, and `looking.stet`
+`takeover`. `pairing` and `descent` work out the boxes of wording. The `_proofs` files can be skipped. `state.stet` holds the saved desk, and `looking.stet`
 what's open on the screen. `words/` writes the text, and the other folders each draw one part of the page.
 
 It uses Stet's look, icons, tabs, menus, dialogs, toasts, tooltips, shortcuts, undo, diff view and the

@@ -1,5 +1,7 @@
 # Reviews
 
+Bugs 1, 3 and 4 have since been fixed, and questions 1, 7 and 9 settled. README.md lists the rest as limits.
+
 ## 9 January 2027, at 53f293f
 
 I read the code and its claims, and used the built page in Chromium.
