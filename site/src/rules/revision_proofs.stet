@@ -81,6 +81,4 @@ proof fn is_touched_or_kept(whole: Revision, proposals: [Proposal], hour: Int) {
 
   spec is_touched = any proposal in proposals { touches(proposal, hour) }
   claim is_touched or level_at(whole.before, hour) == level_at(whole.after, hour)
-
-  if not is_touched { same_level(whole.before, whole.after, hour) }
 }
