@@ -124,7 +124,9 @@ test "taking over takes away a notice that nothing was sent" {
   send(b)
   b.set_storage_full(false)
   give(b, file)
+  b.click("Cancel")
   expect b.screen().contains("Nothing was sent")
+  give(b, file)
   b.click("Take over")
   expect not b.screen().contains("Nothing was sent")
 }
