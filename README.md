@@ -11,9 +11,9 @@ experimental.
 
 ## Using it
 
-A first visit opens on an invented storm, with eight changes waiting. The chart has a row for each county and a
-column for each hour, where the thin line is what was issued and the thick bar is the draft. The
-maps show any one hour.
+A first visit opens on an invented storm, with eight changes waiting. The chart has a row for each
+county and a column for each hour, where the thin line is what was issued and the thick bar is the
+draft. The maps show any one hour.
 
 1. **Draft.** Drag on the chart to draw, move or stretch a warning, or use its form, which can also
    split and merge warnings.
@@ -109,7 +109,8 @@ comes above the chart. She can draft and review, but sending and handing over ar
 All this outlasts reloads, edits and passing hours, and holds in every tab.
 
 The unread text is saved inside the empty desk, so taking over or starting over erases it, as the notice
-says. It takes about a fifth more room there. So if it's over some 4.3 MB, her edits can't be saved until then.
+says. It takes about a fifth more room there. So if it's over some 4.3 MB, her edits can't be saved
+until then.
 
 ## The rules that it keeps
 
@@ -216,7 +217,8 @@ what they say was withdrawn, raised or lowered is taken on trust.
   review.
 - Text that can't be read as a desk gives an empty one, which holds just that text. Nothing is sent or
   handed over from such a desk, and it keeps the text until it takes over or is replaced. That the page
-  opens what's saved in this way is only tested, with desks that are spoiled under two tabs (`unread.tests`).
+  opens what's saved in this way is only tested, with desks that are spoiled under two tabs
+  (`unread.tests`).
 - Sending, repeating and taking over only succeed if the browser's storage has reported no failure in
   saving them. Putting the desk back after a failure is only tested.
 
@@ -324,10 +326,11 @@ The reviews found these, and they stay as they are. REVIEWS.md has the inputs.
 
 ## The code
 
-`site/src/rules/` has no vars or views. Read it in this order: `terms`, `notices`, `revision`,
-`record`, `compose`, `sending`, `changes`, `desk`, `deciding`, `repeating`, `handover` and
-`takeover`. `pairing` and `descent` work out the boxes of wording. The `_proofs` files can be skipped. `state.stet` holds the saved desk, and `looking.stet`
-what's open on the screen. `words/` writes the text, and the other folders each draw one part of the page.
+`site/src/rules/` has no vars or views. Read it in this order: `terms`, `notices`, `revision`, `record`,
+`compose`, `sending`, `changes`, `desk`, `deciding`, `repeating`, `handover` and `takeover`. `pairing`
+and `descent` work out the boxes of wording. The `_proofs` files can be skipped. `state.stet` holds the
+saved desk, and `looking.stet` what's open on the screen. `words/` writes the text, and the other
+folders each draw one part of the page.
 
 It uses Stet's look, icons, tabs, menus, dialogs, toasts, tooltips, shortcuts, undo, diff view and the
 file button from uploads. These parts were left:
