@@ -46,6 +46,18 @@ test "a run of typing is one step" {
   expect tab.value("Wording").starts_with("Westerly gusts of 42") and tab.is_disabled("Undo")
 }
 
+test "undo goes back 200 steps and no more" {
+  set_time_limit(120s)
+  tab = open_tab("/")
+  for _ in 0..201 { tab.click("Accept for Vestland") }
+  for _ in 0..200 {
+    expect tab.is_enabled("Undo")
+    tab.click("Undo")
+  }
+
+  expect tab.is_disabled("Undo") and tab.attribute("Accept for Vestland", "aria-pressed") == "true"
+}
+
 test "undo doesn't reach into hours that have passed since" {
   tab = open_tab("/")
   tab.click("Snow")

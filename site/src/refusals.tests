@@ -42,6 +42,37 @@ test "a refusal replaces the one before, whatever each is about" {
   }
 }
 
+test "a refusal outlasts a handover, and goes once a repeat is sent" {
+  tab = open_tab("/")
+  file = handed_over(tab)
+  for number in 1..=3 { repeat(tab, number) }
+  give(tab, file)
+  expect tab.is_visible(
+    "Nothing was taken over, since the file is older than this desk. It lacks Bulletins 2 to 4. An empty desk could take it."
+  )
+
+  replaced = "Nothing was sent, since no. 1 has been replaced in all its districts."
+  press_repeat(tab, 1)
+  expect refusals(tab).size == 1 and tab.is_visible(replaced)
+  choose(tab, "Hand over")
+  expect tab.is_visible("Give desk-2027-03-01-1000.json to the next shift.")
+  expect refusals(tab).size == 1 and tab.is_visible(replaced)
+
+  repeat(tab, 9)
+  expect tab.is_visible("Repeated no. 9 as no. 12.") and refusals(tab).is_empty()
+}
+
+test "starting over takes a refusal away only if the desk was unread, whatever its reason" {
+  tab = open_tab("/")
+  is_unread = each(false, true)
+  if is_unread { tab.store(:local, "desk", "\{ damaged") }
+  give(tab, "")
+  expect refusals(tab).size == 1
+  choose(tab, "Start with an empty desk…")
+  tab.click("Erase and start over")
+  expect refusals(tab).size == if is_unread { 0 } else { 1 }
+}
+
 type Asking = send | repeat | take_over | invent | discard | skip | start_over
 
 test "no kind of notice covers any question, at any width, and they're all there after a no" {

@@ -190,3 +190,15 @@ fn newest(tab: BrowserTab) -> Int {
   messages = saved(tab).record.bulletins.flat_map(bulletin => bulletin.messages)
   messages.last_where(message => message.kind() != :cancel)?.number else panic("nothing is sent")
 }
+
+test "either question ends with the clock, and then with the latest handover" {
+  tab = open_tab("/")
+  choose(tab, "Hand over")
+  skip_three_hours(tab)
+  choose(tab, "Hand over")
+  wait(2h)
+  cautions = "The desk is 1 hour ahead of the real clock. That hour counts as past and can't be changed. This desk was handed over on Mon 1 Mar at 13:00, and the other desk may have changed the warnings since. Sending from both desks would repeat message numbers."
+  expect question_before_repeating(tab, 5).ends_with(" Nothing from the draft is sent. {cautions}")
+  expect question_before_sending(tab) == "{usual_question} {cautions}"
+  expect tab.is_enabled("Send 10 messages")
+}

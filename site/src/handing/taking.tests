@@ -3,6 +3,7 @@ import test_tabs { BrowserTab, css, open_tab, wait }
 import ../reading {
   accept_the_rest, bars, choose, go_to, numbers_shown, open_warning, progress, saved, send,
 }
+import ../rules/weather { District }
 import ./handing { handed_over, question_before_sending, reminded, usual_question }
 
 with test_tabs
@@ -202,6 +203,38 @@ test "the question shows what she drafted for hours that are past in the file" {
       "You drafted Yellow, Mon 1 Mar 10:00–13:00. 20 cm of snow, with drifting. Allow extra time.",
       "The public was told Orange, Mon 1 Mar 10:00–13:00. 40 cm of snow, with drifting. Roads may close.",
     ]
+}
+
+test "a warning for all 15 districts names none of them, in its bulletin or in the question" {
+  (a, b) = (open_browser("A"), open_browser("B"))
+  for tab in [a, b] { empty_the_desk(tab) }
+  a.click("New wind warning")
+  for district in District.all {
+    if district != :oslo { a.click(district.label) }
+  }
+
+  a.click("Review 1 change")
+  accept_the_rest(a)
+  send(a)
+  a.click("Download bulletin 1")
+  expect a.downloads()[0].name == "warnings-1-1.txt"
+  expect a.downloads()[0].text() == """
+    Weather warnings, Mon 1 Mar 10:00. All times are Norwegian.
+
+    Alert no. 1
+    URGENT: New wind warning
+    To: All districts
+    - Yellow added, Mon 1 Mar 10:00–16:00
+    In force: Yellow wind, Mon 1 Mar 10:00–16:00. Strong gusts are expected. Secure loose objects.
+
+    """
+
+  give(b, handed_over(a))
+  expect facts(b) == [
+    "The file has 1 new bulletin, with message no. 1.",
+    "The issued level goes up in every district.",
+    no_choices,
+  ]
 }
 
 // This was written by the version before there was any handing over.

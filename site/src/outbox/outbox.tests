@@ -220,3 +220,16 @@ test "two tabs that are both about to send, send once" {
   go_to(second, "Sent")
   expect second.count(css(".bulletin")) == 2 and second.count(css(".message")) == 18
 }
+
+test "nothing is sent if another tab drafts a change while she's being asked" {
+  (tab, other) = (open_tab("/"), open_tab("/"))
+  accept_the_rest(tab)
+  go_to(tab, "Messages")
+  tab.click("Send 10 messages")
+  go_to(other, "Draft")
+  other.click("New wind warning")
+  tab.click("Send")
+  expect tab.is_visible("Nothing was sent, since there's a new change to decide.")
+  go_to(tab, "Review")
+  expect tab.is_visible("8 of 9 decided")
+}
