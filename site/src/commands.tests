@@ -3,6 +3,7 @@ import random
 import test_tabs { BrowserTab, css, open_tab, wait }
 import ./reading { accept_the_rest, bars, go_to, open_warning, progress, saved, send }
 import ./rules/desk { Desk, Work }
+import ./rules/desks { send_all }
 
 with test_tabs
 
@@ -153,16 +154,12 @@ test "undo doesn't erase work that another tab saved just before an edit" {
   expect tab.is_visible("2 of 8 decided") and tab.is_disabled("Undo")
 }
 
-// With nothing decided beforehand, this leaves the work just as it was.
-fn send_all(edit desk: Desk) {
-  desk.decide(desk.proposals(), :accept)
-  desk.send(desk.messages()) catch _ { panic("the other tab's bulletin was refused") }
-}
-
 test "undo doesn't reach back past a sending that this tab was slow to hear of" {
   tab = open_tab("/")
   open_warning(tab, "Red wind for Vestland")
   tab.click("Oslo")
+
+  // With nothing decided beforehand, sending leaves the work just as it was.
   var sent = saved(tab)
   send_all(edit sent)
   tab.store(:local, "desk", json.encode(sent), is_heard: false)

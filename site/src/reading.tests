@@ -3,10 +3,9 @@
 import json
 import test_tabs { BrowserTab, css, open_blank_tab, role }
 import ./rules/desk { Desk }
-import ./rules/draft { Draft }
+import ./rules/desks { draw, issue }
 import ./rules/notices { Notice }
 import ./rules/samples { wind }
-import ./rules/warnings { gather }
 import ./rules/weather { Level }
 import ./words/clock
 
@@ -19,10 +18,8 @@ pub fn oslo(level: Level, from: Int, to: Int, wording: Str = "") -> Notice {
 // Opens the review of a desk that has sent one picture, and has another in its draft.
 pub fn open_review(issued: [Notice], drafted: [Notice]) -> BrowserTab {
   var desk = Desk(clock.hour_of(Clock.now()))
-  desk.work.draft = Draft(gather(issued))
-  desk.decide(desk.proposals(), :accept)
-  desk.send(desk.messages()) catch _ { panic("the first bulletin was refused") }
-  desk.work.draft = Draft(gather(drafted))
+  issue(edit desk, issued)
+  draw(edit desk, drafted)
   tab = open_blank_tab()
   tab.store(:local, "desk", json.encode(desk))
   tab.visit("/")

@@ -6,10 +6,9 @@ import ./reading {
   accept_the_rest, bars, go_to, numbers_shown, open_warning, progress, saved, send, send_a_warning,
 }
 import ./rules/desk { Desk }
-import ./rules/draft { Draft }
+import ./rules/desks { draw, issue }
 import ./rules/messages { Bulletin }
 import ./rules/samples { wind }
-import ./rules/warnings { gather }
 import ./words/clock
 
 with test_tabs
@@ -155,13 +154,11 @@ fn open_desk_of(bytes: Int) -> BrowserTab {
   var desk = Desk(now - 10)
   for hour in now - 10..now {
     wording = "x".repeat(bytes / 20 - 300)
-    desk.work.draft = Draft(gather([wind(:agder, :yellow, hour, hour + 1, wording: wording)]))
-    desk.decide(desk.proposals(), :accept)
-    desk.send(desk.messages()) catch _ { panic("an old bulletin was refused") }
+    issue(edit desk, [wind(:agder, :yellow, hour, hour + 1, wording: wording)])
     desk.advance(hour + 1)
   }
 
-  desk.work.draft = Draft(gather([wind(:oslo, :red, now, now + 6, wording: "")]))
+  draw(edit desk, [wind(:oslo, :red, now, now + 6, wording: "")])
   desk.work.draft.apply(1, :reword("x".repeat(bytes - json.encode(desk).size)))
   tab = open_blank_tab()
   tab.store(:local, "desk", json.encode(desk))

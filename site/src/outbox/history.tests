@@ -2,10 +2,9 @@ import json
 import test_tabs { BrowserTab, css, open_blank_tab }
 import ../reading { go_to }
 import ../rules/desk { Desk }
-import ../rules/draft { Draft }
+import ../rules/desks { issue }
 import ../rules/notices { Notice }
 import ../rules/samples { wind }
-import ../rules/warnings { gather }
 
 with test_tabs
 
@@ -18,9 +17,7 @@ fn open_sent(count: Int) -> BrowserTab {
     agder = if number == 2 or number == count { number - 1 } else { number }
     var picture: List<Notice> = [wind(:agder, :yellow, now, now + 6, wording: "Gusts {agder}.")]
     if 2 <= number < count { picture.push(wind(:oslo, :red, now, now + 6)) }
-    desk.work.draft = Draft(gather(picture))
-    desk.decide(desk.proposals(), :accept)
-    desk.send(desk.messages()) catch _ { panic("an old bulletin was refused") }
+    issue(edit desk, picture)
   }
 
   tab = open_blank_tab()

@@ -4,10 +4,9 @@ import test_tabs { BrowserTab, css, open_blank_tab }
 import ../audience { Reading, Redrawing, expect_told, read_bulletin }
 import ../reading { go_to, send }
 import ../rules/desk { Desk }
-import ../rules/draft { Draft }
+import ../rules/desks { draw, issue }
 import ../rules/notices { Notice }
 import ../rules/samples { Sketch, wind }
-import ../rules/warnings { gather }
 import ../words/clock
 
 with test_tabs
@@ -18,13 +17,8 @@ fn this_hour() -> Int { clock.hour_of(Clock.now()) }
 // Opens the messages of a desk that has issued one picture, and accepted another in its place.
 fn open_messages(issued: [Notice], settled: [Notice]) -> BrowserTab {
   var desk = Desk(this_hour())
-  desk.work.draft = Draft(gather(issued))
-  desk.decide(desk.proposals(), :accept)
-  if not issued.is_empty() {
-    desk.send(desk.messages()) catch _ { panic("the first bulletin was refused") }
-  }
-
-  desk.work.draft = Draft(gather(settled))
+  if not issued.is_empty() { issue(edit desk, issued) }
+  draw(edit desk, settled)
   desk.decide(desk.proposals(), :accept)
   tab = open_blank_tab()
   tab.store(:local, "desk", json.encode(desk))

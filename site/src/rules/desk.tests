@@ -1,4 +1,5 @@
 import json
+import ./desks { issue, send_all }
 import ./draft { Edit }
 import ./samples { Few, Sketch, wind }
 import ./warnings { Warning }
@@ -6,9 +7,7 @@ import ./warnings { Warning }
 // Yellow was issued for Rogaland and Agder from 4 to 10. It's warning 1 in the draft.
 fn with_yellow() -> Desk {
   var desk = Desk(0)
-  desk.work.draft = Draft(gather([wind(:rogaland, :yellow, 4, 10), wind(:agder, :yellow, 4, 10)]))
-  desk.decide(desk.proposals(), :accept)
-  desk.send(desk.messages()) catch _ { panic("the first warning was refused") }
+  issue(edit desk, [wind(:rogaland, :yellow, 4, 10), wind(:agder, :yellow, 4, 10)])
   desk
 }
 
@@ -96,8 +95,7 @@ test "only a change that leaves every level alone is offered as minor" {
 
 test "a lowering isn't minor, and nor is a change that she has kept as issued" {
   var desk = edited(:set_level(:red))
-  desk.decide(desk.proposals(), :accept)
-  desk.send(desk.messages())
+  send_all(edit desk)
   desk.redraft(draft => draft.apply(1, :set_level(:orange)))
   expect desk.undecided().size == 2 and desk.undecided_minor().is_empty()
 
@@ -109,8 +107,7 @@ test "a lowering isn't minor, and nor is a change that she has kept as issued" {
 test "a warning that's raised under a higher one isn't offered as minor, or listed as held back" {
   var desk = with_yellow()
   desk.redraft(draft => _ = draft.add(gather([wind(:agder, :red, 2, 12)])[0]))
-  desk.decide(desk.proposals(), :accept)
-  desk.send(desk.messages())
+  send_all(edit desk)
   desk.redraft(draft => draft.apply(1, :set_level(:orange)))
   expect desk.undecided().map(proposal => proposal.district) == [:rogaland, :agder]
   expect desk.undecided_minor().is_empty()

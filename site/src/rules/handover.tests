@@ -1,32 +1,5 @@
+import ./desks { Move, play, send_all }
 import ./example
-import ./samples { Few, Sketch }
-import ./warnings { gather }
-
-// Accepts all that's drafted, and sends it if it's news.
-pub fn send_all(edit desk: Desk) {
-  desk.decide(desk.proposals(), :accept)
-  if desk.messages().is_empty() { return }
-  desk.send(desk.messages()) catch _ { panic("a bulletin was refused") }
-}
-
-pub type Move = draw(Sketch) | erase(Few) | wait(Few) | send
-
-pub fn play(edit desk: Desk, moves: [Move]) {
-  for move in moves.first_items(12) {
-    match move {
-      :draw(sketch) => {
-        warning = gather([sketch.notice(desk.record.now)])[0]
-        desk.redraft(draft => _ = draft.add(warning))
-      }
-      :erase(at) => {
-        id = desk.work.draft.items.get(at)?.id else continue
-        desk.redraft(draft => draft.apply(id, :remove))
-      }
-      :wait(hours) => desk.advance(desk.record.now + hours + 1)
-      :send => send_all(edit desk)
-    }
-  }
-}
 
 test "any desk's file reads back with its record and its draft" (moves: List<Move>) {
   var desk = example.desk(100)

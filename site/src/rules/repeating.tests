@@ -1,18 +1,12 @@
 import ./desk { Choice, Desk }
-import ./draft { Draft }
+import ./desks { Move, issue, play }
 import ./example
-import ./handover { Move, play, send_all }
+import ./handover
 import ./notices { Notice }
 import ./proposals { Proposal }
 import ./samples { spell, wind }
-import ./warnings { gather }
 
 fn sent(desk: Desk) -> List<Message> { desk.record.bulletins.flat_map(it => it.messages) }
-
-fn issue(edit desk: Desk, picture: [Notice]) {
-  desk.work.draft = Draft(gather(picture))
-  send_all(edit desk)
-}
 
 // No. 1 tells Agder and Oslo of orange from 4 to 10.
 fn with_orange() -> Desk {

@@ -1,8 +1,6 @@
-import ./draft { Draft }
+import ./desks { Move, draw, issue, play }
 import ./example
-import ./handover { Move, play, send_all }
 import ./samples { snow, spell, wind }
-import ./warnings { gather }
 import ./weather { Level }
 
 fn file_of(desk: Desk) -> Handover {
@@ -11,13 +9,13 @@ fn file_of(desk: Desk) -> Handover {
 
 fn drafting(desk: Desk, picture: [Notice]) -> Desk {
   var drafted = copy desk
-  drafted.work.draft = Draft(gather(picture))
+  draw(edit drafted, picture)
   drafted
 }
 
 fn sending(desk: Desk, picture: [Notice]) -> Desk {
-  var sent = drafting(desk, picture)
-  send_all(edit sent)
+  var sent = copy desk
+  issue(edit sent, picture)
   sent
 }
 
@@ -208,6 +206,6 @@ test "two desks that have drifted apart come together as a plain model says" (
   for district in District.all[..3] { expect question.rises.has(district) == risen.has(district) }
 
   // The desk carries on, and can be handed back.
-  send_all(edit desk)
+  play(edit desk, [:send])
   expect ask(other, file_of(desk), 100).bulletin_count <= 1
 }
