@@ -1,5 +1,6 @@
 import test_tabs { css, open_tab, wait }
-import ./reading { bars, go_to }
+import ./testing/pressing { go_to }
+import ./testing/reading { bars }
 
 with test_tabs
 

@@ -1,9 +1,10 @@
-import json
 import random
 import test_tabs { BrowserTab, css, open_tab, wait }
-import ./reading { accept_the_rest, bars, go_to, open_warning, progress, saved, send }
 import ./rules/desk { Desk, Work }
 import ./rules/desks { send_all }
+import ./testing/pressing { accept_the_rest, discard, go_to, open_warning, send }
+import ./testing/reading { bars, progress }
+import ./testing/storing { saved, store }
 
 with test_tabs
 
@@ -85,9 +86,7 @@ test "a discarded draft can be brought back after another tab has noticed the ho
   _ = open_tab("/")
   wait(3s)
   tab = open_tab("/")
-  tab.click("Desk")
-  tab.click("Discard the draft")
-  tab.click("Discard")
+  discard(tab)
   wait(1h)
   expect tab.is_enabled("Undo")
   tab.click("Undo")
@@ -110,7 +109,7 @@ type Move = toggle_oslo | type_words | press_idle_key | let_an_hour_pass
 fn save_next_hour_elsewhere(tab: BrowserTab) {
   var desk = saved(tab)
   desk.advance(desk.record.now + 1)
-  tab.store(:local, "desk", json.encode(desk))
+  store(tab, desk)
 }
 
 test "undo goes back through each edit and run of typing, while another tab saves the hours" {
@@ -148,7 +147,7 @@ test "undo doesn't erase work that another tab saved just before an edit" {
   tab.click("Accept change")
   var desk = saved(tab)
   desk.decide(desk.undecided_minor(), :accept)
-  tab.store(:local, "desk", json.encode(desk), is_heard: false)
+  store(tab, desk, is_heard: false)
   tab.click("Accept change")
   tab.click("Undo")
   expect tab.is_visible("2 of 8 decided") and tab.is_disabled("Undo")
@@ -162,7 +161,7 @@ test "undo doesn't reach back past a sending that this tab was slow to hear of" 
   // With nothing decided beforehand, sending leaves the work just as it was.
   var sent = saved(tab)
   send_all(edit sent)
-  tab.store(:local, "desk", json.encode(sent), is_heard: false)
+  store(tab, sent, is_heard: false)
   if each(false, true) { tab.click("Agder") }
   tab.click("Undo")
   expect saved(tab) == sent and tab.is_disabled("Undo")
@@ -183,7 +182,7 @@ test "neither Undo nor Redo changes what another tab has saved, heard of or not"
     :sends => send_all(edit desk)
   }
 
-  tab.store(:local, "desk", json.encode(desk), is_heard: each(false, true))
+  store(tab, desk, is_heard: each(false, true))
   tab.press(each("ctrl+z", "ctrl+shift+z"))
   expect saved(tab) == desk and tab.is_disabled("Undo") and tab.is_disabled("Redo")
 }

@@ -1,14 +1,16 @@
 import test_tabs { css, open_tab }
-import ./reading { accept_the_rest, bars, choose, go_to, saved, send }
+import ./testing/pressing {
+  accept_the_rest, choose, discard, empty_the_desk, go_to, restart_the_example, send,
+  skip_three_hours,
+}
+import ./testing/reading { bars }
+import ./testing/storing { saved }
 
 with test_tabs
 
 test "letting hours pass moves the desk's clock, and says so" {
   tab = open_tab("/")
-  for _ in 0..2 {
-    choose(tab, "Let 3 hours pass…")
-    tab.click("Let them pass")
-  }
+  for _ in 0..2 { skip_three_hours(tab) }
 
   expect tab.texts(css(".clock")) == ["Mon 1 Mar 16:00 in Norway 6 h ahead of the real clock"]
   expect bars(tab, "more") == ["Mon 12:00–16:00: Yellow (past)", "Mon 16:00–20:00: Yellow lifted"]
@@ -17,8 +19,7 @@ test "letting hours pass moves the desk's clock, and says so" {
 test "a discarded draft can be brought back" {
   tab = open_tab("/")
   tab.click("Accept change")
-  choose(tab, "Discard the draft")
-  tab.click("Discard")
+  discard(tab)
   expect tab.is_visible("The draft says just what was issued, so there's nothing to review.")
   tab.click("Wind")
   expect bars(tab, "vestland") == ["Tue 00:00–14:00: Orange"]
@@ -58,16 +59,14 @@ test "inventing asks over a change that she turned down, but not when there are 
   expect tab.has_text(css("dialog"), "The draft has 1 change.")
   tab.click("Cancel")
 
-  choose(tab, "Start with an empty desk…")
-  tab.click("Erase and start over")
+  empty_the_desk(tab)
   choose(tab, "Invent a new forecast")
   expect tab.count(css("dialog")) == 0 and tab.is_visible("0 of 2 decided")
 }
 
 test "an empty desk can be taken through a first bulletin, and the example brought back" {
   tab = open_tab("/")
-  choose(tab, "Start with an empty desk…")
-  tab.click("Erase and start over")
+  empty_the_desk(tab)
   expect tab.is_visible("The draft has no wind warnings.")
   go_to(tab, "Sent")
   expect tab.is_visible("Nothing has been sent yet.")
@@ -77,8 +76,7 @@ test "an empty desk can be taken through a first bulletin, and the example broug
   send(tab)
   expect tab.texts(css(".message .links span")) == ["Alert no. 1", "Alert no. 2"]
 
-  choose(tab, "Start the example again…")
-  tab.click("Erase and start over")
+  restart_the_example(tab)
   expect tab.is_visible("0 of 8 decided") and tab.count(css(".open")) == 1
 }
 

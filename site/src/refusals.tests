@@ -1,7 +1,7 @@
 import test_tabs { BrowserTab, css, open_tab }
-import ./handing/handing { handed_over }
-import ./handing/taking { after_sending_all, give }
-import ./reading { choose, go_to, numbers_shown, open_review, oslo, press_repeat, repeat }
+import ./testing/opening { after_sending_all, open_review, oslo }
+import ./testing/pressing { choose, empty_the_desk, give, go_to, handed_over, press_repeat, repeat }
+import ./testing/reading { numbers_shown }
 
 with test_tabs
 
@@ -68,8 +68,7 @@ test "starting over takes a refusal away only if the desk was unread, whatever i
   if is_unread { tab.store(:local, "desk", "\{ damaged") }
   give(tab, "")
   expect refusals(tab).size == 1
-  choose(tab, "Start with an empty desk…")
-  tab.click("Erase and start over")
+  empty_the_desk(tab)
   expect refusals(tab).size == if is_unread { 0 } else { 1 }
 }
 

@@ -1,19 +1,20 @@
 // What the page does when the browser has little or no room left to save the desk.
 import json
 import random
-import test_tabs { BrowserTab, css, open_blank_tab, open_tab, wait }
-import ./reading {
-  accept_the_rest, bars, go_to, numbers_shown, open_warning, progress, saved, send, send_a_warning,
-}
+import test_tabs { BrowserTab, css, open_tab, wait }
 import ./rules/desk { Desk }
 import ./rules/desks { draw, issue }
 import ./rules/messages { Bulletin }
 import ./rules/samples { wind }
-import ./words/clock
+import ./testing/opening { open_desk, this_hour }
+import ./testing/pressing {
+  accept_the_rest, go_to, open_warning, restart_the_example, send, send_a_warning, skip_three_hours,
+}
+import ./testing/reading { bars, numbers_shown, progress, titles }
+import ./testing/sentences { unsaved }
+import ./testing/storing { saved, store }
 
 with test_tabs
-
-const unsaved = "Nothing was sent, since the desk couldn't be saved."
 
 // The example, with all eight changes accepted, after a try at sending with no room to save.
 fn refused_tab() -> BrowserTab {
@@ -26,7 +27,7 @@ fn refused_tab() -> BrowserTab {
 
 fn expect_nothing_sent(tab: BrowserTab) {
   go_to(tab, "Sent")
-  expect tab.texts(css(".bulletin h2")) == ["Bulletin 1 Mon 1 Mar 04:00"]
+  expect titles(tab) == ["Bulletin 1 Mon 1 Mar 04:00"]
   tab.click("Wind")
   expect bars(tab, "vestland") == ["Tue 00:00–14:00: Orange"]
   go_to(tab, "Review")
@@ -113,7 +114,7 @@ test "whatever two tabs do as storage fills and clears, all that's shown as sent
   set_time_limit(120s)
   var dice = random.new(each(0..6))
   tabs = [open_tab("/"), open_tab("/")]
-  tabs[0].store(:local, "desk", json.encode(Desk(saved(tabs[0]).record.now)))
+  store(tabs[0], Desk(saved(tabs[0]).record.now))
   tabs[1].reload()
 
   for at in 0..9 {
@@ -124,11 +125,7 @@ test "whatever two tabs do as storage fills and clears, all that's shown as sent
       :make_room => tab.set_storage_full(false)
       :reload => tab.reload()
       :undo => tab.press("ctrl+z")
-      :let_hours_pass => {
-        tab.click("Desk")
-        tab.click("Let 3 hours pass…")
-        tab.click("Let them pass")
-      }
+      :let_hours_pass => skip_three_hours(tab)
       :send_a_warning => {
         send_a_warning(tab, "{at}")
         is_saved = saved(tab).record.bulletins.size > before.size
@@ -150,7 +147,7 @@ test "whatever two tabs do as storage fills and clears, all that's shown as sent
 // Opens a desk that's saved in just so many bytes, most of them in ten long-winded bulletins. One
 // new warning is drafted.
 fn open_desk_of(bytes: Int) -> BrowserTab {
-  now = clock.hour_of(Clock.now())
+  now = this_hour()
   var desk = Desk(now - 10)
   for hour in now - 10..now {
     wording = "x".repeat(bytes / 20 - 300)
@@ -160,10 +157,7 @@ fn open_desk_of(bytes: Int) -> BrowserTab {
 
   draw(edit desk, [wind(:oslo, :red, now, now + 6, wording: "")])
   desk.work.draft.apply(1, :reword("x".repeat(bytes - json.encode(desk).size)))
-  tab = open_blank_tab()
-  tab.store(:local, "desk", json.encode(desk))
-  tab.visit("/")
-  tab
+  open_desk(desk)
 }
 
 fn is_warned(tab: BrowserTab) -> Bool { tab.count(css(".nearly-full")) > 0 }
@@ -183,9 +177,7 @@ test "a desk of 4.5 MB says on every step that it's nearly full, until she start
   send(tab)
   expect tab.is_visible("Sent 1 message.") and saved(tab).record.bulletins.size == 11
   expect is_warned(tab)
-  tab.click("Desk")
-  tab.click("Start the example again…")
-  tab.click("Erase and start over")
+  restart_the_example(tab)
   expect not is_warned(tab)
 }
 

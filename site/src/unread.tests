@@ -1,14 +1,14 @@
 import json
 import random
 import test_tabs { BrowserTab, css, open_blank_tab, open_tab, wait }
-import ./handing/handing { handed_over }
-import ./handing/taking { after_sending_all, give, open_browser, skip_three_hours }
-import ./reading {
-  accept_the_rest, choose, go_to, numbers_shown, open_review, oslo, press_repeat, saved,
-  send_a_warning,
-}
 import ./rules/desk { Desk }
-import ./words/clock
+import ./testing/opening { after_sending_all, open_browser, open_review, oslo, this_hour }
+import ./testing/pressing {
+  accept_the_rest, choose, empty_the_desk, give, go_to, handed_over, press_repeat, send_a_warning,
+  skip_three_hours,
+}
+import ./testing/reading { numbers_shown, titles }
+import ./testing/storing { saved }
 
 with test_tabs
 
@@ -81,8 +81,7 @@ test "a desk that's cut short gives way to an empty one, which says so until she
   tab.reload()
   go_to(tab, "Sent")
   expect not mentions_it(tab)
-  expect tab.texts(css(".bulletin h2"))
-    == ["Bulletin 2 Mon 1 Mar 10:00", "Bulletin 1 Mon 1 Mar 04:00"]
+  expect titles(tab) == ["Bulletin 2 Mon 1 Mar 10:00", "Bulletin 1 Mon 1 Mar 04:00"]
   send_a_warning(tab, "Gales.")
   expect numbers_shown(tab)[..2] == [19, 9]
 }
@@ -145,8 +144,7 @@ test "however a desk is spoiled and whatever two tabs then do, it's unread until
     expect_unread(tab, texts[seed])
   }
 
-  choose(tabs[0], "Start with an empty desk…")
-  tabs[0].click("Erase and start over")
+  empty_the_desk(tabs[0])
   for tab in tabs { expect not mentions_it(tab) }
   send_a_warning(tabs[0], "Gales.")
   tabs[0].reload()
@@ -158,7 +156,7 @@ test "an example that couldn't be saved at first never replaces what's been save
   tab.set_storage_full(true)
   tab.visit("/")
   tab.set_storage_full(false)
-  text = each(json.encode(Desk(clock.hour_of(Clock.now()))), "\{ damaged")
+  text = each(json.encode(Desk(this_hour())), "\{ damaged")
   tab.store(:local, "desk", text)
   tab.press("a")
   expect tab.stored(:local, "desk") == text

@@ -1,6 +1,7 @@
 import test_tabs { BrowserTab, css, open_tab }
-import ../reading { bars, go_to }
 import ../rules/weather { District }
+import ../testing/pressing { go_to }
+import ../testing/reading { bars }
 
 with test_tabs
 

@@ -1,5 +1,6 @@
 import test_tabs { css, open_tab, wait }
-import ../reading { bars, go_to, open_change, open_warning }
+import ../testing/pressing { go_to, open_change, open_warning }
+import ../testing/reading { bars }
 
 with test_tabs
 

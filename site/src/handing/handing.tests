@@ -1,42 +1,13 @@
-import test_tabs { BrowserTab, css, open_tab, wait }
-import ../reading {
-  accept_the_rest, choose, go_to, open_review, oslo, press_repeat, repeat, saved, send,
-  send_a_warning,
+import test_tabs { BrowserTab, open_tab, wait }
+import ../testing/opening { open_review, oslo }
+import ../testing/pressing {
+  accept_the_rest, choose, discard, give, go_to, handed_over, question_before_repeating,
+  question_before_sending, repeat, restart_the_example, send, send_a_warning, skip_three_hours,
 }
-import ./taking { give, skip_three_hours }
+import ../testing/sentences { reminded, usual_question }
+import ../testing/storing { saved }
 
 with test_tabs
-
-// Returns the file's text.
-pub fn handed_over(tab: BrowserTab) -> Text {
-  choose(tab, "Hand over")
-  tab.downloads().last()?.text() else panic("nothing was downloaded")
-}
-
-// Accepts what's undecided, reads the question before sending, and says no.
-pub fn question_before_sending(tab: BrowserTab) -> Text {
-  go_to(tab, "Messages")
-  if tab.is_visible("Go on reviewing") { tab.click("Go on reviewing") }
-  accept_the_rest(tab)
-  go_to(tab, "Messages")
-  tab.click(css(".panel-foot .primary"))
-  question = tab.texts(css("dialog p"))[0]
-  tab.click("Cancel")
-  question
-}
-
-pub const usual_question =
-  "They become the issued warnings, and can only be changed by further messages."
-
-pub const reminded = "{usual_question} This desk was handed over on Mon 1 Mar at 10:00, and the other desk may have changed the warnings since. Sending from both desks would repeat message numbers."
-
-// Reads the question before repeating a message, and says no.
-fn question_before_repeating(tab: BrowserTab, number: Int) -> Text {
-  press_repeat(tab, number)
-  question = tab.texts(css("dialog p"))[0]
-  tab.click("Cancel")
-  question
-}
 
 test "handing over downloads the whole desk and alters nothing, even when storage is full" {
   tab = open_tab("/")
@@ -52,8 +23,7 @@ test "handing over downloads the whole desk and alters nothing, even when storag
 test "the file is named for the desk's own date and hour, in Norway" {
   tab = open_tab("/")
   wait(11h)
-  choose(tab, "Let 3 hours pass…")
-  tab.click("Let them pass")
+  skip_three_hours(tab)
   choose(tab, "Hand over")
   expect tab.downloads()[0].name == "desk-2027-03-02-0000.json"
 }
@@ -97,8 +67,7 @@ test "a repeat leaves the reminder on, and sending changes ends it" {
 test "starting over ends the reminder" {
   tab = open_tab("/")
   choose(tab, "Hand over")
-  choose(tab, "Start the example again…")
-  tab.click("Erase and start over")
+  restart_the_example(tab)
   if each(false, true) { tab.reload() }
   expect question_before_sending(tab) == usual_question
 }
@@ -131,8 +100,7 @@ test "a tab that handed over on full storage goes on following the other" {
 test "the file has the edits that a tab couldn't save, unless it has missed a bulletin" {
   (tab, other) = (open_tab("/"), open_tab("/"))
   tab.set_storage_full(true)
-  choose(tab, "Discard the draft")
-  tab.click("Discard")
+  discard(tab)
   file = handover.read(handed_over(tab)) else panic("the file is damaged")
   expect Set.of(file.draft.notices(file.record.now)) == Set.of(file.record.in_force())
 
@@ -172,10 +140,7 @@ test "only sending changes, taking over and starting over end the reminder, in a
       give(tab, handover.write(saved(tab)))
       tab.click("Take over")
     }
-    :start_over => {
-      choose(tab, "Start the example again…")
-      tab.click("Erase and start over")
-    }
+    :start_over => restart_the_example(tab)
   }
 
   // A repeat on top of that neither ends it nor brings it back.

@@ -1,19 +1,22 @@
 // The question on a small screen, and every way in which nothing is taken over.
-import json
 import test_tabs { BrowserTab, css, wait }
-import ../reading { accept_the_rest, choose, go_to, open_warning, saved, send }
 import ../rules/draft { Draft }
 import ../rules/warnings { Warning }
 import ../rules/weather { Hazard, Level }
-import ./handing { handed_over, question_before_sending, reminded }
-import ./taking { after_sending_all, after_sending_vestland, give, open_browser, skip_three_hours }
+import ../testing/opening { after_sending_all, after_sending_vestland, open_browser }
+import ../testing/pressing {
+  accept_the_rest, choose, empty_the_desk, give, go_to, handed_over, open_warning,
+  question_before_sending, send, skip_three_hours,
+}
+import ../testing/sentences { reminded }
+import ../testing/storing { saved, store }
 
 with test_tabs
 
 const damaged =
   "Nothing was taken over, since the file is damaged, or isn't one that Hand over made."
 
-const unsaved = "Nothing was taken over, since the desk couldn't be saved."
+const no_room = "Nothing was taken over, since the desk couldn't be saved."
 const outdated = "Nothing was taken over, since another tab or the clock has changed the desk meanwhile. Please choose the file again."
 
 fn expect_refusal(tab: BrowserTab, notice: Str) {
@@ -51,8 +54,7 @@ test "a file that's older, or parts from this desk, is refused, and an empty des
   late = open_browser("C")
   give(late, file)
   expect_refusal(late, differs_at(1))
-  choose(late, "Start with an empty desk…")
-  late.click("Erase and start over")
+  empty_the_desk(late)
   give(late, file)
   late.click("Take over")
   expect saved(late).record.bulletins == saved(a).record.bulletins
@@ -103,7 +105,7 @@ test "nothing is taken over if it can't be saved, and it works once there's room
   choose(b, "Hand over")
   give(b, file)
   b.click("Take over")
-  expect b.is_visible(unsaved) and b.is_visible("1 of 8 decided") and b.is_enabled("Undo")
+  expect b.is_visible(no_room) and b.is_visible("1 of 8 decided") and b.is_enabled("Undo")
   if each(false, true) { b.reload() }
   go_to(b, "Sent")
   expect b.count(css(".bulletin")) == 1 and saved(b) == desk
@@ -111,7 +113,7 @@ test "nothing is taken over if it can't be saved, and it works once there's room
   b.set_storage_full(false)
   give(b, file)
   b.click("Take over")
-  expect not b.is_visible(unsaved) and b.is_disabled("Undo")
+  expect not b.is_visible(no_room) and b.is_disabled("Undo")
   b.reload()
   go_to(b, "Sent")
   expect b.count(css(".bulletin")) == 2
@@ -147,7 +149,7 @@ test "so does work that another tab has drafted, heard of or not" {
   give(b, file)
   var desk = saved(b)
   desk.redraft(draft => draft.apply(1, :set_level(:red)))
-  b.store(:local, "desk", json.encode(desk), is_heard: each(false, true))
+  store(b, desk, is_heard: each(false, true))
   b.click("Take over")
   expect_refusal(b, outdated)
   expect saved(b) == desk
@@ -173,7 +175,7 @@ test "a tab that has stopped following the other can't take over what that one h
   desk = saved(other)
   give(b, file)
   b.click("Take over")
-  expect b.is_visible(unsaved) and saved(b) == desk
+  expect b.is_visible(no_room) and saved(b) == desk
 }
 
 test "an hour that ends while she's being asked stops it only if the question is then untrue" {
@@ -219,7 +221,7 @@ fn draft_everywhere(tab: BrowserTab, level: Level, wording: Str) {
   terms = Terms { level, from: desk.record.now + 2, to: desk.record.now + 30, wording }
   desk.work.draft =
     Draft(Hazard.all.map(hazard => Warning { hazard, districts: District.all, terms }))
-  tab.store(:local, "desk", json.encode(desk))
+  store(tab, desk)
 }
 
 fn asking_about_everything() -> BrowserTab {

@@ -1,66 +1,19 @@
-// The ticket's cases. A and B are different browsers, which both start from the example.
-import test_tabs { BrowserTab, css, open_tab, wait }
-import ../reading {
-  accept_the_rest, bars, choose, go_to, numbers_shown, open_warning, progress, saved, send,
-}
+// Taking over, where it succeeds. A and B are different browsers, which both start from the
+// example.
+import test_tabs { BrowserTab, css }
 import ../rules/weather { District }
-import ./handing { handed_over, question_before_sending, reminded, usual_question }
+import ../testing/opening { after_sending_all, after_sending_vestland, open_browser }
+import ../testing/pressing {
+  accept_the_rest, choose, copied_bulletins, discard, empty_the_desk, give, go_to, handed_over,
+  open_warning, question_before_sending, send, skip_three_hours,
+}
+import ../testing/reading { bars, facts, numbers_shown, progress, titles }
+import ../testing/sentences { reminded, usual_question }
+import ../testing/storing { saved }
 
 with test_tabs
 
-pub fn open_browser(name: Str) -> BrowserTab { open_tab("/", browser: name) }
-
-pub fn give(tab: BrowserTab, file: Str) {
-  tab.add_file("desk.json", "application/json", file.bytes)
-  choose(tab, "Take over…")
-  tab.type(css("input[type=file]"), "desk.json")
-}
-
-pub fn facts(tab: BrowserTab) -> List<Text> { tab.texts(css(".facts p")) }
-
 fn choices(tab: BrowserTab) -> List<Text> { tab.texts(css(".choice legend")) }
-
-fn empty_the_desk(tab: BrowserTab) {
-  choose(tab, "Start with an empty desk…")
-  tab.click("Erase and start over")
-}
-
-pub fn discard(tab: BrowserTab) {
-  choose(tab, "Discard the draft")
-  tab.click("Discard")
-}
-
-pub fn skip_three_hours(tab: BrowserTab) {
-  choose(tab, "Let 3 hours pass…")
-  tab.click("Let them pass")
-}
-
-pub fn after_sending_vestland() -> BrowserTab {
-  a = open_browser("A")
-  a.click("Accept for Vestland")
-  a.click("Keep the rest")
-  for _ in 0..7 { a.click("Keep as issued") }
-  send(a)
-  a
-}
-
-pub fn after_sending_all() -> BrowserTab {
-  a = open_browser("A")
-  accept_the_rest(a)
-  send(a)
-  a
-}
-
-pub fn copied_bulletins(tab: BrowserTab) -> List<Text> {
-  go_to(tab, "Sent")
-  var texts = List<Text>()
-  for number in 1..=tab.count(css(".bulletin")) {
-    tab.click("Copy bulletin {number}")
-    texts.push(tab.copied() else "")
-  }
-
-  texts
-}
 
 fn has_nothing_to_review(tab: BrowserTab) -> Bool {
   go_to(tab, "Review")
@@ -89,7 +42,7 @@ test "an empty desk takes over, and its numbers and links carry on" {
   go_to(b, "Review")
   accept_the_rest(b)
   send(b)
-  expect b.texts(css(".bulletin h2"))[0] == "Bulletin 3 Mon 1 Mar 10:00"
+  expect titles(b)[0] == "Bulletin 3 Mon 1 Mar 10:00"
   expect numbers_shown(b)[..10] == [10, 11, 12, 13, 14, 15, 16, 17, 18, 9]
   expect b.texts(css("#message-14 header div")) == ["Wind warning extended To Rogaland and Agder"]
   expect b.texts(css("#message-14 .links button")) == ["Replaces no. 5"]

@@ -1,7 +1,9 @@
 // What a message and a card are headed, where a district has several separate changes.
 import test_tabs { css }
-import ../reading { labels, open_review, oslo, sent_lines }
 import ../rules/notices { Notice }
+import ../testing/opening { open_review, oslo }
+import ../testing/pressing { sent_lines }
+import ../testing/reading { labels }
 
 with test_tabs
 

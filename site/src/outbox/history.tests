@@ -1,17 +1,18 @@
-import json
-import test_tabs { BrowserTab, css, open_blank_tab }
-import ../reading { go_to }
+import test_tabs { BrowserTab, css }
 import ../rules/desk { Desk }
 import ../rules/desks { issue }
 import ../rules/notices { Notice }
 import ../rules/samples { wind }
+import ../testing/opening { open_desk, this_hour }
+import ../testing/pressing { go_to }
+import ../testing/reading { titles }
 
 with test_tabs
 
 // Each bulletin has one message. Oslo is warned in the second and hears again in the last, and the
 // others reword Agder's warning.
 fn open_sent(count: Int) -> BrowserTab {
-  now = clock.hour_of(Clock.now())
+  now = this_hour()
   var desk = Desk(now)
   for number in 1..=count {
     agder = if number == 2 or number == count { number - 1 } else { number }
@@ -20,14 +21,10 @@ fn open_sent(count: Int) -> BrowserTab {
     issue(edit desk, picture)
   }
 
-  tab = open_blank_tab()
-  tab.store(:local, "desk", json.encode(desk))
-  tab.visit("/")
+  tab = open_desk(desk)
   go_to(tab, "Sent")
   tab
 }
-
-fn titles(tab: BrowserTab) -> List<Text> { tab.texts(css(".bulletin h2")) }
 
 fn titles_from(newest: Int, oldest: Int) -> List<Text> {
   List.filled_by(newest - oldest + 1, at => "Bulletin {newest - at} Mon 1 Mar 10:00")

@@ -1,18 +1,14 @@
-import json
 import random
-import test_tabs { BrowserTab, css, open_blank_tab }
+import test_tabs { BrowserTab, css }
 import ../audience { Reading, Redrawing, expect_told, read_bulletin }
-import ../reading { go_to, send }
 import ../rules/desk { Desk }
 import ../rules/desks { draw, issue }
 import ../rules/notices { Notice }
 import ../rules/samples { Sketch, wind }
-import ../words/clock
+import ../testing/opening { open_desk, this_hour }
+import ../testing/pressing { go_to, send }
 
 with test_tabs
-
-// Monday 1 March, at 10:00 in Norway.
-fn this_hour() -> Int { clock.hour_of(Clock.now()) }
 
 // Opens the messages of a desk that has issued one picture, and accepted another in its place.
 fn open_messages(issued: [Notice], settled: [Notice]) -> BrowserTab {
@@ -20,9 +16,7 @@ fn open_messages(issued: [Notice], settled: [Notice]) -> BrowserTab {
   if not issued.is_empty() { issue(edit desk, issued) }
   draw(edit desk, settled)
   desk.decide(desk.proposals(), :accept)
-  tab = open_blank_tab()
-  tab.store(:local, "desk", json.encode(desk))
-  tab.visit("/")
+  tab = open_desk(desk)
   go_to(tab, "Messages")
   tab
 }

@@ -1,5 +1,7 @@
 import test_tabs { css, open_tab, wait }
-import ../reading { accept_the_rest, bars, go_to, numbers_shown, progress, send }
+import ../testing/pressing { accept_the_rest, go_to, send, send_vestland, skip_three_hours }
+import ../testing/reading { bars, numbers_shown, progress, titles }
+import ../testing/sentences { usual_question }
 
 with test_tabs
 
@@ -102,10 +104,7 @@ test "a change that she turned down outlasts sending, and goes out once she acce
 
 test "one district's red can go out alone, and all the rest later" {
   tab = open_tab("/")
-  tab.click("Accept for Vestland")
-  tab.click("Keep the rest")
-  for _ in 0..7 { tab.click("Keep as issued") }
-  send(tab)
+  send_vestland(tab)
   expect numbers_shown(tab)[..2] == [9, 1]
   expect tab.texts(css("#message-9 .audience")) == ["To Vestland"]
 
@@ -130,32 +129,26 @@ test "declining the question sends nothing" {
   expect tab.is_enabled("Send 10 messages")
 }
 
-const usual_detail = "They become the issued warnings, and can only be changed by further messages."
-
 test "the question says nothing of the clock while the desk keeps time" {
   tab = open_tab("/")
   accept_the_rest(tab)
   go_to(tab, "Messages")
   tab.click("Send 10 messages")
-  expect tab.texts(css("dialog p")) == [usual_detail]
+  expect tab.texts(css("dialog p")) == [usual_question]
 }
 
 test "the question says how far the desk is ahead of the real clock, and she may still send" {
   tab = open_tab("/")
-  for _ in 0..2 {
-    tab.click("Desk")
-    tab.click("Let 3 hours pass…")
-    tab.click("Let them pass")
-  }
+  for _ in 0..2 { skip_three_hours(tab) }
 
   accept_the_rest(tab)
   go_to(tab, "Messages")
   tab.click("Send 10 messages")
   expect tab.texts(css("dialog p")) == [
-    "{usual_detail} The desk is 6 hours ahead of the real clock. Those hours count as past and can't be changed.",
+    "{usual_question} The desk is 6 hours ahead of the real clock. Those hours count as past and can't be changed.",
   ]
   tab.click("Send")
-  expect tab.texts(css(".bulletin h2"))[0] == "Bulletin 2 Mon 1 Mar 16:00"
+  expect titles(tab)[0] == "Bulletin 2 Mon 1 Mar 16:00"
 }
 
 test "the question counts the hours by the clock as it is at that moment" {
@@ -163,16 +156,14 @@ test "the question counts the hours by the clock as it is at that moment" {
   tab = open_tab("/")
   wait(5s)
   tab.reload()
-  tab.click("Desk")
-  tab.click("Let 3 hours pass…")
-  tab.click("Let them pass")
+  skip_three_hours(tab)
   accept_the_rest(tab)
   go_to(tab, "Messages")
   wait(2h - 4s)
   expect tab.texts(css(".clock small")) == ["2 h ahead of the real clock"]
   tab.click("Send 10 messages")
   expect tab.texts(css("dialog p")) == [
-    "{usual_detail} The desk is 1 hour ahead of the real clock. That hour counts as past and can't be changed.",
+    "{usual_question} The desk is 1 hour ahead of the real clock. That hour counts as past and can't be changed.",
   ]
 }
 

@@ -1,12 +1,12 @@
 import test_tabs { BrowserTab, css, open_tab, wait }
-import ../handing/handing { handed_over }
-import ../handing/taking {
-  after_sending_all, after_sending_vestland, copied_bulletins, facts, give, open_browser,
-  skip_three_hours,
+import ../testing/opening { after_sending_all, after_sending_vestland, open_browser }
+import ../testing/pressing {
+  accept_the_rest, copied_bulletins, empty_the_desk, give, go_to, handed_over, press_repeat, repeat,
+  send, send_vestland, skip_three_hours,
 }
-import ../reading {
-  accept_the_rest, bars, choose, go_to, numbers_shown, press_repeat, progress, repeat, saved, send,
-}
+import ../testing/reading { bars, facts, numbers_shown, progress, titles }
+import ../testing/sentences { unsaved }
+import ../testing/storing { saved }
 
 with test_tabs
 
@@ -15,10 +15,6 @@ fn question(tab: BrowserTab) -> Text { tab.texts(css("dialog h2, dialog p")).joi
 fn links(tab: BrowserTab, number: Int) -> List<Text> {
   tab.texts(css("#message-{number} .links > *"))
 }
-
-fn titles(tab: BrowserTab) -> List<Text> { tab.texts(css(".bulletin h2")) }
-
-const unsaved = "Nothing was sent, since the desk couldn't be saved."
 
 const fifth_again = """
   Weather warnings, Mon 1 Mar 10:00. All times are Norwegian.
@@ -249,15 +245,7 @@ test "two tabs that are both about to repeat never share a number, or repeat one
 test "nothing is repeated if another tab has made the question untrue" {
   (tab, other) = (open_tab("/"), open_tab("/"))
   press_repeat(tab, 5)
-  if each(false, true) {
-    other.click("Accept for Vestland")
-    other.click("Keep the rest")
-    for _ in 0..7 { other.click("Keep as issued") }
-    send(other)
-  } else {
-    choose(other, "Start with an empty desk…")
-    other.click("Erase and start over")
-  }
+  if each(false, true) { send_vestland(other) } else { empty_the_desk(other) }
 
   desk = saved(other)
   tab.click("Send")
@@ -305,8 +293,7 @@ const old_file = [
 
 test "a file that was already handed over can be taken, and its message repeated" {
   tab = open_tab("/")
-  choose(tab, "Start with an empty desk…")
-  tab.click("Erase and start over")
+  empty_the_desk(tab)
   give(tab, old_file)
   tab.click("Take over")
   repeat(tab, 1)

@@ -1,7 +1,9 @@
 import test_tabs { BrowserTab, css }
-import ../reading { go_to, labels, open_review, open_warning, oslo, sent_lines }
 import ../rules/draft { standard_wording }
 import ../rules/notices { Notice }
+import ../testing/opening { open_review, oslo }
+import ../testing/pressing { go_to, sent_lines }
+import ../testing/reading { labels }
 
 with test_tabs
 

@@ -1,5 +1,6 @@
 import test_tabs { css, open_tab }
-import ../reading { accept_the_rest, go_to, open_change, open_warning, progress }
+import ../testing/pressing { accept_the_rest, discard, go_to, open_change, open_warning }
+import ../testing/reading { progress }
 
 with test_tabs
 
@@ -120,9 +121,7 @@ test "accepting the rest of a change leaves alone a district that she has decide
 
 test "keeping one district's earlier wording doesn't give it to another in the same warning" {
   tab = open_tab("/")
-  tab.click("Desk")
-  tab.click("Discard the draft")
-  tab.click("Discard")
+  discard(tab)
   open_warning(tab, "Yellow wind for Nordland")
   tab.click("Merge with")
   tab.click("Yellow wind for Troms, Tue 04:00")
