@@ -2,9 +2,9 @@
 import widgets/tabs
 import ./editor/editor { Editor }
 import ./looking { Step }
-import ./outbox/history { History }
 import ./outbox/outbox { Outbox }
 import ./review/review { Review }
+import ./sent/history { History }
 import ./state
 import ./unread { UnreadNotice }
 

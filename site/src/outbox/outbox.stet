@@ -1,16 +1,15 @@
 // The messages that the accepted changes call for, and the button that sends them.
 import icons { Icon }
-import widgets/dialog
 import widgets/toasts
 import ../looking
+import ../messages/asking { may_send }
+import ../messages/listener { ListenerField }
+import ../messages/message { MessageList }
 import ../refusals
 import ../rules/desk { Refusal }
 import ../rules/messages { Message }
-import ../rules/weather { District }
 import ../state
-import ../words/clock
 import ../words/phrases
-import ./message { MessageList }
 
 pub view Outbox() {
   live count = state.messages.size
@@ -50,16 +49,6 @@ pub view Outbox() {
   </footer>
 }
 
-pub view ListenerField() {
-  <label class="listener">
-    "As heard in"
-    <select value={looking.listener} on.change={looking.listen_in(value)}>
-      <option value="">"Every district"</option>
-      for district in District.all { <option value={district.name}>{district.label}</option> }
-    </select>
-  </label>
-}
-
 action ask_to_send(reviewed: List<Message>) {
   skip if running
 
@@ -67,9 +56,8 @@ action ask_to_send(reviewed: List<Message>) {
   state.catch_up()
   if state.is_unread { return refusals.show(explain(:unread)) }
   count = reviewed.size.with_noun("message", "messages")
-  detail =
-    "They become the issued warnings, and can only be changed by further messages.{cautions()}"
-  if not await dialog.confirm("Send {count}?", detail: detail, accept: "Send") { return }
+  consequence = "They become the issued warnings, and can only be changed by further messages."
+  if not await may_send("Send {count}?", [consequence]) { return }
   state.send(reviewed) catch refusal {
     refusals.show(explain(refusal))
     return
@@ -79,23 +67,6 @@ action ask_to_send(reviewed: List<Message>) {
   looking.select(none)
   looking.go_to(:sent)
   toasts.show("Sent {count}.", kind: :success)
-}
-
-// What the question before any sending has to add. Each sentence has a space in front of it.
-pub fn cautions() -> Text {
-  ahead = if state.hours_early > 0 {
-    " {phrases.ahead_of_the_clock(state.hours_early)}"
-  } else {
-    ""
-  }
-
-  ahead + reminder(state.handed_over_at)
-}
-
-fn reminder(handed_over_at: Int?) -> Text {
-  hour = handed_over_at else return ""
-  when = "{clock.day(hour)} at {clock.time_of_day(hour)}"
-  " This desk was handed over on {when}, and the other desk may have changed the warnings since. Sending from both desks would repeat message numbers."
 }
 
 table explain(refusal: Refusal) -> Str {

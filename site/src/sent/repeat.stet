@@ -1,15 +1,14 @@
 // The button that says a sent message again.
 import icons { Icon }
-import widgets/dialog
 import widgets/toasts
 import ../looking
+import ../messages/asking { may_send }
 import ../refusals
 import ../rules/messages { Message }
 import ../rules/repeating { Obstacle }
 import ../rules/weather { District }
 import ../state
 import ../words/phrases
-import ./outbox
 
 pub view RepeatButton(message: Message) {
   <button
@@ -26,11 +25,7 @@ action ask_to_repeat(picked: Message) {
   skip if running
 
   districts = state.who_would_hear(picked) catch obstacle { return refuse(obstacle, picked) }
-  detail = consequences(picked, districts) + outbox.cautions()
-  if not await dialog.confirm("Repeat no. {picked.number}?", detail: detail, accept: "Send") {
-    return
-  }
-
+  if not await may_send("Repeat no. {picked.number}?", consequences(picked, districts)) { return }
   state.repeat(picked, districts) catch obstacle { return refuse(obstacle, picked) }
   refusals.withdraw()
   number = state.sent[state.sent.size - 1].number
@@ -38,16 +33,20 @@ action ask_to_repeat(picked: Message) {
   toasts.show("Repeated no. {picked.number} as no. {number}.", kind: :success)
 }
 
-fn consequences(picked: Message, districts: [District]) -> Text {
+fn consequences(picked: Message, districts: [District]) -> List<Text> {
   warning = "{picked.content.hazard.name} warning"
-  var said = "{phrases.districts(districts)} will be told that the {warning} is still in force."
+  var said: List<Text> = [
+    "{phrases.districts(districts)} will be told that the {warning} is still in force.",
+  ]
   left_out = picked.districts.filter(district => not districts.has(district))
   if not left_out.is_empty() {
-    said.add(" This leaves out {phrases.districts(left_out)},")
-    said.add(" where no. {picked.number} has been replaced.")
+    said.push(
+      "This leaves out {phrases.districts(left_out)}, where no. {picked.number} has been replaced."
+    )
   }
 
-  "{said} Nothing from the draft is sent."
+  said.push("Nothing from the draft is sent.")
+  said
 }
 
 fn refuse(obstacle: Obstacle, picked: Message) {

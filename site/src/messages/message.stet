@@ -7,20 +7,24 @@ import ../rules/weather { Hazard }
 import ../state
 import ../words/bulletins
 import ../words/phrases
-import ./repeat { RepeatButton }
 
-pub view MessageList(messages: [Message], are_sent: Bool = false) {
+// `buttons` draws what can be done with a message, at the foot of its card.
+pub view MessageList(messages: [Message], buttons: view(Message) = NoButtons) {
   live heard = messages.filter(message => looking.is_listening_to(message))
 
   <ol class="messages bare">
-    for message in @heard { <MessageCard message={message} is_sent={are_sent}/> }
+    for message in @heard {
+      <MessageCard message={message}>buttons(message)</MessageCard>
+    }
   </ol>
   if @heard.is_empty() and looking.listener is some(district) {
     <p class="muted">"Nothing here is for {district.label}."</p>
   }
 }
 
-view MessageCard(message: Message, is_sent: Bool) {
+view NoButtons(_message: Message) {}
+
+view MessageCard(message: Message, children: view()) {
   live hazard = message.content.hazard
   live revision = message.content.revision
   live level = @revision.after.max_by(terms => Int(terms.level))?.level else :clear
@@ -60,7 +64,7 @@ view MessageCard(message: Message, is_sent: Bool) {
     </ul>
     <footer>
       <Links message={message}/>
-      if is_sent and message.kind() != :cancel { <RepeatButton message={message}/> }
+      children()
     </footer>
   </li>
 }

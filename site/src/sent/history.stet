@@ -3,12 +3,13 @@ import browser
 import icons { Icon }
 import widgets/toasts
 import ../looking
+import ../messages/listener { ListenerField }
+import ../messages/message { MessageList }
 import ../rules/messages { Bulletin }
 import ../state
 import ../words/bulletins
 import ../words/clock
-import ./message { MessageList }
-import ./outbox { ListenerField }
+import ./repeat { RepeatButton }
 
 const page_size = 20
 
@@ -63,7 +64,11 @@ view SentBulletin(bulletin: Bulletin, number: Int) {
       "Download"
     </button>
   </div>
-  <MessageList messages={bulletin.messages} are_sent/>
+  <MessageList messages={bulletin.messages}>
+    view buttons(message) {
+      if message.kind() != :cancel { <RepeatButton message={message}/> }
+    }
+  </MessageList>
 }
 
 fn download(bulletin: Bulletin) {
