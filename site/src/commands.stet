@@ -2,7 +2,8 @@
 import widgets/shortcuts { Command }
 import ./chart/pointer
 import ./looking
-import ./state
+import ./state/state
+import ./state/store
 
 pub type Action = undo | redo | next_change | previous_change | accept | keep | wind | snow
 
@@ -36,8 +37,8 @@ pub fn press(key: KeyEvent) {
 
 fn run(action: Action) {
   match action {
-    :undo => state.step_back()
-    :redo => state.step_forward()
+    :undo => store.step_back()
+    :redo => store.step_forward()
     :next_change => looking.open_change((looking.open_at else -1) + 1)
     :previous_change => looking.open_change((looking.open_at else state.summaries.size) - 1)
     :accept => looking.decide_open_change(:accept)

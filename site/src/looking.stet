@@ -4,7 +4,7 @@ import ./rules/desk { Choice }
 import ./rules/messages { Message }
 import ./rules/proposals { Proposal }
 import ./rules/weather { District, Hazard }
-import ./state
+import ./state/state
 
 pub table Step | label: Str {
   draft        | "Draft"

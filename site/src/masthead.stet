@@ -9,7 +9,10 @@ import ./looking
 import ./replacing
 import ./rules/desk { Desk }
 import ./rules/example
-import ./state
+import ./state/desk_clock
+import ./state/state
+import ./state/store
+import ./state/undoing
 import ./words/clock
 
 pub view Masthead() {
@@ -21,8 +24,8 @@ pub view Masthead() {
     <p class="tagline">"The forecast has changed. What does each district need to hear?"</p>
     <p class="clock">
       "{clock.long(state.now)} in Norway"
-      if state.hours_early > 0 {
-        " " <small>"{state.hours_early} h ahead of the real clock"</small>
+      if desk_clock.hours_early > 0 {
+        " " <small>"{desk_clock.hours_early} h ahead of the real clock"</small>
       }
     </p>
     <div class="tools dark">
@@ -30,8 +33,8 @@ pub view Masthead() {
         class="ghost icon"
         aria-label="Undo"
         data-tip="Undo"
-        disabled={not state.can_undo}
-        on.click={state.step_back()}
+        disabled={not undoing.can_undo}
+        on.click={store.step_back()}
       >
         <Icon name={icons.undo_2}/>
       </button>
@@ -39,8 +42,8 @@ pub view Masthead() {
         class="ghost icon"
         aria-label="Redo"
         data-tip="Redo"
-        disabled={not state.can_redo}
-        on.click={state.step_forward()}
+        disabled={not undoing.can_redo}
+        on.click={store.step_forward()}
       >
         <Icon name={icons.redo_2}/>
       </button>
@@ -82,7 +85,7 @@ action ask_to_skip() {
     detail: detail,
     accept: "Let them pass",
   ) {
-    state.skip_ahead(skipped_hours)
+    desk_clock.skip_ahead(skipped_hours)
   }
 }
 

@@ -2,20 +2,17 @@
 import widgets/tabs
 import ./editor/editor { Editor }
 import ./looking { Step }
+import ./nearly_full { NearlyFullNotice }
 import ./outbox/outbox { Outbox }
 import ./review/review { Review }
 import ./sent/history { History }
-import ./state
+import ./state/state
 import ./unread { UnreadNotice }
 
 pub view Panel() {
   <aside class="panel card">
     <UnreadNotice/>
-    if state.is_nearly_full {
-      <p class="alert warning nearly-full" role="status">
-        "The desk is nearly full. Once it's full, nothing can be sent until you start over, so do that on a calm day. First download any bulletins that you want to keep."
-      </p>
-    }
+    <NearlyFullNotice/>
     <tabs.Tabs
       id="steps"
       aria-label="Steps"

@@ -1,7 +1,7 @@
 // The two commands that replace the whole draft, and so ask first if it has any changes.
 import widgets/dialog
 import ./looking
-import ./state
+import ./state/state
 
 pub action ask_to_discard() {
   skip if running

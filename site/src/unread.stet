@@ -2,10 +2,11 @@
 import browser
 import icons { Icon }
 import ./refusals
-import ./state
+import ./state/state
+import ./state/store
 
 pub view UnreadNotice() {
-  if state.desk.unread is some(text) {
+  if store.desk.unread is some(text) {
     <div class="alert danger unread" role="alert">
       <p>
         <b>"The saved desk couldn't be read, and warnings may still be in force. "</b>

@@ -3,7 +3,8 @@ import ../looking
 import ../parts { HazardIcon }
 import ../rules/notices { Notice }
 import ../rules/weather { Hazard }
-import ../state
+import ../state/state
+import ../state/store
 import ../words/clock
 import ./bars { Comparison }
 import ./chart { Chart, describe }
@@ -17,7 +18,7 @@ pub view Board() {
     :sent => ("In force", state.issued)
   }
 
-  live comparison = Comparison { record: state.desk.record, after: @picture.1 }
+  live comparison = Comparison { record: store.desk.record, after: @picture.1 }
 
   <section class="board card" aria-label="Districts and hours">
     <header>

@@ -4,7 +4,8 @@ import ../looking
 import ../maps/maps
 import ../rules/terms { Terms }
 import ../rules/weather { District, Hazard }
-import ../state
+import ../state/state
+import ../state/store
 import ../words/clock
 import ../words/phrases
 import ./bars { Bar, Cell, Comparison, horizon, hours_behind }
@@ -73,7 +74,7 @@ view Outlines(hazard: Hazard) {
       if item.change.hazard != hazard { continue }
       for proposal in item.change.proposals key proposal.district {
         covered = proposal.ended + proposal.begun
-        if state.desk.choice_for(proposal) == :keep {
+        if store.desk.choice_for(proposal) == :keep {
           <Span kind="kept" district={proposal.district} covered={covered}/>
         }
         if looking.open_at == at {

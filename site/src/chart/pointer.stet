@@ -1,6 +1,6 @@
 // Follows the pointer over the chart. A drag is only a preview until it's let go.
 import ../looking
-import ../state
+import ../state/state
 import ./gesture { Gesture, Hold, Point }
 
 // Where the pointer is, while it's over the chart or dragging.

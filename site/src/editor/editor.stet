@@ -5,7 +5,7 @@ import ../parts { Sign }
 import ../rules/draft { Item }
 import ../rules/terms { Terms }
 import ../rules/warnings { Warning }
-import ../state
+import ../state/state
 import ../words/clock
 import ../words/phrases
 import ./form { Form }

@@ -6,7 +6,7 @@ import ../rules/draft { standard_wording }
 import ../rules/terms { Hour, Terms }
 import ../rules/warnings { Warning }
 import ../rules/weather { District, Level }
-import ../state
+import ../state/state
 import ../words/clock
 import ../words/phrases
 

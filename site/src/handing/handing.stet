@@ -3,7 +3,7 @@ import browser
 import widgets/toasts
 import ../refusals
 import ../rules/handover
-import ../state
+import ../state/state
 import ../words/clock
 
 pub fn hand_over() {

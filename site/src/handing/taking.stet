@@ -5,7 +5,7 @@ import ../looking
 import ../refusals
 import ../rules/handover { Handover }
 import ../rules/takeover { Objection, Place, Question }
-import ../state
+import ../state/state
 import ./question { Ask }
 
 data Offer { file: Handover, question: Question }
@@ -46,7 +46,6 @@ fn accept(kept: [Place]) {
     return refuse(objection)
   }
 
-  state.end_reminder()
   refusals.withdraw()
   looking.start_over()
   toasts.show("Took over the desk.", kind: :success)

@@ -5,7 +5,8 @@ import ../chart/pointer
 import ../looking
 import ../rules/notices { Notice }
 import ../rules/weather { District }
-import ../state
+import ../state/state
+import ../state/store
 import ../words/clock
 import ./norway
 
@@ -59,7 +60,7 @@ pub view Maps() {
 }
 
 view CountyMap(title: Str, picture: [Notice]) {
-  live comparison = Comparison { record: state.desk.record, after: picture }
+  live comparison = Comparison { record: store.desk.record, after: picture }
 
   <figure>
     <figcaption>{title}</figcaption>

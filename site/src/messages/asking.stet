@@ -1,7 +1,7 @@
 // The question that comes before every sending, whether of changes or of a repeat.
 import widgets/dialog
-import ../state
-import ../words/clock
+import ../state/desk_clock
+import ../state/reminder
 import ../words/phrases
 
 // `consequences` are whole sentences about this sending. The cautions that hold for any come last.
@@ -11,12 +11,10 @@ pub fn may_send(question: Str, consequences: List<Text>) -> Bool {
 
 fn cautions() -> List<Text> {
   var said = List<Text>()
-  if state.hours_early > 0 { said.push(phrases.ahead_of_the_clock(state.hours_early)) }
-  if state.handed_over_at is some(hour) { said.push(reminder(hour)) }
-  said
-}
+  if desk_clock.hours_early > 0 {
+    said.push(phrases.ahead_of_the_clock(desk_clock.hours_early))
+  }
 
-fn reminder(hour: Int) -> Text {
-  when = "{clock.day(hour)} at {clock.time_of_day(hour)}"
-  "This desk was handed over on {when}, and the other desk may have changed the warnings since. Sending from both desks would repeat message numbers."
+  if reminder.caution() is some(caution) { said.push(caution) }
+  said
 }

@@ -4,7 +4,7 @@ import ../parts { HeadlineBadge, Shifts, Sign }
 import ../rules/messages { Message }
 import ../rules/terms { Terms }
 import ../rules/weather { Hazard }
-import ../state
+import ../state/state
 import ../words/bulletins
 import ../words/phrases
 

@@ -8,12 +8,14 @@ import ../messages/message { MessageList }
 import ../refusals
 import ../rules/desk { Refusal }
 import ../rules/messages { Message }
-import ../state
+import ../state/desk_clock
+import ../state/state
+import ../state/store
 import ../words/phrases
 
 pub view Outbox() {
   live count = state.messages.size
-  live held_back = state.desk.held_back()
+  live held_back = store.desk.held_back()
 
   <div class="panel-body">
     if state.open_count > 0 {
@@ -53,7 +55,7 @@ action ask_to_send(reviewed: List<Message>) {
   skip if running
 
   // The clock may have been put back since the page last looked.
-  state.catch_up()
+  desk_clock.catch_up()
   if state.is_unread { return refusals.show(explain(:unread)) }
   count = reviewed.size.with_noun("message", "messages")
   consequence = "They become the issued warnings, and can only be changed by further messages."

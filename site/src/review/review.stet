@@ -7,13 +7,14 @@ import ../rules/changes { Change }
 import ../rules/descent { Rewording, rewordings }
 import ../rules/desk { Choice }
 import ../rules/proposals { Proposal }
-import ../state
+import ../state/state
+import ../state/store
 import ../words/phrases
 import ./lineage { Lineage, Wording }
 import ./summary { Summary }
 
 pub view Review() {
-  live minor = state.desk.undecided_minor()
+  live minor = store.desk.undecided_minor()
 
   <div class="panel-body">
     if state.summaries.is_empty() {
@@ -98,7 +99,7 @@ view Details(change: Change) {
 
 view ProposalRow(proposal: Proposal) {
   live revision = proposal.revision(state.issued)
-  live choice = state.desk.choice_for(proposal)
+  live choice = store.desk.choice_for(proposal)
   live name = proposal.district.label
 
   // A second press takes the decision back.

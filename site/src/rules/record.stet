@@ -168,12 +168,6 @@ pub fn Record.next_number(self) -> Int {
   @bulletins.sum(bulletin => bulletin.messages.size) + 1
 }
 
-// Whether anything but repeats has gone out after this many bulletins.
-pub fn Record.has_changes_after(self, count: Int) -> Bool {
-  last = @bulletins.find_last_where(it => it.messages.any(message => message.kind() != :repeat))
-  last is some(at) and at >= count
-}
-
 // A device's clock can be set back, but that doesn't reopen the past.
 pub fn Record.advance(edit self, hour: Hour) {
   claim @now == max(old @now, hour)

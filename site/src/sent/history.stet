@@ -6,7 +6,7 @@ import ../looking
 import ../messages/listener { ListenerField }
 import ../messages/message { MessageList }
 import ../rules/messages { Bulletin }
-import ../state
+import ../state/store
 import ../words/bulletins
 import ../words/clock
 import ./repeat { RepeatButton }
@@ -15,7 +15,7 @@ const page_size = 20
 
 pub view History() {
   var most_shown = page_size
-  live sent = state.desk.record.bulletins
+  live sent = store.desk.record.bulletins
   live older_count = max(@sent.size - @most_shown, 0)
 
   // A link draws just the bulletin that it leads to, since there may be hundreds in between.

@@ -7,7 +7,7 @@ import ../refusals
 import ../rules/messages { Message }
 import ../rules/repeating { Obstacle }
 import ../rules/weather { District }
-import ../state
+import ../state/state
 import ../words/phrases
 
 pub view RepeatButton(message: Message) {
