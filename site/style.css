@@ -139,7 +139,7 @@ html, body { background: var(--sea); }
 /* Stet moves notices into an open dialog. They could cover a question, so they wait for its answer. */
 [role="alertdialog"] > :is(.toasts, #notices) { display: none; }
 
-/* A refusal needs no button but its × (refusals.stet). */
+/* A refusal needs no button but its × (refusal_notice.stet). */
 .toast button:empty { display: none; }
 
 dialog.take-over[open] {

@@ -1,8 +1,6 @@
 // What the page says while its desk stands in for a saved one that couldn't be read.
 import browser
 import icons { Icon }
-import ./refusals
-import ./state/state
 import ./state/store
 
 pub view UnreadNotice() {
@@ -18,11 +16,4 @@ pub view UnreadNotice() {
       </button>
     </div>
   }
-}
-
-// A refusal mustn't go on giving this reason, whichever tab has replaced the desk.
-task withdraw_the_reason {
-  restart on state.is_unread
-
-  if not state.is_unread { refusals.withdraw() }
 }

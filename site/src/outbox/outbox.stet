@@ -5,8 +5,7 @@ import ../looking
 import ../messages/asking { may_send }
 import ../messages/listener { ListenerField }
 import ../messages/message { MessageList }
-import ../refusals
-import ../rules/desk { Refusal }
+import ../refusal_notice
 import ../rules/messages { Message }
 import ../state/desk_clock
 import ../state/state
@@ -56,24 +55,13 @@ action ask_to_send(reviewed: List<Message>) {
 
   // The clock may have been put back since the page last looked.
   desk_clock.catch_up()
-  if state.is_unread { return refusals.show(explain(:unread)) }
+  if state.is_unread { return refusal_notice.show(:send(:unread)) }
   count = reviewed.size.with_noun("message", "messages")
   consequence = "They become the issued warnings, and can only be changed by further messages."
   if not await may_send("Send {count}?", [consequence]) { return }
-  state.send(reviewed) catch refusal {
-    refusals.show(explain(refusal))
-    return
-  }
-
-  refusals.withdraw()
+  state.send(reviewed) catch refusal { return refusal_notice.show(refusal) }
+  refusal_notice.withdraw()
   looking.select(none)
   looking.go_to(:sent)
   toasts.show("Sent {count}.", kind: :success)
-}
-
-table explain(refusal: Refusal) -> Str {
-  :unread                       => "Nothing was sent, since the saved desk couldn't be read."
-  :undecided                    => "Nothing was sent, since there's a new change to decide."
-  :outdated or :nothing_to_send => "Nothing was sent, since the messages have changed. Please read them again."
-  :unsaved                      => "Nothing was sent, since the desk couldn't be saved."
 }

@@ -8,9 +8,9 @@ import ./messages { Message }
 import ./notices { Notice, lane }
 import ./proposals { Proposal, settle }
 import ./record { Record, agree_until_they_part }
-import ./repeating { Obstacle, repeat_of }
+import ./repeating { RepeatRefusal, repeat_of }
 import ./sending
-import ./takeover { Objection, Place, Question, place_of }
+import ./takeover { TakeoverRefusal, Place, Question, place_of }
 import ./terms { Hour }
 import ./warnings { gather }
 import ./weather { District }
@@ -43,7 +43,7 @@ pub type Desk { pub readonly record: Record, pub work: Work, pub readonly unread
 
 pub Desk is Json
 
-pub type Refusal = unread | undecided | nothing_to_send | outdated | unsaved
+pub type SendRefusal = unread | undecided | nothing_to_send | outdated
 
 pub fn Desk.new(now: Hour) -> Desk {
   claim result.record.is_as_told() and is_numbered(result.record.bulletins)
@@ -270,10 +270,10 @@ pub fn Desk.send(edit self, reviewed: [Message]) {
     every notice: Notice { @differs_in(notice) == (old self).has_chosen(:keep, notice) }
   }
 
-  if @unread is not none { fail Refusal.unread }
-  if not @undecided().is_empty() { fail Refusal.undecided }
-  if @messages() != reviewed { fail Refusal.outdated }
-  if reviewed.is_empty() { fail Refusal.nothing_to_send }
+  if @unread is not none { fail SendRefusal.unread }
+  if not @undecided().is_empty() { fail SendRefusal.undecided }
+  if @messages() != reviewed { fail SendRefusal.outdated }
+  if reviewed.is_empty() { fail SendRefusal.nothing_to_send }
   settled = @settled()
   _ = sending.send(edit @record, settled)
   @work.decisions.clear()
@@ -296,9 +296,9 @@ pub fn Desk.repeat(edit self, picked: Message, asked: [District]) {
   claim identical(@work, old @work) and @record.now == old @record.now
   claim every notice: Notice { @differs_in(notice) == (old self).differs_in(notice) }
 
-  if @unread is not none { fail Obstacle.unread }
+  if @unread is not none { fail RepeatRefusal.unread }
   message = repeat_of(@record, picked)
-  if message.districts != asked { fail Obstacle.outdated }
+  if message.districts != asked { fail RepeatRefusal.outdated }
   repeating.send(edit @record, message)
 }
 
@@ -351,8 +351,8 @@ pub fn Desk.take_over(edit self, file: Handover, asked: Question, kept: [Place],
     }
   }
 
-  question = takeover.ask(self, file, real_hour) catch _ { fail Objection.outdated }
-  if question != asked { fail Objection.outdated }
+  question = takeover.ask(self, file, real_hour) catch _ { fail TakeoverRefusal.outdated }
+  if question != asked { fail TakeoverRefusal.outdated }
   spec now = max(@record.now, file.record.now)
   spec mine = @work.draft.notices(now)
   spec issued = @record.as_of(now).in_force()

@@ -20,7 +20,7 @@ fn edited(change: Edit) -> Desk {
 test "one district can take a change while another keeps what it was told" {
   var desk = edited(:set_level(:red))
   desk.decide(desk.proposals()[..1], :accept)
-  expect desk.send(desk.messages()) fails Refusal.undecided
+  expect desk.send(desk.messages()) fails SendRefusal.undecided
   desk.decide(desk.undecided(), :keep)
   desk.send(desk.messages())
   expect Set.of(desk.record.in_force())
@@ -53,7 +53,7 @@ test "decisions outlast the hour, but messages that were read before it have to 
   desk.decide(desk.proposals(), :accept)
   reviewed = desk.messages()
   desk.advance(6)
-  expect desk.send(reviewed) fails Refusal.outdated
+  expect desk.send(reviewed) fails SendRefusal.outdated
   desk.send(desk.messages())
   expect desk.record.past() == [wind(:rogaland, :yellow, 4, 6), wind(:agder, :yellow, 4, 6)]
   expect desk.record.in_force() == [wind(:rogaland, :red, 6, 10), wind(:agder, :red, 6, 10)]
@@ -63,7 +63,7 @@ test "a change to hours that have since passed is dropped" {
   var desk = edited(:set_hours(2, 10))
   desk.advance(4)
   expect desk.changes().is_empty()
-  expect desk.send([]) fails Refusal.nothing_to_send
+  expect desk.send([]) fails SendRefusal.nothing_to_send
 }
 
 test "the same messages can't be sent twice" {
@@ -71,7 +71,7 @@ test "the same messages can't be sent twice" {
   desk.decide(desk.proposals(), :accept)
   reviewed = desk.messages()
   desk.send(reviewed)
-  expect desk.send(reviewed) fails Refusal.outdated
+  expect desk.send(reviewed) fails SendRefusal.outdated
 }
 
 test "a desk reads back as it was saved" {

@@ -9,7 +9,7 @@ import ./sending { Slot, keeps_promises, level }
 import ./terms { Hour, Terms, same_level }
 import ./weather { District }
 
-pub type Obstacle = unread | past | replaced | outdated | unsaved
+pub type RepeatRefusal = unread | past | replaced | outdated
 
 // Whether this is one of the message's warnings, less the hours that are past.
 spec fn is_left_of(rest: Terms, revision: Revision, now: Hour) -> Bool {
@@ -53,11 +53,14 @@ pub fn repeat_of(record: Record, picked: Message) -> Message {
   claim if succeeds { says_what_stands(result, record) }
 
   // Another tab may have started over since she picked it.
-  if not record.bulletins.any(bulletin => bulletin.messages.has(picked)) { fail Obstacle.outdated }
+  if not record.bulletins.any(bulletin => bulletin.messages.has(picked)) {
+    fail RepeatRefusal.outdated
+  }
+
   warnings = what_is_left(picked.content.revision, record.now)
-  if warnings.is_empty() { fail Obstacle.past }
+  if warnings.is_empty() { fail RepeatRefusal.past }
   districts = picked.districts.filter(district => stands_in(district, picked, warnings, record))
-  if districts.is_empty() { fail Obstacle.replaced }
+  if districts.is_empty() { fail RepeatRefusal.replaced }
   Message {
     number: record.next_number(),
     districts,

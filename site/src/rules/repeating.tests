@@ -23,7 +23,7 @@ test "a repeat takes the next number, and the place of the message that it repea
   content = Content { hazard: :wind, revision, replaces: [1] }
   expect sent(desk)[1..] == [Message { number: 2, districts: [:agder, :oslo], content }]
   expect desk.record.sources(:wind, :oslo) == [2]
-  expect repeat_of(desk.record, sent(desk)[0]) fails Obstacle.replaced
+  expect repeat_of(desk.record, sent(desk)[0]) fails RepeatRefusal.replaced
 }
 
 test "a district whose warning was raised, cancelled or added to doesn't hear the old one again" {
@@ -44,8 +44,8 @@ test "a message stays replaced, even if its warning is issued again" {
   picture = desk.record.in_force()
   issue(edit desk, [])
   issue(edit desk, picture)
-  expect repeat_of(desk.record, sent(desk)[0]) fails Obstacle.replaced
-  expect repeat_of(desk.record, sent(desk)[1]) fails Obstacle.past
+  expect repeat_of(desk.record, sent(desk)[0]) fails RepeatRefusal.replaced
+  expect repeat_of(desk.record, sent(desk)[1]) fails RepeatRefusal.past
   expect repeat_of(desk.record, sent(desk)[2]).districts == [:agder, :oslo]
 }
 
@@ -60,7 +60,7 @@ test "past hours are left out, and two warnings that then say the same are liste
   }
 
   desk.advance(6)
-  expect repeat_of(desk.record, sent(desk)[0]) fails Obstacle.past
+  expect repeat_of(desk.record, sent(desk)[0]) fails RepeatRefusal.past
 }
 
 test "nothing goes out unless it's this desk's message, for the districts that she was asked about" {
@@ -68,9 +68,9 @@ test "nothing goes out unless it's this desk's message, for the districts that s
   picked = copy sent(desk)[0]
   issue(edit desk, [wind(:oslo, :orange, 4, 10)])
   before = copy desk
-  expect desk.repeat(picked, [:agder, :oslo]) fails Obstacle.outdated
+  expect desk.repeat(picked, [:agder, :oslo]) fails RepeatRefusal.outdated
   expect desk == before
-  expect repeat_of(example.desk(100).record, picked) fails Obstacle.outdated
+  expect repeat_of(example.desk(100).record, picked) fails RepeatRefusal.outdated
 }
 
 // A plain model. A message stands in a district until that gets another about the same hazard.
@@ -117,9 +117,9 @@ test "whatever she repeats, the public hears just what's in force, and her work 
     (districts, warnings) = (still_told(messages, picked), still_to_come(picked, desk.record.now))
     if districts.is_empty() or warnings.is_empty() {
       if warnings.is_empty() {
-        expect desk.repeat(picked, picked.districts) fails Obstacle.past
+        expect desk.repeat(picked, picked.districts) fails RepeatRefusal.past
       } else {
-        expect desk.repeat(picked, picked.districts) fails Obstacle.replaced
+        expect desk.repeat(picked, picked.districts) fails RepeatRefusal.replaced
       }
 
       expect desk == before

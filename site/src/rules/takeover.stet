@@ -13,7 +13,7 @@ import ./warnings { Warning }
 import ./weather { District, Hazard }
 
 // Bulletins are named by their numbers, which count from 1.
-pub type Objection = damaged | older(first: Int, last: Int) | differs(Int) | outdated | unsaved
+pub type TakeoverRefusal = older(first: Int, last: Int) | differs(Int) | outdated
 
 // One district's wind or snow.
 pub data Place { hazard: Hazard, district: District }
@@ -91,8 +91,8 @@ fn check_bulletins(ours: [Bulletin], theirs: [Bulletin]) {
   claim succeeds == ours.is_prefix_of(theirs)
 
   for at, bulletin in ours {
-    if at == theirs.size { fail Objection.older(at + 1, ours.size) }
-    if bulletin != theirs[at] { fail Objection.differs(at + 1) }
+    if at == theirs.size { fail TakeoverRefusal.older(at + 1, ours.size) }
+    if bulletin != theirs[at] { fail TakeoverRefusal.differs(at + 1) }
   }
 }
 

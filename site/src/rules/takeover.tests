@@ -33,9 +33,9 @@ fn with_yellow() -> Desk { sending(Desk(0), [yellow]) }
 
 test "a file that lacks the latest bulletins is older, and one that parts from them differs" {
   desk = sending(sending(with_yellow(), [orange]), [red])
-  expect ask(desk, file_of(Desk(0)), 0) fails Objection.older(1, 3)
-  expect ask(desk, file_of(with_yellow()), 0) fails Objection.older(2, 3)
-  expect ask(desk, file_of(sending(with_yellow(), [red])), 0) fails Objection.differs(2)
+  expect ask(desk, file_of(Desk(0)), 0) fails TakeoverRefusal.older(1, 3)
+  expect ask(desk, file_of(with_yellow()), 0) fails TakeoverRefusal.older(2, 3)
+  expect ask(desk, file_of(sending(with_yellow(), [red])), 0) fails TakeoverRefusal.differs(2)
 
   // The same messages at another hour are another bulletin.
   later = wind(:agder, :red, 5, 10)
@@ -43,7 +43,7 @@ test "a file that lacks the latest bulletins is older, and one that parts from t
     sending(Desk(0), [later]),
     file_of(sending(Desk(1), [later])),
     0,
-  ) fails Objection.differs(1)
+  ) fails TakeoverRefusal.differs(1)
 }
 
 test "the question counts the new bulletins and their messages" {
@@ -123,7 +123,7 @@ test "nothing is taken over once the question is untrue, but an hour that alters
     at_hour(with_yellow(), 1),
   ] {
     var desk = copy changed
-    expect desk.take_over(file, asked, [], 0) fails Objection.outdated
+    expect desk.take_over(file, asked, [], 0) fails TakeoverRefusal.outdated
     expect desk == changed
   }
 

@@ -3,9 +3,8 @@ import icons { Icon }
 import widgets/toasts
 import ../looking
 import ../messages/asking { may_send }
-import ../refusals
+import ../refusal_notice
 import ../rules/messages { Message }
-import ../rules/repeating { Obstacle }
 import ../rules/weather { District }
 import ../state/state
 import ../words/phrases
@@ -24,10 +23,10 @@ pub view RepeatButton(message: Message) {
 action ask_to_repeat(picked: Message) {
   skip if running
 
-  districts = state.who_would_hear(picked) catch obstacle { return refuse(obstacle, picked) }
+  districts = state.who_would_hear(picked) catch refusal { return refusal_notice.show(refusal) }
   if not await may_send("Repeat no. {picked.number}?", consequences(picked, districts)) { return }
-  state.repeat(picked, districts) catch obstacle { return refuse(obstacle, picked) }
-  refusals.withdraw()
+  state.repeat(picked, districts) catch refusal { return refusal_notice.show(refusal) }
+  refusal_notice.withdraw()
   number = state.sent[state.sent.size - 1].number
   looking.follow(number)
   toasts.show("Repeated no. {picked.number} as no. {number}.", kind: :success)
@@ -47,16 +46,4 @@ fn consequences(picked: Message, districts: [District]) -> List<Text> {
 
   said.push("Nothing from the draft is sent.")
   said
-}
-
-fn refuse(obstacle: Obstacle, picked: Message) {
-  reason = match obstacle {
-    :unread => "the saved desk couldn't be read."
-    :past => "all the hours in no. {picked.number} are past."
-    :replaced => "no. {picked.number} has been replaced in all its districts."
-    :outdated => "another tab has changed the desk meanwhile. Please pick the message again."
-    :unsaved => "the desk couldn't be saved."
-  }
-
-  refusals.show("Nothing was sent, since {reason}")
 }

@@ -4,15 +4,16 @@ import ../editor/forecast
 import ../review/summary { Progress }
 import ../rules/changes { Change }
 import ../rules/descent { Rewording }
-import ../rules/desk { Choice, Desk, Refusal }
+import ../rules/desk { Choice, Desk }
 import ../rules/draft { Edit }
 import ../rules/handover { Handover }
 import ../rules/messages { Message }
 import ../rules/proposals { Proposal }
-import ../rules/repeating { Obstacle, repeat_of }
-import ../rules/takeover { Objection, Place, Question }
+import ../rules/repeating { repeat_of }
+import ../rules/takeover { Place, Question }
 import ../rules/warnings { Warning }
 import ../rules/weather { District }
+import ../words/refusals { Refusal }
 import ./desk_clock
 import ./reminder
 import ./store
@@ -80,53 +81,59 @@ pub fn invent_forecast() {
 
 pub fn discard_draft() { store.rework(saved => saved.discard_draft()) }
 
-pub fn send(reviewed: [Message]) {
+pub fn send(reviewed: [Message]) fails Refusal {
   // A bulletin only counts as sent once the browser has saved it.
   claim if succeeds { store.change_for_good returned true }
   claim never uses store.rework
 
   desk_clock.catch_up()
-  if not store.change_for_good(saved => saved.send(reviewed)) { fail Refusal.unsaved }
+  is_saved = store.change_for_good(saved => saved.send(reviewed)) catch why { fail :send(why) }
+  if not is_saved { fail :unsaved_bulletin }
 }
 
-pub fn who_would_hear(picked: Message) -> List<District> {
+pub fn who_would_hear(picked: Message) -> List<District> fails Refusal {
   desk_clock.catch_up()
-  repeat_of(store.desk.record, picked).districts
+  repeat_of(store.desk.record, picked).districts catch why { fail :repeat(picked.number, why) }
 }
 
-pub fn repeat(picked: Message, asked: [District]) {
+pub fn repeat(picked: Message, asked: [District]) fails Refusal {
   claim if succeeds { store.change_for_good returned true }
   claim never uses store.rework
 
   desk_clock.catch_up()
-  if not store.change_for_good(saved => saved.repeat(picked, asked)) { fail Obstacle.unsaved }
+  is_saved = store.change_for_good(saved => saved.repeat(picked, asked)) catch why {
+    fail :repeat(picked.number, why)
+  }
+
+  if not is_saved { fail :unsaved_bulletin }
 }
 
-pub fn question_about(file: Handover) -> Question {
+pub fn question_about(file: Handover) -> Question fails Refusal {
   desk_clock.catch_up()
-  takeover.ask(store.desk, file, desk_clock.real_hour)
+  takeover.ask(store.desk, file, desk_clock.real_hour) catch why { fail :take_over(why) }
 }
 
-pub fn take_over(file: Handover, asked: Question, kept: [Place]) {
+pub fn take_over(file: Handover, asked: Question, kept: [Place]) fails Refusal {
   claim if succeeds { store.change_for_good returned true }
   claim never uses store.rework
 
   desk_clock.catch_up()
   hour = desk_clock.real_hour
-  if not store.change_for_good(saved => saved.take_over(file, asked, kept, hour)) {
-    fail Objection.unsaved
+  is_saved = store.change_for_good(saved => saved.take_over(file, asked, kept, hour)) catch why {
+    fail :take_over(why)
   }
 
+  if not is_saved { fail :unsaved_takeover }
   reminder.end()
 }
 
-// Returns the desk to put in the file, or none if it only stands in for one that couldn't be read.
-pub fn hand_over() -> Desk? {
-  claim if result is some(handed) { handed.unread is none }
+// Returns the desk to put in the file.
+pub fn hand_over() -> Desk fails Refusal {
+  claim if succeeds { result.unread is none }
 
   desk_clock.catch_up()
   newest = store.with_every_bulletin()
-  if newest.unread is not none { return none }
+  if newest.unread is not none { fail :unread_handover }
   reminder.begin(newest)
   newest
 }
