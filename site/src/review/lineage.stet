@@ -2,9 +2,10 @@
 import extra/diff_view
 import extra/prose_diff
 import ../rules/changes { Change }
-import ../rules/descent { Rewording, descends }
+import ../rules/lineage_lines { has_line }
 import ../rules/terms { Terms }
 import ../rules/warnings { Warning }
+import ../rules/wording_boxes { Rewording }
 import ../words/clock
 import ../words/phrases
 
@@ -38,7 +39,7 @@ view Links(change: Change) {
   <svg viewBox="0 0 100 100" preserveAspectRatio="none" aria-hidden="true">
     for i, earlier in change.issued key i {
       for j, later in change.drafted key j {
-        if not descends(later, earlier, change) { continue }
+        if not has_line(earlier, later, change) { continue }
         (start, end) = (middle(i, change.issued.size), middle(j, change.drafted.size))
         <path data-level={later.terms.level.name} d="M0 {start} C50 {start} 50 {end} 100 {end}"/>
       }

@@ -4,9 +4,9 @@ import ../looking
 import ../parts { HeadlineBadge, Shifts, Sign }
 import ../replacing
 import ../rules/changes { Change }
-import ../rules/descent { Rewording, rewordings }
 import ../rules/desk { Choice }
 import ../rules/proposals { Proposal }
+import ../rules/wording_boxes { Rewording, rewordings }
 import ../state/state
 import ../state/store
 import ../words/phrases

@@ -2,11 +2,11 @@
 // forecaster's review and the public's messages are both described by this, so they can't disagree.
 import ./changes { are_the_differences, compare }
 import ./notices { Notice }
-import ./pairing { pairs }
 import ./proposals { Proposal }
 import ./shifts { Shift }
 import ./terms { Terms, level_at, same_level }
 import ./weather { Level }
+import ./wording_boxes { pairs }
 
 part revision_proofs
 

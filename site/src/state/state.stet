@@ -3,7 +3,6 @@ import ../chart/gesture { Gesture }
 import ../editor/forecast
 import ../review/summary { Progress }
 import ../rules/changes { Change }
-import ../rules/descent { Rewording }
 import ../rules/desk { Choice, Desk }
 import ../rules/draft { Edit }
 import ../rules/handover { Handover }
@@ -13,6 +12,7 @@ import ../rules/repeating { repeat_of }
 import ../rules/takeover { Place, Question }
 import ../rules/warnings { Warning }
 import ../rules/weather { District }
+import ../rules/wording_boxes { Rewording }
 import ../words/refusals { Refusal }
 import ./desk_clock
 import ./reminder

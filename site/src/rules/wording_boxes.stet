@@ -1,24 +1,50 @@
-// Which issued warning each drafted one comes from, within a change.
+// The boxes in which the review sets a drafted warning's wording against an issued one's.
+//
+// A box's button copies the earlier words, so each warning is paired with the most alike, a
+// district at a time. That's a guess, since the draft doesn't record how a warning was drawn. It's
+// narrower than the rule in lineage_lines.stet, which would offer a red the words of any yellow
+// that it overlaps.
 import ./changes { Change }
-import ./pairing { Pair, pairs }
 import ./proposals { Proposal }
 import ./terms { Terms }
 import ./warnings { Warning }
 import ./weather { District, Hazard }
 
-pub fn descends(later: Warning, earlier: Warning, change: Change) -> Bool {
-  if change.issued.size == 1 or change.drafted.size == 1 or later.terms == earlier.terms {
-    return true
+pub data Pair { earlier: Terms, later: Terms }
+
+pub fn Pair.is_reworded(self) -> Bool { @earlier.wording != @later.wording }
+
+pub fn pairs(ended: [Terms], begun: [Terms]) -> List<Pair> {
+  claim never panics
+  claim every pair in result { ended.has(pair.earlier) and begun.has(pair.later) }
+  claim begun.is_empty() or every earlier in ended {
+    any pair in result { pair.earlier == earlier }
   }
 
-  // A warning that has moved shares no hour with the one that it was.
-  if change.proposals.any(it => it.ended == [earlier.terms] and it.begun == [later.terms]) {
-    return true
+  claim ended.is_empty() or every later in begun {
+    any pair in result { pair.later == later }
   }
 
-  later.terms.overlaps(earlier.terms)
-    and later.districts.any(district => earlier.districts.has(district))
+  matched = begun.filter_map(later => Pair { earlier: try most_alike(later, ended), later })
+  left_over = ended.filter(earlier => not matched.any(pair => pair.earlier == earlier))
+  matched + left_over.filter_map(earlier => Pair { earlier, later: try most_alike(earlier, begun) })
 }
+
+fn most_alike(terms: Terms, others: [Terms]) -> Terms? {
+  others.min_by(
+    other => (
+      (other.from, other.to) != (terms.from, terms.to),
+      other.level != terms.level,
+      -hours_in_common(other, terms),
+      other.from,
+      -Int(other.level),
+      // These only break ties, so that the order of the list never does.
+      (other.wording != terms.wording, other.to, other.wording[..]),
+    )
+  )
+}
+
+fn hours_in_common(a: Terms, b: Terms) -> Int { max(min(a.to, b.to) - max(a.from, b.from), 0) }
 
 // An issued warning and a drafted one with other words, in just the districts that pair them. The
 // review shows each as a box.
