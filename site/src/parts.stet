@@ -1,6 +1,7 @@
 // Small views that several panels share.
 import icons { Icon }
-import ./rules/revision { Headline, Revision, Weight }
+import ./rules/headlines { Headline }
+import ./rules/revision { Revision, Weight }
 import ./rules/weather { Hazard, Level }
 import ./words/clock
 import ./words/phrases

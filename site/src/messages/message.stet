@@ -1,6 +1,7 @@
 // A message as its districts would read it, with links to those before and after it.
 import ../looking
 import ../parts { HeadlineBadge, Shifts, Sign }
+import ../rules/headlines { headline_of }
 import ../rules/messages { Message }
 import ../rules/terms { Terms }
 import ../rules/weather { Hazard }
@@ -42,7 +43,7 @@ view MessageCard(message: Message, children: view()) {
         <p class="audience">"To {phrases.districts(message.districts)}"</p>
       </div>
       <HeadlineBadge
-        headline={@revision.headline()}
+        headline={headline_of(@revision)}
         weight={@revision.weight()}
         leaves_some={message.kind() != :cancel}
       />

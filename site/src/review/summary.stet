@@ -1,8 +1,9 @@
 // What a change's card says about it.
 import ../rules/changes { Change }
 import ../rules/desk { Choice }
+import ../rules/headlines { Headline, headline_of }
 import ../rules/notices { Notice }
-import ../rules/revision { Headline, Revision, Weight }
+import ../rules/revision { Revision, Weight }
 import ../rules/weather { Level }
 import ../words/phrases
 
@@ -12,11 +13,11 @@ pub data Summary { change: Change, headline: Headline, weight: Weight, key_hour:
 // Whether its headline and its weight are each true of some district, and play down what happens in
 // none.
 pub spec fn Summary.is_frank(self, issued: [Notice]) -> Bool {
-  (any proposal in @change.proposals { proposal.revision(issued).headline() == @headline })
+  (any proposal in @change.proposals { headline_of(proposal.revision(issued)) == @headline })
     and (any proposal in @change.proposals { proposal.revision(issued).weight() == @weight })
     and every proposal in @change.proposals {
       Int(proposal.revision(issued).weight()) <= Int(@weight)
-        and Int(@headline) <= Int(proposal.revision(issued).headline())
+        and Int(@headline) <= Int(headline_of(proposal.revision(issued)))
     }
 }
 
@@ -33,10 +34,10 @@ fn summary_of(change: Change, issued: [Notice]) -> Summary {
   claim result.change == change and result.is_frank(issued)
 
   revisions = change.proposals.map(proposal => proposal.revision(issued))
-  worst = revisions.min_by(revision => Int(revision.headline())) else panic("an empty change")
+  worst = revisions.min_by(revision => Int(headline_of(revision))) else panic("an empty change")
   weight =
     revisions.map(revision => revision.weight()).max_by(it => Int(it)) else panic("an empty change")
-  Summary { change, headline: worst.headline(), weight, key_hour: key_hour(worst) }
+  Summary { change, headline: headline_of(worst), weight, key_hour: key_hour(worst) }
 }
 
 fn key_hour(revision: Revision) -> Int {

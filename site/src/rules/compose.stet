@@ -1,5 +1,6 @@
 // Writes the messages that take the public from the issued warnings to the settled ones. A district
 // gets at most one for each hazard, so it's never left between a cancellation and its replacement.
+import ./headlines { headline_of }
 import ./messages { Content, Message }
 import ./notices { Notice, lane }
 import ./record { Record }
@@ -121,7 +122,7 @@ fn distinct_contents(news: [News]) -> List<Content> {
 
   var contents = List<Content>()
   for item in news { contents.push_unique(item.content) }
-  contents.sorted_by(content => Int(content.revision.headline()))
+  contents.sorted_by(content => Int(headline_of(content.revision)))
 }
 
 fn audience(content: Content, news: [News]) -> List<District> {

@@ -1,5 +1,6 @@
 // The brief's four promises, stated of the record before and after a bulletin goes out.
 import ./compose { compose, differs, is_lane, is_right_for, tells_all, tells_once }
+import ./headlines { headline_of }
 import ./messages { Bulletin, Message }
 import ./notices { Notice, lane }
 import ./record { Record, brings }
@@ -56,7 +57,7 @@ pub spec fn hides_no_rise(messages: [Message], before: Record, after: Record) ->
       if level(after, slot).is_above(level(before, slot))
           and message.reaches(slot.hazard, slot.district) {
         message.content.revision.weight() == :urgent
-          and (level(before, slot) == :clear or message.content.revision.headline() == :raised)
+          and (level(before, slot) == :clear or headline_of(message.content.revision) == :raised)
       }
     }
   }

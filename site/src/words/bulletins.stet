@@ -1,4 +1,5 @@
 // The words of a message.
+import ../rules/headlines { headline_of }
 import ../rules/messages { Bulletin, Content, Message }
 import ../rules/revision { Revision }
 import ../rules/terms { Terms }
@@ -7,12 +8,13 @@ import ./clock
 import ./phrases
 
 pub fn subject(content: Content) -> Text {
-  claim content.revision.headline() != :raised or result == "{content.hazard.label} warning raised"
+  claim headline_of(content.revision) != :raised
+    or result == "{content.hazard.label} warning raised"
   claim (result == "{content.hazard.label} warning cancelled") == content.revision.after.is_empty()
   claim (result == "{content.hazard.label} warning still in force") == content.revision.is_repeat()
 
   warning = "{content.hazard.label} warning"
-  match content.revision.headline() {
+  match headline_of(content.revision) {
     :new => "New {content.hazard.name} warning"
     :cancelled if not content.revision.after.is_empty() => "{warning} partly cancelled"
     :restated => "{warning} restated"

@@ -1,17 +1,17 @@
-part of revision
+part of separating
 
 spec fn touches(proposal: Proposal, hour: Int) -> Bool {
   any terms in proposal.ended + proposal.begun { terms.covers(hour) }
 }
 
 // Whether these hold just what the lane ends and begins, and no two of them touch the same hour.
-spec fn Revision.falls_into(self, proposals: [Proposal]) -> Bool {
+spec fn falls_into(whole: Revision, proposals: [Proposal]) -> Bool {
   (every proposal in proposals {
-    (every terms in proposal.ended { @before.has(terms) and not @after.has(terms) })
-      and every terms in proposal.begun { @after.has(terms) and not @before.has(terms) }
+    (every terms in proposal.ended { whole.before.has(terms) and not whole.after.has(terms) })
+      and every terms in proposal.begun { whole.after.has(terms) and not whole.before.has(terms) }
   })
     and (every terms: Terms {
-      @before.has(terms) == @after.has(terms)
+      whole.before.has(terms) == whole.after.has(terms)
         or any proposal in proposals { proposal.ended.has(terms) or proposal.begun.has(terms) }
     })
     and every a in proposals {
@@ -36,7 +36,7 @@ proof fn differences_are_its_changes(
 ) {
   require are_the_differences(proposals, ended, begun)
   require is_in_one_lane(ended, whole.ended()) and is_in_one_lane(begun, whole.begun())
-  claim whole.falls_into(proposals)
+  claim falls_into(whole, proposals)
 
   prove every terms: Terms {
     whole.before.has(terms) == whole.after.has(terms)
@@ -63,7 +63,7 @@ proof fn settles_its_hours(
   alone: [Terms],
   hour: Int,
 ) {
-  require whole.falls_into(proposals) and proposals.has(proposal)
+  require falls_into(whole, proposals) and proposals.has(proposal)
   require every terms: Terms {
     alone.has(terms)
       == (proposal.begun.has(terms) or (whole.before.has(terms) and not proposal.ended.has(terms)))
@@ -77,7 +77,7 @@ proof fn settles_its_hours(
 
 // An hour that no change touches keeps its level.
 proof fn is_touched_or_kept(whole: Revision, proposals: [Proposal], hour: Int) {
-  require whole.falls_into(proposals)
+  require falls_into(whole, proposals)
 
   spec is_touched = any proposal in proposals { touches(proposal, hour) }
   claim is_touched or level_at(whole.before, hour) == level_at(whole.after, hour)
