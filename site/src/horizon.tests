@@ -1,11 +1,11 @@
 // How far ahead a draft reaches, in the form, on the chart and on the maps.
 import test_tabs { BrowserTab, css, open_blank_tab, wait }
 import time
+import ./rules/calendar
 import ./rules/desk { Desk }
 import ./testing/opening { open_desk }
 import ./testing/pressing { go_to }
 import ./testing/reading { bars }
-import ./words/clock
 
 with test_tabs
 
@@ -18,7 +18,7 @@ table Start | utc: Str               | now: Str    | hours: Int | last: Str   | 
 }
 
 fn empty_desk(start: Start) -> BrowserTab {
-  hour = clock.hour_of(time.parse(start.utc) else panic("not a time"))
+  hour = calendar.hour_of(time.parse(start.utc) else panic("not a time"))
   tab = open_desk(Desk(hour))
   go_to(tab, "Draft")
   tab

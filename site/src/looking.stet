@@ -1,4 +1,5 @@
 // Where the forecaster is looking. None of this is saved, and Undo leaves it alone.
+import ./chart/timeline { timeline_at }
 import ./rules/changes { Change }
 import ./rules/desk { Choice }
 import ./rules/messages { Message }
@@ -15,6 +16,9 @@ pub table Step | label: Str {
 
 pub var step = Step.review
 pub var hazard = state.summaries.first()?.change.hazard else Hazard.wind
+
+// The hours that the chart and the maps show.
+pub live timeline = timeline_at(state.now)
 
 // The hour on the maps.
 pub var hour: Int = state.summaries.first()?.key_hour else state.now

@@ -7,6 +7,7 @@ import ./handing/taking
 import ./help { Help }
 import ./looking
 import ./replacing
+import ./rules/calendar
 import ./rules/desk { Desk }
 import ./rules/example
 import ./state/desk_clock
@@ -99,7 +100,7 @@ action ask_to_start_over(with_example: Bool = false) {
     accept: "Erase and start over",
     is_destructive: true,
   ) {
-    hour = clock.hour_of(Clock.now())
+    hour = calendar.hour_of(Clock.now())
     state.start_over(if with_example { example.desk(hour) } else { Desk(hour) })
     looking.start_over()
   }

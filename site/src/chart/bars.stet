@@ -3,15 +3,7 @@ import ../rules/notices { Notice, lane }
 import ../rules/record { Record }
 import ../rules/terms { Hour, Terms, level_at }
 import ../rules/weather { District, Hazard, Level }
-import ../words/clock
-
-pub const hours_behind = 4
-const least_hours_ahead = 44
-
-// The latest that a drafted warning can end, which is where the chart does.
-pub fn horizon(now: Hour) -> Int { max(now + least_hours_ahead, clock.end_of_tomorrow(now)) }
-
-pub fn hours_shown(now: Hour) -> Int { hours_behind + horizon(now) - now }
+import ./timeline { timeline_at }
 
 pub table Trend | sign: Str {
   same          | ""
@@ -63,7 +55,8 @@ pub fn Comparison.cell(self, hazard: Hazard, district: District, hour: Int) -> C
 // Hours that look alike make one bar, except that a bar ends wherever a warning on top does.
 pub fn Comparison.bars(self, hazard: Hazard, district: District) -> List<Bar> {
   lanes = @lanes(hazard, district)
-  hours = List.filled_by(hours_shown(lanes.now), column => lanes.now - hours_behind + column)
+  shown = timeline_at(lanes.now)
+  hours = List.filled_by(shown.hour_count(), column => shown.first_hour + column)
   hours
     .chunks_by(hour => (lanes.cell(hour), top(lanes.after, hour)))
     .map(run => Bar { from: run[0], to: run[0] + run.size, cell: lanes.cell(run[0]) })

@@ -1,5 +1,6 @@
 import ../rules/compose { compose }
 import ../rules/samples { Few, Sketch }
+import ./timeline { hours_behind }
 
 data Round { settled: List<Sketch>, hours_later: Few }
 

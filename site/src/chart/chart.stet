@@ -8,9 +8,10 @@ import ../state/state
 import ../state/store
 import ../words/clock
 import ../words/phrases
-import ./bars { Bar, Cell, Comparison, horizon, hours_behind }
+import ./bars { Bar, Cell, Comparison }
 import ./gesture { Hold }
 import ./pointer
+import ./timeline { hours_behind }
 
 pub view Chart(comparison: Comparison, hazard: Hazard) {
   <div class="chart" data-step={looking.step.name}>
@@ -45,12 +46,9 @@ pub view Chart(comparison: Comparison, hazard: Hazard) {
   </div>
 }
 
-live first_hour = state.now - hours_behind
-live end_hour = horizon(state.now)
+fn percent(hours: Int) -> F64 { F64(hours) * 100.0 / F64(looking.timeline.hour_count()) }
 
-fn percent(hours: Int) -> F64 { F64(hours) * 100.0 / F64(@end_hour - @first_hour) }
-
-fn left_of(hour: Int) -> F64 { percent(hour - @first_hour) }
+fn left_of(hour: Int) -> F64 { percent(hour - looking.timeline.first_hour) }
 
 fn pointer_shape(hold: Hold?) -> Str {
   match hold {
@@ -100,9 +98,9 @@ view Span(kind: Literal, district: District, covered: [Terms]) {
 
 view Axis() {
   <div class="axis" aria-hidden="true">
-    for hour in @first_hour..@end_hour {
+    for hour in looking.timeline.first_hour..looking.timeline.end_hour {
       (of_day, from_now) = (clock.hour_of_day(hour), (hour - state.now).abs())
-      if of_day == 0 and hour < @end_hour - 5 {
+      if of_day == 0 and hour < looking.timeline.end_hour - 5 {
         <b class="day" style.left="{left_of(hour)}%">{clock.day(hour)}</b>
       }
       if of_day % 3 == 0 and from_now > 2 {
@@ -120,7 +118,7 @@ view Axis() {
 }
 
 view Gridlines() {
-  for hour in @first_hour..@end_hour {
+  for hour in looking.timeline.first_hour..looking.timeline.end_hour {
     of_day = clock.hour_of_day(hour)
     if of_day % 3 == 0 {
       <div class="gridline" class.midnight={of_day == 0} style.left="{left_of(hour)}%"></div>

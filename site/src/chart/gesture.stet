@@ -1,9 +1,10 @@
 // What a drag on the chart does to the draft.
 import ../rules/draft { Draft, Item }
+import ../rules/horizon { horizon }
 import ../rules/terms { Hour, Terms }
 import ../rules/warnings { Warning }
 import ../rules/weather { District, Hazard, Level }
-import ./bars { horizon, hours_behind, hours_shown }
+import ./timeline { timeline_at }
 
 // A press within this many hours of a warning's end takes hold of that end.
 const grip = 0.6
@@ -19,9 +20,10 @@ pub fn Point.hour(self) -> Int {
 // edge.
 pub fn point_at(across: F64, down: F64, now: Hour) -> Point {
   row = (down * F64(District.all.size)).to_int_clamped(0, District.all.size - 1)
-  width = F64(hours_shown(now))
+  shown = timeline_at(now)
+  width = F64(shown.hour_count())
   column = (across * width).clamp(0.0, width - 0.01)
-  Point { district: District.all[row], time: F64(now - hours_behind) + column }
+  Point { district: District.all[row], time: F64(shown.first_hour) + column }
 }
 
 pub type Hold = draw(Level) | move(id: Int) | pull_start(id: Int) | pull_end(id: Int)

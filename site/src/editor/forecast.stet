@@ -1,7 +1,7 @@
 // Invents a new forecast to practise on. It redraws the draft by the edits that she could make.
 import random
-import ../chart/bars
 import ../rules/draft { Draft, Item }
+import ../rules/horizon { horizon }
 import ../rules/terms { Hour, Terms }
 import ../rules/warnings { Warning }
 import ../rules/weather { District, Hazard, Level }
@@ -13,7 +13,7 @@ pub fn redraw(edit draft: Draft, now: Hour, seed: Int) {
   var dice = random.new(seed)
   for item in copy draft.items {
     turn = Turn.all[dice.below(Turn.all.size)]
-    take_turn(edit draft, item, turn, hours: 2 + dice.below(4), horizon: bars.horizon(now))
+    take_turn(edit draft, item, turn, hours: 2 + dice.below(4), latest: horizon(now))
   }
 
   for hazard in Hazard.all {
@@ -28,9 +28,9 @@ pub fn redraw(edit draft: Draft, now: Hour, seed: Int) {
   }
 }
 
-fn take_turn(edit draft: Draft, item: Item, turn: Turn, hours: Int = 0, horizon: Int = 0) {
+fn take_turn(edit draft: Draft, item: Item, turn: Turn, hours: Int = 0, latest: Int = 0) {
   (id, terms, districts) = (item.id, copy item.warning.terms, copy item.warning.districts)
-  later_end = min(terms.to + hours, horizon)
+  later_end = min(terms.to + hours, latest)
   match turn {
     :holds => {}
     :arrives_later => draft.apply(id, :set_hours(terms.from + hours, later_end))

@@ -9,7 +9,7 @@ test "after any run of forecasts and decisions, the record is what its messages 
   for round in 0..3 {
     now = desk.record.now
     desk.redraft(draft => redraw(edit draft, now, Int(seed) + round))
-    expect desk.drafted().all(notice => notice.terms.to <= bars.horizon(now))
+    expect desk.drafted().all(notice => notice.terms.to <= horizon(now))
     for proposal in desk.proposals() {
       desk.decide([proposal], if (picks >> (turn % 64)) & 1 == 0 { :accept } else { :keep })
       turn += 1

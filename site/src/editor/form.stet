@@ -1,8 +1,8 @@
 // The fields of one drafted warning. Each takes effect at once, so there's nothing to save.
 import icons { Icon }
 import widgets/menus
-import ../chart/bars
 import ../rules/draft { standard_wording }
+import ../rules/horizon { horizon }
 import ../rules/terms { Hour, Terms }
 import ../rules/warnings { Warning }
 import ../rules/weather { District, Level }
@@ -49,7 +49,7 @@ view LevelField(id: Int, level: Level) {
 }
 
 view HoursFields(id: Int, terms: Terms) {
-  live horizon = bars.horizon(state.now)
+  live latest = horizon(state.now)
 
   fn start_at(hour: Hour) { state.apply(id, :set_hours(hour, max(terms.to, hour + 1))) }
 
@@ -57,13 +57,13 @@ view HoursFields(id: Int, terms: Terms) {
     <label>
       "From"
       <select value={terms.from} on.change={start_at(value)}>
-        <Hours from={state.now} to={@horizon}/>
+        <Hours from={state.now} to={@latest}/>
       </select>
     </label>
     <label>
       "Until"
       <select value={terms.to} on.change={state.apply(id, :set_hours(terms.from, value))}>
-        <Hours from={terms.from + 1} to={@horizon + 1}/>
+        <Hours from={terms.from + 1} to={@latest + 1}/>
       </select>
     </label>
   </div>

@@ -1,6 +1,6 @@
 // One hour on three maps: as it was issued, as it's drafted, and as it's settled so far.
 import icons { Icon }
-import ../chart/bars { Comparison, horizon, hours_behind }
+import ../chart/bars { Comparison }
 import ../chart/pointer
 import ../looking
 import ../rules/notices { Notice }
@@ -12,8 +12,8 @@ import ./norway
 
 var is_playing = false
 
-live first_hour = state.now - hours_behind
-live final_hour = horizon(state.now) - 1
+live first_hour = looking.timeline.first_hour
+live final_hour = looking.timeline.end_hour - 1
 
 // The maps follow the pointer while it's on the chart.
 pub live shown_hour = pointer.point?.hour() else looking.hour.clamp(@first_hour, @final_hour)

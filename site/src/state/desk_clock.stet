@@ -1,7 +1,7 @@
 // The desk's hour. It follows the device's clock forward but never back, and she can let it run
 // ahead.
+import ../rules/calendar
 import ../rules/terms { Hour }
-import ../words/clock
 import ./store
 
 // The device's hour, when the page last looked.
@@ -18,7 +18,7 @@ task follow_the_clock {
 }
 
 pub fn catch_up() {
-  hour: Hour = clock.hour_of(Clock.now())
+  hour: Hour = calendar.hour_of(Clock.now())
   if hour > store.desk.record.now { store.change_hour(saved => saved.advance(hour)) }
   @real_hour = hour
 }

@@ -1,14 +1,14 @@
 // The desk as it's saved in the browser, which all its tabs share. Only these functions change it.
 import json
 import storage
+import ../rules/calendar
 import ../rules/desk { Desk, Work, read }
 import ../rules/example
-import ../words/clock
 import ./undoing { Stage, stage_of }
 
 const storage_key = "desk"
 
-internal var opened_at = clock.hour_of(Clock.now())
+internal var opened_at = calendar.hour_of(Clock.now())
 
 // Every text opens as some desk, so the example is only for when nothing is saved.
 live slot = storage.slot(

@@ -1,15 +1,15 @@
 // Ways for page tests to open the page. Their clock starts on Monday 1 March, at 10:00 in Norway.
 import test_tabs { BrowserTab, open_blank_tab, open_tab }
+import ../rules/calendar
 import ../rules/desk { Desk }
 import ../rules/desks { draw, issue }
 import ../rules/notices { Notice }
 import ../rules/samples { wind }
 import ../rules/weather { Level }
-import ../words/clock
 import ./pressing { accept_the_rest, send, send_vestland }
 import ./storing { store }
 
-pub fn this_hour() -> Int { clock.hour_of(Clock.now()) }
+pub fn this_hour() -> Int { calendar.hour_of(Clock.now()) }
 
 // Wind for Oslo. The hours are Monday's, so 36 is noon on Tuesday.
 pub fn oslo(level: Level, from: Int, to: Int, wording: Str = "") -> Notice {

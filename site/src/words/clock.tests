@@ -1,4 +1,5 @@
 import tzdata
+import ../rules/calendar { end_of_tomorrow, hour_of }
 
 fn at(utc: Str) -> Int { hour_of(time.parse(utc) else panic("not a time")) }
 
