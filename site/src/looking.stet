@@ -3,6 +3,7 @@ import ./chart/timeline { timeline_at }
 import ./rules/changes { Change }
 import ./rules/desk { Choice }
 import ./rules/messages { Message }
+import ./rules/places { Place }
 import ./rules/proposals { Proposal }
 import ./rules/weather { District, Hazard }
 import ./state/state
@@ -99,9 +100,9 @@ pub fn open_change(at: Int) {
 
 // Opens the change that touches this cell of the chart, if there is one.
 pub fn open_change_at(district: District, hour: Int) {
-  found = state.summaries.find_where(
-    item => item.change.proposals.any(it => it.touches(@hazard, district, hour))
-  )
+  place = Place { hazard: @hazard, district }
+  found =
+    state.summaries.find_where(item => item.change.proposals.any(it => it.touches(place, hour)))
   if found is some(at) { open_change(at) }
 }
 

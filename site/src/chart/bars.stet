@@ -1,8 +1,9 @@
 // Lays two pictures over each other, as a row of bars for each district.
 import ../rules/notices { Notice, lane }
+import ../rules/places { Place }
 import ../rules/record { Record }
 import ../rules/terms { Hour, Terms, level_at }
-import ../rules/weather { District, Hazard, Level }
+import ../rules/weather { Level }
 import ./timeline { timeline_at }
 
 pub table Trend | sign: Str {
@@ -23,38 +24,38 @@ pub data Comparison { record: Record, after: List<Notice> }
 
 data Lanes { now: Hour, past: List<Terms>, before: List<Terms>, after: List<Terms> }
 
-fn Comparison.lanes(self, hazard: Hazard, district: District) -> Lanes {
+fn Comparison.lanes(self, place: Place) -> Lanes {
   Lanes {
     now: @record.now,
-    past: lane(@record.past(), hazard, district),
-    before: lane(@record.in_force(), hazard, district),
-    after: lane(@after, hazard, district),
+    past: lane(@record.past(), place),
+    before: lane(@record.in_force(), place),
+    after: lane(@after, place),
   }
 }
 
 // A past hour is drawn as the record has it, whatever would take the record's place.
-spec fn Comparison.shows(self, cell: Cell, hazard: Hazard, district: District, hour: Int) -> Bool {
+spec fn Comparison.shows(self, cell: Cell, place: Place, hour: Int) -> Bool {
   if hour < @record.now {
-    level = @record.past_level(hazard, district, hour)
+    level = @record.past_level(place, hour)
     return cell == Cell { before: level, after: level, trend: :same, is_past: true }
   }
 
   not cell.is_past
-    and cell.before == level_at(lane(@record.in_force(), hazard, district), hour)
-    and cell.after == level_at(lane(@after, hazard, district), hour)
+    and cell.before == level_at(lane(@record.in_force(), place), hour)
+    and cell.after == level_at(lane(@after, place), hour)
     and cell.after.is_above(cell.before) == (cell.trend is :raised | :added)
     and cell.before.is_above(cell.after) == (cell.trend is :lowered | :lifted)
 }
 
-pub fn Comparison.cell(self, hazard: Hazard, district: District, hour: Int) -> Cell {
-  claim @shows(result, hazard, district, hour)
+pub fn Comparison.cell(self, place: Place, hour: Int) -> Cell {
+  claim @shows(result, place, hour)
 
-  @lanes(hazard, district).cell(hour)
+  @lanes(place).cell(hour)
 }
 
 // Hours that look alike make one bar, except that a bar ends wherever a warning on top does.
-pub fn Comparison.bars(self, hazard: Hazard, district: District) -> List<Bar> {
-  lanes = @lanes(hazard, district)
+pub fn Comparison.bars(self, place: Place) -> List<Bar> {
+  lanes = @lanes(place)
   shown = timeline_at(lanes.now)
   hours = List.filled_by(shown.hour_count(), column => shown.first_hour + column)
   hours

@@ -1,5 +1,6 @@
 import ../rules/compose { compose }
 import ../rules/samples { Few, Sketch }
+import ../rules/weather { District }
 import ./timeline { hours_behind }
 
 data Round { settled: List<Sketch>, hours_later: Few }
@@ -17,7 +18,7 @@ test "each past hour is drawn as it stood when it ended, whatever is sent or dra
     settled = round.settled.first_items(6).map(sketch => sketch.notice(record.now))
     comparison = Comparison { record, after: settled }
     for district in District.all[..3] {
-      bars = comparison.bars(:wind, district)
+      bars = comparison.bars(Place { hazard: :wind, district })
       for hour in record.now - hours_behind..record.now + 10 {
         drawn = bars
           .filter(bar => bar.from <= hour < bar.to)

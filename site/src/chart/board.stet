@@ -2,6 +2,7 @@
 import ../looking
 import ../parts { HazardIcon }
 import ../rules/notices { Notice }
+import ../rules/places { Place }
 import ../rules/weather { Hazard }
 import ../state/state
 import ../state/store
@@ -41,9 +42,9 @@ pub view Board() {
 view Readout(comparison: Comparison) {
   <p class="readout">
     if pointer.point is some(point) {
-      hour = point.hour()
+      (place, hour) = (Place { hazard: looking.hazard, district: point.district }, point.hour())
       <b>"{point.district.label}, {clock.short_span(hour, hour + 1)}: "</b>
-      {describe(comparison.cell(looking.hazard, point.district, hour))}
+      {describe(comparison.cell(place, hour))}
     } else {
       {hint(looking.step)}
     }

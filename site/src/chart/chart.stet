@@ -2,6 +2,7 @@
 // is what would take its place.
 import ../looking
 import ../maps/maps
+import ../rules/places { Place }
 import ../rules/terms { Terms }
 import ../rules/weather { District, Hazard }
 import ../state/state
@@ -37,7 +38,7 @@ pub view Chart(comparison: Comparison, hazard: Hazard) {
       ></div>
       for district in District.all {
         <ul class="lane" data-district={district.name} aria-label={district.label}>
-          for bar in comparison.bars(hazard, district) { <BarView bar={bar}/> }
+          for bar in comparison.bars(Place { hazard, district }) { <BarView bar={bar}/> }
         </ul>
       }
       <Outlines hazard={hazard}/>

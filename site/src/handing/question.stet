@@ -1,7 +1,8 @@
 // The one question that comes before taking over.
 import widgets/dialog
 import ../parts { HazardIcon }
-import ../rules/takeover { Clash, Place, Question }
+import ../rules/places { Place }
+import ../rules/takeover { Clash, Question }
 import ../rules/terms { Terms }
 import ../rules/weather { District }
 import ../words/clock

@@ -246,6 +246,6 @@ test "with 30 choices, the question fits a phone and its buttons stay in reach" 
 
   b.click(css("#choice-snow-innlandet .mine"))
   b.click("Take over")
-  expect saved(b).drafted().filter(it => it.terms.level == :orange).map(takeover.place_of)
+  expect saved(b).drafted().filter(it => it.terms.level == :orange).map(it => it.place())
     == [Place { hazard: :snow, district: :innlandet }]
 }

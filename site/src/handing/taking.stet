@@ -4,7 +4,8 @@ import widgets/toasts
 import ../looking
 import ../refusal_notice
 import ../rules/handover { Handover }
-import ../rules/takeover { Place, Question }
+import ../rules/places { Place }
+import ../rules/takeover { Question }
 import ../state/state
 import ./question { Ask }
 

@@ -4,6 +4,7 @@ import ../chart/bars { Comparison }
 import ../chart/pointer
 import ../looking
 import ../rules/notices { Notice }
+import ../rules/places { Place }
 import ../rules/weather { District }
 import ../state/state
 import ../state/store
@@ -70,7 +71,7 @@ view CountyMap(title: Str, picture: [Notice]) {
       aria-label="{title}: {looking.hazard.name} at {clock.short(@shown_hour)}"
     >
       for district in District.all {
-        level = @comparison.cell(looking.hazard, district, @shown_hour).after
+        level = @comparison.cell(Place { hazard: looking.hazard, district }, @shown_hour).after
         <path
           d={norway.outline(district)}
           data-level={level.name}

@@ -12,7 +12,7 @@ part changes_proofs
 const longest_move = 6
 
 // Some issued warnings, and the drafted ones that take their place. No two changes touch the same
-// hour in the same lane, so each can be decided by itself.
+// hour in the same place, so each can be decided by itself.
 pub data Change {
   hazard: Hazard,
   issued: List<Warning>,
@@ -44,7 +44,7 @@ table shape_of(issued: Int, drafted: Int) -> Shape {
 data Node { is_issued: Bool, warning: Warning, changed_in: List<District> }
 
 // Whether these hold every difference between the two pictures and nothing else, and no two of them
-// touch the same hour of a lane.
+// touch the same hour of a place.
 pub spec fn are_the_differences(
   proposals: [Proposal],
   issued: [Notice],
@@ -148,7 +148,7 @@ fn are_related(a: Node, b: Node, nodes: [Node]) -> Bool {
   are_entangled(a, b) or is_move(a, b, nodes)
 }
 
-// They're one warning for different districts, or else they both change the same hour of a lane.
+// They're one warning for different districts, or else they both change the same hour of a place.
 fn are_entangled(a: Node, b: Node) -> Bool {
   a.warning.hazard == b.warning.hazard
     and (a.warning.terms == b.warning.terms

@@ -96,13 +96,13 @@ test "whichever proposals are accepted, the levels change just as those ones sho
 
   settled = settle(issued, drafted, accepted)
   for notice in issued + drafted {
-    (hazard, district) = (notice.hazard, notice.district)
-    here = accepted.filter(proposal => proposal.hazard == hazard and proposal.district == district)
+    place = notice.place()
+    here = accepted.filter(proposal => proposal.place() == place)
     shown = here.flat_map(proposal => proposal.revision(issued).shifts())
     for hour in notice.terms.from..notice.terms.to {
-      was = level_at(lane(issued, hazard, district), hour)
+      was = level_at(lane(issued, place), hour)
       expected = shown.first_where(shift => shift.covers(hour))?.after else was
-      expect level_at(lane(settled, hazard, district), hour) == expected
+      expect level_at(lane(settled, place), hour) == expected
     }
   }
 }

@@ -16,7 +16,7 @@ spec fn are_strangers(some_nodes: [Node], others: [Node]) -> Bool {
   }
 }
 
-// Whether this ends or begins just what the family's nodes change in its lane.
+// Whether this ends or begins just what the family's nodes change in its place.
 spec fn speaks_for(proposal: Proposal, family: [Node]) -> Bool {
   every terms: Terms {
     proposal.ended.has(terms)

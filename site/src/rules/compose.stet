@@ -2,33 +2,21 @@
 // gets at most one for each hazard, so it's never left between a cancellation and its replacement.
 import ./headlines { headline_of }
 import ./messages { Content, Message }
-import ./notices { Notice, lane }
+import ./notices { Notice, lane, notice_in }
+import ./places { Place }
 import ./record { Record }
 import ./revision { Revision }
 import ./terms { Terms }
 import ./weather { District, Hazard }
 
-// Whether these are just the warnings that the notices give to this lane.
-pub spec fn is_lane(
-  listed: [Terms],
-  notices: [Notice],
-  hazard: Hazard,
-  district: District,
-) -> Bool {
-  every terms: Terms {
-    listed.has(terms) == notices.has(Notice { hazard, district, terms })
-  }
+// Whether these are just the warnings that the notices give to this place.
+pub spec fn is_lane(listed: [Terms], notices: [Notice], place: Place) -> Bool {
+  every terms: Terms { listed.has(terms) == notices.has(notice_in(place, terms)) }
 }
 
-pub spec fn differs(
-  issued: [Notice],
-  settled: [Notice],
-  hazard: Hazard,
-  district: District,
-) -> Bool {
+pub spec fn differs(issued: [Notice], settled: [Notice], place: Place) -> Bool {
   any terms: Terms {
-    issued.has(Notice { hazard, district, terms })
-      != settled.has(Notice { hazard, district, terms })
+    issued.has(notice_in(place, terms)) != settled.has(notice_in(place, terms))
   }
 }
 
@@ -40,10 +28,10 @@ pub spec fn is_right_for(
   record: Record,
   settled: [Notice],
 ) -> Bool {
-  differs(record.in_force(), settled, content.hazard, district)
-    and is_lane(content.revision.before, record.in_force(), content.hazard, district)
-    and is_lane(content.revision.after, settled, content.hazard, district)
-    and content.replaces == record.sources(content.hazard, district)
+  differs(record.in_force(), settled, content.place_in(district))
+    and is_lane(content.revision.before, record.in_force(), content.place_in(district))
+    and is_lane(content.revision.after, settled, content.place_in(district))
+    and content.replaces == record.sources(content.place_in(district))
 }
 
 // Whether every message is right for each of its districts, and every district with news gets one.
@@ -51,11 +39,9 @@ pub spec fn tells_all(messages: [Message], record: Record, settled: [Notice]) ->
   (every message in messages {
     every district in message.districts { is_right_for(message.content, district, record, settled) }
   })
-    and every hazard: Hazard {
-      every district: District {
-        if differs(record.in_force(), settled, hazard, district) {
-          any message in messages { message.reaches(hazard, district) }
-        }
+    and every place: Place {
+      if differs(record.in_force(), settled, place) {
+        any message in messages { message.reaches(place) }
       }
     }
 }
@@ -64,7 +50,7 @@ pub spec fn tells_all(messages: [Message], record: Record, settled: [Notice]) ->
 pub spec fn tells_once(messages: [Message]) -> Bool {
   every i, a in messages {
     every j, b in messages {
-      every district in a.districts { i == j or not b.reaches(a.content.hazard, district) }
+      every district in a.districts { i == j or not b.reaches(a.content.place_in(district)) }
     }
   }
 }
@@ -95,7 +81,7 @@ pub fn compose(record: Record, settled: [Notice]) -> List<Message> {
     // And it goes to all of those.
     invariant every item in news {
       if contents[..at].has(item.content) {
-        any message in messages { message.reaches(item.content.hazard, item.district) }
+        any message in messages { message.reaches(item.place()) }
       }
     }
 
@@ -110,6 +96,8 @@ pub fn compose(record: Record, settled: [Notice]) -> List<Message> {
 }
 
 data News { district: District, content: Content }
+
+fn News.place(self) -> Place { @content.place_in(@district) }
 
 fn distinct_contents(news: [News]) -> List<Content> {
   claim every content: Content {
@@ -133,36 +121,30 @@ fn audience(content: Content, news: [News]) -> List<District> {
 
 fn all_news(record: Record, settled: [Notice]) -> List<News> {
   claim every item in result { is_right_for(item.content, item.district, record, settled) }
-  claim every item in result {
-    news_for(record, settled, item.content.hazard, item.district) == item
-  }
+  claim every item in result { news_for(record, settled, item.place()) == item }
 
-  claim every hazard: Hazard {
-    every district: District {
-      if differs(record.in_force(), settled, hazard, district) {
-        any item in result { item.content.hazard == hazard and item.district == district }
-      }
+  claim every place: Place {
+    if differs(record.in_force(), settled, place) {
+      any item in result { item.place() == place }
     }
   }
 
   Hazard.all.flat_map(hazard => {
-    District.all.filter_map(district => news_for(record, settled, hazard, district))
+    District.all.filter_map(district => news_for(record, settled, Place { hazard, district }))
   })
 }
 
-fn news_for(record: Record, settled: [Notice], hazard: Hazard, district: District) -> News? {
-  claim (result is not none) == differs(record.in_force(), settled, hazard, district)
+fn news_for(record: Record, settled: [Notice], place: Place) -> News? {
+  claim (result is not none) == differs(record.in_force(), settled, place)
   claim if result is some(item) {
-    item.district == district
-      and item.content.hazard == hazard
-      and is_right_for(item.content, district, record, settled)
+    item.place() == place and is_right_for(item.content, item.district, record, settled)
   }
 
-  before = lane(record.in_force(), hazard, district)
-  revision = Revision { before, after: lane(settled, hazard, district) }
+  before = lane(record.in_force(), place)
+  revision = Revision { before, after: lane(settled, place) }
   if revision.changes_nothing() { return none }
   News {
-    district,
-    content: Content { hazard, revision, replaces: record.sources(hazard, district) },
+    district: place.district,
+    content: Content { hazard: place.hazard, revision, replaces: record.sources(place) },
   }
 }

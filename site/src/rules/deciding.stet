@@ -1,14 +1,14 @@
 // What a forecaster relies on when she decides, stated of the picture that would be sent.
 import ./changes { are_the_differences }
 import ./desk { Desk }
-import ./notices { Notice, lane }
+import ./notices { Notice, lane, notice_in }
 import ./proposals { Proposal }
 import ./sending { Slot, level }
 import ./terms { Terms, level_at, same_level }
 import ./weather { Level }
 
 spec fn level_in(picture: [Notice], slot: Slot) -> Level {
-  level_at(lane(picture, slot.hazard, slot.district), slot.hour)
+  level_at(lane(picture, slot.place), slot.hour)
 }
 
 // What she has kept as issued, or hasn't decided, stays as issued, whatever else she accepts.
@@ -25,7 +25,7 @@ pub proof fn accepting_all_gives_the_draft(desk: Desk, notice: Notice) {
 
 // Each hour gets the level that the review showed for it, in any mix of decisions.
 pub proof fn levels_move_as_shown(desk: Desk, proposal: Proposal, slot: Slot) {
-  require desk.proposals().has(proposal) and proposal.touches(slot.hazard, slot.district, slot.hour)
+  require desk.proposals().has(proposal) and proposal.touches(slot.place, slot.hour)
   require proposal.revision(desk.record.in_force()) returns _
   claim level_in(desk.settled(), slot)
     == if desk.choice_for(proposal) == :accept {
@@ -36,7 +36,7 @@ pub proof fn levels_move_as_shown(desk: Desk, proposal: Proposal, slot: Slot) {
 
   revision = proposal.revision(desk.record.in_force())
   shown = if desk.choice_for(proposal) == :accept { revision.after } else { revision.before }
-  settled = lane(desk.settled(), slot.hazard, slot.district)
+  settled = lane(desk.settled(), slot.place)
   prove every terms: Terms {
     if terms.covers(slot.hour) { settled.has(terms) == shown.has(terms) }
   } by {
@@ -48,23 +48,17 @@ pub proof fn levels_move_as_shown(desk: Desk, proposal: Proposal, slot: Slot) {
 
 // An hour that the review shows no change for keeps its level.
 pub proof fn other_levels_stay(desk: Desk, slot: Slot) {
-  require every proposal in desk.proposals() {
-    not proposal.touches(slot.hazard, slot.district, slot.hour)
-  }
+  require every proposal in desk.proposals() { not proposal.touches(slot.place, slot.hour) }
 
   claim level_in(desk.settled(), slot) == level(desk.record, slot)
 
-  same_level(
-    lane(desk.settled(), slot.hazard, slot.district),
-    lane(desk.record.in_force(), slot.hazard, slot.district),
-    slot.hour,
-  )
+  same_level(lane(desk.settled(), slot.place), lane(desk.record.in_force(), slot.place), slot.hour)
 }
 
 // Minor proposals raise, lower and lift nothing, however many are accepted along with others.
 pub proof fn minor_changes_move_no_level(desk: Desk, proposal: Proposal, slot: Slot) {
   require desk.proposals().has(proposal) and proposal.is_minor(desk.record.in_force())
-  require proposal.touches(slot.hazard, slot.district, slot.hour)
+  require proposal.touches(slot.place, slot.hour)
   claim level_in(desk.settled(), slot) == level(desk.record, slot)
 
   levels_move_as_shown(desk, proposal, slot)
@@ -76,14 +70,14 @@ pub proof fn no_rise_is_dropped_quietly(desk: Desk, slot: Slot) {
   require desk.undecided().is_empty()
   require level_in(desk.drafted(), slot).is_above(level(desk.record, slot))
   require level_in(desk.drafted(), slot).is_above(level_in(desk.settled(), slot))
-  claim desk.held_back().has(slot.district)
+  claim desk.held_back().has(slot.place.district)
 
   highest = level_in(desk.drafted(), slot)
-  drafted = lane(desk.drafted(), slot.hazard, slot.district)
+  drafted = lane(desk.drafted(), slot.place)
   terms = drafted.first_where(it => it.covers(slot.hour) and it.level == highest) else return
-  notice = Notice { hazard: slot.hazard, district: slot.district, terms }
-  prove not lane(desk.record.in_force(), slot.hazard, slot.district).has(terms)
-  prove not lane(desk.settled(), slot.hazard, slot.district).has(terms)
+  notice = notice_in(slot.place, terms)
+  prove not lane(desk.record.in_force(), slot.place).has(terms)
+  prove not lane(desk.settled(), slot.place).has(terms)
   prove desk.drafted().has(notice)
     and not desk.record.in_force().has(notice)
     and not desk.settled().has(notice)
@@ -94,7 +88,7 @@ pub proof fn no_rise_is_dropped_quietly(desk: Desk, slot: Slot) {
 
 // The proposal that touches an hour is the only one that has a say in it.
 proof fn decides_alone(desk: Desk, proposal: Proposal, slot: Slot, notice: Notice) {
-  require desk.proposals().has(proposal) and proposal.touches(slot.hazard, slot.district, slot.hour)
+  require desk.proposals().has(proposal) and proposal.touches(slot.place, slot.hour)
   require notice == proposal.notice(notice.terms) and notice.terms.covers(slot.hour)
   claim desk.has_chosen(:accept, notice)
     == (proposal.concerns(notice) and desk.choice_for(proposal) == :accept)

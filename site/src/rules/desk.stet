@@ -6,11 +6,12 @@ import ./draft { Draft }
 import ./handover { Handover, is_numbered }
 import ./messages { Message }
 import ./notices { Notice, lane }
+import ./places { Place }
 import ./proposals { Proposal, settle }
 import ./record { Record, agree_until_they_part }
 import ./repeating { RepeatRefusal, repeat_of }
 import ./sending
-import ./takeover { TakeoverRefusal, Place, Question, place_of }
+import ./takeover { Question, TakeoverRefusal }
 import ./terms { Hour }
 import ./warnings { gather }
 import ./weather { District }
@@ -142,7 +143,7 @@ pub fn Desk.undecided_minor(self) -> List<Proposal> {
   claim every proposal in result {
     every terms in proposal.begun {
       every hour in terms.from..terms.to {
-        any had in lane(@record.in_force(), proposal.hazard, proposal.district) {
+        any had in lane(@record.in_force(), proposal.place()) {
           had.level == terms.level and had.covers(hour)
         }
       }
@@ -275,7 +276,9 @@ pub fn Desk.send(edit self, reviewed: [Message]) {
   if @messages() != reviewed { fail SendRefusal.outdated }
   if reviewed.is_empty() { fail SendRefusal.nothing_to_send }
   settled = @settled()
+  spec before = @record
   _ = sending.send(edit @record, settled)
+  proof handover.numbers_carry_on(before, @record, reviewed)
   @work.decisions.clear()
 }
 
@@ -332,7 +335,7 @@ pub fn Desk.take_over(edit self, file: Handover, asked: Question, kept: [Place],
   claim if succeeds {
     every notice: Notice {
       @drafted().has(notice)
-        == if asked.offers(place_of(notice)) and kept.has(place_of(notice)) {
+        == if asked.offers(notice.place()) and kept.has(notice.place()) {
           (old @work.draft).notices(@record.now).has(notice)
         } else {
           file.draft.notices(@record.now).has(notice)
@@ -347,7 +350,7 @@ pub fn Desk.take_over(edit self, file: Handover, asked: Question, kept: [Place],
       drafted = (old @work.draft).notices(@record.now).has(notice)
       drafted == (old @record).as_of(@record.now).in_force().has(notice)
         or drafted == after.has(notice)
-        or asked.offers(place_of(notice))
+        or asked.offers(notice.place())
     }
   }
 
@@ -360,7 +363,7 @@ pub fn Desk.take_over(edit self, file: Handover, asked: Question, kept: [Place],
   prove every notice: Notice {
     mine.has(notice) == issued.has(notice)
       or mine.has(notice) == theirs.has(notice)
-      or asked.offers(place_of(notice))
+      or asked.offers(notice.place())
   } by {
     takeover.work_is_offered(asked, mine, issued, theirs, notice)
   }

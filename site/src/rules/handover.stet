@@ -3,7 +3,7 @@
 import json { Json }
 import ./desk { Desk }
 import ./draft { Draft }
-import ./messages { Bulletin }
+import ./messages { Bulletin, Message }
 import ./record { Record }
 import ./warnings { Warning }
 
@@ -60,4 +60,17 @@ pub fn is_numbered(bulletins: [Bulletin]) -> Bool {
   }
 
   bulletins.all(bulletin => not bulletin.messages.is_empty())
+}
+
+// A bulletin that starts from the next number leaves no gap.
+pub proof fn numbers_carry_on(before: Record, after: Record, messages: [Message]) {
+  spec earlier = before.bulletins.flat_map(it => it.messages)
+
+  require after.bulletins == before.bulletins + [Bulletin { hour: before.now, messages }]
+  require not messages.is_empty()
+  require every at, message in messages { message.number == earlier.size + at + 1 }
+
+  claim if is_numbered(before.bulletins) { is_numbered(after.bulletins) }
+
+  prove after.bulletins.flat_map(it => it.messages) == earlier + messages
 }

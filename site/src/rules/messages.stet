@@ -1,11 +1,19 @@
 // A message tells some districts what they'd been warned of for one hazard, and what stands now. It
 // takes the place of the earlier messages that it names, in those districts alone.
 import ./notices { Notice }
+import ./places { Place }
 import ./revision { Revision }
 import ./terms { Hour }
 import ./weather { District, Hazard }
 
 pub data Content { hazard: Hazard, revision: Revision, replaces: List<Int> }
+
+pub fn Content.place_in(self, district: District) -> Place {
+  claim result.hazard == @hazard and result.district == district
+
+  Place { hazard: @hazard, district }
+}
+
 pub data Message { key number: Int, districts: List<District>, content: Content }
 
 // The messages that go out together.
@@ -31,12 +39,12 @@ pub fn Message.kind(self) -> Kind {
   if @content.revision.is_repeat() { :repeat } else { :update }
 }
 
-pub fn Message.reaches(self, hazard: Hazard, district: District) -> Bool {
-  @content.hazard == hazard and @districts.has(district)
+pub fn Message.reaches(self, place: Place) -> Bool {
+  @content.hazard == place.hazard and @districts.has(place.district)
 }
 
 pub spec fn Message.announces(self, notice: Notice) -> Bool {
-  @reaches(notice.hazard, notice.district) and @content.revision.after.has(notice.terms)
+  @reaches(notice.place()) and @content.revision.after.has(notice.terms)
 }
 
 pub fn Message.notices(self) -> List<Notice> {

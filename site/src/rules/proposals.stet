@@ -1,22 +1,25 @@
 // A proposal is one district's share of a change, and is the smallest thing that can be accepted.
-import ./notices { Notice, lane }
+import ./notices { Notice, lane, notice_in }
+import ./places { Place }
 import ./revision { Revision }
 import ./terms { Hour, Terms, level_at }
 import ./weather { District, Hazard }
 
 pub data Proposal { hazard: Hazard, district: District, ended: List<Terms>, begun: List<Terms> }
 
+pub fn Proposal.place(self) -> Place {
+  claim result.hazard == @hazard and result.district == @district
+
+  Place { hazard: @hazard, district: @district }
+}
+
 pub fn Proposal.concerns(self, notice: Notice) -> Bool {
   claim result == any terms in @ended + @begun { notice == @notice(terms) }
 
-  notice.hazard == @hazard
-    and notice.district == @district
-    and (@ended.has(notice.terms) or @begun.has(notice.terms))
+  notice.place() == @place() and (@ended.has(notice.terms) or @begun.has(notice.terms))
 }
 
-pub spec fn Proposal.notice(self, terms: Terms) -> Notice {
-  Notice { hazard: @hazard, district: @district, terms }
-}
+pub spec fn Proposal.notice(self, terms: Terms) -> Notice { notice_in(@place(), terms) }
 
 // Whether it ends only what the draft leaves out, and begins only what the draft adds.
 pub spec fn Proposal.is_true_of(self, issued: [Notice], drafted: [Notice]) -> Bool {
@@ -29,19 +32,18 @@ pub spec fn Proposal.is_true_of(self, issued: [Notice], drafted: [Notice]) -> Bo
 }
 
 pub spec fn Proposal.is_apart_from(self, other: Proposal) -> Bool {
-  @hazard != other.hazard or @district != other.district or every a in @ended + @begun {
+  @place() != other.place() or every a in @ended + @begun {
     every b in other.ended + other.begun { a.to <= b.from or b.to <= a.from }
   }
 }
 
-pub fn Proposal.touches(self, hazard: Hazard, district: District, hour: Int) -> Bool {
-  @hazard == hazard
-    and @district == district
+pub fn Proposal.touches(self, place: Place, hour: Int) -> Bool {
+  @place() == place
     and (@ended.any(terms => terms.covers(hour)) or @begun.any(terms => terms.covers(hour)))
 }
 
 pub fn Proposal.since(self, now: Hour) -> Proposal {
-  claim result.hazard == @hazard and result.district == @district
+  claim result.place() == @place()
   claim every rest: Terms {
     result.ended.has(rest) == any terms in @ended { terms.since(now) == rest }
   }
@@ -57,12 +59,11 @@ pub fn Proposal.since(self, now: Hour) -> Proposal {
 // Whether they'd do the same thing, in whatever order they list it.
 pub fn Proposal.is_same_as(self, other: Proposal) -> Bool {
   claim result
-    == (@hazard == other.hazard and @district == other.district and every terms: Terms {
+    == (@place() == other.place() and every terms: Terms {
       @ended.has(terms) == other.ended.has(terms) and @begun.has(terms) == other.begun.has(terms)
     })
 
-  @hazard == other.hazard
-    and @district == other.district
+  @place() == other.place()
     and has_same_items(@ended, other.ended)
     and has_same_items(@begun, other.begun)
 }
@@ -73,13 +74,13 @@ fn has_same_items(a: [Terms], b: [Terms]) -> Bool {
 
 // What accepting it would do to its lane, where other warnings may stand as well.
 pub fn Proposal.revision(self, issued: [Notice]) -> Revision {
-  claim result.before == lane(issued, @hazard, @district)
+  claim result.before == lane(issued, @place())
   claim every terms: Terms {
     result.after.has(terms)
       == (@begun.has(terms) or (result.before.has(terms) and not @ended.has(terms)))
   }
 
-  before = lane(issued, @hazard, @district)
+  before = lane(issued, @place())
   Revision { before, after: @applied_to(before) }
 }
 
@@ -108,7 +109,7 @@ pub fn Proposal.is_minor(self, issued: [Notice]) -> Bool {
 pub spec fn Proposal.raises_nothing(self, issued: [Notice]) -> Bool {
   every terms in @begun {
     every hour in terms.from..terms.to {
-      not terms.level.is_above(level_at(lane(issued, @hazard, @district), hour))
+      not terms.level.is_above(level_at(lane(issued, @place()), hour))
     }
   }
 }

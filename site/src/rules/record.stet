@@ -1,9 +1,10 @@
 // What the public has been told. Only time and messages change it, and neither touches a past hour.
 import json { Json }
 import ./messages { Bulletin, Message }
-import ./notices { Notice, lane }
+import ./notices { Notice, lane, notice_in }
+import ./places { Place }
 import ./terms { Hour, level_at }
-import ./weather { District, Hazard, Level }
+import ./weather { Level }
 
 part record_proofs
 
@@ -51,15 +52,14 @@ pub spec fn entries_given(bulletins: [Bulletin]) -> [Entry] {
     + arriving(last.messages, last.hour)
 }
 
-// Whether this hour had these words at this level, in this lane. The notice's own hours don't
+// Whether this hour had these words at this level, in this place. The notice's own hours don't
 // count.
 pub spec fn Record.says(self, told: Notice, hour: Int) -> Bool {
   any entry in @entries { says(entry.notice, told, hour) }
 }
 
 pub spec fn says(notice: Notice, told: Notice, hour: Int) -> Bool {
-  notice.hazard == told.hazard
-    and notice.district == told.district
+  notice.place() == told.place()
     and notice.terms.covers(hour)
     and notice.terms.level == told.terms.level
     and notice.terms.wording == told.terms.wording
@@ -95,37 +95,24 @@ pub fn Record.past(self) -> List<Notice> {
   @entries.filter_map(entry => entry.notice.until(@now))
 }
 
-pub spec fn Record.past_level(self, hazard: Hazard, district: District, hour: Int) -> Level {
-  level_at(lane(@past(), hazard, district), hour)
+pub spec fn Record.past_level(self, place: Place, hour: Int) -> Level {
+  level_at(lane(@past(), place), hour)
 }
 
 // A past hour's level stays as it is, through all that keeps the past.
-pub proof fn past_levels_stay(
-  earlier: Record,
-  later: Record,
-  hazard: Hazard,
-  district: District,
-  hour: Int,
-) {
+pub proof fn past_levels_stay(earlier: Record, later: Record, place: Place, hour: Int) {
   require later.keeps_past_of(earlier) and hour < earlier.now
-  claim later.past_level(hazard, district, hour) == earlier.past_level(hazard, district, hour)
+  claim later.past_level(place, hour) == earlier.past_level(place, hour)
 
-  levels_match(later.past(), earlier.past(), hazard, district, hour)
+  levels_match(later.past(), earlier.past(), place, hour)
 }
 
 // An hour passes into the past at the level that was in force for it.
-pub proof fn hours_pass_as_issued(
-  earlier: Record,
-  later: Record,
-  hazard: Hazard,
-  district: District,
-  hour: Int,
-) {
+pub proof fn hours_pass_as_issued(earlier: Record, later: Record, place: Place, hour: Int) {
   require later.entries == earlier.entries and earlier.now <= hour < later.now
-  claim later.past_level(hazard, district, hour)
-    == level_at(lane(earlier.in_force(), hazard, district), hour)
+  claim later.past_level(place, hour) == level_at(lane(earlier.in_force(), place), hour)
 
-  levels_match(later.past(), earlier.in_force(), hazard, district, hour)
+  levels_match(later.past(), earlier.in_force(), place, hour)
 }
 
 // Two records that share their first bulletins agree on each hour before the first of the others.
@@ -139,27 +126,25 @@ pub proof fn agree_until_they_part(shorter: Record, longer: Record, told: Notice
   later_bulletins_spare(longer.bulletins, shorter.bulletins.size, told, hour)
 }
 
-// The numbers of the messages that are in force in a lane.
-pub fn Record.sources(self, hazard: Hazard, district: District) -> List<Int> {
+// The numbers of the messages that are in force in a place.
+pub fn Record.sources(self, place: Place) -> List<Int> {
   claim every number: Int {
-    result.has(number) == any entry in @entries {
-      entry.message == number and entry.is_in_force(hazard, district, @now)
-    }
+    result.has(number)
+      == any entry in @entries { entry.message == number and entry.is_in_force(place, @now) }
   }
 
-  claim result.is_empty()
-    == every notice in @in_force() { notice.hazard != hazard or notice.district != district }
+  claim result.is_empty() == every notice in @in_force() { notice.place() != place }
 
   var numbers = List<Int>()
   for entry in @entries {
-    if entry.is_in_force(hazard, district, @now) { numbers.push_unique(entry.message) }
+    if entry.is_in_force(place, @now) { numbers.push_unique(entry.message) }
   }
 
   numbers
 }
 
-pub fn Entry.is_in_force(self, hazard: Hazard, district: District, now: Hour) -> Bool {
-  @notice.hazard == hazard and @notice.district == district and @notice.terms.to > now
+pub fn Entry.is_in_force(self, place: Place, now: Hour) -> Bool {
+  @notice.place() == place and @notice.terms.to > now
 }
 
 pub fn Record.next_number(self) -> Int {
@@ -188,7 +173,7 @@ pub fn Record.as_of(self, hour: Hour) -> Record {
 
 pub fn Entry.is_replaced_by(self, messages: [Message]) -> Bool {
   messages.any(message => {
-    message.reaches(@notice.hazard, @notice.district) and message.content.replaces.has(@message)
+    message.reaches(@notice.place()) and message.content.replaces.has(@message)
   })
 }
 
@@ -217,7 +202,7 @@ pub fn Record.apply(edit self, messages: [Message]) {
 
 pub spec fn Entry.came_in(self, messages: [Message]) -> Bool {
   any message in messages {
-    message.number == @message and message.reaches(@notice.hazard, @notice.district)
+    message.number == @message and message.reaches(@notice.place())
   }
 }
 

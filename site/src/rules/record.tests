@@ -2,6 +2,7 @@ import ./messages { Content }
 import ./revision { Revision }
 import ./samples { spell, wind }
 import ./terms { Terms }
+import ./weather { District }
 
 fn message(
   number: Int,
@@ -26,7 +27,8 @@ test "a cancellation ends a warning from now, and only where it's sent" {
   record.apply([message(2, [:agder], [], [1])])
   expect record.in_force() == [wind(:oslo, :yellow, 6, 10)]
   expect record.past() == [wind(:agder, :yellow, 2, 6), wind(:oslo, :yellow, 2, 6)]
-  expect record.sources(:wind, :agder).is_empty() and record.sources(:wind, :oslo) == [1]
+  expect record.sources(Place { hazard: :wind, district: :agder }).is_empty()
+    and record.sources(Place { hazard: :wind, district: :oslo }) == [1]
   expect record.next_number() == 3
 }
 

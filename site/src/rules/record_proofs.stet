@@ -5,28 +5,26 @@ spec fn any_says(notices: [Notice], told: Notice, hour: Int) -> Bool {
 }
 
 // Two pictures that say the same of an hour give it the same level.
-proof fn levels_match(a: [Notice], b: [Notice], hazard: Hazard, district: District, hour: Int) {
+proof fn levels_match(a: [Notice], b: [Notice], place: Place, hour: Int) {
   require every told: Notice { any_says(a, told, hour) == any_says(b, told, hour) }
-  claim level_at(lane(a, hazard, district), hour) == level_at(lane(b, hazard, district), hour)
+  claim level_at(lane(a, place), hour) == level_at(lane(b, place), hour)
 
-  level_is_reached(a, b, hazard, district, hour)
-  level_is_reached(b, a, hazard, district, hour)
+  level_is_reached(a, b, place, hour)
+  level_is_reached(b, a, place, hour)
 }
 
-proof fn level_is_reached(a: [Notice], b: [Notice], hazard: Hazard, district: District, hour: Int) {
+proof fn level_is_reached(a: [Notice], b: [Notice], place: Place, hour: Int) {
   require every told: Notice {
     if any_says(a, told, hour) { any_says(b, told, hour) }
   }
 
-  claim not level_at(lane(a, hazard, district), hour)
-    .is_above(level_at(lane(b, hazard, district), hour))
+  claim not level_at(lane(a, place), hour).is_above(level_at(lane(b, place), hour))
 
-  level = level_at(lane(a, hazard, district), hour)
-  terms =
-    lane(a, hazard, district).first_where(it => it.covers(hour) and it.level == level) else return
-  told = Notice { hazard, district, terms }
+  level = level_at(lane(a, place), hour)
+  terms = lane(a, place).first_where(it => it.covers(hour) and it.level == level) else return
+  told = notice_in(place, terms)
   if b.first_where(notice => says(notice, told, hour)) is some(notice) {
-    prove lane(b, hazard, district).has(notice.terms)
+    prove lane(b, place).has(notice.terms)
   }
 }
 

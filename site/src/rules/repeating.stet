@@ -2,7 +2,7 @@
 // hours that are past, and the districts that have heard something since.
 import ./compose { is_lane }
 import ./messages { Content, Message }
-import ./notices { Notice, lane }
+import ./notices { Notice, lane, notice_in }
 import ./record { Record, brings }
 import ./revision { Revision }
 import ./sending { Slot, keeps_promises, level }
@@ -18,11 +18,11 @@ spec fn is_left_of(rest: Terms, revision: Revision, now: Hour) -> Bool {
 
 // Whether it's the one message in force in the district, and what's left of it is all that stands.
 pub spec fn is_current(picked: Message, district: District, record: Record) -> Bool {
-  hazard = picked.content.hazard
+  place = picked.content.place_in(district)
   picked.districts.has(district)
-    and record.sources(hazard, district) == [picked.number]
+    and record.sources(place) == [picked.number]
     and every terms: Terms {
-      record.in_force().has(Notice { hazard, district, terms })
+      record.in_force().has(notice_in(place, terms))
         == is_left_of(terms, picked.content.revision, record.now)
     }
 }
@@ -32,8 +32,8 @@ pub spec fn is_current(picked: Message, district: District, record: Record) -> B
 pub spec fn says_what_stands(message: Message, record: Record) -> Bool {
   content = message.content
   message.kind() == :repeat and every district in message.districts {
-    is_lane(content.revision.after, record.in_force(), content.hazard, district)
-      and content.replaces == record.sources(content.hazard, district)
+    is_lane(content.revision.after, record.in_force(), content.place_in(district))
+      and content.replaces == record.sources(content.place_in(district))
   }
 }
 
@@ -91,12 +91,12 @@ fn what_is_left(revision: Revision, now: Hour) -> List<Terms> {
 
 fn stands_in(district: District, picked: Message, warnings: [Terms], record: Record) -> Bool {
   claim result
-    == (record.sources(picked.content.hazard, district) == [picked.number]
-      and is_lane(warnings, record.in_force(), picked.content.hazard, district))
+    == (record.sources(picked.content.place_in(district)) == [picked.number]
+      and is_lane(warnings, record.in_force(), picked.content.place_in(district)))
 
-  hazard = picked.content.hazard
-  issued = lane(record.in_force(), hazard, district)
-  record.sources(hazard, district) == [picked.number]
+  place = picked.content.place_in(district)
+  issued = lane(record.in_force(), place)
+  record.sources(place) == [picked.number]
     and Revision { before: issued, after: warnings }.changes_nothing()
 }
 
@@ -117,7 +117,7 @@ pub fn send(edit record: Record, message: Message) {
   // All that was in force in its districts is replaced, so the next update there links to it alone.
   prove every district in message.districts {
     every entry in before.entries {
-      if entry.is_in_force(message.content.hazard, district, before.now) {
+      if entry.is_in_force(message.content.place_in(district), before.now) {
         entry.is_replaced_by([message])
       }
     }
@@ -125,26 +125,22 @@ pub fn send(edit record: Record, message: Message) {
 
   prove every district in message.districts {
     every entry in record.entries {
-      if entry.is_in_force(message.content.hazard, district, record.now) {
+      if entry.is_in_force(message.content.place_in(district), record.now) {
         entry.message == message.number
       }
     }
   }
 
   prove every district in message.districts {
-    every number in record.sources(message.content.hazard, district) { number == message.number }
+    every number in record.sources(message.content.place_in(district)) { number == message.number }
   }
 
   prove every slot: Slot { level(before, slot) == level(record, slot) } by {
-    same_level(
-      lane(before.in_force(), slot.hazard, slot.district),
-      lane(record.in_force(), slot.hazard, slot.district),
-      slot.hour,
-    )
+    same_level(lane(before.in_force(), slot.place), lane(record.in_force(), slot.place), slot.hour)
   }
 }
 
-// A lane that hears the repeat is replaced by what it had, and the others are left alone.
+// A place that hears the repeat gets back the lane that it had, and the others are left alone.
 proof fn outcome_is_as_issued(message: Message, record: Record, notice: Notice) {
   require says_what_stands(message, record)
   claim (record.spares(notice, [message]) or brings([message], notice, record.now))
@@ -156,7 +152,7 @@ proof fn outcome_is_as_issued(message: Message, record: Record, notice: Notice) 
     }
   }
 
-  if message.reaches(notice.hazard, notice.district) {
+  if message.reaches(notice.place()) {
     prove message.announces(notice) == record.in_force().has(notice)
     prove every entry in record.entries {
       if entry.notice.since(record.now) == notice { entry.is_replaced_by([message]) }

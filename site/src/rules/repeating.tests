@@ -3,6 +3,7 @@ import ./desks { Move, issue, play }
 import ./example
 import ./handover
 import ./notices { Notice }
+import ./places { Place }
 import ./proposals { Proposal }
 import ./samples { spell, wind }
 
@@ -22,7 +23,7 @@ test "a repeat takes the next number, and the place of the message that it repea
   revision = Revision { before: orange, after: orange }
   content = Content { hazard: :wind, revision, replaces: [1] }
   expect sent(desk)[1..] == [Message { number: 2, districts: [:agder, :oslo], content }]
-  expect desk.record.sources(:wind, :oslo) == [2]
+  expect desk.record.sources(Place { hazard: :wind, district: :oslo }) == [2]
   expect repeat_of(desk.record, sent(desk)[0]) fails RepeatRefusal.replaced
 }
 

@@ -2,18 +2,20 @@
 import ./compose { compose, differs, is_lane, is_right_for, tells_all, tells_once }
 import ./headlines { headline_of }
 import ./messages { Bulletin, Message }
-import ./notices { Notice, lane }
+import ./notices { Notice, lane, notice_in }
+import ./places { Place }
 import ./record { Record, brings }
 import ./terms { Terms, level_at, same_level }
-import ./weather { District, Hazard, Level }
+import ./weather { District, Level }
 
 part sending_proofs
 
-pub data Slot { hazard: Hazard, district: District, hour: Int }
+// One hour of one place.
+pub data Slot { place: Place, hour: Int }
 
 // The level that a district is told to expect in an hour that isn't past.
 pub spec fn level(record: Record, slot: Slot) -> Level {
-  level_at(lane(record.in_force(), slot.hazard, slot.district), slot.hour)
+  level_at(lane(record.in_force(), slot.place), slot.hour)
 }
 
 // Applying the messages gives exactly the settled picture.
@@ -29,8 +31,7 @@ pub spec fn tells_each_loss(messages: [Message], before: Record, after: Record) 
 }
 
 pub spec fn withdraws(message: Message, notice: Notice) -> Bool {
-  message.reaches(notice.hazard, notice.district)
-    and message.content.revision.ended().has(notice.terms)
+  message.reaches(notice.place()) and message.content.revision.ended().has(notice.terms)
 }
 
 // Each hour whose level goes up or down is spelled out to its district, with both of the levels.
@@ -42,7 +43,7 @@ pub spec fn tells_each_shift(messages: [Message], before: Record, after: Record)
 }
 
 pub spec fn spells_out(message: Message, slot: Slot, before: Record, after: Record) -> Bool {
-  message.reaches(slot.hazard, slot.district) and any shift in message.content.revision.shifts() {
+  message.reaches(slot.place) and any shift in message.content.revision.shifts() {
     shift.covers(slot.hour)
       and shift.before == level(before, slot)
       and shift.after == level(after, slot)
@@ -54,8 +55,7 @@ pub spec fn spells_out(message: Message, slot: Slot, before: Record, after: Reco
 pub spec fn hides_no_rise(messages: [Message], before: Record, after: Record) -> Bool {
   every slot: Slot {
     every message in messages {
-      if level(after, slot).is_above(level(before, slot))
-          and message.reaches(slot.hazard, slot.district) {
+      if level(after, slot).is_above(level(before, slot)) and message.reaches(slot.place) {
         message.content.revision.weight() == :urgent
           and (level(before, slot) == :clear or headline_of(message.content.revision) == :raised)
       }
@@ -76,12 +76,12 @@ pub spec fn has_right_kind(
   before: Record,
   after: Record,
 ) -> Bool {
-  (message.kind() == :cancel) == not is_warned(after, message.content.hazard, district)
-    and (message.kind() == :alert) == not is_warned(before, message.content.hazard, district)
+  (message.kind() == :cancel) == not is_warned(after, message.content.place_in(district))
+    and (message.kind() == :alert) == not is_warned(before, message.content.place_in(district))
 }
 
-pub spec fn is_warned(record: Record, hazard: Hazard, district: District) -> Bool {
-  any notice in record.in_force() { notice.hazard == hazard and notice.district == district }
+pub spec fn is_warned(record: Record, place: Place) -> Bool {
+  any notice in record.in_force() { notice.place() == place }
 }
 
 // The messages are kept as they were sent, and a district's next one will link to the one it got.
@@ -89,7 +89,9 @@ pub spec fn files_each(messages: [Message], before: Record, after: Record) -> Bo
   after.bulletins == before.bulletins + [Bulletin { hour: before.now, messages }]
     and every message in messages {
       every district in message.districts {
-        every number in after.sources(message.content.hazard, district) { number == message.number }
+        every number in after.sources(message.content.place_in(district)) {
+          number == message.number
+        }
       }
     }
 }
@@ -129,11 +131,11 @@ pub fn send(edit record: Record, settled: [Notice]) -> List<Message> {
     outcome_is_settled(messages, before, settled, notice)
   }
 
-  // All that was in force in a lane that gets a message is replaced, so only that message is left.
+  // All that was in force in a place that gets a message is replaced, so only that message is left.
   prove every message in messages {
     every district in message.districts {
       every entry in record.entries {
-        if entry.is_in_force(message.content.hazard, district, record.now) {
+        if entry.is_in_force(message.content.place_in(district), record.now) {
           entry.message == message.number
         }
       }

@@ -1,4 +1,5 @@
 import ./samples { Few, Sketch }
+import ./weather { Hazard }
 
 data Round { hours_later: Few, settled: List<Sketch> }
 

@@ -1,6 +1,6 @@
 part of sending
 
-// A lane that gets a message is replaced whole, and one that gets none was already as settled.
+// A place that gets a message is replaced whole, and one that gets none was already as settled.
 proof fn outcome_is_settled(
   messages: [Message],
   record: Record,
@@ -12,17 +12,17 @@ proof fn outcome_is_settled(
   claim (record.spares(notice, messages) or brings(messages, notice, record.now))
     == settled.has(notice)
 
-  (hazard, district) = (notice.hazard, notice.district)
+  place = notice.place()
   prove every message in messages {
     every given: Notice {
       if message.announces(given) { settled.has(given) and given.since(record.now) == given }
     }
   }
 
-  if messages.first_where(message => message.reaches(hazard, district)) is some(message) {
-    prove is_right_for(message.content, district, record, settled)
+  if messages.first_where(message => message.reaches(place)) is some(message) {
+    prove is_right_for(message.content, place.district, record, settled)
 
-    // The message brings the lane's settled notices.
+    // The message brings the place's settled notices.
     prove message.announces(notice) == settled.has(notice)
 
     // And it replaces all that was in force there.
@@ -30,7 +30,7 @@ proof fn outcome_is_settled(
       if entry.notice.since(record.now) == notice { entry.is_replaced_by(messages) }
     }
   } else {
-    prove not differs(record.in_force(), settled, hazard, district)
+    prove not differs(record.in_force(), settled, place)
   }
 }
 
@@ -42,14 +42,14 @@ proof fn levels_agree(
   settled: [Notice],
   slot: Slot,
 ) {
-  require shows_exactly(after, settled) and message.content.hazard == slot.hazard
-  require is_right_for(message.content, slot.district, before, settled)
+  require shows_exactly(after, settled) and message.content.hazard == slot.place.hazard
+  require is_right_for(message.content, slot.place.district, before, settled)
   claim level_at(message.content.revision.before, slot.hour) == level(before, slot)
   claim level_at(message.content.revision.after, slot.hour) == level(after, slot)
 
   revision = message.content.revision
-  same_level(revision.before, lane(before.in_force(), slot.hazard, slot.district), slot.hour)
-  same_level(revision.after, lane(after.in_force(), slot.hazard, slot.district), slot.hour)
+  same_level(revision.before, lane(before.in_force(), slot.place), slot.hour)
+  same_level(revision.after, lane(after.in_force(), slot.place), slot.hour)
 }
 
 proof fn losses_are_told(messages: [Message], before: Record, after: Record, settled: [Notice]) {
@@ -59,12 +59,12 @@ proof fn losses_are_told(messages: [Message], before: Record, after: Record, set
   prove every notice in before.in_force() {
     settled.has(notice) or any message in messages { withdraws(message, notice) }
   } by {
-    (hazard, district) = (notice.hazard, notice.district)
-    if messages.first_where(message => message.reaches(hazard, district)) is some(message) {
-      prove is_right_for(message.content, district, before, settled)
+    place = notice.place()
+    if messages.first_where(message => message.reaches(place)) is some(message) {
+      prove is_right_for(message.content, place.district, before, settled)
       prove settled.has(notice) or withdraws(message, notice)
     } else {
-      prove not differs(before.in_force(), settled, hazard, district)
+      prove not differs(before.in_force(), settled, place)
     }
   }
 }
@@ -77,17 +77,13 @@ proof fn shifts_are_told(messages: [Message], before: Record, after: Record, set
     level(before, slot) == level(after, slot)
       or any message in messages { spells_out(message, slot, before, after) }
   } by {
-    (hazard, district) = (slot.hazard, slot.district)
-    if messages.first_where(message => message.reaches(hazard, district)) is some(message) {
+    place = slot.place
+    if messages.first_where(message => message.reaches(place)) is some(message) {
       levels_agree(message, before, after, settled, slot)
       prove level(before, slot) == level(after, slot) or spells_out(message, slot, before, after)
     } else {
-      // A lane that gets no message has the same warnings as before, and so the same levels.
-      same_level(
-        lane(before.in_force(), hazard, district),
-        lane(after.in_force(), hazard, district),
-        slot.hour,
-      )
+      // A place that gets no message has the same warnings as before, and so the same levels.
+      same_level(lane(before.in_force(), place), lane(after.in_force(), place), slot.hour)
     }
   }
 }
@@ -98,7 +94,7 @@ proof fn rises_are_plain(messages: [Message], before: Record, after: Record, set
 
   prove every slot: Slot {
     every message in messages {
-      if message.reaches(slot.hazard, slot.district) {
+      if message.reaches(slot.place) {
         level_at(message.content.revision.before, slot.hour) == level(before, slot)
           and level_at(message.content.revision.after, slot.hour) == level(after, slot)
           and message.content.revision.rises_at(slot.hour)
@@ -131,10 +127,8 @@ proof fn kind_is_right(
   require is_right_for(message.content, district, before, settled) and shows_exactly(after, settled)
   claim has_right_kind(message, district, before, after)
 
-  (hazard, revision) = (message.content.hazard, message.content.revision)
-  if revision.after.first() is some(terms) {
-    prove after.in_force().has(Notice { hazard, district, terms })
-  }
+  (place, revision) = (message.content.place_in(district), message.content.revision)
+  if revision.after.first() is some(terms) { prove after.in_force().has(notice_in(place, terms)) }
 
-  prove revision.after.is_empty() == not is_warned(after, hazard, district)
+  prove revision.after.is_empty() == not is_warned(after, place)
 }

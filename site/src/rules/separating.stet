@@ -1,6 +1,7 @@
 // Splits what becomes of a lane into its separate changes.
 import ./changes { are_the_differences, compare }
-import ./notices { Notice }
+import ./notices { Notice, notice_in }
+import ./places { Place }
 import ./proposals { Proposal }
 import ./revision { Revision }
 import ./terms { Terms, level_at, same_level }
@@ -27,7 +28,7 @@ pub fn separate_changes(revision: Revision) -> List<Revision> {
     }
   }
 
-  (ended, begun) = (in_one_lane(revision.ended()), in_one_lane(revision.begun()))
+  (ended, begun) = (in_one_place(revision.ended()), in_one_place(revision.begun()))
   proposals = compare(ended, begun).flat_map(change => change.proposals)
   proof differences_are_its_changes(revision, proposals, ended, begun)
   changes = proposals.map(proposal => Revision {
@@ -57,9 +58,11 @@ pub fn separate_changes(revision: Revision) -> List<Revision> {
   changes
 }
 
-// The review treats every lane alike, so it makes no difference which this is.
-fn in_one_lane(lane: [Terms]) -> List<Notice> {
-  claim is_in_one_lane(result, lane)
+// The review treats every place alike, so it makes no difference which this is.
+const anywhere = Place { hazard: :wind, district: :oslo }
 
-  lane.map(terms => Notice { hazard: :wind, district: :oslo, terms })
+fn in_one_place(lane: [Terms]) -> List<Notice> {
+  claim is_in_one_place(result, lane)
+
+  lane.map(terms => notice_in(anywhere, terms))
 }

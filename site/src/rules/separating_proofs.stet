@@ -21,10 +21,9 @@ spec fn falls_into(whole: Revision, proposals: [Proposal]) -> Bool {
     }
 }
 
-spec fn is_in_one_lane(notices: [Notice], lane: [Terms]) -> Bool {
+spec fn is_in_one_place(notices: [Notice], lane: [Terms]) -> Bool {
   every notice: Notice {
-    notices.has(notice)
-      == (notice.hazard == :wind and notice.district == :oslo and lane.has(notice.terms))
+    notices.has(notice) == (notice.place() == anywhere and lane.has(notice.terms))
   }
 }
 
@@ -35,21 +34,21 @@ proof fn differences_are_its_changes(
   begun: [Notice],
 ) {
   require are_the_differences(proposals, ended, begun)
-  require is_in_one_lane(ended, whole.ended()) and is_in_one_lane(begun, whole.begun())
+  require is_in_one_place(ended, whole.ended()) and is_in_one_place(begun, whole.begun())
   claim falls_into(whole, proposals)
 
   prove every terms: Terms {
     whole.before.has(terms) == whole.after.has(terms)
       or any proposal in proposals { proposal.ended.has(terms) or proposal.begun.has(terms) }
   } by {
-    notice = Notice { hazard: :wind, district: :oslo, terms }
+    notice = notice_in(anywhere, terms)
     prove (ended.has(notice) == begun.has(notice))
       == (whole.before.has(terms) == whole.after.has(terms))
   }
 
   prove every proposal in proposals {
     every hour: Int {
-      if touches(proposal, hour) { proposal.hazard == :wind and proposal.district == :oslo }
+      if touches(proposal, hour) { proposal.place() == anywhere }
     }
   }
 }

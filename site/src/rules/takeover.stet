@@ -6,6 +6,7 @@ import ./draft { Draft, tidied }
 import ./handover { Handover }
 import ./messages { Bulletin }
 import ./notices { Notice, lane }
+import ./places { Place }
 import ./record { Record }
 import ./revision { Revision }
 import ./terms { Hour, Terms, level_at }
@@ -14,13 +15,6 @@ import ./weather { District, Hazard }
 
 // Bulletins are named by their numbers, which count from 1.
 pub type TakeoverRefusal = older(first: Int, last: Int) | differs(Int) | outdated
-
-// One district's wind or snow.
-pub data Place { hazard: Hazard, district: District }
-
-pub fn place_of(notice: Notice) -> Place {
-  Place { hazard: notice.hazard, district: notice.district }
-}
 
 // Her own draft there, and what would take its place.
 pub data Clash { key place: Place, mine: List<Terms>, theirs: List<Terms> }
@@ -47,14 +41,11 @@ pub fn ask(desk: Desk, file: Handover, real_hour: Hour) -> Question {
 
   claim if succeeds {
     every district: District {
-      result.rises.has(district) == any hazard: Hazard {
-        goes_up(
-          desk.record.as_of(hour).in_force(),
-          file.record.as_of(hour).in_force(),
-          hazard,
-          district,
-        )
-      }
+      result.rises.has(district) == goes_up_in(
+        district,
+        desk.record.as_of(hour).in_force(),
+        file.record.as_of(hour).in_force(),
+      )
     }
   }
 
@@ -102,37 +93,36 @@ fn first_and_last(bulletins: [Bulletin]) -> (Int, Int)? {
 }
 
 fn rises(before: [Notice], after: [Notice]) -> List<District> {
-  claim every district: District {
-    result.has(district) == any hazard: Hazard { goes_up(before, after, hazard, district) }
-  }
+  claim every district: District { result.has(district) == goes_up_in(district, before, after) }
 
-  District.all.filter(
-    district => Hazard.all.any(hazard => is_rise(before, after, hazard, district))
-  )
+  District.all.filter(district => {
+    Hazard.all.any(hazard => is_rise(before, after, Place { hazard, district }))
+  })
 }
 
-spec fn goes_up(before: [Notice], after: [Notice], hazard: Hazard, district: District) -> Bool {
+spec fn goes_up_in(district: District, before: [Notice], after: [Notice]) -> Bool {
+  any hazard: Hazard { goes_up(before, after, Place { hazard, district }) }
+}
+
+spec fn goes_up(before: [Notice], after: [Notice], place: Place) -> Bool {
   any hour: Int {
-    level_at(lane(after, hazard, district), hour)
-      .is_above(level_at(lane(before, hazard, district), hour))
+    level_at(lane(after, place), hour).is_above(level_at(lane(before, place), hour))
   }
 }
 
-fn is_rise(before: [Notice], after: [Notice], hazard: Hazard, district: District) -> Bool {
-  claim result == goes_up(before, after, hazard, district)
+fn is_rise(before: [Notice], after: [Notice], place: Place) -> Bool {
+  claim result == goes_up(before, after, place)
 
-  revision_at(Place { hazard, district }, before, after).weight() == :urgent
+  revision_at(place, before, after).weight() == :urgent
 }
 
 // Whether her draft differs here both from what was issued and from what would replace it.
 spec fn is_contested(place: Place, mine: [Notice], issued: [Notice], theirs: [Notice]) -> Bool {
-  differs(issued, mine, place.hazard, place.district)
-    and differs(theirs, mine, place.hazard, place.district)
+  differs(issued, mine, place) and differs(theirs, mine, place)
 }
 
 spec fn Clash.shows(self, mine: [Notice], theirs: [Notice]) -> Bool {
-  is_lane(@mine, mine, @place.hazard, @place.district)
-    and is_lane(@theirs, theirs, @place.hazard, @place.district)
+  is_lane(@mine, mine, @place) and is_lane(@theirs, theirs, @place)
 }
 
 // Whether these are for just the contested places, and show all of both sides there.
@@ -145,11 +135,9 @@ pub spec fn are_the_clashes(
   (every clash in found {
     is_contested(clash.place, mine, issued, theirs) and clash.shows(mine, theirs)
   })
-    and every hazard: Hazard {
-      every district: District {
-        if is_contested(Place { hazard, district }, mine, issued, theirs) {
-          any clash in found { clash.place == Place { hazard, district } }
-        }
+    and every place: Place {
+      if is_contested(place, mine, issued, theirs) {
+        any clash in found { clash.place == place }
       }
     }
 }
@@ -165,7 +153,7 @@ pub proof fn work_is_offered(
   require are_the_clashes(question.choices, mine, issued, theirs)
   claim mine.has(notice) == issued.has(notice)
     or mine.has(notice) == theirs.has(notice)
-    or question.offers(place_of(notice))
+    or question.offers(notice.place())
 }
 
 fn clashes(mine: [Notice], issued: [Notice], theirs: [Notice]) -> List<Clash> {
@@ -189,10 +177,7 @@ fn clash_at(place: Place, mine: [Notice], issued: [Notice], theirs: [Notice]) ->
 }
 
 fn revision_at(place: Place, before: [Notice], after: [Notice]) -> Revision {
-  Revision {
-    before: lane(before, place.hazard, place.district),
-    after: lane(after, place.hazard, place.district),
-  }
+  Revision { before: lane(before, place), after: lane(after, place) }
 }
 
 // Her draft in the places where she keeps it, and the file's everywhere else.
@@ -200,7 +185,7 @@ pub fn combine(mine: Draft, theirs: Draft, kept: [Place]) -> Draft {
   claim every now: Hour {
     every notice: Notice {
       result.notices(now).has(notice)
-        == if kept.has(place_of(notice)) {
+        == if kept.has(notice.place()) {
           mine.notices(now).has(notice)
         } else {
           theirs.notices(now).has(notice)
@@ -239,7 +224,7 @@ fn shares(draft: Draft, kept: [Place], is_kept: Bool) -> List<Warning> {
   claim every now: Hour {
     every notice: Notice {
       (any warning in result { drafts(warning, notice, now) })
-        == (kept.has(place_of(notice)) == is_kept and draft.notices(now).has(notice))
+        == (kept.has(notice.place()) == is_kept and draft.notices(now).has(notice))
     }
   }
 
@@ -250,7 +235,7 @@ fn share(warning: Warning, kept: [Place], is_kept: Bool) -> Warning? {
   claim every now: Hour {
     every notice: Notice {
       (result is some(shared) and drafts(shared, notice, now))
-        == (kept.has(place_of(notice)) == is_kept and drafts(warning, notice, now))
+        == (kept.has(notice.place()) == is_kept and drafts(warning, notice, now))
     }
   }
 

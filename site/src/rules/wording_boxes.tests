@@ -1,6 +1,7 @@
 import ./changes { compare }
 import ./draft { Draft }
 import ./notices { Notice, lane }
+import ./places { Place }
 import ./samples { Sketch, wind }
 import ./terms { Terms }
 import ./warnings { gather }
@@ -32,13 +33,14 @@ test "keeping a wording gives it back to each district that's named, and changes
     draft.reword_like(later, wording)
     for hazard in Hazard.all {
       for district in District.all[..3] {
-        (was, is_now) = (lane(drafted, hazard, district), lane(draft.notices(0), hazard, district))
+        place = Place { hazard, district }
+        (was, is_now) = (lane(drafted, place), lane(draft.notices(0), place))
         if hazard != later.hazard or not later.districts.has(district) {
           expect is_now == was
           continue
         }
 
-        expect lane(issued, hazard, district).any(terms => terms.wording == wording)
+        expect lane(issued, place).any(terms => terms.wording == wording)
         expect Set.of(is_now) == Set.of(was.map(terms => if terms == later.terms {
           Terms { ..terms, wording }
         } else {

@@ -7,9 +7,10 @@ import ../rules/desk { Choice, Desk }
 import ../rules/draft { Edit }
 import ../rules/handover { Handover }
 import ../rules/messages { Message }
+import ../rules/places { Place }
 import ../rules/proposals { Proposal }
 import ../rules/repeating { repeat_of }
-import ../rules/takeover { Place, Question }
+import ../rules/takeover { Question }
 import ../rules/warnings { Warning }
 import ../rules/weather { District }
 import ../rules/wording_boxes { Rewording }
