@@ -128,6 +128,7 @@ fn take_family(edit strangers: List<Node>, nodes: [Node]) -> List<Node> {
 
   var family: List<Node> = [strangers.remove(0)], at = 0
   while at < family.size {
+    // Each node is either taken in or left, and none is lost.
     invariant every node: Node {
       (old strangers).has(node) == (family.has(node) or strangers.has(node))
     }

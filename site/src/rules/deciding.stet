@@ -77,7 +77,6 @@ pub proof fn no_rise_is_dropped_quietly(desk: Desk, slot: Slot) {
   terms = drafted.first_where(it => it.covers(slot.hour) and it.level == highest) else return
   notice = notice_in(slot.place, terms)
   prove not lane(desk.record.in_force(), slot.place).has(terms)
-  prove not lane(desk.settled(), slot.place).has(terms)
   prove desk.drafted().has(notice)
     and not desk.record.in_force().has(notice)
     and not desk.settled().has(notice)

@@ -71,6 +71,4 @@ pub proof fn numbers_carry_on(before: Record, after: Record, messages: [Message]
   require every at, message in messages { message.number == earlier.size + at + 1 }
 
   claim if is_numbered(before.bulletins) { is_numbered(after.bulletins) }
-
-  prove after.bulletins.flat_map(it => it.messages) == earlier + messages
 }

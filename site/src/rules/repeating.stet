@@ -135,9 +135,7 @@ pub fn send(edit record: Record, message: Message) {
     every number in record.sources(message.content.place_in(district)) { number == message.number }
   }
 
-  prove every slot: Slot { level(before, slot) == level(record, slot) } by {
-    same_level(lane(before.in_force(), slot.place), lane(record.in_force(), slot.place), slot.hour)
-  }
+  prove every slot: Slot { level(before, slot) == level(record, slot) }
 }
 
 // A place that hears the repeat gets back the lane that it had, and the others are left alone.

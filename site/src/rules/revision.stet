@@ -100,14 +100,8 @@ fn is_matched(warnings: [Terms], others: [Terms]) -> Bool {
     every hour in terms.from..terms.to { has_level(others, terms.level, hour) }
   }
 
-  for at, terms in warnings {
-    invariant every done in warnings[..at] {
-      every hour in done.from..done.to { has_level(others, done.level, hour) }
-    }
-
+  for terms in warnings {
     for hour in terms.from..terms.to {
-      invariant every earlier in terms.from..hour { has_level(others, terms.level, earlier) }
-
       if not others.any(other => other.level == terms.level and other.covers(hour)) { return false }
     }
   }

@@ -30,6 +30,7 @@ proof fn outcome_is_settled(
       if entry.notice.since(record.now) == notice { entry.is_replaced_by(messages) }
     }
   } else {
+    // With no message, the place had no news.
     prove not differs(record.in_force(), settled, place)
   }
 }
@@ -64,6 +65,7 @@ proof fn losses_are_told(messages: [Message], before: Record, after: Record, set
       prove is_right_for(message.content, place.district, before, settled)
       prove settled.has(notice) or withdraws(message, notice)
     } else {
+      // With no message, the place had no news, and so lost nothing.
       prove not differs(before.in_force(), settled, place)
     }
   }
