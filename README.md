@@ -1,340 +1,314 @@
 # Warnings Issued and Revised
 
-A desk for a Norwegian forecaster who has redrawn her wind and snow warnings. It sets the new draft
-against what the public was already told, and works out the updates, extensions and cancellations
-that each district needs to hear. It's a web page with no server, written in Stet, whose pages are
-experimental.
+This is a desk for a Norwegian forecaster who has redrawn her wind and snow warnings after a new
+forecast. It sets her draft against what the public was already told, and lets her decide each change.
+It then writes the updates, extensions and cancellations that each district needs to hear.
+
+It's a web page with no server, written in Stet, whose pages are experimental. "Send" only updates the
+record in her browser, and nothing reaches the public.
+
+## From draft to bulletin
 
     stet run --watch    # serves it at http://127.0.0.1:8080, and needs Node 22.15 or later
-    stet test           # some of the tests need Chromium
-    stet prove
-
-## Using it
 
 A first visit opens on an invented storm, with eight changes waiting. The chart has a row for each
-county and a column for each hour, where the thin line is what was issued and the thick bar is the
-draft. The maps show any one hour.
+county and a column for each hour. Its thin lines were issued, and its thick bars are the draft. The
+maps show any one hour.
 
-1. **Draft.** Drag on the chart to draw, move or stretch a warning, or use its form, which can also
-   split and merge warnings.
-2. **Review.** Each change shows which warnings became which, and what that means for each district.
-   Accept it or keep what was issued, whole or district by district. You can also take the new level
-   and hours with the earlier wording.
-3. **Messages.** Read what each district will be told, and send it.
-4. **Sent.** Follow the links between messages, repeat one, and copy or download a bulletin as text. It
-   shows the newest 20 bulletins, with a button for 20 more. A link to an older message still reaches it.
+The storm's hours follow the clock. **This example assumes a first visit on Monday 1 March 2027 at 10:00,
+Norwegian time.** At another hour, only its dates and times differ. It raises Vestland's wind to red.
 
-The Desk menu invents another forecast to practise on, discards the draft, lets hours pass, hands
-the desk over, or starts over. Everything is saved in the browser. "Send" only updates that record,
-and nothing reaches the public.
+1. In the **Desk** menu, choose **Discard the draft**, and press **Discard**. The draft now says just
+   what was issued.
+2. Go to **Draft**, and open "Orange wind for Vestland, Rogaland and Agder". Press **Split**, and then
+   **Split off Vestland**.
+3. Open "Orange wind for Vestland", press **Red**, and change the wording to "Gusts of 42 m/s. Stay
+   indoors."
+4. Press **Review 1 change**. Its card says "Orange wind split into 2" and "Raised". Press **Accept
+   change**.
+5. Press **Read the messages**. Only Vestland has news, so press **Send 1 message**, and then **Send**.
+6. Press **Download** beside Bulletin 2. You get warnings-9-9.txt:
 
-## Keeping an earlier wording
+```
+Weather warnings, Mon 1 Mar 10:00. All times are Norwegian.
 
-The draft doesn't record which warning became which, so **the review guesses.** In each district of a
-change, it sets each drafted warning against the most alike of the issued warnings that the change ends.
-That goes by the same hours, then the same level, then most hours in common, then the earliest start,
-then the highest level. Any issued warning that's left over is set against the most alike drafted one.
-A tie that remains goes to the same wording, and then to the earliest end.
+Update no. 9
+URGENT: Wind warning raised
+To: Vestland
+Replaces no. 5 for these districts.
+- Raised from orange to red, Tue 2 Mar 00:00–14:00
+Withdrawn: Orange wind, Tue 2 Mar 00:00–14:00.
+In force: Red wind, Tue 2 Mar 00:00–14:00. Gusts of 42 m/s. Stay indoors.
+```
 
-Each pair whose wordings differ has a box, which names both warnings' levels and hours. Its button rewords
-just that drafted warning, in the box's districts, which may split it. A minor change with a box is
-"Reworded". So is one that only adds new words under a warning that stands. But a card that holds several
-separate changes is labelled as below, even if a box pairs a warning of one with a warning of another.
+The Desk menu can also invent another forecast to practise on, let hours pass, hand the desk over, or
+start over.
 
-## Headings
+## The four promises
 
-A district's separate changes are those that the review would find if no other district had any, and each
-is labelled alone. A message is headed by the first of these that one of them has: raised, new, extended,
-moved, lowered, shortened, cancelled, revised, reworded, restated. So is a card that holds several, where
-"restated" reads "Same level". A message is URGENT if any hour goes up, and "partly cancelled" if it's
-headed cancelled and some warning still stands.
-
-## Repeating a warning
-
-Each message in Sent has a **Repeat** button, unless it's a cancellation. It asks first, naming the
-districts. A yes sends a bulletin at the desk's hour, with one message under the next number.
-
-- **It's called a "Repeat",** and is headed "Wind warning still in force", or the same for snow. It lists
-  the picked message's warnings as "Still in force", and is never urgent.
-- **It replaces the picked message,** so the next update links to the repeat, which can be repeated too.
-  It's shown, copied, downloaded and handed over like any other. "As heard in" doesn't narrow who gets it.
-- **It only says what's still true.** It leaves out any district where the picked message has been
-  replaced, even by a repeat, and the question names those too. It also leaves out the hours that are
-  past, as an update does. If no district or no hour is left, the page says so, and nothing changes.
-- **It sends nothing from the draft,** and leaves the draft and her decisions as they were. So she can
-  repeat in the middle of a review.
-- **It counts as a sending.** The question says if the desk is ahead of the real clock, or was handed
-  over. Nothing goes out that can't be saved, and Undo doesn't reach back past it. But it leaves the
-  reminder of a handover on.
-- **A yes holds for the districts that she was asked about.** If another tab has changed those
-  meanwhile, nothing is sent. If an hour has ended, the repeat starts from the new one.
-
-## Handing over
-
-**Hand over,** in the Desk menu, downloads one file, named for the desk's date and hour. It has every
-bulletin, the issued warnings, the past and the draft, and alters none of them. It works when storage
-is full. Until this desk next sends changes, takes over or starts over, the question before sending or
-repeating says when it was handed over, that the other desk may have changed the warnings since, and that
-sending from both desks would repeat numbers. She may still send.
-
-**Take over…** reads such a file in the next forecaster's browser.
-
-- **The file must have all this desk's bulletins,** each with the same hour and messages, and may have
-  more. Otherwise it's refused, either as older, naming the bulletins that it lacks, or naming the
-  first that differs. Any file suits a desk that has sent nothing.
-- **It's refused as damaged** if it can't be read, or if its bulletins, applied in order, don't give
-  its issued warnings, past and numbering.
-- **One question comes first.** It gives the count of new bulletins, their first and last message
-  numbers, and the districts whose issued level goes up in an hour that isn't past.
-- **The desk takes the later of the two desks' hours.** If that's ahead of the real clock, the question
-  says by how much.
-- **The past is what the public was told at the time.** Each new bulletin counts from the hour when it
-  was sent, even if that's past here. No earlier hour changes, and no bulletin is dropped or altered.
-- **The draft becomes the file's, except where she has work of her own.** Each district's wind and snow
-  are taken separately, without the past hours. Where her draft differs both from what this desk had
-  issued and from the file's draft, the question shows both. She picks "Keep mine" or "Take the
-  file's", and it starts on the file's. This may split a drafted warning. If the file's hour is the
-  later one, the question also shows what she drafted for the hours between, which can't be kept.
-- **Afterwards every change is undecided,** and is set against what's now issued. Numbers and links
-  carry on, nothing is sent, and Undo doesn't reach back past taking over.
-- **A no or a refusal changes nothing,** Undo included. Nor is anything taken over if it can't be
-  saved, or if another tab or the clock has meanwhile made the question untrue.
-
-## A saved desk that can't be read
-
-The page shows an empty desk, which can take over any sound file. **The example never replaces a saved desk
-without her yes.** Until she takes over or starts over, every step says that the saved desk couldn't be read
-and that warnings may still be in force, and offers the unread text as a download. On a narrow screen that
-comes above the chart. She can draft and review, but sending and handing over are refused, with that reason.
-All this outlasts reloads, edits and passing hours, and holds in every tab.
-
-The unread text is saved inside the empty desk, so taking over or starting over erases it, as the notice
-says. It takes about a fifth more room there. So if it's over some 4.3 MB, her edits can't be saved
-until then.
-
-## The rules that it keeps
-
-These are proved of every bulletin that the desk sends, in `site/src/rules/sending.stet`,
-`repeating.stet` and `desk.stet`. The settled picture is the issued warnings with the changes that she
-accepted. For a repeat, it's what was already issued.
+These are proved of every bulletin that the desk sends. The settled picture is the issued warnings with
+the changes that she accepted. For a repeat, it's what was already issued.
 
 - **Applying the messages to the issued warnings gives exactly the settled picture,** down to each
   district's hours, level and wording.
-- **No district loses a warning without being told.** A warning that's ended or altered is listed as
-  withdrawn in a message to that district. Each hour whose level goes up or down is spelled out with
-  both levels. A warning that simply runs out needs no message.
-- **Hours already past are never rewritten.** No message changes the level or wording of a past hour,
-  and nor does anything else that's done to a desk. Setting the clock back doesn't reopen one.
-  Taking over fills in what another desk told the public, from the hour of its first new bulletin.
+- **No district loses a warning without being told.** A message lists each warning that it ends or
+  alters as withdrawn, and gives both levels for each hour that goes up or down. A warning that simply
+  runs out needs no message.
+- **Hours already past are never rewritten,** in level or wording, by a message or by anything else.
+  Taking over only fills in what another desk told the public.
 - **An increase in severity is never hidden as a minor change.** If any hour goes up, even from no
-  warning, the district's message is urgent. If that hour had a warning, it's headed "Raised",
-  whatever else it says. A change isn't minor if it gives any hour a level of warning that it didn't
-  have, even under a higher one.
+  warning, the message is URGENT. If that hour had a warning, it's also headed "Raised". No change is
+  minor if it gives an hour a level that it didn't have, even under a higher warning.
 
-Two things are outside these rules. Starting over erases the whole record, with any warnings that are
-still in force, and tells no district. And bulletins that are taken over are only checked for damage, so
-what they say was withdrawn, raised or lowered is taken on trust.
+Starting over is outside these promises, since it erases the record and tells no district. Bulletins
+that are taken over are only checked for damage, so what they say was withdrawn, raised or lowered is
+taken on trust. "Finer claims", below, says what else is proved, and "What's only tested" says what isn't.
 
-**Proved of the review** (`changes.stet`, `desk.stet` and `deciding.stet`):
+## The rules
 
-- She has to decide every difference between the draft and what was issued, and nothing else. No two
-  decisions touch the same hour of a district's wind or snow.
-- Where a change both ends and begins warnings in a district, each of them is in a pair, and each pair
-  whose wordings differ has a box. A box only offers a district the words of a warning that it loses.
-- Keeping a wording gives it to that drafted warning in the box's districts, and alters no other.
-- What's sent follows the draft where she accepted it, and is as issued elsewhere. Accepting one change
-  gives its hours the same levels, whatever she decides about the others.
-- A decision counts only for just what was proposed, so it lapses if that's redrawn.
-- What "Accept minor changes" picks is undecided, and leaves every hour with warnings of the same
-  levels as before.
-- The districts listed as held back are those where she has turned down a rise. Once all is decided,
-  each drafted rise either goes out in full or is on that list. A rise here is one in an hour's
-  highest level.
+### Hours
+
+Times are Norwegian, and come from the device's clock. An hour is past once it has ended, so the hour
+under way can still be changed. The desk never follows a clock that's put back. While it's ahead of the
+real clock, the questions before sending and taking over say by how many hours, and that those count as
+past. She may still go on.
+
+### Drafting
+
+- The districts are the 15 counties, and their map is a sketch. Warnings may overlap, and the highest
+  level counts.
+- She draws, moves or stretches a warning on the chart, or uses its form, which can also split and
+  merge. A blank wording goes out as the standard one for its level.
+- A draft reaches the end of tomorrow, or 44 hours ahead if that's further. So do the form, dragging,
+  the chart and the maps.
+- Discarding the draft or inventing a forecast asks first if the draft has changes, and says how many.
+  A yes can be undone.
+- Undo goes back 200 steps. It doesn't reach past sending, taking over, starting over or another tab's
+  work.
+
+### Reviewing
+
+- Each change shows which warnings became which. She accepts it or keeps what was issued, whole or
+  district by district. A decision lapses if what it was about is redrawn.
 - A change is labelled urgent if it raises any of its districts, and minor only if it's minor in all.
-- A bulletin of changes is refused if anything is undecided, if it has no messages, or if they aren't
-  the ones that she was asked about. Otherwise it goes out, provided that the saved desk was read, and
-  can be saved.
-- Sending it never changes the draft. What then differs from the issued warnings is just what she
-  turned down, and none of it is decided.
+- She may turn down a rise in an hour's highest level, but the page says so beside the decision and
+  above the messages.
+- A warning that comes back in a district within six hours of where it was has moved, and is one change
+  there.
+- A rise or a lowering wholly under a higher warning is "Revised", if no hour's highest level moves in
+  the same change. It isn't minor, urgent or listed as held back. A plain withdrawal isn't minor either.
 
-**Proved of the messages** (`compose.stet`, `sending.stet` and `words/bulletins.stet`):
+### Keeping an earlier wording
 
-- In a bulletin of changes, a district gets one message for each hazard with news, and no other, and
-  none is called a repeat.
-- A sent message's number, districts, links and warnings never change. Its heading and text are worked
-  out from those each time that it's shown.
-- Whatever a desk sends, repeats or takes over, its messages stay numbered from 1 with no gap, so no two
-  share a number. Its record always passes the check for damage that taking over makes.
-- A message that begins a warning is headed by the most important of its separate changes, and any
-  other as a cancellation or a repeat. It's raised, new, extended or moved exactly when some hour goes
-  up, and is only revised, reworded or restated if no hour's level changes. Putting that into words is
-  only tested, apart from "raised", "cancelled" and "still in force".
-- A message links to just the messages in force for its districts and hazard.
-- It's a cancellation if nothing is left standing, and an alert if nothing stood before. No other
-  message is called either.
-- The text to copy or download has every message, with a line for each withdrawn, new and standing
-  warning, each change of level and each link. A message is headed URGENT exactly when some hour goes
-  up, and has the all-clear exactly when nothing stands. That the text has no extra lines or districts,
-  and that its dates and times are right, is only tested.
+She can take a new level and hours with the earlier wording. The draft doesn't record which warning
+became which, so the review guesses. In each district, it pairs each drafted warning with the most alike
+of the issued ones that the change ends. It pairs any issued one that's left over with the most alike
+drafted one. Likeness goes by these, in order: the same hours, the same level, most hours in common, the
+earliest start, the highest level, the same wording and the earliest end.
 
-**Proved of repeating** (`repeating.stet`, `desk.stet` and `words/bulletins.stet`):
+Each pair whose wordings differ has a box, which names both warnings' levels and hours. Its button
+rewords just that drafted warning in the box's districts, which may split it. A minor change is
+"Reworded" if it has a box, or only adds new words under a warning that stands.
 
-- A repeat goes to each of the picked message's districts where that message still says all that's in
-  force for its hazard, and no other message is in force. It goes nowhere else.
-- It's refused if there's no such district, if they aren't the districts that she was asked about, or if
-  the message isn't this desk's. Otherwise a yes sends it, provided that the saved desk was read, and can
-  be saved.
-- It lists just the warnings in force there, and replaces just the picked message. Afterwards the same
-  warnings are in force everywhere, and the next update in its districts links to it alone.
-- Its text is headed "still in force" and not URGENT, and below its links has only "Still in force" lines.
-- The draft and her saved decisions are untouched, and the same differences are left to review. That
-  each decision still counts afterwards is only tested.
+### Headings
 
-**Proved of taking over** (`handover.stet`, `takeover.stet` and `desk.stet`):
+A district's separate changes are those that the review would find if no other district had any. Each
+is labelled alone, even if a box pairs a warning of one with a warning of another. A message or a card
+is headed by the first of these labels that it holds: raised, new, extended, moved, lowered, shortened,
+cancelled, revised, reworded, restated. On a card, "restated" reads "Same level". A message is "partly
+cancelled" if it's headed cancelled and some warning still stands.
 
-- A file that can be read passes the check for damage exactly when its bulletins are in order of time,
-  number their messages from 1 with no gap, and give its issued warnings and past.
-- It's refused if it lacks any of this desk's bulletins, or if the question is no longer true when she
-  says yes. Otherwise it's taken over, provided that the desk can be saved.
-- Afterwards the desk has just the file's bulletins, so none is dropped, altered or sent. The issued
-  warnings and the past are just what those give, and the hour is the later of the two.
-- No hour before the first new bulletin changes, unless the saved desk was edited by hand.
-- The question has the right count of bulletins, districts with a rise and hours ahead of the clock.
-  It offers a choice, with both drafts in full, wherever hers differs both from what's issued and from
-  the file's, and nowhere else.
-- The draft is hers where she picked that, and the file's elsewhere, and nothing is decided. No change
-  that she drafted is lost without a choice, in the hours that aren't past at either desk. The list of
-  what's "Too late to keep" is only tested, and can include work that did go out (see Limits).
+### Sending
 
-**Proved of the page,** which relies on Stet's model of pages:
+- She's asked first. Changes can't be sent while one is undecided, or if the messages are no longer the
+  ones that she was asked about.
+- A district gets one message for each hazard with news. That replaces earlier messages only in its own
+  districts, and lists whatever still stands there. It's a cancellation only if nothing does, and an
+  alert if nothing stood before. CAP's references don't work that way, so there's no CAP export.
+- Sending leaves the draft as it is. The changes that she turned down are undecided again, and are set
+  against what's now issued.
+- Sent shows the newest 20 bulletins, with a button for 20 more, and a link reaches any older message.
+  She can copy or download a bulletin as text, where a wording's later lines are indented, so that none
+  can pass for an all-clear.
 
-- The maps and the pointer's readout give a past hour the level that was in force when it ended,
-  whatever is drafted. That's proved of working the level out. Drawing it, and the chart's bars, are
-  only tested.
-- Sending, repeating, letting hours pass and starting over each come after a yes. Nothing else sends a
-  bulletin or ends an hour, apart from the device's clock, taking over and the making of the example.
-- Discarding the draft and inventing a forecast each come after a yes, unless there's no change to
-  review.
-- Text that can't be read as a desk gives an empty one, which holds just that text. Nothing is sent or
-  handed over from such a desk, and it keeps the text until it takes over or is replaced. That the page
-  opens what's saved in this way is only tested, with desks that are spoiled under two tabs
-  (`unread.tests`).
-- Sending, repeating and taking over only succeed if the browser's storage has reported no failure in
-  saving them. Putting the desk back after a failure is only tested.
+### Repeating
 
-**Where the proofs stop.** No claim says what a view draws, or that a button passes the right values
-to the rules. Nor does one stop new code in `state.stet` from replacing the saved desk outright. And
-none rules out a step that crashes or never finishes.
+Each message in Sent has a **Repeat** button, unless it's a cancellation. A repeat counts as a sending.
+Its question names the districts, and a yes sends a bulletin at the desk's hour, with one message under
+the next number.
 
-**These are only tested:**
+- That's called a "Repeat", and is never urgent. It's headed "Wind warning still in force", or the same
+  for snow, and lists the picked message's warnings as "Still in force".
+- It replaces the picked message, so the next update links to it. It can be repeated, copied, downloaded
+  and handed over like any other. "As heard in" doesn't narrow who gets it.
+- It leaves out past hours, and any district where the picked message has been replaced, even by a
+  repeat. The question names those districts too. If no district or no hour is left, it's refused.
+- It sends nothing from the draft, and leaves her decisions alone, so she can repeat during a review.
+- It's refused if another tab changes its districts while she's being asked. If an hour ends meanwhile,
+  it starts from the new one.
 
-- The messages' cards. On random warnings, the cards and the copied text are read back from the
-  page, and compared with a plain model of what each district must be told (`audience.tests`).
-- Which differences are grouped as one change, and whether that's called a split or a merger.
-- That the changes behind a heading are the ones that she accepted. Random messages and cards are compared
-  with a review of each district alone (`summary.tests`).
-- That the clock is read again at the moment of sending, so that nothing goes out if the hour has
-  ended meanwhile and that alters the messages.
-- That a bulletin that's shown as sent outlasts a reload, and that its numbers aren't used again. Two
-  tabs take random steps while the storage fills and clears (`saving.tests`).
-- That a desk's own file reads back whole, that taking over comes after a yes, the message numbers in
-  its question, and which bulletins a refusal names. Two desks drift apart at random and come together,
-  and are compared with a plain model of what the public was told (`takeover.tests`).
-- That a message can be repeated in a district until that next hears of the hazard, and which reason a
-  refusal gives. Random desks are compared with a plain model (`repeating.tests`).
-- The reminder of a handover, when the notices go, and which bulletins Sent shows.
-- That a decision outlasts the hour, if its change neither falls into parts nor is joined to another.
-- Norwegian time, which is compared with the time zone database for every hour from 2026 to 2037, and
-  the end of tomorrow, to 2029. How far the form, dragging, the chart and the maps reach.
-- What the questions say, and the notice that the desk is nearly full.
-- Which warnings are the most alike. Random changes' boxes are compared with a plain model
-  (`descent.tests`).
-- Joining hours into bars, editing, Undo, saving, two tabs at once, and all else that the page draws.
+### Handing over and taking over
 
-**What the browser can't promise.** One that's killed may lose its last minute of saves, and of two
-tabs that save within a few milliseconds, one may lose. A tab with edits that it couldn't save stops
-following the others, and if one of them saves, it can't send until it's reloaded. If the storage is
-full from the first visit, the example and its invented first bulletin are made afresh at each reload.
-On full storage, the reminder of a handover is saved once there's room, and a reload before then loses
-it. Once the browser's data for the site is cleared, the page can't tell that from a first visit.
+**Hand over** downloads one file, named for the desk's date and hour. It has every bulletin, the issued
+warnings, the past and the draft, and alters none of them.
 
-**Checked at run time:** a saved desk can't be read if it's malformed, or has a warning with no hours,
-level or district. One that was edited by hand and is well formed is believed. So is an edited file,
-as long as its bulletins still give its issued warnings, past and numbering.
+A reminder then ends the question before any sending. It says when the desk was handed over, that the
+other desk may have changed the warnings since, and that sending from both would repeat numbers. She may
+still send. The reminder lasts until this desk sends changes, takes over or starts over, so a repeat
+leaves it on.
+
+**Take over…** reads such a file in the next forecaster's browser.
+
+- The file must have all this desk's bulletins, each with the same hour and messages, so any file suits
+  a desk that has sent nothing. A refusal names the bulletins that it lacks, or the first that differs.
+- It's refused as damaged if it can't be read, or if its bulletins, applied in order, don't give its
+  issued warnings, past and numbering.
+- One question comes first. It gives the count of new bulletins, their first and last message numbers,
+  and the districts whose issued level goes up in an hour that isn't past. A yes is refused if another
+  tab or the clock has made the question untrue.
+- The desk takes the later of the two desks' hours. Each new bulletin counts from the hour when it was
+  sent, even if that's past here. No earlier hour changes, and no bulletin is dropped or altered.
+- The draft becomes the file's, except where she keeps her own. Each district's wind and snow are taken
+  separately, without the past hours. Where her draft differs both from what this desk had issued and
+  from the file's draft, the question shows both. She picks "Keep mine" or "Take the file's", which is
+  ticked at first. This may split a drafted warning.
+- If the file's hour is the later one, the question lists what she drafted for the hours between as "Too
+  late to keep".
+- Afterwards every change is undecided, and is set against what's now issued. Numbers and links carry
+  on, and nothing is sent.
+
+### Saving
+
+- Everything is saved in the browser, and old bulletins all stay. **Nothing is sent or taken over unless
+  it can be saved.**
+- The browser keeps about 5 MB. Once the saved desk passes 4,000,000 bytes, every step says that it's
+  nearly full. Once it's full, nothing can be sent until she starts over, but she can still hand over.
+- A saved desk can't be read if it's malformed, or has a warning with no hours, level or district. The
+  page then shows an empty desk, since **the example never replaces a saved desk without her yes.**
+- Every step then says so, warns that warnings may still be in force, and offers the unread text as a
+  download. On a narrow screen that comes above the chart. She can draft and review, but sending and
+  handing over are refused, with that reason. This outlasts reloads, edits and passing hours, in every
+  tab, until she takes over or starts over. Either erases the unread text, as the notice says.
+
+### Refusals
+
+- A no or a refusal changes nothing, Undo included, so she can try again.
+- The notice that nothing was sent, handed over or taken over stays until she dismisses it, a new
+  refusal replaces it, or a sending or taking over succeeds. It also goes, whatever its reason, when a
+  desk that couldn't be read is replaced.
+- No notice covers a question, at any width. They're out of sight until it's answered.
 
 ## Limits
 
-The reviews found these, and they stay as they are. REVIEWS.md has the inputs.
+These are known, and stay as they are.
 
-- **The end of an hour can undo decisions.** It can join two changes into one, or part one into several,
-  and she's then asked afresh. A joined change can only be accepted whole in a district, unless she redraws.
-- **A rise under a higher warning isn't pointed out when something else eases** in the same change. That's
-  labelled by the easing, such as "Shortened". The message still lists the warning at its new level.
-- **"Too late to keep" can list work that did go out,** if a repeat or an update has since listed that
-  warning as still in force. Nothing is lost.
+- **The end of an hour can undo decisions,** if it joins two changes into one or parts one into several.
+  She's then asked afresh, and can only accept a joined change whole in a district, unless she redraws.
+- **A rise under a higher warning isn't pointed out if the same change eases something else.** It's
+  labelled by the easing, such as "Shortened", though the message lists the warning at its new level.
+- **"Too late to keep" can list work that did go out,** if the other desk has since listed that warning
+  as still in force, in a repeat or an update. Nothing is lost.
 - **A clock that jumps ahead isn't asked about.** The hours that it skips are past for good, with their
   warnings and what was drafted for them, so those can't be updated, cancelled or repeated.
-- **Starting over doesn't say that warnings are still in force,** though it erases them with no message,
-  and is the only way out of a full desk.
-- **Taking over doesn't check what a message says stood before,** or how far the file's draft reaches. So
-  an edited file can make a past rise read as a rewording, or draft a warning that lasts for years.
-- **"Hand over" doesn't say when it leaves out her edits.** A tab that has missed another's bulletin hands
-  over the saved desk, without what it couldn't save itself.
-- **A yes doesn't lapse when the question's cautions change.** If another tab hands over while she's being
-  asked, or lets hours pass before a repeat, it goes out with no word of that.
-- **A very large desk is slow.** With 1,650 bulletins and 628 drafted warnings, a step takes up to 2
+- **Starting over doesn't say that warnings are still in force,** though it erases them.
+- **A well-formed desk that was edited by hand is believed,** and so is an edited file that passes the
+  check for damage. That check ignores what a message says stood before, and how far the draft reaches.
+  So a file can make a past rise read as a rewording, or draft a warning that lasts for years.
+- **A tab with edits that it couldn't save stops following the others.** If one of them then saves, it
+  can't send until it's reloaded. If it has missed a bulletin, it hands over the saved desk, and doesn't
+  say that her edits are left out.
+- **A yes doesn't lapse when the question's cautions change.** If another tab hands over while she's
+  being asked, or lets hours pass before a repeat, the bulletin goes out with no word of that.
+- **The browser can lose saves.** One that's killed may lose its last minute, and of two tabs that save
+  within a few milliseconds, one may lose. Once the site's data is cleared, it looks like a first visit.
+- **Full storage loses more.** If it's full from the first visit, the example and its first bulletin are
+  made afresh at each reload. A reminder is only saved once there's room, so a reload before then loses
+  it. An unread text is saved inside the empty desk, where it takes a fifth more room, so if it's over
+  some 4.3 MB, her edits can't be saved until it's erased.
+- **A very large desk is slow.** With 1,650 bulletins and 628 drafted warnings, a step can take 2
   seconds, and a key in a wording 0.3.
 
-## What the owner has decided
+## Finer claims
 
-- **A bulletin that can't be saved isn't sent.** The issued warnings, the numbering, the draft, her
-  decisions and Undo stay as they were, so she can try again.
-- **A notice that nothing was sent, handed over or taken over stays** until she dismisses it, a new
-  refusal replaces it, or a later sending or taking over succeeds. It also goes with a desk that couldn't
-  be read.
-- **No notice covers a question,** at any width. They're out of sight until it's answered.
-- **Changes that she turned down outlast sending.** Sending leaves the draft as it is, so they're
-  undecided again, and are set against what's now issued. Nothing that she accepted is left to
-  review. Undo doesn't reach back past a sending.
-- **A draft reaches the end of tomorrow,** in Norwegian time, or 44 hours ahead if that's further.
-  The form, dragging, the chart and the maps all go that far.
-- **Discarding the draft asks first, and so does inventing a forecast over it,** whenever the draft
-  differs from what's issued. The question says how many changes it has, and a yes can be undone.
-- **Old bulletins all stay, but she's warned in time.** The browser keeps about 5 MB. Once the saved
-  desk passes four fifths of that, which is 4,000,000 bytes, every step says that it's nearly full.
-  Once it's full, nothing can be sent until she starts over.
-- **The desk never follows a clock that's put back.** While it's ahead of the real clock, the question
-  before sending says by how many hours, and that those count as past. She may still send.
-- **A rise wholly under a higher warning is labelled "Revised",** if no hour's highest level moves in the
-  same change. It's never minor, but nor is it urgent or listed as held back.
+`stet prove` proves these as well as the four promises. Those about the page rely on Stet's model of
+pages.
 
-## Where the brief was silent
+- **The review** has every difference from what was issued and nothing else, and no two decisions touch
+  the same hour of a district's wind or snow. What's sent follows the draft just where she accepted it.
+  "Accept minor changes" moves no level. Once all is decided, a drafted rise in an hour's highest level
+  either goes out in full or is listed as held back.
+- **No wording is replaced unseen** in a district where a change both ends and begins warnings. A box
+  only offers the words of a warning that the district loses, and keeping them alters no other warning.
+- **A bulletin of changes** goes out exactly when all is decided and it has the messages that she read,
+  provided that the desk was read and can be saved. Each message is of the right kind, and links to just
+  those in force in its districts. The draft then differs from what's issued in just what she turned down.
+- **Messages** are numbered from 1 with no gap, and their districts, links and warnings never change. A
+  heading is that of the most important separate change, and only tells of a rise if there is one.
+- **A bulletin's text** has a line for each warning, change of level and link. It says URGENT exactly
+  when some hour goes up, and gives the all-clear exactly when nothing stands.
+- **A repeat** goes to just the districts where the picked message alone says all that's in force, and
+  changes neither that nor her draft and saved decisions.
+- **Taking over** gives the desk just the file's bulletins, and the warnings and past that those give. The
+  question's count, rises, hours and choices are right, and no drafted change that's still to come is
+  lost without a choice. No hour before the first new bulletin changes, and a desk's own record passes
+  the check for damage, unless the saved desk was edited by hand.
+- **The page** sends, repeats, lets hours pass, starts over and replaces a changed draft only after a
+  yes. Sending and taking over only succeed if the browser has reported no failure in saving them. Nothing
+  is sent or handed over from a desk that couldn't be read. The level that's worked out for a past hour
+  on the maps is the one that was in force.
 
-- The districts are the 15 counties, and the map of them is a sketch.
-- Times are Norwegian, and come from the device's clock. An hour is past once it has ended, so the
-  hour under way can still be changed.
-- Warnings may overlap, and the highest level counts. A lowering wholly under a higher warning is
-  labelled as such a rise is. A plain withdrawal isn't minor either.
-- A message replaces earlier ones only in its own districts, and repeats whatever still stands
-  there. It's called a cancellation only if nothing does. That isn't how CAP's references work, so
-  there's no CAP export.
-- She may turn down a rise, but the page says so beside the decision and above the messages.
-- A warning that comes back in a district within six hours of where it was has moved, and is one
-  change there.
-- A warning whose wording is left blank goes out with a standard one for its level. In a bulletin's
-  text, a wording's later lines are indented, so that none can pass for an all-clear.
+No claim says what a view draws, or that a button passes the right values to the rules. None stops new
+code in `state/` from replacing the saved desk outright, or rules out a step that crashes or never ends.
+
+## What's only tested
+
+`stet test` checks the rest, and some of its tests need Chromium. These are compared with plain models,
+on random input:
+
+- The cards and the text tell each district its news and nothing more, in the right words and with the
+  right times (`audience.tests`).
+- The changes behind a heading are those that she accepted (`headlines.tests`), and the boxes pair the
+  most alike warnings (`wording_boxes.tests`).
+- A message can be repeated until its district next hears of the hazard, and each decision still counts
+  afterwards (`repeating.tests`).
+- Two desks that have drifted apart come together as the public was told (`takeover.tests`).
+
+Two tabs take random steps while the storage fills and clears (`saving.tests`), and after the desk is
+spoiled (`unread.tests`). Norwegian time is compared with the time zone database from 2026 to 2037, and
+the end of tomorrow to 2029. Examples cover these:
+
+- They check how differences are grouped into changes and called splits or mergers, and that a decision
+  outlasts the hour.
+- They check that the clock is read again at a yes, that a desk that can't be saved is put back, that a
+  desk's own file reads back, and that taking over comes after a yes.
+- They check what each question and refusal says, including "Too late to keep", and when the notices and
+  the reminder come and go.
+- They check editing, Undo, how far a draft reaches, all that the page draws, and the example above.
 
 ## The code
 
-`site/src/rules/` has no vars or views. Read it in this order: `terms`, `notices`, `revision`, `record`,
-`compose`, `sending`, `changes`, `desk`, `deciding`, `repeating`, `handover` and `takeover`. `pairing`
-and `descent` work out the boxes of wording. The `_proofs` files can be skipped. `state.stet` holds the
-saved desk, and `looking.stet` what's open on the screen. `words/` writes the text, and the other
-folders each draw one part of the page.
+It's all in `site/src/`, and a file's tests are beside it. A *place* is one district's wind or snow, and
+its warnings are its *lane*.
 
-It uses Stet's look, icons, tabs, menus, dialogs, toasts, tooltips, shortcuts, undo, diff view and the
-file button from uploads. These parts were left:
+| Where | What it holds |
+|-|-|
+| `rules/` | It has the rules and their claims, with no vars or views. |
+| `state/` | `store` saves the desk, and `state` has her commands. `undoing`, `desk_clock` and `reminder` each do one job. |
+| `words/` | It writes the bulletins, the times and every refusal. |
+| `editor/`, `review/`, `outbox/`, `sent/` | These draw the four steps. |
+| `messages/` | It has what the last two share: the cards, and the question before any sending. |
+| `chart/`, `maps/`, `handing/` | These have the pictures, and handing and taking over. |
+| `testing/` | It has the page tests' helpers. The rules' tests use `rules/samples.tests` and `rules/desks.tests`. |
+| The top | `app` has the page and the claims about it, and `looking` holds what's open on the screen. |
 
-- `data_table`, since the chart is a drawing with bars to drag, and its rows are never sorted.
-- `range_slider`, since a warning's hours have to be read and picked exactly, by name.
-- `MultiSelect`, since 15 checkboxes show every county at once, in the chart's order.
+Read the rules in this order: `terms`, `places`, `notices`, `revision`, `record`, `compose`, `sending`,
+`changes`, `desk`, `deciding`, `repeating`, `handover` and `takeover`. `separating` and `headlines` pick
+a heading. `lineage_lines` decides the lines on a card, and `wording_boxes` its boxes, by different rules.
+`horizon` says how far a draft reaches. The `_proofs` files can be skipped.
+
+The page uses Stet's look, icons, tabs, menus, dialogs, toasts, tooltips, shortcuts, undo, diff view and
+the file button from uploads. It leaves out three parts:
+
+- `data_table` doesn't fit, since the chart is a drawing with bars to drag, and is never sorted.
+- `range_slider` doesn't fit, since a warning's hours have to be read and picked exactly, by name.
+- `MultiSelect` isn't needed, since 15 checkboxes show every county at once, in the chart's order.
