@@ -173,7 +173,7 @@ pub fn Record.as_of(self, hour: Hour) -> Record {
 
 pub fn Entry.is_replaced_by(self, messages: [Message]) -> Bool {
   messages.any(message => {
-    message.reaches(@notice.place()) and message.content.replaces.has(@message)
+    message.content.replaces.has(@message) and message.reaches(@notice.place())
   })
 }
 
